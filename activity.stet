@@ -1,0 +1,3 @@
+// Condenses raw field changes into a short history of sessions, bulk actions and reversals.
+
+pub module
