@@ -1,0 +1,67 @@
+// Puts the raw changes in order of time, and works out which of them touch the same thing.
+//
+// A *position* is a change's index in that order. A *cell* is one field of one record.
+
+// One row of an audit log. A value is none if the field was unset, or its record didn't exist.
+pub data Change {
+  author: Text,
+  time: Moment,
+  record: Text,
+  field: Text,
+  old_value: Text?,
+  new_value: Text?,
+  // The caller's own name for this row, which is only passed through.
+  id: Text = "",
+}
+
+pub type Timeline {
+  pub readonly changes: List<Change>,
+  // The cell that each change touches. Cells are numbered from 0, so that they can index a list.
+  pub readonly cells: List<Size>,
+  pub readonly cell_count: Size,
+  // Whether each change starts from a value other than the one that its cell was last given. If it
+  // does, the log is missing a change, which could be anyone's.
+  pub readonly follows_missing_change: List<Bool>,
+}
+  claim @cells.size == @changes.size and @follows_missing_change.size == @changes.size
+  claim every cell in @cells { cell < @cell_count }
+  claim every a in 0..@changes.size {
+    every b in 0..@changes.size {
+      (@cells[a] == @cells[b]) == is_same_cell(@changes[a], @changes[b])
+    }
+  }
+
+pub spec fn is_same_cell(a: Change, b: Change) -> Bool {
+  a.record == b.record and a.field == b.field
+}
+
+pub spec fn is_in_time_order(changes: [Change]) -> Bool {
+  every b in 0..changes.size {
+    every a in 0..b { changes[a].time <= changes[b].time }
+  }
+}
+
+// Changes that have the same time stay in the order that they were given in.
+pub fn Timeline.new(take unsorted: List<Change>) -> Timeline {
+  claim is_permutation(result.changes, old unsorted) and is_in_time_order(result.changes)
+
+  changes = unsorted.sorted_by(change => change.time)
+  var latest_in_cell = Map<(Text, Text), Size>()
+  var cells = List<Size>(), follows_missing_change = List<Bool>()
+  for position, change in changes {
+    invariant cells.size == position
+    invariant every done in 0..position {
+      cells[done] < latest_in_cell.size
+        and latest_in_cell.key_at(cells[done]) == (changes[done].record, changes[done].field)
+    }
+
+    cell = latest_in_cell.position_or_insert((change.record, change.field), position)
+    previous = replace(edit latest_in_cell.value_at(cell), position)
+    cells.push(cell)
+    follows_missing_change.push(
+      previous != position and changes[previous].new_value != change.old_value
+    )
+  }
+
+  Timeline { changes, cells, cell_count: latest_in_cell.size, follows_missing_change }
+}
