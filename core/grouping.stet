@@ -1,0 +1,141 @@
+// Every level of the history is made by merging the groups of the level below it. The levels only
+// choose which groups they'd like to merge. This module decides which they may, so that a new kind
+// of entry can't break the rules.
+import ./timeline { Timeline }
+
+// Splits a timeline's changes into groups, which are in the order of their first changes.
+pub type Grouping {
+  // The positions of each group's changes.
+  pub readonly groups: List<List<Size>>,
+  // The group of the change at each position.
+  pub readonly group_of: List<Size>,
+  // The groups of the level below that each group was merged from.
+  pub readonly parts: List<List<Size>>,
+}
+  claim is_inverse(@groups, @group_of)
+  claim @parts.size == @groups.size
+
+// Whether each list has just the indexes that carry its label, in order and once each.
+pub spec fn is_inverse(lists: [List<Size>], labels: [Size]) -> Bool {
+  (every index, label in labels { label < lists.size and lists[label].has(index) })
+    and (every label, list in lists {
+      every index in list { labels.get(index) == label }
+    })
+    and every list in lists {
+      every b in 0..list.size {
+        every a in 0..b { list[a] < list[b] }
+      }
+    }
+}
+
+// Each group has one author, and a cell's changes never go back to an earlier group. So a group
+// that has two changes to a cell also has every change to it in between.
+pub spec fn Grouping.is_faithful_to(self, timeline: Timeline) -> Bool {
+  @group_of.size == timeline.changes.size and every b in 0..@group_of.size {
+    every a in 0..b {
+      (if @group_of[a] == @group_of[b] { timeline.changes[a].author == timeline.changes[b].author })
+        and (if timeline.cells[a] == timeline.cells[b] { @group_of[a] <= @group_of[b] })
+    }
+  }
+}
+
+// Puts each change in a group of its own.
+pub fn Grouping.singles(timeline: Timeline) -> Grouping {
+  claim result.is_faithful_to(timeline)
+
+  count = timeline.changes.size
+  group_of = List.filled_by(count, position => Size(position))
+  Grouping { groups: invert(group_of, count), group_of, parts: List.filled(count, List<Size>()) }
+}
+
+// A merged group, while more parts may still join it.
+type Draft { author: Text, end: Moment }
+
+// Merges the groups that have the same author and topic. It starts a new group after a pause that's
+// longer than `gap`, and wherever joining would take a change past another one to the same cell.
+pub fn Grouping.merge<Topic: Key + Copy + Owned>(
+  self,
+  timeline: Timeline,
+  topics: [Topic],
+  gap: Duration,
+) -> Grouping {
+  require topics.size == @groups.size
+  proved require @is_faithful_to(timeline)
+  claim result.is_faithful_to(timeline)
+
+  var drafts = List<Draft>(), labels = List<Size>()
+  var latest_on_topic = Map<(Text, Topic), Size>()
+  var latest_in_cell = List<Size>.filled(timeline.cell_count, 0)
+  for part, positions in @groups {
+    invariant labels.size == part and latest_in_cell.size == timeline.cell_count
+    invariant every latest in latest_in_cell { latest <= drafts.size }
+    invariant every key, label in latest_on_topic {
+      label < drafts.size and drafts[label].author == key.0
+    }
+
+    invariant every position, done in @group_of {
+      if done < part {
+        labels[done] < drafts.size
+          and drafts[labels[done]].author == timeline.changes[position].author
+          and labels[done] <= latest_in_cell[timeline.cells[position]]
+      }
+    }
+
+    invariant every b in 0..@group_of.size {
+      every a in 0..b {
+        if timeline.cells[a] == timeline.cells[b] and @group_of[b] < part {
+          labels[@group_of[a]] <= labels[@group_of[b]]
+        }
+      }
+    }
+
+    first = timeline.changes[positions[0]]
+    end = timeline.changes[positions[positions.size - 1]].time
+    edit label = latest_on_topic.get_or_insert((first.author, topics[part]), drafts.size)
+    joins = label < drafts.size
+      and first.time - drafts[label].end <= gap
+      and keeps_order(timeline, positions, label, latest_in_cell)
+
+    if joins {
+      drafts[label].end = max(drafts[label].end, end)
+    } else {
+      label = drafts.size
+      drafts.push(Draft { author: first.author, end })
+    }
+
+    labels.push(label)
+    mark_cells(timeline, positions, label, edit latest_in_cell)
+  }
+
+  group_of = @group_of.map(part => labels[part])
+  Grouping { groups: invert(group_of, drafts.size), group_of, parts: invert(labels, drafts.size) }
+}
+
+// Whether these changes can join a group without jumping ahead of an earlier change to one of their
+// cells. A change that's missing from the log counts too, since it may be another author's.
+fn keeps_order(timeline: Timeline, positions: [Size], group: Size, latest_in_cell: [Size]) -> Bool {
+  positions.all(position => {
+    latest = latest_in_cell[timeline.cells[position]]
+    if timeline.follows_missing_change[position] { latest < group } else { latest <= group }
+  })
+}
+
+fn mark_cells(timeline: Timeline, positions: [Size], group: Size, edit latest_in_cell: List<Size>) {
+  claim latest_in_cell.size == old latest_in_cell.size
+  claim every position in positions { latest_in_cell[timeline.cells[position]] == group }
+  claim every cell, latest in latest_in_cell {
+    latest == (old latest_in_cell)[cell]
+      or (latest == group and any position in positions { timeline.cells[position] == cell })
+  }
+
+  for position in positions { latest_in_cell[timeline.cells[position]] = group }
+}
+
+// Lists the indexes that carry each label.
+fn invert(labels: [Size], label_count: Size) -> List<List<Size>> {
+  claim result.size == label_count and is_inverse(result, labels)
+
+  var lists = List.filled(label_count, List<Size>())
+  for index, label in labels { lists[label].push(index) }
+  lists
+}
