@@ -89,8 +89,8 @@ pub fn Grouping.merge<Topic: Key + Copy + Owned>(
       }
     }
 
-    first = timeline.changes[positions[0]]
-    end = timeline.changes[positions[positions.size - 1]].time
+    first = timeline.first_of(positions)
+    end = timeline.last_of(positions).time
     edit label = latest_on_topic.get_or_insert((first.author, topics[part]), drafts.size)
     joins = label < drafts.size
       and first.time - drafts[label].end <= gap

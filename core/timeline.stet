@@ -65,3 +65,9 @@ pub fn Timeline.new(take unsorted: List<Change>) -> Timeline {
 
   Timeline { changes, cells, cell_count: latest_in_cell.size, follows_missing_change }
 }
+
+pub fn Timeline.first_of(self, positions: [Size]) -> read Change { @changes[positions[0]] }
+
+pub fn Timeline.last_of(self, positions: [Size]) -> read Change {
+  @changes[positions[positions.size - 1]]
+}

@@ -1,0 +1,74 @@
+import ./core/samples { changes_from }
+
+fn history_of(rows: [Text], options: Options = Options {}) -> History {
+  condense(changes_from(rows), options)
+}
+
+fn positions_in(level: [Entry]) -> List<List<Size>> { level.map(entry => entry.changes) }
+
+// Writes an entry's fields as the rows do, with a "!" after each that's sensitive.
+fn fields_of(entry: Entry) -> List<Text> {
+  entry.fields.map(shown => {
+    flag = if shown.is_sensitive { "!" } else { "" }
+    "{shown.record}.{shown.field} {shown.old_value else ""}>{shown.new_value else ""}{flag}"
+  })
+}
+
+test "no changes make an empty history" { expect history_of([]).edits.is_empty() }
+
+test "four hundred keystrokes are one edit, which expands back to them" {
+  typed =
+    changes_from(List.filled_by(400, n => "{n} ann t1.title {"a".repeat(n)}>{"a".repeat(n + 1)}"))
+  history = condense(typed)
+  [entry] = history.edits else panic("expected one edit")
+  expect entry.author == "ann" and entry.records == ["t1"]
+  expect entry.start == Moment.from_seconds(0) and entry.end == Moment.from_seconds(399)
+  expect fields_of(entry) == ["t1.title >{"a".repeat(400)}"]
+  expect history.changes_of(entry) == typed
+}
+
+test "an edit ends at a pause" {
+  rows: List<Text> = ["0 ann t1.x >a", "120 ann t1.x a>b", "241 ann t1.x b>c"]
+  expect positions_in(history_of(rows).edits) == [[0, 1], [2]]
+  expect positions_in(history_of(rows, Options { edit_gap: 0s }).edits) == [[0], [1], [2]]
+}
+
+test "an edit outlasts a change to another field, but not one to the same field elsewhere" {
+  expect positions_in(history_of(["1 ann t1.x >a", "2 ann t1.y >b", "3 ann t1.x a>c"]).edits)
+    == [[0, 2], [1]]
+  expect positions_in(history_of(["1 ann t1.x >a", "2 ann t2.x >b", "3 ann t1.x a>c"]).edits)
+    == [[0], [1], [2]]
+}
+
+test "a field that's put straight back is left out, unless it's sensitive" {
+  rows: List<Text> = [
+    "1 ann t1.x a>b",
+    "2 ann t1.x b>a",
+    "3 ann t1.role user>admin",
+    "4 ann t1.role admin>user",
+  ]
+  history = history_of(rows, Options { sensitive_fields: ["role"] })
+  expect positions_in(history.edits) == [[0, 1], [2, 3]]
+  expect history.edits.map(entry => fields_of(entry)) == [[], ["t1.role user>user!"]]
+}
+
+test "clearing a field differs from making it empty" {
+  change = Change {
+    author: "ann",
+    time: Moment.epoch(),
+    record: "t1",
+    field: "x",
+    old_value: "",
+    new_value: none,
+  }
+
+  expect condense([change]).edits[0].fields.size == 1
+}
+
+test "a caller's ids come back in order of time" {
+  var changes = changes_from(["2 ann t1.x b>c", "1 ann t1.x a>b"])
+  changes[0].id = "later"
+  changes[1].id = "earlier"
+  history = condense(changes)
+  expect history.changes_of(history.edits[0]).map(change => change.id) == ["earlier", "later"]
+}

@@ -1,0 +1,25 @@
+// Finds the edits, which are the finest level of the history.
+import ./grouping { Grouping }
+import ./timeline { Timeline }
+
+// An edit is a burst of one author's changes to one cell. It ends when they pause, or go on to the
+// same field of another record. Without that, a bulk action and its quick correction would turn
+// into one edit for each record, and neither would be seen.
+pub fn group_edits(timeline: Timeline, gap: Duration) -> Grouping {
+  claim result.is_faithful_to(timeline)
+
+  Grouping.singles(timeline).merge(timeline, arrivals(timeline), gap)
+}
+
+// For each change, returns the position at which its author last came to that record's field from
+// the same field of another record.
+fn arrivals(timeline: Timeline) -> List<Size> {
+  var latest_arrival = Map<(Text, Text), Size>(), found = List<Size>()
+  for position, change in timeline.changes {
+    edit arrival = latest_arrival.get_or_insert((change.author, change.field), position)
+    if timeline.cells[arrival] != timeline.cells[position] { arrival = position }
+    found.push(arrival)
+  }
+
+  found
+}

@@ -1,0 +1,129 @@
+// Describes a group of changes as an entry that's ready to be worded.
+import ./grouping { Grouping }
+import ./rules {
+  credits_authors, has_each_change_once, never_combines_across_others, shows_as_sensitive,
+  shows_sensitive,
+}
+import ./timeline { Timeline }
+
+pub type Kind =
+  // A burst of changes to one field of one record, such as typing a title.
+  | field_edit
+
+// Changes are given by their positions in `History.changes`, oldest first.
+pub data Entry {
+  kind: Kind,
+  author: Text,
+  // The times of its first and last changes.
+  start: Moment,
+  end: Moment,
+  // Every record that it touched, in the order that it first did.
+  records: List<Text>,
+  // What it did to each field. One that ended as it began is left out, unless it's sensitive. So
+  // an entry with no fields did nothing that needs showing.
+  fields: List<FieldChange>,
+  // All of its changes, including those that `fields` leaves out.
+  changes: List<Size>,
+}
+
+// What one entry did to one field of one record. The two values are only equal if it's sensitive.
+pub data FieldChange {
+  record: Text,
+  field: Text,
+  old_value: Text?,
+  new_value: Text?,
+  is_sensitive: Bool,
+  changes: List<Size>,
+}
+
+// Describes each group, as an entry of the kind that's given for it.
+pub fn describe_all(
+  timeline: Timeline,
+  grouping: Grouping,
+  kinds: [Kind],
+  sensitive_fields: [Text],
+) -> List<Entry> {
+  proved require grouping.is_faithful_to(timeline)
+  claim has_each_change_once(result, timeline.changes)
+  claim credits_authors(result, timeline.changes)
+  claim never_combines_across_others(result, timeline.changes)
+  claim shows_sensitive(result, timeline.changes, sensitive_fields)
+
+  sensitive = Set.of(sensitive_fields)
+  var level = List<Entry>()
+  for group, positions in grouping.groups {
+    invariant level.size == group
+    invariant every done, entry in level { entry.changes == grouping.groups[done] }
+    invariant credits_authors(level, timeline.changes)
+    invariant shows_sensitive(level, timeline.changes, sensitive_fields)
+
+    level.push(describe(timeline, positions, kinds[group], sensitive))
+  }
+
+  level
+}
+
+fn describe(
+  timeline: Timeline,
+  positions: [Size],
+  kind: Kind,
+  sensitive_fields: Set<Text>,
+) -> Entry {
+  proved require every position in positions { position < timeline.changes.size }
+  claim result.changes == positions and result.author == timeline.first_of(positions).author
+  claim every position in positions {
+    if sensitive_fields.has(timeline.changes[position].field) {
+      shows_as_sensitive(result.fields, position, timeline.changes[position])
+    }
+  }
+
+  touched = touched_fields(timeline, positions, sensitive_fields)
+  Entry {
+    kind,
+    author: timeline.first_of(positions).author,
+    start: timeline.first_of(positions).time,
+    end: timeline.last_of(positions).time,
+    records: Set.of(touched.map(field => field.record)).keys(),
+    fields: touched.filter(field => field.is_sensitive or field.old_value != field.new_value),
+    changes: positions,
+  }
+}
+
+// Sums up what these changes did to each cell, even if that was nothing in the end.
+fn touched_fields(
+  timeline: Timeline,
+  positions: [Size],
+  sensitive_fields: Set<Text>,
+) -> List<FieldChange> {
+  proved require every position in positions { position < timeline.changes.size }
+  claim every position in positions {
+    if sensitive_fields.has(timeline.changes[position].field) {
+      shows_as_sensitive(result, position, timeline.changes[position])
+    }
+  }
+
+  by_cell = positions.group_by(position => timeline.cells[position]).values()
+  prove every position in positions {
+    any in_cell in by_cell { in_cell.has(position) }
+  }
+
+  prove every in_cell in by_cell {
+    in_cell.size > 0 and every position in in_cell { position < timeline.changes.size }
+  }
+
+  prove every in_cell in by_cell {
+    every position in in_cell { timeline.cells[position] == timeline.cells[in_cell[0]] }
+  }
+
+  by_cell.map(in_cell => {
+    first = timeline.first_of(in_cell)
+    FieldChange {
+      record: first.record,
+      field: first.field,
+      old_value: first.old_value,
+      new_value: timeline.last_of(in_cell).new_value,
+      is_sensitive: sensitive_fields.has(first.field),
+      changes: in_cell,
+    }
+  })
+}

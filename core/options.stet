@@ -1,0 +1,9 @@
+pub type Gap = Duration where it >= 0s
+
+// Each gap is the longest pause that still counts as carrying on.
+pub data Options {
+  // The names of the fields that always appear, in whichever record.
+  sensitive_fields: List<Text> = [],
+  // Between the changes of one edit.
+  edit_gap: Gap = 2m,
+}

@@ -1,0 +1,72 @@
+// The rules that hold at every level, in terms of just what a caller can see. These are only for
+// claims, and share nothing with the code that makes the entries.
+import ./entries { Entry, FieldChange }
+import ./timeline { Change }
+
+// Every change is in an entry, none is in two, and no entry lists one twice.
+pub spec fn has_each_change_once(level: [Entry], changes: [Change]) -> Bool {
+  (every position in 0..changes.size {
+    any entry in level {
+      any listed in entry.changes { listed == position }
+    }
+  })
+    and (every b in 0..level.size {
+      every a in 0..b {
+        every position in level[a].changes { not level[b].changes.has(position) }
+      }
+    })
+    and every entry in level {
+      every b in 0..entry.changes.size {
+        every a in 0..b { entry.changes[a] < entry.changes[b] }
+      }
+    }
+}
+
+// An entry has only real changes, and its author made them all.
+pub spec fn credits_authors(level: [Entry], changes: [Change]) -> Bool {
+  every entry in level {
+    every position in entry.changes {
+      position < changes.size and changes[position].author == entry.author
+    }
+  }
+}
+
+// If an entry has two changes to a field of a record, nobody else changed it in between.
+pub spec fn never_combines_across_others(level: [Entry], changes: [Change]) -> Bool {
+  every entry in level {
+    every first in entry.changes {
+      every last in entry.changes {
+        every between in first..last {
+          if last < changes.size
+              and is_same_field(changes[first], changes[last])
+              and is_same_field(changes[first], changes[between]) {
+            changes[between].author == entry.author
+          }
+        }
+      }
+    }
+  }
+}
+
+spec fn is_same_field(a: Change, b: Change) -> Bool { a.record == b.record and a.field == b.field }
+
+// Each change to a sensitive field appears in its entry's fields, whatever the values were.
+pub spec fn shows_sensitive(level: [Entry], changes: [Change], sensitive_fields: [Text]) -> Bool {
+  every entry in level {
+    every position in entry.changes {
+      if position < changes.size and sensitive_fields.has(changes[position].field) {
+        shows_as_sensitive(entry.fields, position, changes[position])
+      }
+    }
+  }
+}
+
+// Whether this change is listed under its field, and that field is flagged as sensitive.
+pub spec fn shows_as_sensitive(fields: [FieldChange], position: Int, change: Change) -> Bool {
+  any shown in fields {
+    shown.is_sensitive
+      and shown.record == change.record
+      and shown.field == change.field
+      and any listed in shown.changes { listed == position }
+  }
+}
