@@ -2,11 +2,12 @@
 
 pub module
 
+import ./core/actions { action_kinds }
 import ./core/edits { group_edits }
-import ./core/entries { describe_all }
+import ./core/entries { describe_all, entries_nest }
 import ./core/options
 import ./core/rules {
-  credits_authors, has_each_change_once, never_combines_across_others, shows_sensitive,
+  credits_authors, expands_to, has_each_change_once, never_combines_across_others, shows_sensitive,
 }
 import ./core/timeline { Timeline, is_in_time_order }
 
@@ -23,9 +24,11 @@ pub type History {
   pub readonly changes: List<Change>,
   // Bursts of changes to one field.
   pub readonly edits: List<Entry>,
+  // Sessions, made of edits.
+  pub readonly actions: List<Entry>,
 }
 
-spec fn History.levels(self) -> [List<Entry>] { [@edits] }
+spec fn History.levels(self) -> [List<Entry>] { [@edits, @actions] }
 
 // The changes may be in any order, but those that have the same time are taken to have happened in
 // the order given.
@@ -38,17 +41,31 @@ pub fn condense(take changes: List<Change>, options: Options = Options {}) -> Hi
     shows_sensitive(level, result.changes, options.sensitive_fields)
   }
 
-  timeline = Timeline(changes)
-  edits = group_edits(timeline, options.edit_gap)
+  claim expands_to(result.actions, result.edits)
 
-  History {
-    edits: describe_all(
-      timeline,
-      edits,
-      List.filled(edits.groups.size, Kind.field_edit),
-      options.sensitive_fields,
-    ),
+  timeline = Timeline(changes)
+  edits = group_edits(timeline, min(options.edit_gap, options.session_gap))
+  edit_kinds = List.filled(edits.groups.size, Kind.field_edit)
+
+  wanted = action_kinds(timeline, edits)
+  actions = edits.merge(timeline, wanted, options.session_gap)
+  kinds = actions.parts.map(parts => wanted[parts[0]])
+
+  history = History {
+    edits: describe_all(timeline, edits, edit_kinds, options.sensitive_fields),
+    actions: describe_all(timeline, actions, kinds, options.sensitive_fields),
     changes: timeline.changes,
+  }
+
+  proof entries_nest(history.actions, actions, history.edits, edits)
+  history
+}
+
+// Returns the entries one level down that make up one of this history's entries. An edit has none.
+pub fn History.parts_of(self, entry: Entry) -> List<Entry> {
+  match entry.kind {
+    :field_edit => []
+    :session(_) => entry.parts.map(part => @edits[part])
   }
 }
 

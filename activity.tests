@@ -14,7 +14,10 @@ fn fields_of(entry: Entry) -> List<Text> {
   })
 }
 
-test "no changes make an empty history" { expect history_of([]).edits.is_empty() }
+test "no changes make an empty history" {
+  history = history_of([])
+  expect history.edits.is_empty() and history.actions.is_empty()
+}
 
 test "four hundred keystrokes are one edit, which expands back to them" {
   typed =
@@ -71,4 +74,47 @@ test "a caller's ids come back in order of time" {
   changes[1].id = "earlier"
   history = condense(changes)
   expect history.changes_of(history.edits[0]).map(change => change.id) == ["earlier", "later"]
+}
+
+test "a session is one author's work on one record, and expands to its edits" {
+  history = history_of([
+    "0 ann t1.title >a",
+    "10 bob t1.owner >bob",
+    "20 ann t2.body >b",
+    "600 ann t1.body >c",
+    "1200 ann t1.title a>d",
+  ])
+  expect history.actions.map(entry => entry.kind)
+    == [Kind.session("t1"), :session("t1"), :session("t2")]
+  expect positions_in(history.actions) == [[0, 3, 4], [1], [2]]
+  expect fields_of(history.actions[0]) == ["t1.title >d", "t1.body >c"]
+
+  parts = history.parts_of(history.actions[0])
+  expect positions_in(parts) == [[0], [3], [4]] and history.parts_of(parts[0]).is_empty()
+}
+
+test "a session ends at a pause, even one that an edit would allow" {
+  rows: List<Text> = ["0 ann t1.x >a", "60 ann t1.x a>b", "1860 ann t1.y >c", "3661 ann t1.y c>d"]
+  expect positions_in(history_of(rows).actions) == [[0, 1, 2], [3]]
+  expect history_of(rows, Options { session_gap: 30s }).actions.size == 4
+}
+
+test "another author's edit splits a session only if the first author goes back to that field" {
+  before: List<Text> = ["0 ann t1.title >a", "10 bob t1.title a>b", "20 ann t1.body >c"]
+  expect positions_in(history_of(before).actions) == [[0, 2], [1]]
+  expect positions_in(history_of(before + ["30 ann t1.title b>d"]).actions) == [[0, 2], [1], [3]]
+}
+
+test "a sensitive field that's put back later in the session still appears" {
+  history = history_of(
+    [
+      "0 ann u1.role user>admin",
+      "1 ann u1.name a>b",
+      "900 ann u1.role admin>user",
+      "901 ann u1.name b>a",
+    ],
+    Options { sensitive_fields: ["role"] },
+  )
+  expect history.actions.map(entry => fields_of(entry)) == [["u1.role user>user!"]]
+  expect history.actions[0].fields[0].changes == [0, 2]
 }

@@ -1,14 +1,16 @@
 // Describes a group of changes as an entry that's ready to be worded.
 import ./grouping { Grouping }
 import ./rules {
-  credits_authors, has_each_change_once, never_combines_across_others, shows_as_sensitive,
-  shows_sensitive,
+  credits_authors, expands_to, has_each_change_once, never_combines_across_others,
+  shows_as_sensitive, shows_sensitive,
 }
 import ./timeline { Timeline }
 
 pub type Kind =
   // A burst of changes to one field of one record, such as typing a title.
   | field_edit
+  // One sitting's work on this record.
+  | session(Text)
 
 // Changes are given by their positions in `History.changes`, oldest first.
 pub data Entry {
@@ -24,6 +26,8 @@ pub data Entry {
   fields: List<FieldChange>,
   // All of its changes, including those that `fields` leaves out.
   changes: List<Size>,
+  // The entries that it was merged from, as indexes into the next level down. An edit has none.
+  parts: List<Size>,
 }
 
 // What one entry did to one field of one record. The two values are only equal if it's sensitive.
@@ -36,6 +40,22 @@ pub data FieldChange {
   changes: List<Size>,
 }
 
+pub spec fn describes(level: [Entry], grouping: Grouping) -> Bool {
+  level.size == grouping.groups.size and every group, entry in level {
+    entry.changes == grouping.groups[group] and entry.parts == grouping.parts[group]
+  }
+}
+
+// Entries nest as the groups that they describe do.
+pub proof fn entries_nest(level: [Entry], grouping: Grouping, below: [Entry], finer: Grouping) {
+  require describes(level, grouping), describes(below, finer), grouping.is_merged_from(finer)
+  claim expands_to(level, below)
+
+  prove every position, part in finer.group_of {
+    below[part].changes.has(position) and level[grouping.group_of[position]].parts.has(part)
+  }
+}
+
 // Describes each group, as an entry of the kind that's given for it.
 pub fn describe_all(
   timeline: Timeline,
@@ -44,6 +64,7 @@ pub fn describe_all(
   sensitive_fields: [Text],
 ) -> List<Entry> {
   proved require grouping.is_faithful_to(timeline)
+  claim describes(result, grouping)
   claim has_each_change_once(result, timeline.changes)
   claim credits_authors(result, timeline.changes)
   claim never_combines_across_others(result, timeline.changes)
@@ -53,11 +74,14 @@ pub fn describe_all(
   var level = List<Entry>()
   for group, positions in grouping.groups {
     invariant level.size == group
-    invariant every done, entry in level { entry.changes == grouping.groups[done] }
+    invariant every done, entry in level {
+      entry.changes == grouping.groups[done] and entry.parts == grouping.parts[done]
+    }
+
     invariant credits_authors(level, timeline.changes)
     invariant shows_sensitive(level, timeline.changes, sensitive_fields)
 
-    level.push(describe(timeline, positions, kinds[group], sensitive))
+    level.push(describe(timeline, positions, grouping.parts[group], kinds[group], sensitive))
   }
 
   level
@@ -66,11 +90,13 @@ pub fn describe_all(
 fn describe(
   timeline: Timeline,
   positions: [Size],
+  parts: [Size],
   kind: Kind,
   sensitive_fields: Set<Text>,
 ) -> Entry {
   proved require every position in positions { position < timeline.changes.size }
-  claim result.changes == positions and result.author == timeline.first_of(positions).author
+  claim result.changes == positions and result.parts == parts
+  claim result.author == timeline.first_of(positions).author
   claim every position in positions {
     if sensitive_fields.has(timeline.changes[position].field) {
       shows_as_sensitive(result.fields, position, timeline.changes[position])
@@ -86,6 +112,7 @@ fn describe(
     records: Set.of(touched.map(field => field.record)).keys(),
     fields: touched.filter(field => field.is_sensitive or field.old_value != field.new_value),
     changes: positions,
+    parts,
   }
 }
 

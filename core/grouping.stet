@@ -39,6 +39,23 @@ pub spec fn Grouping.is_faithful_to(self, timeline: Timeline) -> Bool {
   }
 }
 
+// Each group has all the changes of its parts, and no others.
+pub spec fn Grouping.is_merged_from(self, finer: Grouping) -> Bool {
+  @group_of.size == finer.group_of.size
+    and (every position, group in @group_of { @parts[group].has(finer.group_of[position]) })
+    and (every group, parts in @parts {
+      every part in parts {
+        part < finer.groups.size
+          and every position in finer.groups[part] { @group_of[position] == group }
+      }
+    })
+    and every parts in @parts {
+      every b in 0..parts.size {
+        every a in 0..b { parts[a] < parts[b] }
+      }
+    }
+}
+
 // Puts each change in a group of its own.
 pub fn Grouping.singles(timeline: Timeline) -> Grouping {
   claim result.is_faithful_to(timeline)
@@ -61,7 +78,7 @@ pub fn Grouping.merge<Topic: Key + Copy + Owned>(
 ) -> Grouping {
   require topics.size == @groups.size
   proved require @is_faithful_to(timeline)
-  claim result.is_faithful_to(timeline)
+  claim result.is_faithful_to(timeline) and result.is_merged_from(self)
 
   var drafts = List<Draft>(), labels = List<Size>()
   var latest_on_topic = Map<(Text, Topic), Size>()

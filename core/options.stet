@@ -6,4 +6,6 @@ pub data Options {
   sensitive_fields: List<Text> = [],
   // Between the changes of one edit.
   edit_gap: Gap = 2m,
+  // Between the edits of one action. It's also an upper limit on `edit_gap`.
+  session_gap: Gap = 30m,
 }

@@ -70,3 +70,19 @@ pub spec fn shows_as_sensitive(fields: [FieldChange], position: Int, change: Cha
       and any listed in shown.changes { listed == position }
   }
 }
+
+// An entry's parts are different entries of the level below, which between them have just its
+// changes.
+pub spec fn expands_to(level: [Entry], below: [Entry]) -> Bool {
+  every entry in level {
+    (every b in 0..entry.parts.size {
+      every a in 0..b { entry.parts[a] < entry.parts[b] }
+    })
+      and (every part in entry.parts {
+        part < below.size and every position in below[part].changes { entry.changes.has(position) }
+      })
+      and every position in entry.changes {
+        any part in entry.parts { part < below.size and below[part].changes.has(position) }
+      }
+  }
+}
