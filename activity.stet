@@ -6,6 +6,7 @@ import ./core/actions { action_kinds }
 import ./core/edits { group_edits }
 import ./core/entries { describe_all, entries_nest }
 import ./core/options
+import ./core/reversals { find_undone }
 import ./core/rules {
   credits_authors, expands_to, has_each_change_once, never_combines_across_others, shows_sensitive,
 }
@@ -24,7 +25,7 @@ pub type History {
   pub readonly changes: List<Change>,
   // Bursts of changes to one field.
   pub readonly edits: List<Entry>,
-  // Sessions, made of edits.
+  // Sessions and reversals, made of edits.
   pub readonly actions: List<Entry>,
 }
 
@@ -47,13 +48,14 @@ pub fn condense(take changes: List<Change>, options: Options = Options {}) -> Hi
   edits = group_edits(timeline, min(options.edit_gap, options.session_gap))
   edit_kinds = List.filled(edits.groups.size, Kind.field_edit)
 
-  wanted = action_kinds(timeline, edits)
+  undone = find_undone(timeline, edits)
+  wanted = action_kinds(timeline, edits, undone)
   actions = edits.merge(timeline, wanted, options.session_gap)
   kinds = actions.parts.map(parts => wanted[parts[0]])
 
   history = History {
-    edits: describe_all(timeline, edits, edit_kinds, options.sensitive_fields),
-    actions: describe_all(timeline, actions, kinds, options.sensitive_fields),
+    edits: describe_all(timeline, edits, edit_kinds, undone, options.sensitive_fields),
+    actions: describe_all(timeline, actions, kinds, undone, options.sensitive_fields),
     changes: timeline.changes,
   }
 
@@ -65,7 +67,7 @@ pub fn condense(take changes: List<Change>, options: Options = Options {}) -> Hi
 pub fn History.parts_of(self, entry: Entry) -> List<Entry> {
   match entry.kind {
     :field_edit => []
-    :session(_) => entry.parts.map(part => @edits[part])
+    :session(_) | :reversal(_) => entry.parts.map(part => @edits[part])
   }
 }
 

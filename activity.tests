@@ -118,3 +118,20 @@ test "a sensitive field that's put back later in the session still appears" {
   expect history.actions.map(entry => fields_of(entry)) == [["u1.role user>user!"]]
   expect history.actions[0].fields[0].changes == [0, 2]
 }
+
+test "reverting one person's work in several records is one entry, apart from other work" {
+  history = history_of([
+    "0 ann t2.title a>b",
+    "1 ann t1.title c>d",
+    "2 cat t3.title e>f",
+    "100 bob t1.title d>c",
+    "200 bob t1.body >g",
+    "300 bob t2.title b>a",
+    "400 bob t3.title f>e",
+  ])
+  by_bob = history.actions.filter(entry => entry.author == "bob")
+  expect by_bob.map(entry => entry.kind) == [Kind.reversal("ann"), :session("t1"), :reversal("cat")]
+  expect by_bob.map(entry => entry.reverted) == [[0, 1], [], [2]]
+  expect fields_of(by_bob[0]) == ["t1.title d>c", "t2.title b>a"]
+  expect history.parts_of(by_bob[0]).map(entry => entry.reverted) == [[1], [0]]
+}

@@ -11,6 +11,8 @@ pub type Kind =
   | field_edit
   // One sitting's work on this record.
   | session(Text)
+  // Undoing this other author's work, in one record or many.
+  | reversal(Text)
 
 // Changes are given by their positions in `History.changes`, oldest first.
 pub data Entry {
@@ -26,6 +28,8 @@ pub data Entry {
   fields: List<FieldChange>,
   // All of its changes, including those that `fields` leaves out.
   changes: List<Size>,
+  // The changes of other authors' that it undid.
+  reverted: List<Size>,
   // The entries that it was merged from, as indexes into the next level down. An edit has none.
   parts: List<Size>,
 }
@@ -61,6 +65,7 @@ pub fn describe_all(
   timeline: Timeline,
   grouping: Grouping,
   kinds: [Kind],
+  undone: [List<Size>],
   sensitive_fields: [Text],
 ) -> List<Entry> {
   proved require grouping.is_faithful_to(timeline)
@@ -81,7 +86,9 @@ pub fn describe_all(
     invariant credits_authors(level, timeline.changes)
     invariant shows_sensitive(level, timeline.changes, sensitive_fields)
 
-    level.push(describe(timeline, positions, grouping.parts[group], kinds[group], sensitive))
+    level.push(
+      describe(timeline, positions, grouping.parts[group], kinds[group], undone, sensitive)
+    )
   }
 
   level
@@ -92,6 +99,7 @@ fn describe(
   positions: [Size],
   parts: [Size],
   kind: Kind,
+  undone: [List<Size>],
   sensitive_fields: Set<Text>,
 ) -> Entry {
   proved require every position in positions { position < timeline.changes.size }
@@ -112,6 +120,7 @@ fn describe(
     records: Set.of(touched.map(field => field.record)).keys(),
     fields: touched.filter(field => field.is_sensitive or field.old_value != field.new_value),
     changes: positions,
+    reverted: positions.flat_map(position => undone[position]).sorted(),
     parts,
   }
 }

@@ -1,0 +1,55 @@
+import ./edits { group_edits }
+import ./samples { changes_from }
+
+// Returns the position of each change that undid others, with theirs.
+fn reversals(rows: [Text]) -> List<(Int, List<Size>)> {
+  timeline = Timeline(changes_from(rows))
+  undone = find_undone(timeline, group_edits(timeline, 2m))
+  List
+    .filled_by(undone.size, position => (Int(position), undone[position]))
+    .filter(pair => pair.1.size > 0)
+}
+
+test "putting back another person's change is a reversal, however late" {
+  expect reversals(["0 ann t1.x a>b", "99999999 bob t1.x b>a"]) == [(1, [0])]
+}
+
+test "deleting what another person created is a reversal" {
+  expect reversals(["0 ann t1.x >a", "1 bob t1.x a>"]) == [(1, [0])]
+}
+
+test "undoing your own change, or making a new one, isn't" {
+  expect reversals(["0 ann t1.x a>b", "999 ann t1.x b>a"]).is_empty()
+  expect reversals(["0 ann t1.x a>b", "1 bob t1.x b>c"]).is_empty()
+  expect reversals(["0 ann t1.x a>b", "1 bob t2.x b>a"]).is_empty()
+}
+
+test "one reversal can undo several edits, or just the last change of one" {
+  expect reversals(["0 ann t1.x a>b", "9000 ann t1.x b>c", "9001 bob t1.x c>a"]) == [(2, [0, 1])]
+  expect reversals(["0 ann t1.x a>b", "1 ann t1.x b>c", "2 bob t1.x c>b"]) == [(2, [1])]
+}
+
+test "work can be undone a step at a time" {
+  expect reversals(["0 ann t1.x a>b", "1 ann t1.x b>c", "2 bob t1.x c>b", "999 bob t1.x b>a"])
+    == [(2, [1]), (3, [0])]
+}
+
+test "an edit is judged by where it ends up" {
+  expect reversals(["0 ann t1.x a>abc", "1 bob t1.x abc>ab", "2 bob t1.x ab>a"]) == [(2, [0])]
+  expect reversals(["0 ann t1.x a>ab", "1 bob t1.x ab>a", "2 bob t1.x a>ac"]).is_empty()
+}
+
+test "each blow of an edit war reverts the one before" {
+  expect reversals(["0 ann t1.x a>b", "1 bob t1.x b>a", "2 ann t1.x a>b"]) == [(1, [0]), (2, [1])]
+}
+
+test "work that was already replaced can't be reverted" {
+  expect reversals(["0 ann t1.x a>b", "1 cat t1.x b>c", "2 bob t1.x c>a"]).is_empty()
+  expect reversals(["0 ann t1.x a>b", "1 bob t1.x b>c", "999 bob t1.x c>a"]).is_empty()
+  expect reversals(["0 ann t1.x a>b", "1 bob t1.x z>a"]).is_empty()
+}
+
+test "an edit that changes nothing doesn't hide a reversal, and isn't one" {
+  expect reversals(["0 ann t1.x a>b", "1 cat t1.x b>b", "2 bob t1.x b>a"]) == [(2, [0])]
+  expect reversals(["0 ann t1.x a>b", "1 ann t1.x b>a", "2 bob t1.x a>a"]).is_empty()
+}
