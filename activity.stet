@@ -15,6 +15,7 @@ import ./core/timeline { Timeline, is_in_time_order }
 pub type Change = timeline.Change
 pub type Options = options.Options
 pub type Gap = options.Gap
+pub type RecordCount = options.RecordCount
 pub type Entry = entries.Entry
 pub type Kind = entries.Kind
 pub type FieldChange = entries.FieldChange
@@ -25,7 +26,7 @@ pub type History {
   pub readonly changes: List<Change>,
   // Bursts of changes to one field.
   pub readonly edits: List<Entry>,
-  // Sessions and reversals, made of edits.
+  // Sessions, bulk actions and reversals, made of edits.
   pub readonly actions: List<Entry>,
 }
 
@@ -49,7 +50,7 @@ pub fn condense(take changes: List<Change>, options: Options = Options {}) -> Hi
   edit_kinds = List.filled(edits.groups.size, Kind.field_edit)
 
   undone = find_undone(timeline, edits)
-  wanted = action_kinds(timeline, edits, undone)
+  wanted = action_kinds(timeline, edits, undone, options)
   actions = edits.merge(timeline, wanted, options.session_gap)
   kinds = actions.parts.map(parts => wanted[parts[0]])
 
@@ -67,7 +68,7 @@ pub fn condense(take changes: List<Change>, options: Options = Options {}) -> Hi
 pub fn History.parts_of(self, entry: Entry) -> List<Entry> {
   match entry.kind {
     :field_edit => []
-    :session(_) | :reversal(_) => entry.parts.map(part => @edits[part])
+    :session(_) | :bulk(_, _) | :reversal(_) => entry.parts.map(part => @edits[part])
   }
 }
 

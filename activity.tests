@@ -135,3 +135,91 @@ test "reverting one person's work in several records is one entry, apart from ot
   expect fields_of(by_bob[0]) == ["t1.title d>c", "t2.title b>a"]
   expect history.parts_of(by_bob[0]).map(entry => entry.reverted) == [[1], [0]]
 }
+
+// Makes the same change to the status of records t0, t1 and so on, a second apart.
+fn sweep(start: Int, author: Str, count: Size, values: Str) -> List<Text> {
+  List.filled_by(count, n => "{start + n} {author} t{n}.status {values}")
+}
+
+fn kinds_in(level: [Entry]) -> List<Kind> { level.map(entry => entry.kind) }
+
+test "one change across many records is a bulk action, whatever their old values" {
+  history = history_of(
+    sweep(0, "ann", 50, "open>closed")
+      + ["50 ann u1.status >closed", "51 ann u2.status closed>closed"]
+  )
+  [entry] = history.actions else panic("expected one action")
+  expect entry.kind == :bulk("status", "closed")
+  expect entry.records.size == 52 and entry.fields.size == 51 and history.parts_of(entry).size == 52
+}
+
+test "a bulk action takes enough different records, with no long pause" {
+  three = sweep(0, "ann", 3, "open>closed")
+  expect history_of(three).actions.size == 1
+  expect history_of(three, Options { bulk_min_records: 4 }).actions.size == 3
+  expect history_of(three, Options { bulk_gap: 1s }).actions.size == 1
+  expect history_of(three, Options { bulk_gap: 999ms }).actions.size == 3
+
+  two_records = history_of(sweep(0, "ann", 2, "open>closed") + ["2 ann t0.status closed>closed"])
+  expect kinds_in(two_records.actions) == [Kind.session("t0"), :session("t1")]
+}
+
+test "typing the same first letter in several records isn't a bulk action" {
+  history = history_of([
+    "0 ann t1.title >B",
+    "1 ann t1.title B>Be",
+    "2 ann t2.title >B",
+    "3 ann t2.title B>By",
+    "4 ann t3.title >B",
+    "5 ann t3.title B>Bo",
+  ])
+  expect kinds_in(history.actions) == [Kind.session("t1"), :session("t2"), :session("t3")]
+}
+
+test "bulk actions that are interleaved are told apart" {
+  rows = List.filled_by(8, n => "{n} bot t{n}.priority >{if n % 2 == 0 { "high" } else { "low" }}")
+  expect kinds_in(history_of(rows).actions)
+    == [Kind.bulk("priority", "high"), :bulk("priority", "low")]
+}
+
+test "the pages of a bulk action are one entry" {
+  pages = List.filled_by(9, n => "{n / 3 * 300} ann t{n}.status open>closed")
+  expect positions_in(history_of(pages).actions) == [[0, 1, 2, 3, 4, 5, 6, 7, 8]]
+}
+
+test "a bulk action and its quick correction are both shown" {
+  history = history_of(sweep(0, "ann", 5, "open>closed") + sweep(5, "ann", 5, "closed>open"))
+  expect kinds_in(history.actions) == [Kind.bulk("status", "closed"), :bulk("status", "open")]
+}
+
+test "a session isn't combined across its own author's bulk change to the field" {
+  history =
+    history_of(["0 ann t1.status a>b"] + sweep(1, "ann", 3, "b>c") + ["9 ann t1.status c>a"])
+  expect positions_in(history.actions) == [[0], [1, 2, 3], [4]]
+}
+
+test "undoing another person's bulk action is one reversal, even to different values" {
+  history = history_of(
+    sweep(0, "ann", 4, "open>closed")
+      + ["4 ann u1.status new>closed"]
+      + sweep(60, "bob", 4, "closed>open")
+      + ["64 bob u1.status closed>new"]
+  )
+  expect kinds_in(history.actions) == [Kind.bulk("status", "closed"), :reversal("ann")]
+  expect history.actions[1].reverted == history.actions[0].changes
+}
+
+test "a bulk action that undoes some work along the way stays whole, and says what it undid" {
+  history = history_of(["0 ann t0.status closed>open"] + sweep(60, "bob", 4, "open>closed"))
+  expect kinds_in(history.actions) == [Kind.session("t0"), :bulk("status", "closed")]
+  expect history.actions[1].reverted == [0]
+}
+
+test "a bulk action is split by an edit to a record that it has yet to reach" {
+  rows = sweep(0, "ann", 6, "open>closed")
+  expect history_of(rows + ["2 bob t0.status closed>held"]).actions.size == 2
+
+  history = history_of(rows + ["2 bob t4.status held>open"])
+  expect positions_in(history.actions) == [[0, 1, 2, 4], [3], [5, 6]]
+  expect history.actions[2].kind == :bulk("status", "closed")
+}

@@ -11,6 +11,8 @@ pub type Kind =
   | field_edit
   // One sitting's work on this record.
   | session(Text)
+  // Setting this field to this value across many records.
+  | bulk(Text, Text?)
   // Undoing this other author's work, in one record or many.
   | reversal(Text)
 

@@ -1,4 +1,5 @@
 pub type Gap = Duration where it >= 0s
+pub type RecordCount = Int where it >= 2
 
 // Each gap is the longest pause that still counts as carrying on.
 pub data Options {
@@ -6,6 +7,10 @@ pub data Options {
   sensitive_fields: List<Text> = [],
   // Between the changes of one edit.
   edit_gap: Gap = 2m,
-  // Between the edits of one action. It's also an upper limit on `edit_gap`.
+  // Between the edits of one action. It's also an upper limit on `edit_gap` and `bulk_gap`.
   session_gap: Gap = 30m,
+  // Between one record and the next, for a change to be seen as a bulk action.
+  bulk_gap: Gap = 10s,
+  // The fewest records that make a bulk action.
+  bulk_min_records: RecordCount = 3,
 }

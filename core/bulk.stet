@@ -1,0 +1,37 @@
+// Finds the edits that make one change across many records.
+import ./grouping { Grouping }
+import ./timeline { Timeline }
+
+// One author's edits that give a field the same value, without a pause.
+type Run { edits: List<Size>, end: Moment }
+
+// Returns the edits of each run that reaches at least `min_records` different records. Runs may
+// overlap in time, as when one job sets a priority to high on some records and low on others.
+pub fn find_bulk_runs(
+  timeline: Timeline,
+  edits: Grouping,
+  gap: Duration,
+  min_records: Int,
+) -> List<List<Size>> {
+  var runs = List<Run>()
+  var latest_run = Map<(Text, Text, Text?), Size>()
+  for index, positions in edits.groups {
+    start = timeline.first_of(positions).time
+    last = timeline.last_of(positions)
+    edit run = latest_run.get_or_insert((last.author, last.field, last.new_value), runs.size)
+    if run < runs.size and start - runs[run].end <= gap {
+      runs[run].edits.push(index)
+      runs[run].end = max(runs[run].end, last.time)
+    } else {
+      run = runs.size
+      runs.push(Run { edits: [index], end: last.time })
+    }
+  }
+
+  runs.map(run => run.edits).filter(run => record_count(timeline, edits, run) >= min_records)
+}
+
+// A run's edits are all to one field, so each of its cells is in a different record.
+fn record_count(timeline: Timeline, edits: Grouping, run: [Size]) -> Size {
+  Set.of(run.map(index => timeline.cells[edits.groups[index][0]])).size
+}
