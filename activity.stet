@@ -28,9 +28,11 @@ pub type History {
   pub readonly edits: List<Entry>,
   // Sessions, bulk actions and reversals, made of edits.
   pub readonly actions: List<Entry>,
+  // Stretches of each author's work, made of actions.
+  pub readonly overview: List<Entry>,
 }
 
-spec fn History.levels(self) -> [List<Entry>] { [@edits, @actions] }
+spec fn History.levels(self) -> [List<Entry>] { [@edits, @actions, @overview] }
 
 // The changes may be in any order, but those that have the same time are taken to have happened in
 // the order given.
@@ -43,23 +45,25 @@ pub fn condense(take changes: List<Change>, options: Options = Options {}) -> Hi
     shows_sensitive(level, result.changes, options.sensitive_fields)
   }
 
-  claim expands_to(result.actions, result.edits)
+  claim expands_to(result.overview, result.actions) and expands_to(result.actions, result.edits)
 
   timeline = Timeline(changes)
   edits = group_edits(timeline, min(options.edit_gap, options.session_gap))
-  edit_kinds = List.filled(edits.groups.size, Kind.field_edit)
-
   undone = find_undone(timeline, edits)
-  wanted = action_kinds(timeline, edits, undone, options)
-  actions = edits.merge(timeline, wanted, options.session_gap)
-  kinds = actions.parts.map(parts => wanted[parts[0]])
+  kinds = action_kinds(timeline, edits, undone, options)
+  actions = edits.merge(timeline, kinds, options.session_gap)
+  topics = List.filled(actions.groups.size, Kind.stretch)
+  overview = actions.merge(timeline, topics, options.stretch_gap)
 
+  sensitive = options.sensitive_fields
   history = History {
-    edits: describe_all(timeline, edits, edit_kinds, undone, options.sensitive_fields),
-    actions: describe_all(timeline, actions, kinds, undone, options.sensitive_fields),
+    edits: describe_all(timeline, edits, undone, sensitive, _ => :field_edit),
+    actions: describe_all(timeline, actions, undone, sensitive, parts => kinds[parts[0]]),
+    overview: describe_all(timeline, overview, undone, sensitive, _ => :stretch),
     changes: timeline.changes,
   }
 
+  proof entries_nest(history.overview, overview, history.actions, actions)
   proof entries_nest(history.actions, actions, history.edits, edits)
   history
 }
@@ -69,6 +73,7 @@ pub fn History.parts_of(self, entry: Entry) -> List<Entry> {
   match entry.kind {
     :field_edit => []
     :session(_) | :bulk(_, _) | :reversal(_) => entry.parts.map(part => @edits[part])
+    :stretch => entry.parts.map(part => @actions[part])
   }
 }
 

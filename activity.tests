@@ -16,7 +16,7 @@ fn fields_of(entry: Entry) -> List<Text> {
 
 test "no changes make an empty history" {
   history = history_of([])
-  expect history.edits.is_empty() and history.actions.is_empty()
+  expect history.edits.is_empty() and history.actions.is_empty() and history.overview.is_empty()
 }
 
 test "four hundred keystrokes are one edit, which expands back to them" {
@@ -222,4 +222,32 @@ test "a bulk action is split by an edit to a record that it has yet to reach" {
   history = history_of(rows + ["2 bob t4.status held>open"])
   expect positions_in(history.actions) == [[0, 1, 2, 4], [3], [5, 6]]
   expect history.actions[2].kind == :bulk("status", "closed")
+}
+
+test "the overview has a stretch for each author's day, which expands to its actions" {
+  history = history_of(
+    ["0 ann u1.title >a", "60 bob u2.title >b", "7200 ann u2.title b>"]
+      + sweep(10_000, "ann", 3, "open>closed")
+      + ["86400 ann u1.title a>c"]
+  )
+  expect positions_in(history.overview) == [[0], [1], [2, 3, 4, 5], [6]]
+
+  stretch = history.overview[2]
+  expect stretch.kind == :stretch and stretch.reverted == [1]
+  expect stretch.records == ["u2", "t0", "t1", "t2"]
+  expect kinds_in(history.parts_of(stretch)) == [Kind.reversal("bob"), :bulk("status", "closed")]
+}
+
+test "a sensitive field that's put back hours later still appears in the overview" {
+  rows: List<Text> = ["0 ann u1.role user>admin", "7200 ann u1.role admin>user"]
+  expect history_of(rows).overview.map(entry => fields_of(entry)) == [[]]
+
+  history = history_of(rows, Options { sensitive_fields: ["role"] })
+  expect history.actions.size == 2
+  expect history.overview.map(entry => fields_of(entry)) == [["u1.role user>user!"]]
+}
+
+test "times that are ages apart, or before 1970, are only far apart" {
+  history = history_of(["576460752303 ann t1.x b>c", "-576460752303 ann t1.x a>b"])
+  expect history.overview.map(entry => fields_of(entry)) == [["t1.x a>b"], ["t1.x b>c"]]
 }

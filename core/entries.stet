@@ -15,6 +15,8 @@ pub type Kind =
   | bulk(Text, Text?)
   // Undoing this other author's work, in one record or many.
   | reversal(Text)
+  // All that one author did in a stretch of time, in any records.
+  | stretch
 
 // Changes are given by their positions in `History.changes`, oldest first.
 pub data Entry {
@@ -26,11 +28,11 @@ pub data Entry {
   // Every record that it touched, in the order that it first did.
   records: List<Text>,
   // What it did to each field. One that ended as it began is left out, unless it's sensitive. So
-  // an entry with no fields did nothing that needs showing.
+  // an entry with no fields changed nothing in the end.
   fields: List<FieldChange>,
   // All of its changes, including those that `fields` leaves out.
   changes: List<Size>,
-  // The changes of other authors' that it undid.
+  // Other authors' changes that it undid.
   reverted: List<Size>,
   // The entries that it was merged from, as indexes into the next level down. An edit has none.
   parts: List<Size>,
@@ -62,13 +64,13 @@ pub proof fn entries_nest(level: [Entry], grouping: Grouping, below: [Entry], fi
   }
 }
 
-// Describes each group, as an entry of the kind that's given for it.
+// Describes each group, as an entry of the kind that `kind_of` gives for its parts.
 pub fn describe_all(
   timeline: Timeline,
   grouping: Grouping,
-  kinds: [Kind],
   undone: [List<Size>],
   sensitive_fields: [Text],
+  kind_of: pure fn([Size]) -> Kind,
 ) -> List<Entry> {
   proved require grouping.is_faithful_to(timeline)
   claim describes(result, grouping)
@@ -88,9 +90,8 @@ pub fn describe_all(
     invariant credits_authors(level, timeline.changes)
     invariant shows_sensitive(level, timeline.changes, sensitive_fields)
 
-    level.push(
-      describe(timeline, positions, grouping.parts[group], kinds[group], undone, sensitive)
-    )
+    parts = grouping.parts[group]
+    level.push(describe(timeline, positions, parts, kind_of(parts), undone, sensitive))
   }
 
   level

@@ -13,4 +13,6 @@ pub data Options {
   bulk_gap: Gap = 10s,
   // The fewest records that make a bulk action.
   bulk_min_records: RecordCount = 3,
+  // Between the actions of one stretch of the overview.
+  stretch_gap: Gap = 4h,
 }

@@ -10,7 +10,7 @@ type Turns {
   previous: List<Size> = [],
 }
 
-// For each change, returns the changes of another author's that it undid, oldest first. An edit is
+// For each change, returns another author's changes that it undid, oldest first. An edit is
 // judged by where it ends up and not by what it passes through, so only its last change has any.
 pub fn find_undone(timeline: Timeline, edits: Grouping) -> List<List<Size>> {
   var undone = List.filled(timeline.changes.size, List<Size>())
