@@ -1,0 +1,92 @@
+// Checks what must never happen to a reader, without regard to how the changes were grouped.
+import activity { Change, Entry, History, condense }
+import ./logs { Settings, Step, Steps, log_from, options_from }
+
+fn levels_of(history: History) -> List<List<Entry>> {
+  [history.edits, history.actions, history.overview]
+}
+
+fn cell_of(change: Change) -> (Text, Text) { (change.record, change.field) }
+
+test "reading any level in order tells each field's true story" (
+  steps: Steps,
+  settings: Settings?,
+) {
+  logged = steps.filter(step => step is not :set_without_logging(_, _, _))
+  history = condense(log_from(logged), options_from(settings))
+
+  var final_values = Map<(Text, Text), Text?>()
+  for change in history.changes { final_values[cell_of(change)] = change.new_value }
+
+  for level in levels_of(history) {
+    var values = Map<(Text, Text), Text?>()
+    for cell, _ in final_values { values[cell] = none }
+    for entry in level {
+      for shown in entry.fields {
+        edit value = values[(shown.record, shown.field)]
+        expect shown.old_value == value
+        expect history.changes_of(entry).any(change => {
+          cell_of(change) == (shown.record, shown.field) and change.new_value == shown.new_value
+        })
+
+        value = shown.new_value
+      }
+    }
+
+    expect values == final_values
+    expect level.map(entry => entry.start).is_sorted()
+  }
+}
+
+test "an entry's changes to a field follow on from each other, even if the log has holes" (
+  steps: Steps,
+  settings: Settings?,
+) {
+  history = condense(log_from(steps), options_from(settings))
+  for level in levels_of(history) {
+    for entry in level {
+      for _, changes in history.changes_of(entry).group_by(change => cell_of(change)) {
+        expect every i in 1..changes.size { changes[i].old_value == changes[i - 1].new_value }
+      }
+    }
+  }
+}
+
+test "nobody is accused of a reversal that they didn't make" (steps: Steps, settings: Settings?) {
+  history = condense(log_from(steps), options_from(settings))
+  for entry in history.edits.filter(entry => not entry.reverted.is_empty()) {
+    undone = entry.reverted.map(position => history.changes[position])
+    [shown] = entry.fields else panic("a reversal changes its field")
+    expect undone.all(
+      change => change.author != entry.author and cell_of(change) == (shown.record, shown.field)
+    )
+    expect entry.reverted.all(position => position < entry.changes[0])
+    expect shown.old_value == undone.last()?.new_value and shown.new_value == undone[0].old_value
+  }
+
+  for entry in history.actions {
+    if entry.kind is :reversal(author) {
+      expect history.parts_of(entry).all(part => not part.reverted.is_empty())
+      expect entry.reverted.all(position => history.changes[position].author == author)
+    }
+  }
+}
+
+test "expanding the overview all the way gives each raw change once" (
+  steps: Steps,
+  settings: Settings?,
+) {
+  log = log_from(steps)
+  history = condense(log, options_from(settings))
+  expanded = history.overview
+    .flat_map(stretch => history.parts_of(stretch))
+    .flat_map(action => history.parts_of(action))
+    .flat_map(entry => history.changes_of(entry))
+  expect expanded.sorted_by(change => change.id) == log.sorted_by(change => change.id)
+}
+
+test "a log may come newest first, so long as its ties are in order" (steps: Steps) {
+  log = log_from(steps)
+  newest_first = log.sorted_by(change => -change.time.micros())
+  expect levels_of(condense(newest_first)) == levels_of(condense(log))
+}

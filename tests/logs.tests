@@ -1,0 +1,87 @@
+// Makes audit logs for generated tests. They have few authors, records, fields and values, so that
+// their changes often run into each other.
+import activity { Change, Options }
+
+pub type Author = ann | bob | cat
+pub type Record = t1 | t2 | t3 | t4
+pub type Field = title | role
+pub type Value = red | green | blue
+
+// These are the default gaps, and a second to go just past them.
+pub table Pause | length: Duration {
+  second        | 1s
+  bulk_gap      | 10s
+  edit_gap      | 2m
+  session_gap   | 30m
+  stretch_gap   | 4h
+}
+
+pub type Step =
+  | set(Author, Record, Field, Value?)
+  | set_everywhere(Author, Field, Value?)
+  // Puts back the old values of this many of the log's latest changes.
+  | undo(Author, Few)
+  | set_without_logging(Record, Field, Value?)
+  | wait(Pause)
+
+pub type Few = Int where 1 <= it <= 5
+pub type Steps = List<Step> where it.size <= 40
+
+pub data Settings {
+  edit_gap: Pause,
+  session_gap: Pause,
+  bulk_gap: Pause,
+  stretch_gap: Pause,
+  bulk_min_records: Few,
+}
+
+// The role is the sensitive field.
+pub fn options_from(settings: Settings?) -> Options {
+  chosen = settings else return Options { sensitive_fields: ["role"] }
+  Options {
+    sensitive_fields: ["role"],
+    edit_gap: chosen.edit_gap.length,
+    session_gap: chosen.session_gap.length,
+    bulk_gap: chosen.bulk_gap.length,
+    stretch_gap: chosen.stretch_gap.length,
+    bulk_min_records: chosen.bulk_min_records + 1,
+  }
+}
+
+type App { now: Moment, values: Map<(Text, Text), Text?> = Map(), log: List<Change> = [] }
+
+fn App.set(edit self, author: Author, record: Str, field: Str, new_value: Text?) {
+  old_value = replace(edit @values.get_or_insert((record, field), none), new_value)
+  @log.push(Change {
+    author: author.name,
+    time: @now,
+    record,
+    field,
+    old_value,
+    new_value,
+    id: "{@log.size}",
+  })
+}
+
+fn text_of(value: Value?) -> Text? { (try value).name }
+
+// Returns the log in order of time.
+pub fn log_from(steps: [Step]) -> List<Change> {
+  var app = App { now: Moment.epoch() }
+  for step in steps {
+    match step {
+      :set(author, record, field, value) => app.set(author, record.name, field.name, text_of(value))
+      :set_everywhere(author, field, value) => for record in Record.all {
+        app.set(author, record.name, field.name, text_of(value))
+      }
+      :undo(author, count) => for change in app.log.last_items(count).reversed() {
+        app.set(author, change.record, change.field, change.old_value)
+      }
+      :set_without_logging(record, field, value) =>
+        app.values[(record.name, field.name)] = text_of(value)
+      :wait(pause) => app.now += pause.length
+    }
+  }
+
+  app.log
+}
