@@ -24,7 +24,7 @@ test "four hundred keystrokes are one edit, which expands back to them" {
     changes_from(List.filled_by(400, n => "{n} ann t1.title {"a".repeat(n)}>{"a".repeat(n + 1)}"))
   history = condense(typed)
   [entry] = history.edits else panic("expected one edit")
-  expect entry.author == "ann" and entry.records == ["t1"]
+  expect entry.author == "ann" and entry.records == ["t1"] and entry.parts.is_empty()
   expect entry.start == Moment.from_seconds(0) and entry.end == Moment.from_seconds(399)
   expect fields_of(entry) == ["t1.title >{"a".repeat(400)}"]
   expect history.changes_of(entry) == typed

@@ -8,7 +8,7 @@ import ./timeline { Timeline }
 pub fn group_edits(timeline: Timeline, gap: Duration) -> Grouping {
   claim result.is_faithful_to(timeline)
 
-  Grouping.singles(timeline).merge(timeline, arrivals(timeline), gap)
+  Grouping.singles(timeline).merge(timeline, arrivals(timeline), gap).without_parts()
 }
 
 // For each change, returns the position at which its author last came to that record's field from

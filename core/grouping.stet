@@ -65,6 +65,12 @@ pub fn Grouping.singles(timeline: Timeline) -> Grouping {
   Grouping { groups: invert(group_of, count), group_of, parts: List.filled(count, List<Size>()) }
 }
 
+// Keeps the groups, but forgets what they were merged from.
+pub fn Grouping.without_parts(take self) -> Grouping {
+  parts = List.filled(@groups.size, List<Size>())
+  Grouping { ..self, parts }
+}
+
 // A merged group, while more parts may still join it.
 type Draft { author: Text, end: Moment }
 
