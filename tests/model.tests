@@ -1,0 +1,187 @@
+// Compares the package with a slow version, which keeps no state and looks back over the whole log
+// for each decision. It calls nothing of the package's.
+import activity { Change, Entry, FieldChange, Kind, Options, condense }
+import ./logs { Settings, Steps, log_from, options_from }
+
+// The positions of some changes, and the indexes of the groups that they came from.
+data Group { kind: Kind, changes: List<Size>, parts: List<Size> = [], reverted: List<Size> = [] }
+
+type Model { log: List<Change>, options: Options }
+
+fn Model.first(self, group: Group) -> read Change { @log[group.changes[0]] }
+fn Model.last(self, group: Group) -> read Change { @log[group.changes[group.changes.size - 1]] }
+
+fn Model.is_same_cell(self, a: Int, b: Int) -> Bool {
+  @log[a].record == @log[b].record and @log[a].field == @log[b].field
+}
+
+fn Model.previous_in_cell(self, position: Int) -> Int? {
+  for earlier in reverse 0..position {
+    if @is_same_cell(earlier, position) { return earlier }
+  }
+
+  none
+}
+
+fn Model.follows_hole(self, position: Int) -> Bool {
+  @previous_in_cell(position) is some(earlier)
+    and @log[earlier].new_value != @log[position].old_value
+}
+
+fn Model.edits(self) -> List<Group> {
+  var edits = List<Group>()
+  for position, change in @log {
+    previous = @log[..position].find_last_where(
+      other => other.author == change.author and other.field == change.field
+    )
+    if previous is some(earlier)
+        and @previous_in_cell(position) == earlier
+        and not @follows_hole(position)
+        and change.time - @log[earlier].time <= min(@options.edit_gap, @options.session_gap) {
+      for edit group in edits {
+        if group.changes.has(earlier) { group.changes.push(position) }
+      }
+    } else {
+      edits.push(Group { kind: :field_edit, changes: [position] })
+    }
+  }
+
+  for index in 0..edits.size {
+    edits[index].reverted = @reverted_by(edits[index], edits[..index])
+  }
+
+  edits
+}
+
+fn Model.has_effect(self, group: Group) -> Bool {
+  @first(group).old_value != @last(group).new_value
+}
+
+fn Model.reverted_by(self, latest: Group, earlier: [Group]) -> List<Size> {
+  if not @has_effect(latest) or @follows_hole(latest.changes[0]) { return [] }
+
+  // Walk back over the author's own reversals, and then over one other person's edits.
+  var theirs = List<Size>()
+  for _, group in reverse earlier {
+    if not @is_same_cell(group.changes[0], latest.changes[0]) { continue }
+    if @has_effect(group) {
+      author = @first(group).author
+      if theirs.first() is some(position) and @log[position].author != author { break }
+      if author != @first(latest).author {
+        theirs = group.changes + theirs
+      } else if group.reverted.is_empty() {
+        return []
+      }
+    }
+
+    if @follows_hole(group.changes[0]) { break }
+  }
+
+  standing = theirs.filter(position => not earlier.any(group => group.reverted.has(position)))
+  from = standing.find_last_where(position => @log[position].old_value == @last(latest).new_value)
+    else return []
+  standing[from..]
+}
+
+fn Model.lone_kind(self, group: Group) -> Kind {
+  position = group.reverted.first() else return :session(@first(group).record)
+  :reversal(@log[position].author)
+}
+
+fn Model.action_kind(self, group: Group, edits: [Group]) -> Kind {
+  made = @last(group)
+  alike = edits.filter(other => {
+    change = @last(other)
+    change.author == made.author
+      and change.field == made.field
+      and change.new_value == made.new_value
+  })
+
+  var run = List<Group>()
+  for other in alike {
+    gap = min(@options.bulk_gap, @options.session_gap)
+    if not run.any(member => @first(other).time - @last(member).time <= gap) {
+      if run.has(group) { break }
+      run.clear()
+    }
+
+    run.push(other)
+  }
+
+  lone = @lone_kind(group)
+  is_wide = Set.of(run.map(member => @first(member).record)).size >= @options.bulk_min_records
+  is_one_reversal = lone is :reversal(_) and run.all(member => @lone_kind(member) == lone)
+  if is_wide and not is_one_reversal { :bulk(made.field, made.new_value) } else { lone }
+}
+
+fn Model.merge(self, parts: [Group], kinds: [Kind], gap: Duration) -> List<Group> {
+  var groups = List<Group>()
+  for index, part in parts {
+    latest = groups.find_last_where(
+      group => group.kind == kinds[index] and @first(group).author == @first(part).author
+    )
+    if latest is some(at) and @can_join(part, groups[at], groups[at + 1..], gap) {
+      groups[at].changes = (groups[at].changes + part.changes).sorted()
+      groups[at].reverted = (groups[at].reverted + part.reverted).sorted()
+      groups[at].parts.push(index)
+    } else {
+      groups.push(Group { ..part, kind: kinds[index], parts: [index] })
+    }
+  }
+
+  groups
+}
+
+fn Model.can_join(self, part: Group, group: Group, later: [Group], gap: Duration) -> Bool {
+  @first(part).time - @last(group).time <= gap and part.changes.all(position => {
+    earlier = @previous_in_cell(position) else return true
+    not later.any(other => other.changes.has(earlier))
+      and not (@follows_hole(position) and group.changes.has(earlier))
+  })
+}
+
+fn Model.entry(self, group: Group) -> Entry {
+  var records = List<Text>(), fields = List<FieldChange>()
+  for position in group.changes {
+    change = @log[position]
+    records.push_unique(change.record)
+    changes = group.changes.filter(other => @is_same_cell(other, position))
+    new_value = @log[changes[changes.size - 1]].new_value
+    is_sensitive = @options.sensitive_fields.has(change.field)
+    if changes[0] == position and (is_sensitive or change.old_value != new_value) {
+      fields.push(FieldChange {
+        record: change.record,
+        field: change.field,
+        old_value: change.old_value,
+        new_value,
+        is_sensitive,
+        changes,
+      })
+    }
+  }
+
+  Entry {
+    kind: group.kind,
+    author: @first(group).author,
+    start: @first(group).time,
+    end: @last(group).time,
+    records,
+    fields,
+    changes: group.changes,
+    reverted: group.reverted,
+    parts: group.parts,
+  }
+}
+
+test "every level matches the slow version" (steps: Steps, settings: Settings?) {
+  model = Model { log: log_from(steps), options: options_from(settings) }
+  edits = model.edits()
+  kinds = edits.map(group => model.action_kind(group, edits))
+  actions = model.merge(edits, kinds, model.options.session_gap)
+  overview = model.merge(actions, actions.map(_ => Kind.stretch), model.options.stretch_gap)
+
+  history = condense(model.log, model.options)
+  expect history.edits == edits.map(group => model.entry(group))
+  expect history.actions == actions.map(group => model.entry(group))
+  expect history.overview == overview.map(group => model.entry(group))
+}
