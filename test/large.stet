@@ -1,0 +1,49 @@
+// Condenses logs of the shapes that could be slow, at a hundred times the thousands of changes that
+// the package is for. It checks how many entries each level has, and prints the time taken.
+import activity { Change, Options }
+
+const size = 300_000
+
+fn change(after: Duration, author: Str, record: Str, field: Str, from: Int, to: Int) -> Change {
+  Change {
+    author,
+    time: Moment.epoch() + after,
+    record,
+    field,
+    old_value: "{from}",
+    new_value: "{to}",
+  }
+}
+
+fn check(name: Str, expected: (Int, Int, Int), nth: fn(Int) -> Change) {
+  log = List.filled_by(size, n => nth(n))
+  start = Clock.monotonic()
+  history = activity.condense(log, Options { sensitive_fields: ["role"] })
+  Console.print("{name}: {Clock.monotonic() - start}")
+
+  counts = (Int(history.edits.size), Int(history.actions.size), Int(history.overview.size))
+  if counts != expected { panic("{name} gave {counts} entries, and not {expected}") }
+}
+
+fn main() {
+  check("typing", (1, 1, 1), n => change(n * 1s, "ann", "t1", "title", n, n + 1))
+  check("typing, newest first", (1, 1, 1), n => change(-n * 1s, "ann", "t1", "title", n + 1, n))
+  check("one bulk action", (size, 1, 1), n => change(0s, "ann", "t{n}", "role", 0, 1))
+  check("an import", (size, size, 1), n => change(0s, "ann", "t{n}", "title", 0, n + 1))
+  check("one wide record", (size, 1, 1), n => change(0s, "ann", "t1", "field {n}", 0, 1))
+  check("a crowd", (size, size, size), n => change(n * 1s, "user {n}", "t1", "title", n, n + 1))
+  check(
+    "an edit war",
+    (size, size, size),
+    n => change(n * 1s, "user {n % 2}", "t1", "role", n % 2, 1 - n % 2),
+  )
+
+  half = size / 2
+  check("a long turn, undone a step at a time", (size, 2, 2), n => {
+    if n < half {
+      change(n * 5m, "ann", "t1", "title", n, n + 1)
+    } else {
+      change(n * 5m, "bob", "t1", "title", size - n, size - n - 1)
+    }
+  })
+}
