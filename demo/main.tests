@@ -1,0 +1,20 @@
+import system { FakeLog, FakeStdout }
+
+test "439 changes read as four actions" {
+  var stdout = FakeStdout.new()
+  with Console = edit stdout, Log = FakeLog.new() { main() }
+  expect stdout.out.utf8_lossy() == """
+    Ann worked on ticket 7 (36 changes)
+      Ann edited ticket 7 (36 changes)
+        title: "" to "Printer jams on every second page"
+        priority: "low" to "urgent"
+    Bob worked on 401 records (401 changes)
+      Bob set status to "closed" in 400 records (400 changes)
+      Bob reverted Ann's work in ticket 7 (1 change)
+        priority: "urgent" to "low"
+    Cat worked on user Dan (2 changes)
+      Cat edited user Dan (2 changes)
+        role: changed, and put back to "agent"
+
+    """
+}
