@@ -22,3 +22,22 @@
    values that it really had, to the one that it ended with.
 6. Nobody is said to have reverted work unless they put back what another person had replaced.
 7. Expanding an entry gives whole entries of the next level down, with exactly its changes.
+
+## Other rules
+- A change isn't merged into an entry that's listed before the one it follows on from. So another
+  author's edit can split a session, a stretch or a bulk action, and so can an author's own bulk
+  action. The pieces of a bulk action are still bulk actions, however small.
+- If a change starts from a value other than the one its field was last given, a change is missing
+  from the log. Nothing is combined across it on that field, and no earlier work counts as reverted.
+- An edit also ends when its author goes on to the same field of another record.
+- Bulk actions and reversals are judged by where an edit ends up, and not by what it passes through.
+- A bulk action is about one field, so setting two fields across many records is two of them.
+- A record that already had the value is in a bulk action's `records`, but not in its `fields`
+  unless the field is sensitive.
+- Bulk actions that set the same field to the same value within a session's gap are one entry, and
+  so are one author's reversals of the same person's work.
+- A reversal may undo just the latest part of someone's work, and may go on a step at a time. Once
+  its author has put a value of their own in the field, going back to an older one isn't a reversal.
+- Undoing your own work isn't a reversal, and nor is an edit that ends as it began.
+- A bulk action that does nothing but undo one person's work is a reversal. Any other stays a bulk
+  action, and lists what it undid in `reverted`.
