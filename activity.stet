@@ -63,6 +63,7 @@ pub fn condense(take changes: List<Change>, options: Options = Options {}) -> Hi
     changes: timeline.changes,
   }
 
+  // Each level was merged from the one below it.
   proof entries_nest(history.overview, overview, history.actions, actions)
   proof entries_nest(history.actions, actions, history.edits, edits)
   history

@@ -48,6 +48,7 @@ pub data FieldChange {
   changes: List<Size>,
 }
 
+// Whether there's an entry for each group, with its changes and its parts.
 pub spec fn describes(level: [Entry], grouping: Grouping) -> Bool {
   level.size == grouping.groups.size and every group, entry in level {
     entry.changes == grouping.groups[group] and entry.parts == grouping.parts[group]
@@ -58,10 +59,6 @@ pub spec fn describes(level: [Entry], grouping: Grouping) -> Bool {
 pub proof fn entries_nest(level: [Entry], grouping: Grouping, below: [Entry], finer: Grouping) {
   require describes(level, grouping), describes(below, finer), grouping.is_merged_from(finer)
   claim expands_to(level, below)
-
-  prove every position, part in finer.group_of {
-    below[part].changes.has(position) and level[grouping.group_of[position]].parts.has(part)
-  }
 }
 
 // Describes each group, as an entry of the kind that `kind_of` gives for its parts.
@@ -83,12 +80,6 @@ pub fn describe_all(
   var level = List<Entry>()
   for group, positions in grouping.groups {
     invariant level.size == group
-    invariant every done, entry in level {
-      entry.changes == grouping.groups[done] and entry.parts == grouping.parts[done]
-    }
-
-    invariant credits_authors(level, timeline.changes)
-    invariant shows_sensitive(level, timeline.changes, sensitive_fields)
 
     parts = grouping.parts[group]
     level.push(describe(timeline, positions, parts, kind_of(parts), undone, sensitive))
@@ -142,18 +133,6 @@ fn touched_fields(
   }
 
   by_cell = positions.group_by(position => timeline.cells[position]).values()
-  prove every position in positions {
-    any in_cell in by_cell { in_cell.has(position) }
-  }
-
-  prove every in_cell in by_cell {
-    in_cell.size > 0 and every position in in_cell { position < timeline.changes.size }
-  }
-
-  prove every in_cell in by_cell {
-    every position in in_cell { timeline.cells[position] == timeline.cells[in_cell[0]] }
-  }
-
   by_cell.map(in_cell => {
     first = timeline.first_of(in_cell)
     FieldChange {

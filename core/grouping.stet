@@ -96,6 +96,7 @@ pub fn Grouping.merge<Topic: Key + Copy + Owned>(
       label < drafts.size and drafts[label].author == key.0
     }
 
+    // Each change so far is in a group of its own author's, and no later than its cell's latest.
     invariant every position, done in @group_of {
       if done < part {
         labels[done] < drafts.size
@@ -104,6 +105,7 @@ pub fn Grouping.merge<Topic: Key + Copy + Owned>(
       }
     }
 
+    // So far, no cell's changes go back to an earlier group.
     invariant every b in 0..@group_of.size {
       every a in 0..b {
         if timeline.cells[a] == timeline.cells[b] and @group_of[b] < part {
@@ -143,6 +145,7 @@ fn keeps_order(timeline: Timeline, positions: [Size], group: Size, latest_in_cel
   })
 }
 
+// Notes that this group is now the latest to have changed each of these changes' cells.
 fn mark_cells(timeline: Timeline, positions: [Size], group: Size, edit latest_in_cell: List<Size>) {
   claim latest_in_cell.size == old latest_in_cell.size
   claim every position in positions { latest_in_cell[timeline.cells[position]] == group }
