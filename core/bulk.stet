@@ -21,7 +21,7 @@ pub fn find_bulk_runs(
     edit run = latest_run.get_or_insert((last.author, last.field, last.new_value), runs.size)
     if run < runs.size and start - runs[run].end <= gap {
       runs[run].edits.push(index)
-      runs[run].end = max(runs[run].end, last.time)
+      runs[run].end = last.time
     } else {
       run = runs.size
       runs.push(Run { edits: [index], end: last.time })
