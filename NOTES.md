@@ -24,9 +24,9 @@
 7. Expanding an entry gives whole entries of the next level down, with exactly its changes.
 
 ## Other rules
-- A change isn't merged into an entry that's listed before the one it follows on from. So another
-  author's edit can split a session, a stretch or a bulk action, and so can an author's own bulk
-  action. The pieces of a bulk action are still bulk actions, however small.
+- A change is never listed ahead of the one that it replaced. So another author's edit can split a
+  session, a stretch or a bulk action, and an author's own bulk action can split their session.
+  The pieces of a bulk action are still bulk actions, however small.
 - If a change starts from a value other than the one its field was last given, a change is missing
   from the log. Nothing is combined across it on that field, and no earlier work counts as reverted.
 - An edit also ends when its author goes on to the same field of another record.
