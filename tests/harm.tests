@@ -1,6 +1,6 @@
 // Checks what must never happen to a reader, without regard to how the changes were grouped.
 import activity { Change, Entry, History, condense }
-import ./logs { Settings, Step, Steps, log_from, options_from }
+import ./logs { Order, Settings, Step, Steps, in_order, log_from, options_from }
 
 fn levels_of(history: History) -> List<List<Entry>> {
   [history.edits, history.actions, history.overview]
@@ -85,8 +85,10 @@ test "expanding the overview all the way gives each raw change once" (
   expect expanded.sorted_by(change => change.id) == log.sorted_by(change => change.id)
 }
 
-test "a log may come newest first, so long as its ties are in order" (steps: Steps) {
+test "a log may come in any order, so long as its ties are in order" (steps: Steps, seed: u8) {
   log = log_from(steps)
-  newest_first = log.sorted_by(change => -change.time.micros())
-  expect levels_of(condense(newest_first)) == levels_of(condense(log))
+  for order in [Order.newest_first, :shuffled_keeping_ties(seed)] {
+    history = condense(in_order(log, order))
+    expect history.changes == log and levels_of(history) == levels_of(condense(log))
+  }
 }

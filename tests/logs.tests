@@ -1,14 +1,23 @@
 // Makes audit logs for generated tests. They have few authors, records, fields and values, so that
 // their changes often run into each other.
 import activity { Change, Options }
+import random
 
 pub type Author = ann | bob | cat
 pub type Record = t1 | t2 | t3 | t4
 pub type Field = title | role
-pub type Value = red | green | blue
 
-// These are the default gaps, and a second to go just past them.
+// Empty text is a value like any other, and isn't the same as none.
+pub table Value | text: Str {
+  red           | "red"
+  green         | "green"
+  blue          | "blue"
+  empty         | ""
+}
+
+// These are the default gaps, a second to go just past them, and the shortest gap that's allowed.
 pub table Pause | length: Duration {
+  zero          | 0s
   second        | 1s
   bulk_gap      | 10s
   edit_gap      | 2m
@@ -28,6 +37,7 @@ pub type Few = Int where 1 <= it <= 5
 pub type Steps = List<Step> where it.size <= 40
 
 pub data Settings {
+  sensitive_fields: List<Field>,
   edit_gap: Pause,
   session_gap: Pause,
   bulk_gap: Pause,
@@ -35,11 +45,11 @@ pub data Settings {
   bulk_min_records: Few,
 }
 
-// The role is the sensitive field.
+// With no settings, the gaps are the defaults and the role is sensitive.
 pub fn options_from(settings: Settings?) -> Options {
   chosen = settings else return Options { sensitive_fields: ["role"] }
   Options {
-    sensitive_fields: ["role"],
+    sensitive_fields: chosen.sensitive_fields.map(field => field.name),
     edit_gap: chosen.edit_gap.length,
     session_gap: chosen.session_gap.length,
     bulk_gap: chosen.bulk_gap.length,
@@ -63,7 +73,7 @@ fn App.set(edit self, author: Author, record: Str, field: Str, new_value: Text?)
   })
 }
 
-fn text_of(value: Value?) -> Text? { (try value).name }
+fn text_of(value: Value?) -> Text? { (try value).text }
 
 // Returns the log in order of time.
 pub fn log_from(steps: [Step]) -> List<Change> {
@@ -84,4 +94,28 @@ pub fn log_from(steps: [Step]) -> List<Change> {
   }
 
   app.log
+}
+
+// The order in which a caller passes a log. The numbers are seeds.
+pub type Order = oldest_first | newest_first | shuffled_keeping_ties(u8) | shuffled(u8)
+
+// Only a plain shuffle reorders changes that have the same time, and so tells another story.
+pub fn in_order(log: [Change], order: Order) -> List<Change> {
+  match order {
+    :oldest_first => log
+    :newest_first => log.sorted_by(change => -change.time.micros())
+    :shuffled(seed) => shuffled(log, seed)
+    :shuffled_keeping_ties(seed) => {
+      var left = copy log
+      shuffled(log, seed).map(slot => {
+        left.remove(left.find_where(change => change.time == slot.time) else panic("one is left"))
+      })
+    }
+  }
+}
+
+fn shuffled(log: [Change], seed: u8) -> List<Change> {
+  var changes = copy log, rng = random.new(seed)
+  rng.shuffle(edit changes)
+  changes
 }

@@ -1,12 +1,22 @@
 // Compares the package with a slow version, which keeps no state and looks back over the whole log
 // for each decision. It calls nothing of the package's.
 import activity { Change, Entry, FieldChange, Kind, Options, condense }
-import ./logs { Settings, Steps, log_from, options_from }
+import ./logs { Order, Settings, Steps, in_order, log_from, options_from }
 
 // The positions of some changes, and the indexes of the groups that they came from.
 data Group { kind: Kind, changes: List<Size>, parts: List<Size> = [], reverted: List<Size> = [] }
 
 type Model { log: List<Change>, options: Options }
+
+// Puts each change after the last one so far that's no later than it.
+fn oldest_first(given: [Change]) -> List<Change> {
+  var log = List<Change>()
+  for change in given {
+    log.insert(log.count(other => other.time <= change.time), change)
+  }
+
+  log
+}
 
 fn Model.first(self, group: Group) -> read Change { @log[group.changes[0]] }
 fn Model.last(self, group: Group) -> read Change { @log[group.changes[group.changes.size - 1]] }
@@ -173,14 +183,16 @@ fn Model.entry(self, group: Group) -> Entry {
   }
 }
 
-test "every level matches the slow version" (steps: Steps, settings: Settings?) {
-  model = Model { log: log_from(steps), options: options_from(settings) }
+test "every level matches the slow version" (steps: Steps, settings: Settings?, order: Order) {
+  given = in_order(log_from(steps), order)
+  model = Model { log: oldest_first(given), options: options_from(settings) }
   edits = model.edits()
   kinds = edits.map(group => model.action_kind(group, edits))
   actions = model.merge(edits, kinds, model.options.session_gap)
   overview = model.merge(actions, actions.map(_ => Kind.stretch), model.options.stretch_gap)
 
-  history = condense(model.log, model.options)
+  history = condense(given, model.options)
+  expect history.changes == model.log
   expect history.edits == edits.map(group => model.entry(group))
   expect history.actions == actions.map(group => model.entry(group))
   expect history.overview == overview.map(group => model.entry(group))
