@@ -12,6 +12,9 @@
   they were.
 - **Should a sensitive field's values be masked?** They aren't. The spec only says that the field
   always appears, so the entry flags it, and the caller decides what to print.
+- **Should a field that ends as it began be shown after a missing change?** It is. If the log has
+  Ann's a to b and then Bob's c to c, hiding Bob's would leave the reader believing b, against
+  rule 5. So a field that isn't sensitive can have equal old and new values, in this case alone.
 
 ## Rules that must always hold
 1. No change is lost or counted twice: each belongs to exactly one entry at each level.
@@ -33,7 +36,7 @@
 - Bulk actions and reversals are judged by where an edit ends up, and not by what it passes through.
 - A bulk action is about one field, so setting two fields across many records is two of them.
 - A record that already had the value is in a bulk action's `records`, but not in its `fields`
-  unless the field is sensitive.
+  unless the field is sensitive or a missing change gave it that value.
 - Bulk actions that set the same field to the same value within a session's gap are one entry, and
   so are one author's reversals of the same person's work.
 - A reversal may undo just the latest part of someone's work, and may go on a step at a time. Once

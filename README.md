@@ -63,7 +63,7 @@ Each level tells the whole story, with its entries in the order that they began.
 |-|-|
 | `author`, `start`, `end` | Who, and the times of its first and last changes |
 | `records` | Every record that it touched |
-| `fields` | Each field's `record`, `field`, `old_value`, `new_value`, `is_sensitive` and `changes`. One that ended as it began is left out unless it's sensitive, so you can hide an entry that has none |
+| `fields` | Each field's `record`, `field`, `old_value`, `new_value`, `is_sensitive` and `changes`. One that ended as it began is left out unless it's sensitive, or the log is missing the change that gave it that value. So you can hide an entry that has none |
 | `changes` | All its changes, as positions in `history.changes`, which is your log in order of time |
 | `reverted` | The positions of other people's changes that it undid |
 | `parts` | Its parts, as indexes into the next level down |

@@ -55,6 +55,16 @@ test "a field that's put straight back is left out, unless it's sensitive" {
   expect history.edits.map(entry => fields_of(entry)) == [[], ["t1.role user>user!"]]
 }
 
+test "a field that ends as it began is shown if a missing change gave it that value" {
+  cleared = history_of(["0 bob t1.x >green", "1 bob t1.x >"])
+  for level in [cleared.edits, cleared.actions, cleared.overview] {
+    expect level.map(entry => fields_of(entry)) == [["t1.x >green"], ["t1.x >"]]
+  }
+
+  history = history_of(["0 ann t1.x a>b", "1 bob t1.x c>d", "2 bob t1.x d>c", "3 cat t1.x c>c"])
+  expect history.actions.map(entry => fields_of(entry)) == [["t1.x a>b"], ["t1.x c>c"], []]
+}
+
 test "clearing a field differs from making it empty" {
   change = Change {
     author: "ann",

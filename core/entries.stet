@@ -27,8 +27,8 @@ pub data Entry {
   end: Moment,
   // Every record that it touched, in the order that it first did.
   records: List<Text>,
-  // What it did to each field. One that ended as it began is left out, unless it's sensitive. So
-  // an entry with no fields changed nothing in the end.
+  // What it did to each field. One that ended as it began is left out, unless it's sensitive or
+  // follows a change that's missing from the log. So an entry with no fields has no news.
   fields: List<FieldChange>,
   // All of its changes, including those that `fields` leaves out.
   changes: List<Size>,
@@ -38,7 +38,8 @@ pub data Entry {
   parts: List<Size>,
 }
 
-// What one entry did to one field of one record. The two values are only equal if it's sensitive.
+// What one entry did to one field of one record. The two values are only equal if it's sensitive,
+// or if the log is missing the change that gave it that value.
 pub data FieldChange {
   record: Text,
   field: Text,
@@ -112,11 +113,19 @@ fn describe(
     start: timeline.first_of(positions).time,
     end: timeline.last_of(positions).time,
     records: Set.of(touched.map(field => field.record)).keys(),
-    fields: touched.filter(field => field.is_sensitive or field.old_value != field.new_value),
+    fields: touched.filter(field => is_news(timeline, field)),
     changes: positions,
     reverted: positions.flat_map(position => undone[position]).sorted(),
     parts,
   }
+}
+
+// After a missing change, even a field that ended as it began has a value that the reader hasn't
+// been told of. Leaving it out would leave them believing the one before.
+fn is_news(timeline: Timeline, field: FieldChange) -> Bool {
+  field.is_sensitive
+    or field.old_value != field.new_value
+    or timeline.follows_missing_change[field.changes[0]]
 }
 
 // Sums up what these changes did to each cell, even if that was nothing in the end.

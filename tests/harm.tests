@@ -8,23 +8,30 @@ fn levels_of(history: History) -> List<List<Entry>> {
 
 fn cell_of(change: Change) -> (Text, Text) { (change.record, change.field) }
 
-test "reading any level in order tells each field's true story" (
+test "reading any level in order tells each field's true story, even if the log has holes" (
   steps: Steps,
   settings: Settings?,
+  has_holes: Bool,
 ) {
-  logged = steps.filter(step => step is not :set_without_logging(_, _, _))
+  logged = steps.filter(step => has_holes or step is not :set_without_logging(_, _, _))
   history = condense(log_from(logged), options_from(settings))
 
-  var final_values = Map<(Text, Text), Text?>()
-  for change in history.changes { final_values[cell_of(change)] = change.new_value }
+  var first_values = Map<(Text, Text), Text?>(), final_values = Map<(Text, Text), Text?>()
+  var after_holes = Set<Size>()
+  for position, change in history.changes {
+    _ = first_values.get_or_insert(cell_of(change), change.old_value)
+    edit value = final_values.get_or_insert(cell_of(change), change.old_value)
+    if value != change.old_value { after_holes.add(position) }
+    value = change.new_value
+  }
 
   for level in levels_of(history) {
-    var values = Map<(Text, Text), Text?>()
-    for cell, _ in final_values { values[cell] = none }
+    var values = copy first_values
     for entry in level {
       for shown in entry.fields {
         edit value = values[(shown.record, shown.field)]
-        expect shown.old_value == value
+        expect shown.old_value == history.changes[shown.changes[0]].old_value
+        expect (shown.old_value != value) == after_holes.has(shown.changes[0])
         expect history.changes_of(entry).any(change => {
           cell_of(change) == (shown.record, shown.field) and change.new_value == shown.new_value
         })

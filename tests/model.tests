@@ -158,7 +158,8 @@ fn Model.entry(self, group: Group) -> Entry {
     changes = group.changes.filter(other => @is_same_cell(other, position))
     new_value = @log[changes[changes.size - 1]].new_value
     is_sensitive = @options.sensitive_fields.has(change.field)
-    if changes[0] == position and (is_sensitive or change.old_value != new_value) {
+    is_shown = is_sensitive or change.old_value != new_value or @follows_hole(position)
+    if changes[0] == position and is_shown {
       fields.push(FieldChange {
         record: change.record,
         field: change.field,
