@@ -10,7 +10,7 @@ import ./core/reversals { find_undone }
 import ./core/rules {
   credits_authors, expands_to, has_each_change_once, never_combines_across_others, shows_sensitive,
 }
-import ./core/timeline { Timeline, is_in_time_order }
+import ./core/timeline { Timeline, is_timeline_of }
 
 pub type Change = timeline.Change
 pub type Options = options.Options
@@ -37,7 +37,7 @@ spec fn History.levels(self) -> [List<Entry>] { [@edits, @actions, @overview] }
 // The changes may be in any order, but those that have the same time are taken to have happened in
 // the order given.
 pub fn condense(take changes: List<Change>, options: Options = Options {}) -> History {
-  claim is_permutation(result.changes, old changes) and is_in_time_order(result.changes)
+  claim is_timeline_of(result.changes, old changes)
   claim every level in result.levels() { has_each_change_once(level, result.changes) }
   claim every level in result.levels() { credits_authors(level, result.changes) }
   claim every level in result.levels() { never_combines_across_others(level, result.changes) }

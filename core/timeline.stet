@@ -35,15 +35,22 @@ pub spec fn is_same_cell(a: Change, b: Change) -> Bool {
   a.record == b.record and a.field == b.field
 }
 
-pub spec fn is_in_time_order(changes: [Change]) -> Bool {
+spec fn is_in_time_order(changes: [Change]) -> Bool {
   every b in 0..changes.size {
     every a in 0..b { changes[a].time <= changes[b].time }
   }
 }
 
-// Changes that have the same time stay in the order that they were given in.
+// Whether these are the given changes in order of time, with those that have the same time still in
+// the order that they were given in. Only one list is.
+pub spec fn is_timeline_of(changes: [Change], given: [Change]) -> Bool {
+  is_permutation(changes, given)
+    and is_in_time_order(changes)
+    and keeps_ties(changes, given, (a, b) => a.time < b.time)
+}
+
 pub fn Timeline.new(take unsorted: List<Change>) -> Timeline {
-  claim is_permutation(result.changes, old unsorted) and is_in_time_order(result.changes)
+  claim is_timeline_of(result.changes, old unsorted)
 
   changes = unsorted.sorted_by(change => change.time)
   var latest_in_cell = Map<(Text, Text), Size>()
