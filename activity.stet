@@ -8,7 +8,8 @@ import ./core/entries { describe_all, entries_nest }
 import ./core/options
 import ./core/reversals { find_undone }
 import ./core/rules {
-  credits_authors, expands_to, has_each_change_once, never_combines_across_others, shows_sensitive,
+  are_parts_of, is_action, credits_authors, expands_to, has_each_change_once,
+  never_combines_across_others, shows_sensitive,
 }
 import ./core/timeline { Timeline, is_timeline_of }
 
@@ -31,6 +32,12 @@ pub type History {
   // Stretches of each author's work, made of actions.
   pub readonly overview: List<Entry>,
 }
+  claim every level in [@edits, @actions, @overview] { has_each_change_once(level, @changes) }
+  claim every level in [@edits, @actions, @overview] { credits_authors(level, @changes) }
+  claim expands_to(@overview, @actions) and expands_to(@actions, @edits)
+  claim every entry in @edits { entry.kind is :field_edit }
+  claim every entry in @actions { is_action(entry.kind) }
+  claim every entry in @overview { entry.kind is :stretch }
 
 spec fn History.levels(self) -> [List<Entry>] { [@edits, @actions, @overview] }
 
@@ -38,14 +45,10 @@ spec fn History.levels(self) -> [List<Entry>] { [@edits, @actions, @overview] }
 // the order given.
 pub fn condense(take changes: List<Change>, options: Options = Options {}) -> History {
   claim is_timeline_of(result.changes, old changes)
-  claim every level in result.levels() { has_each_change_once(level, result.changes) }
-  claim every level in result.levels() { credits_authors(level, result.changes) }
   claim every level in result.levels() { never_combines_across_others(level, result.changes) }
   claim every level in result.levels() {
     shows_sensitive(level, result.changes, options.sensitive_fields)
   }
-
-  claim expands_to(result.overview, result.actions) and expands_to(result.actions, result.edits)
 
   timeline = Timeline(changes)
   edits = group_edits(timeline, min(options.edit_gap, options.session_gap))
@@ -56,21 +59,27 @@ pub fn condense(take changes: List<Change>, options: Options = Options {}) -> Hi
   overview = actions.merge(timeline, topics, options.stretch_gap)
 
   sensitive = options.sensitive_fields
-  history = History {
-    edits: describe_all(timeline, edits, undone, sensitive, _ => :field_edit),
-    actions: describe_all(timeline, actions, undone, sensitive, parts => kinds[parts[0]]),
-    overview: describe_all(timeline, overview, undone, sensitive, _ => :stretch),
-    changes: timeline.changes,
-  }
+  edit_entries = describe_all(timeline, edits, undone, sensitive, _ => :field_edit)
+  action_entries = describe_all(timeline, actions, undone, sensitive, parts => kinds[parts[0]])
+  stretch_entries = describe_all(timeline, overview, undone, sensitive, _ => :stretch)
 
   // Each level was merged from the one below it.
-  proof entries_nest(history.overview, overview, history.actions, actions)
-  proof entries_nest(history.actions, actions, history.edits, edits)
-  history
+  proof entries_nest(stretch_entries, overview, action_entries, actions)
+  proof entries_nest(action_entries, actions, edit_entries, edits)
+  History {
+    changes: timeline.changes,
+    edits: edit_entries,
+    actions: action_entries,
+    overview: stretch_entries,
+  }
 }
 
 // Returns the entries one level down that make up one of this history's entries. An edit has none.
 pub fn History.parts_of(self, entry: Entry) -> List<Entry> {
+  claim if @overview.has(entry) { are_parts_of(result, entry, @actions) }
+  claim if @actions.has(entry) { are_parts_of(result, entry, @edits) }
+  claim if @edits.has(entry) { result.is_empty() }
+
   match entry.kind {
     :field_edit => []
     :session(_) | :bulk(_, _) | :reversal(_) => entry.parts.map(part => @edits[part])
@@ -80,5 +89,8 @@ pub fn History.parts_of(self, entry: Entry) -> List<Entry> {
 
 // Returns the raw changes behind one of this history's entries, oldest first.
 pub fn History.changes_of(self, entry: Entry) -> List<Change> {
+  claim result.size == entry.changes.size
+  claim every index, position in entry.changes { @changes.get(position) == result[index] }
+
   entry.changes.map(position => @changes[position])
 }

@@ -3,6 +3,7 @@ import ./bulk { find_bulk_runs }
 import ./entries { Kind }
 import ./grouping { Grouping }
 import ./options { Options }
+import ./rules { is_action }
 import ./timeline { Timeline }
 
 // Returns the kind of action that each edit is part of. An author's edits that get equal kinds
@@ -13,6 +14,8 @@ pub fn action_kinds(
   undone: [List<Size>],
   options: Options,
 ) -> List<Kind> {
+  claim every kind in result { is_action(kind) }
+
   var kinds = edits.groups.map(positions => {
     last = positions[positions.size - 1]
     if undone[last].first() is some(reverted) {

@@ -72,6 +72,7 @@ pub fn describe_all(
 ) -> List<Entry> {
   proved require grouping.is_faithful_to(timeline)
   claim describes(result, grouping)
+  claim every group, entry in result { entry.kind == kind_of(grouping.parts[group]) }
   claim has_each_change_once(result, timeline.changes)
   claim credits_authors(result, timeline.changes)
   claim never_combines_across_others(result, timeline.changes)
@@ -98,7 +99,7 @@ fn describe(
   sensitive_fields: Set<Text>,
 ) -> Entry {
   proved require every position in positions { position < timeline.changes.size }
-  claim result.changes == positions and result.parts == parts
+  claim result.changes == positions and result.parts == parts and result.kind == kind
   claim result.author == timeline.first_of(positions).author
   claim every position in positions {
     if sensitive_fields.has(timeline.changes[position].field) {

@@ -1,6 +1,6 @@
 // The rules that hold at every level, in terms of just what a caller can see. These are only for
 // claims, and share nothing with the code that makes the entries.
-import ./entries { Entry, FieldChange }
+import ./entries { Entry, FieldChange, Kind }
 import ./timeline { Change }
 
 // Every change is in an entry, none is in two, and no entry lists one twice.
@@ -86,3 +86,21 @@ pub spec fn expands_to(level: [Entry], below: [Entry]) -> Bool {
       }
   }
 }
+
+// These are entries of the level below, and each of the whole's changes is in just one of
+// them. They have no other changes.
+pub spec fn are_parts_of(parts: [Entry], whole: Entry, below: [Entry]) -> Bool {
+  (every part in parts {
+    below.has(part) and every position in part.changes { whole.changes.has(position) }
+  })
+    and (every position in whole.changes {
+      any part in parts { part.changes.has(position) }
+    })
+    and every b in 0..parts.size {
+      every a in 0..b {
+        every position in parts[a].changes { not parts[b].changes.has(position) }
+      }
+    }
+}
+
+pub spec fn is_action(kind: Kind) -> Bool { kind is :session(_) | :bulk(_, _) | :reversal(_) }
