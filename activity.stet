@@ -2,6 +2,8 @@
 
 pub module
 
+must not panic
+
 import ./core/actions { action_kinds }
 import ./core/edits { group_edits }
 import ./core/entries { describe_all, entries_nest }
@@ -35,7 +37,7 @@ pub type History {
   claim every level in [@edits, @actions, @overview] { has_each_change_once(level, @changes) }
   claim every level in [@edits, @actions, @overview] { credits_authors(level, @changes) }
   claim expands_to(@overview, @actions) and expands_to(@actions, @edits)
-  claim every entry in @edits { entry.kind is :field_edit }
+  claim every entry in @edits { entry.kind is :field_edit and entry.parts.is_empty() }
   claim every entry in @actions { is_action(entry.kind) }
   claim every entry in @overview { entry.kind is :stretch }
 
@@ -44,6 +46,7 @@ spec fn History.levels(self) -> [List<Entry>] { [@edits, @actions, @overview] }
 // The changes may be in any order, but those that have the same time are taken to have happened in
 // the order given.
 pub fn condense(take changes: List<Change>, options: Options = Options {}) -> History {
+  claim terminates
   claim is_timeline_of(result.changes, old changes)
   claim every level in result.levels() { never_combines_across_others(level, result.changes) }
   claim every level in result.levels() {
@@ -59,9 +62,22 @@ pub fn condense(take changes: List<Change>, options: Options = Options {}) -> Hi
   overview = actions.merge(timeline, topics, options.stretch_gap)
 
   sensitive = options.sensitive_fields
-  edit_entries = describe_all(timeline, edits, undone, sensitive, _ => :field_edit)
-  action_entries = describe_all(timeline, actions, undone, sensitive, parts => kinds[parts[0]])
-  stretch_entries = describe_all(timeline, overview, undone, sensitive, _ => :stretch)
+  edit_entries = describe_all(
+    timeline,
+    edits,
+    undone,
+    sensitive,
+    List.filled(edits.groups.size, Kind.field_edit),
+  )
+  action_entries =
+    describe_all(timeline, actions, undone, sensitive, actions.parts.map(parts => kinds[parts[0]]))
+  stretch_entries = describe_all(
+    timeline,
+    overview,
+    undone,
+    sensitive,
+    List.filled(overview.groups.size, Kind.stretch),
+  )
 
   // Each level was merged from the one below it.
   proof entries_nest(stretch_entries, overview, action_entries, actions)
@@ -76,6 +92,7 @@ pub fn condense(take changes: List<Change>, options: Options = Options {}) -> Hi
 
 // Returns the entries one level down that make up one of this history's entries. An edit has none.
 pub fn History.parts_of(self, entry: Entry) -> List<Entry> {
+  require @can_expand(entry)
   claim if @overview.has(entry) { are_parts_of(result, entry, @actions) }
   claim if @actions.has(entry) { are_parts_of(result, entry, @edits) }
   claim if @edits.has(entry) { result.is_empty() }
@@ -89,8 +106,18 @@ pub fn History.parts_of(self, entry: Entry) -> List<Entry> {
 
 // Returns the raw changes behind one of this history's entries, oldest first.
 pub fn History.changes_of(self, entry: Entry) -> List<Change> {
+  require @can_expand(entry)
   claim result.size == entry.changes.size
   claim every index, position in entry.changes { @changes.get(position) == result[index] }
 
   entry.changes.map(position => @changes[position])
+}
+
+// Whether an entry's indexes fit this history. Those of its own entries always do.
+fn History.can_expand(self, entry: Entry) -> Bool {
+  claim if @edits.has(entry) or @actions.has(entry) or @overview.has(entry) { result }
+
+  part_count = if entry.kind is :stretch { @actions.size } else { @edits.size }
+  entry.parts.all(part => part < part_count)
+    and entry.changes.all(position => position < @changes.size)
 }

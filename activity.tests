@@ -261,3 +261,12 @@ test "times that are ages apart, or before 1970, are only far apart" {
   history = history_of(["576460752303 ann t1.x b>c", "-576460752303 ann t1.x a>b"])
   expect history.overview.map(entry => fields_of(entry)) == [["t1.x a>b"], ["t1.x b>c"]]
 }
+
+test "an entry whose indexes don't fit a history is refused" {
+  short = history_of(["0 ann t1.x >a", "1 ann t1.x a>b"])
+  long = history_of(["0 ann t1.x >a", "1 ann t2.x >b", "2 ann t2.x b>c"])
+  expect short.can_expand(long.actions[0])
+  expect not short.can_expand(Entry { ..long.edits[0], changes: [2] })
+  expect not short.can_expand(Entry { ..long.actions[0], parts: [1] })
+  expect not short.can_expand(Entry { ..long.overview[0], changes: [0] })
+}

@@ -14,6 +14,12 @@ pub fn action_kinds(
   undone: [List<Size>],
   options: Options,
 ) -> List<Kind> {
+  proved require edits.is_faithful_to(timeline) and undone.size == timeline.changes.size
+  proved require every reverted in undone {
+    every position in reverted { position < timeline.changes.size }
+  }
+
+  claim result.size == edits.groups.size
   claim every kind in result { is_action(kind) }
 
   var kinds = edits.groups.map(positions => {

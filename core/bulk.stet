@@ -13,9 +13,18 @@ pub fn find_bulk_runs(
   gap: Duration,
   min_records: Int,
 ) -> List<List<Size>> {
+  proved require edits.is_faithful_to(timeline)
+  claim every run in result {
+    run.size > 0 and every index in run { index < edits.groups.size }
+  }
+
   var runs = List<Run>()
   var latest_run = Map<(Text, Text, Text?), Size>()
   for index, positions in edits.groups {
+    invariant every run in runs {
+      run.edits.size > 0 and every member in run.edits { member < index }
+    }
+
     start = timeline.first_of(positions).time
     last = timeline.last_of(positions)
     edit run = latest_run.get_or_insert((last.author, last.field, last.new_value), runs.size)
@@ -33,5 +42,8 @@ pub fn find_bulk_runs(
 
 // A run's edits are all to one field, so each of its cells is in a different record.
 fn record_count(timeline: Timeline, edits: Grouping, run: [Size]) -> Size {
+  proved require edits.is_faithful_to(timeline)
+  proved require every index in run { index < edits.groups.size }
+
   Set.of(run.map(index => timeline.cells[edits.groups[index][0]])).size
 }

@@ -7,6 +7,7 @@ import ./timeline { Timeline }
 // into one edit for each record, and neither would be seen.
 pub fn group_edits(timeline: Timeline, gap: Duration) -> Grouping {
   claim result.is_faithful_to(timeline)
+  claim every parts in result.parts { parts.is_empty() }
 
   Grouping.singles(timeline).merge(timeline, arrivals(timeline), gap).without_parts()
 }

@@ -62,17 +62,18 @@ pub proof fn entries_nest(level: [Entry], grouping: Grouping, below: [Entry], fi
   claim expands_to(level, below)
 }
 
-// Describes each group, as an entry of the kind that `kind_of` gives for its parts.
+// Describes each group, as an entry of the kind that `kinds` has for it.
 pub fn describe_all(
   timeline: Timeline,
   grouping: Grouping,
   undone: [List<Size>],
   sensitive_fields: [Text],
-  kind_of: pure fn([Size]) -> Kind,
+  kinds: [Kind],
 ) -> List<Entry> {
-  proved require grouping.is_faithful_to(timeline)
+  proved require grouping.is_faithful_to(timeline) and undone.size == timeline.changes.size
+  proved require kinds.size == grouping.groups.size
   claim describes(result, grouping)
-  claim every group, entry in result { entry.kind == kind_of(grouping.parts[group]) }
+  claim every group, entry in result { entry.kind == kinds[group] }
   claim has_each_change_once(result, timeline.changes)
   claim credits_authors(result, timeline.changes)
   claim never_combines_across_others(result, timeline.changes)
@@ -84,7 +85,7 @@ pub fn describe_all(
     invariant level.size == group
 
     parts = grouping.parts[group]
-    level.push(describe(timeline, positions, parts, kind_of(parts), undone, sensitive))
+    level.push(describe(timeline, positions, parts, kinds[group], undone, sensitive))
   }
 
   level
@@ -98,7 +99,8 @@ fn describe(
   undone: [List<Size>],
   sensitive_fields: Set<Text>,
 ) -> Entry {
-  proved require every position in positions { position < timeline.changes.size }
+  proved require timeline.has_positions(positions)
+  proved require undone.size == timeline.changes.size
   claim result.changes == positions and result.parts == parts and result.kind == kind
   claim result.author == timeline.first_of(positions).author
   claim every position in positions {
@@ -108,13 +110,18 @@ fn describe(
   }
 
   touched = touched_fields(timeline, positions, sensitive_fields)
+  fields = touched.filter(field => is_news(timeline, field))
+  prove every field in touched {
+    if field.is_sensitive { fields.has(field) }
+  }
+
   Entry {
     kind,
     author: timeline.first_of(positions).author,
     start: timeline.first_of(positions).time,
     end: timeline.last_of(positions).time,
     records: Set.of(touched.map(field => field.record)).keys(),
-    fields: touched.filter(field => is_news(timeline, field)),
+    fields,
     changes: positions,
     reverted: positions.flat_map(position => undone[position]).sorted(),
     parts,
@@ -124,6 +131,9 @@ fn describe(
 // After a missing change, even a field that ended as it began has a value that the reader hasn't
 // been told of. Leaving it out would leave them believing the one before.
 fn is_news(timeline: Timeline, field: FieldChange) -> Bool {
+  proved require timeline.has_positions(field.changes)
+  claim if field.is_sensitive { result }
+
   field.is_sensitive
     or field.old_value != field.new_value
     or timeline.follows_missing_change[field.changes[0]]
@@ -135,7 +145,8 @@ fn touched_fields(
   positions: [Size],
   sensitive_fields: Set<Text>,
 ) -> List<FieldChange> {
-  proved require every position in positions { position < timeline.changes.size }
+  proved require timeline.has_positions(positions)
+  claim every shown in result { timeline.has_positions(shown.changes) }
   claim every position in positions {
     if sensitive_fields.has(timeline.changes[position].field) {
       shows_as_sensitive(result, position, timeline.changes[position])
@@ -143,6 +154,9 @@ fn touched_fields(
   }
 
   by_cell = positions.group_by(position => timeline.cells[position]).values()
+
+  // A program that says `must not panic` proves this function again, and needs this step.
+  prove every in_cell in by_cell { timeline.has_positions(in_cell) }
   by_cell.map(in_cell => {
     first = timeline.first_of(in_cell)
     FieldChange {

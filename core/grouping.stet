@@ -14,6 +14,7 @@ pub type Grouping {
 }
   claim is_inverse(@groups, @group_of)
   claim @parts.size == @groups.size
+  claim every positions in @groups { positions.size > 0 }
 
 // Whether each list has just the indexes that carry its label, in order and once each.
 pub spec fn is_inverse(lists: [List<Size>], labels: [Size]) -> Bool {
@@ -85,12 +86,17 @@ pub fn Grouping.merge<Topic: Key + Copy + Owned>(
   require topics.size == @groups.size
   proved require @is_faithful_to(timeline)
   claim result.is_faithful_to(timeline) and result.is_merged_from(self)
+  claim every parts in result.parts { parts.size > 0 }
 
   var drafts = List<Draft>(), labels = List<Size>()
   var latest_on_topic = Map<(Text, Topic), Size>()
   var latest_in_cell = List<Size>.filled(timeline.cell_count, 0)
   for part, positions in @groups {
     invariant labels.size == part and latest_in_cell.size == timeline.cell_count
+    invariant every label in 0..drafts.size {
+      any given in labels { given == label }
+    }
+
     invariant every latest in latest_in_cell { latest <= drafts.size }
     invariant every key, label in latest_on_topic {
       label < drafts.size and drafts[label].author == key.0
@@ -139,6 +145,8 @@ pub fn Grouping.merge<Topic: Key + Copy + Owned>(
 // Whether these changes can join a group without jumping ahead of an earlier change to one of their
 // cells. A change that's missing from the log counts too, since it may be another author's.
 fn keeps_order(timeline: Timeline, positions: [Size], group: Size, latest_in_cell: [Size]) -> Bool {
+  proved require timeline.has_positions(positions) and latest_in_cell.size == timeline.cell_count
+
   positions.all(position => {
     latest = latest_in_cell[timeline.cells[position]]
     if timeline.follows_missing_change[position] { latest < group } else { latest <= group }
@@ -147,6 +155,7 @@ fn keeps_order(timeline: Timeline, positions: [Size], group: Size, latest_in_cel
 
 // Notes that this group is now the latest to have changed each of these changes' cells.
 fn mark_cells(timeline: Timeline, positions: [Size], group: Size, edit latest_in_cell: List<Size>) {
+  proved require timeline.has_positions(positions) and latest_in_cell.size == timeline.cell_count
   claim latest_in_cell.size == old latest_in_cell.size
   claim every position in positions { latest_in_cell[timeline.cells[position]] == group }
   claim every cell, latest in latest_in_cell {
@@ -159,6 +168,7 @@ fn mark_cells(timeline: Timeline, positions: [Size], group: Size, edit latest_in
 
 // Lists the indexes that carry each label.
 fn invert(labels: [Size], label_count: Size) -> List<List<Size>> {
+  proved require every label in labels { label < label_count }
   claim result.size == label_count and is_inverse(result, labels)
 
   var lists = List.filled(label_count, List<Size>())

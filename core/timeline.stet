@@ -57,6 +57,7 @@ pub fn Timeline.new(take unsorted: List<Change>) -> Timeline {
   var cells = List<Size>(), follows_missing_change = List<Bool>()
   for position, change in changes {
     invariant cells.size == position
+    invariant every _, latest in latest_in_cell { latest < position }
     invariant every done in 0..position {
       cells[done] < latest_in_cell.size
         and latest_in_cell.key_at(cells[done]) == (changes[done].record, changes[done].field)
@@ -73,8 +74,19 @@ pub fn Timeline.new(take unsorted: List<Change>) -> Timeline {
   Timeline { changes, cells, cell_count: latest_in_cell.size, follows_missing_change }
 }
 
-pub fn Timeline.first_of(self, positions: [Size]) -> read Change { @changes[positions[0]] }
+// Whether there are some positions, and each is that of a change.
+pub spec fn Timeline.has_positions(self, positions: [Size]) -> Bool {
+  positions.size > 0 and every position in positions { position < @changes.size }
+}
+
+pub fn Timeline.first_of(self, positions: [Size]) -> read Change {
+  proved require @has_positions(positions)
+
+  @changes[positions[0]]
+}
 
 pub fn Timeline.last_of(self, positions: [Size]) -> read Change {
+  proved require @has_positions(positions)
+
   @changes[positions[positions.size - 1]]
 }
