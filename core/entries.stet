@@ -1,8 +1,8 @@
 // Describes a group of changes as an entry that's ready to be worded.
 import ./grouping { Grouping }
 import ./rules {
-  credits_authors, expands_to, has_each_change_once, never_combines_across_others,
-  shows_as_sensitive, shows_sensitive,
+  credits_authors, expands_to, has_each_change_once, never_combines_across_missing,
+  never_combines_across_others, shows_as_sensitive, shows_sensitive,
 }
 import ./timeline { Timeline }
 
@@ -77,6 +77,7 @@ pub fn describe_all(
   claim has_each_change_once(result, timeline.changes)
   claim credits_authors(result, timeline.changes)
   claim never_combines_across_others(result, timeline.changes)
+  claim never_combines_across_missing(result, timeline.changes)
   claim shows_sensitive(result, timeline.changes, sensitive_fields)
 
   sensitive = Set.of(sensitive_fields)

@@ -30,14 +30,22 @@ pub spec fn is_inverse(lists: [List<Size>], labels: [Size]) -> Bool {
 }
 
 // Each group has one author, and a cell's changes never go back to an earlier group. So a group
-// that has two changes to a cell also has every change to it in between.
+// that has two changes to a cell also has every change to it in between. After a missing
+// change, they go on to a later group.
 pub spec fn Grouping.is_faithful_to(self, timeline: Timeline) -> Bool {
   @group_of.size == timeline.changes.size and every b in 0..@group_of.size {
     every a in 0..b {
       (if @group_of[a] == @group_of[b] { timeline.changes[a].author == timeline.changes[b].author })
-        and (if timeline.cells[a] == timeline.cells[b] { @group_of[a] <= @group_of[b] })
+        and (if timeline.cells[a] == timeline.cells[b] {
+          may_follow(timeline, @group_of[a], @group_of[b], b)
+        })
     }
   }
+}
+
+// Whether the change at this position may be in `group`, if its cell was changed in `earlier`.
+pub spec fn may_follow(timeline: Timeline, earlier: Int, group: Int, position: Int) -> Bool {
+  earlier < group or (earlier == group and timeline.follows_missing_change.get(position) == false)
 }
 
 // Each group has all the changes of its parts, and no others.
@@ -115,7 +123,7 @@ pub fn Grouping.merge<Topic: Key + Copy + Owned>(
     invariant every b in 0..@group_of.size {
       every a in 0..b {
         if timeline.cells[a] == timeline.cells[b] and @group_of[b] < part {
-          labels[@group_of[a]] <= labels[@group_of[b]]
+          may_follow(timeline, labels[@group_of[a]], labels[@group_of[b]], b)
         }
       }
     }

@@ -50,6 +50,36 @@ pub spec fn never_combines_across_others(level: [Entry], changes: [Change]) -> B
 
 spec fn is_same_field(a: Change, b: Change) -> Bool { a.record == b.record and a.field == b.field }
 
+// Whether `earlier` is the last change to the same field before `position`.
+pub spec fn is_previous(changes: [Change], earlier: Int, position: Int) -> Bool {
+  0 <= earlier < position < changes.size
+    and is_same_field(changes[earlier], changes[position])
+    and every between in earlier + 1..position {
+      not is_same_field(changes[between], changes[position])
+    }
+}
+
+// Whether this change starts from a value other than the one that its field was last given.
+pub spec fn follows_missing(changes: [Change], position: Int) -> Bool {
+  any earlier in 0..position {
+    is_previous(changes, earlier, position)
+      and changes[earlier].new_value != changes[position].old_value
+  }
+}
+
+// If an entry has two changes to a field of a record, no change to it is missing in between.
+pub spec fn never_combines_across_missing(level: [Entry], changes: [Change]) -> Bool {
+  every entry in level {
+    every first in entry.changes {
+      every later in entry.changes {
+        if first < later < changes.size and is_same_field(changes[first], changes[later]) {
+          not follows_missing(changes, later)
+        }
+      }
+    }
+  }
+}
+
 // Each change to a sensitive field appears in its entry's fields, whatever the values were.
 pub spec fn shows_sensitive(level: [Entry], changes: [Change], sensitive_fields: [Text]) -> Bool {
   every entry in level {

@@ -2,6 +2,8 @@
 //
 // A *position* is a change's index in that order. A *cell* is one field of one record.
 
+import ./rules { follows_missing, is_previous }
+
 // One row of an audit log. A value is none if the field was unset, or its record didn't exist.
 pub data Change {
   author: Text,
@@ -24,6 +26,9 @@ pub type Timeline {
   pub readonly follows_missing_change: List<Bool>,
 }
   claim @cells.size == @changes.size and @follows_missing_change.size == @changes.size
+  claim every position, follows in @follows_missing_change {
+    follows == follows_missing(@changes, position)
+  }
   claim every cell in @cells { cell < @cell_count }
   claim every a in 0..@changes.size {
     every b in 0..@changes.size {
@@ -56,8 +61,19 @@ pub fn Timeline.new(take unsorted: List<Change>) -> Timeline {
   var latest_in_cell = Map<(Text, Text), Size>()
   var cells = List<Size>(), follows_missing_change = List<Bool>()
   for position, change in changes {
-    invariant cells.size == position
-    invariant every _, latest in latest_in_cell { latest < position }
+    invariant cells.size == position and follows_missing_change.size == position
+    invariant every cell in 0..latest_in_cell.size {
+      latest_in_cell.value_at(cell) < position and cells[latest_in_cell.value_at(cell)] == cell
+    }
+
+    invariant every done in 0..position {
+      cells[done] < latest_in_cell.size and done <= latest_in_cell.value_at(cells[done])
+    }
+
+    invariant every done, follows in follows_missing_change {
+      follows == follows_missing(changes, done)
+    }
+
     invariant every done in 0..position {
       cells[done] < latest_in_cell.size
         and latest_in_cell.key_at(cells[done]) == (changes[done].record, changes[done].field)
@@ -65,6 +81,16 @@ pub fn Timeline.new(take unsorted: List<Change>) -> Timeline {
 
     cell = latest_in_cell.position_or_insert((change.record, change.field), position)
     previous = replace(edit latest_in_cell.value_at(cell), position)
+    prove if previous == position {
+      every earlier in 0..position { not is_previous(changes, earlier, position) }
+    } else {
+      is_previous(changes, previous, position)
+    }
+
+    prove every earlier in 0..position {
+      if is_previous(changes, earlier, position) { earlier == previous }
+    }
+
     cells.push(cell)
     follows_missing_change.push(
       previous != position and changes[previous].new_value != change.old_value
