@@ -11,7 +11,8 @@ import ./core/options
 import ./core/reversals { find_undone }
 import ./core/rules {
   are_parts_of, is_action, credits_authors, expands_to, has_each_change_once,
-  never_combines_across_missing, never_combines_across_others, shows_sensitive,
+  never_combines_across_missing, never_combines_across_others, shows_true_values,
+  shows_real_changes, shows_only_news, shows_sensitive,
 }
 import ./core/timeline { Timeline, is_timeline_of }
 
@@ -51,7 +52,12 @@ pub fn condense(take changes: List<Change>, options: Options = Options {}) -> Hi
   claim every level in result.levels() { never_combines_across_others(level, result.changes) }
   claim every level in result.levels() { never_combines_across_missing(level, result.changes) }
   claim every level in result.levels() {
+    shows_true_values(level, result.changes) and shows_real_changes(level, result.changes)
+  }
+
+  claim every level in result.levels() {
     shows_sensitive(level, result.changes, options.sensitive_fields)
+      and shows_only_news(level, result.changes, options.sensitive_fields)
   }
 
   timeline = Timeline(changes)

@@ -2,7 +2,9 @@
 import ./grouping { Grouping }
 import ./rules {
   credits_authors, expands_to, has_each_change_once, never_combines_across_missing,
-  never_combines_across_others, shows_as_sensitive, shows_sensitive,
+  never_combines_across_others, shows_as_sensitive, shows_sensitive, shows_true_values,
+  shows_real_changes, shows_only_news, sums_up, is_ascending, are_different_fields,
+  has_real_changes, tells_something, is_about, are_first_and_last,
 }
 import ./timeline { Timeline }
 
@@ -79,6 +81,8 @@ pub fn describe_all(
   claim never_combines_across_others(result, timeline.changes)
   claim never_combines_across_missing(result, timeline.changes)
   claim shows_sensitive(result, timeline.changes, sensitive_fields)
+  claim shows_true_values(result, timeline.changes) and shows_real_changes(result, timeline.changes)
+  claim shows_only_news(result, timeline.changes, sensitive_fields)
 
   sensitive = Set.of(sensitive_fields)
   var level = List<Entry>()
@@ -100,7 +104,7 @@ fn describe(
   undone: [List<Size>],
   sensitive_fields: Set<Text>,
 ) -> Entry {
-  proved require timeline.has_positions(positions)
+  proved require timeline.has_positions(positions) and is_ascending(positions)
   proved require undone.size == timeline.changes.size
   claim result.changes == positions and result.parts == parts and result.kind == kind
   claim result.author == timeline.first_of(positions).author
@@ -110,10 +114,24 @@ fn describe(
     }
   }
 
+  claim are_different_fields(result.fields)
+    and has_real_changes(result.fields, positions, timeline.changes)
+  claim every shown in result.fields {
+    sums_up(shown, positions, timeline.changes)
+      and shown.is_sensitive == sensitive_fields.has(shown.field)
+      and tells_something(shown, timeline.changes)
+  }
+
   touched = touched_fields(timeline, positions, sensitive_fields)
-  fields = touched.filter(field => is_news(timeline, field))
-  prove every field in touched {
-    if field.is_sensitive { fields.has(field) }
+  prove every first in positions {
+    every last in positions {
+      every shown in touched {
+        if are_first_and_last(first, last, positions, timeline.changes)
+            and is_about(shown, timeline.changes[first]) {
+          shown.changes[0] == first and shown.changes[shown.changes.size - 1] == last
+        }
+      }
+    }
   }
 
   Entry {
@@ -122,22 +140,33 @@ fn describe(
     start: timeline.first_of(positions).time,
     end: timeline.last_of(positions).time,
     records: Set.of(touched.map(field => field.record)).keys(),
-    fields,
+    fields: news_in(timeline, touched),
     changes: positions,
     reverted: positions.flat_map(position => undone[position]).sorted(),
     parts,
   }
 }
 
-// After a missing change, even a field that ended as it began has a value that the reader hasn't
-// been told of. Leaving it out would leave them believing the one before.
-fn is_news(timeline: Timeline, field: FieldChange) -> Bool {
-  proved require timeline.has_positions(field.changes)
-  claim if field.is_sensitive { result }
+// Leaves out the fields that tell the reader nothing. After a missing change, even one that ended
+// as it began has a value that they haven't been told of, and they'd go on believing the one
+// before.
+fn news_in(timeline: Timeline, fields: [FieldChange]) -> List<FieldChange> {
+  proved require every field in fields { timeline.has_positions(field.changes) }
+  proved require are_different_fields(fields)
+  claim are_different_fields(result)
+  claim every field in result {
+    fields.has(field) and tells_something(field, timeline.changes)
+  }
 
-  field.is_sensitive
-    or field.old_value != field.new_value
-    or timeline.follows_missing_change[field.changes[0]]
+  claim every field in fields {
+    if tells_something(field, timeline.changes) { result.has(field) }
+  }
+
+  fields.filter(field => {
+    field.is_sensitive
+      or field.old_value != field.new_value
+      or timeline.follows_missing_change[field.changes[0]]
+  })
 }
 
 // Sums up what these changes did to each cell, even if that was nothing in the end.
@@ -146,12 +175,15 @@ fn touched_fields(
   positions: [Size],
   sensitive_fields: Set<Text>,
 ) -> List<FieldChange> {
-  proved require timeline.has_positions(positions)
-  claim every shown in result { timeline.has_positions(shown.changes) }
+  proved require timeline.has_positions(positions) and is_ascending(positions)
+  claim are_different_fields(result)
+  claim every shown in result {
+    sums_up(shown, positions, timeline.changes)
+      and shown.is_sensitive == sensitive_fields.has(shown.field)
+  }
+
   claim every position in positions {
-    if sensitive_fields.has(timeline.changes[position].field) {
-      shows_as_sensitive(result, position, timeline.changes[position])
-    }
+    any shown in result { is_about(shown, timeline.changes[position]) }
   }
 
   by_cell = positions.group_by(position => timeline.cells[position]).values()

@@ -15,11 +15,7 @@ pub spec fn has_each_change_once(level: [Entry], changes: [Change]) -> Bool {
         every position in level[a].changes { not level[b].changes.has(position) }
       }
     })
-    and every entry in level {
-      every b in 0..entry.changes.size {
-        every a in 0..b { entry.changes[a] < entry.changes[b] }
-      }
-    }
+    and every entry in level { is_ascending(entry.changes) }
 }
 
 // An entry has only real changes, and its author made them all.
@@ -101,13 +97,104 @@ pub spec fn shows_as_sensitive(fields: [FieldChange], position: Int, change: Cha
   }
 }
 
+// Each of an entry's fields sums up what the entry did to it, and none is listed twice.
+pub spec fn shows_true_values(level: [Entry], changes: [Change]) -> Bool {
+  every entry in level {
+    are_different_fields(entry.fields)
+      and every shown in entry.fields { sums_up(shown, entry.changes, changes) }
+  }
+}
+
+pub spec fn are_different_fields(fields: [FieldChange]) -> Bool {
+  every b in 0..fields.size {
+    every a in 0..b {
+      fields[a].record != fields[b].record or fields[a].field != fields[b].field
+    }
+  }
+}
+
+// Whether this lists just those of the positions that changed its field, oldest first, with the
+// value before the first of them and the value after the last.
+pub spec fn sums_up(shown: FieldChange, positions: [Size], changes: [Change]) -> Bool {
+  listed = shown.changes
+  listed.size > 0
+    and (every position in listed {
+      positions.has(position) and position < changes.size and is_about(shown, changes[position])
+    })
+    and (every position in positions {
+      if position < changes.size and is_about(shown, changes[position]) { listed.has(position) }
+    })
+    and is_ascending(listed)
+    and shown.old_value == changes[listed[0]].old_value
+    and shown.new_value == changes[listed[listed.size - 1]].new_value
+}
+
+pub spec fn is_about(shown: FieldChange, change: Change) -> Bool {
+  shown.record == change.record and shown.field == change.field
+}
+
+pub spec fn is_ascending(indexes: [Size]) -> Bool {
+  every b in 0..indexes.size {
+    every a in 0..b { indexes[a] < indexes[b] }
+  }
+}
+
+// No entry leaves out a field that it really changed.
+pub spec fn shows_real_changes(level: [Entry], changes: [Change]) -> Bool {
+  every entry in level { has_real_changes(entry.fields, entry.changes, changes) }
+}
+
+// Whether each field is listed if these changes leave it with a different value from the one that
+// it had before them, or from the one that the log last gave it.
+pub spec fn has_real_changes(fields: [FieldChange], positions: [Size], changes: [Change]) -> Bool {
+  every first in positions {
+    every last in positions {
+      if are_first_and_last(first, last, positions, changes)
+          and (changes[first].old_value != changes[last].new_value
+            or follows_missing(changes, first)) {
+        any shown in fields { is_about(shown, changes[first]) }
+      }
+    }
+  }
+}
+
+// Whether these are the first and the last of the positions to change some field.
+pub spec fn are_first_and_last(
+  first: Int,
+  last: Int,
+  positions: [Size],
+  changes: [Change],
+) -> Bool {
+  0 <= first <= last < changes.size
+    and is_same_field(changes[first], changes[last])
+    and every position in positions {
+      if position < changes.size and is_same_field(changes[position], changes[first]) {
+        first <= position <= last
+      }
+    }
+}
+
+// Only sensitive fields are flagged. No other is listed if it ended as it began, unless it follows
+// a missing change.
+pub spec fn shows_only_news(level: [Entry], changes: [Change], sensitive_fields: [Text]) -> Bool {
+  every entry in level {
+    every shown in entry.fields {
+      shown.is_sensitive == sensitive_fields.has(shown.field) and tells_something(shown, changes)
+    }
+  }
+}
+
+pub spec fn tells_something(shown: FieldChange, changes: [Change]) -> Bool {
+  shown.is_sensitive
+    or shown.old_value != shown.new_value
+    or (shown.changes.first() is some(first) and follows_missing(changes, first))
+}
+
 // An entry's parts are different entries of the level below, which between them have just its
 // changes.
 pub spec fn expands_to(level: [Entry], below: [Entry]) -> Bool {
   every entry in level {
-    (every b in 0..entry.parts.size {
-      every a in 0..b { entry.parts[a] < entry.parts[b] }
-    })
+    is_ascending(entry.parts)
       and (every part in entry.parts {
         part < below.size and every position in below[part].changes { entry.changes.has(position) }
       })
