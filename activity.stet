@@ -10,10 +10,11 @@ import ./core/entries { describe_all, entries_nest }
 import ./core/options
 import ./core/reversals { find_undone }
 import ./core/rules {
-  are_parts_of, is_action, credits_authors, expands_to, has_each_change_once,
-  never_combines_across_missing, never_combines_across_others, shows_true_values,
-  shows_real_changes, shows_only_news, shows_sensitive,
+  are_parts_of, is_action, credits_authors, ends_at_final_values, keeps_fields_in_order, expands_to,
+  has_each_change_once, never_combines_across_missing, never_combines_across_others,
+  shows_true_values, shows_real_changes, shows_only_news, shows_sensitive,
 }
+import ./core/story { story_is_true }
 import ./core/timeline { Timeline, is_timeline_of }
 
 pub type Change = timeline.Change
@@ -60,6 +61,10 @@ pub fn condense(take changes: List<Change>, options: Options = Options {}) -> Hi
       and shows_only_news(level, result.changes, options.sensitive_fields)
   }
 
+  claim every level in result.levels() {
+    keeps_fields_in_order(level, result.changes) and ends_at_final_values(level, result.changes)
+  }
+
   timeline = Timeline(changes)
   edits = group_edits(timeline, min(options.edit_gap, options.session_gap))
   undone = find_undone(timeline, edits)
@@ -85,6 +90,10 @@ pub fn condense(take changes: List<Change>, options: Options = Options {}) -> Hi
     sensitive,
     List.filled(overview.groups.size, Kind.stretch),
   )
+
+  proof story_is_true(edit_entries, edits, timeline)
+  proof story_is_true(action_entries, actions, timeline)
+  proof story_is_true(stretch_entries, overview, timeline)
 
   // Each level was merged from the one below it.
   proof entries_nest(stretch_entries, overview, action_entries, actions)

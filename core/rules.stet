@@ -44,7 +44,9 @@ pub spec fn never_combines_across_others(level: [Entry], changes: [Change]) -> B
   }
 }
 
-spec fn is_same_field(a: Change, b: Change) -> Bool { a.record == b.record and a.field == b.field }
+pub spec fn is_same_field(a: Change, b: Change) -> Bool {
+  a.record == b.record and a.field == b.field
+}
 
 // Whether `earlier` is the last change to the same field before `position`.
 pub spec fn is_previous(changes: [Change], earlier: Int, position: Int) -> Bool {
@@ -188,6 +190,60 @@ pub spec fn tells_something(shown: FieldChange, changes: [Change]) -> Bool {
   shown.is_sensitive
     or shown.old_value != shown.new_value
     or (shown.changes.first() is some(first) and follows_missing(changes, first))
+}
+
+// No change to a field is listed ahead of an earlier one.
+pub spec fn keeps_fields_in_order(level: [Entry], changes: [Change]) -> Bool {
+  every b in 0..level.size {
+    every a in 0..b {
+      every earlier in level[a].changes {
+        every later in level[b].changes {
+          if earlier < changes.size
+              and later < changes.size
+              and is_same_field(changes[earlier], changes[later]) {
+            earlier < later
+          }
+        }
+      }
+    }
+  }
+}
+
+// Someone who reads all the entries' fields is left believing each field's last value in the log.
+pub spec fn ends_at_final_values(level: [Entry], changes: [Change]) -> Bool {
+  every first in 0..changes.size {
+    every last in 0..changes.size {
+      if is_first_in_field(changes, first)
+          and is_last_in_field(changes, last)
+          and is_same_field(changes[first], changes[last]) {
+        value_read(level, level.size, changes[first]) == changes[last].new_value
+      }
+    }
+  }
+}
+
+// What a reader believes that a field holds after `count` entries, given its first change. That's
+// the last new value that they were shown, or else the one that it began with.
+pub spec fn value_read(level: [Entry], count: Int, first: Change) -> Text? {
+  decreases max(count, 0)
+
+  if not 0 < count <= level.size { return first.old_value }
+  if level[count - 1].fields.first_where(shown => is_about(shown, first)) is some(shown) {
+    return shown.new_value
+  }
+
+  value_read(level, count - 1, first)
+}
+
+pub spec fn is_first_in_field(changes: [Change], position: Int) -> Bool {
+  0 <= position < changes.size
+    and every earlier in 0..position { not is_same_field(changes[earlier], changes[position]) }
+}
+
+pub spec fn is_last_in_field(changes: [Change], position: Int) -> Bool {
+  0 <= position < changes.size and every later in position + 1..changes.size {
+    not is_same_field(changes[later], changes[position])
+  }
 }
 
 // An entry's parts are different entries of the level below, which between them have just its
