@@ -4,15 +4,17 @@ pub module
 
 must not panic
 
+import ./core/accusations { edits_put_back, reverted_nests }
 import ./core/actions { action_kinds }
 import ./core/edits { group_edits }
 import ./core/entries { describe_all, entries_nest }
 import ./core/options
 import ./core/reversals { find_undone }
 import ./core/rules {
-  are_parts_of, is_action, credits_authors, ends_at_final_values, keeps_fields_in_order, expands_to,
-  has_each_change_once, never_combines_across_missing, never_combines_across_others,
-  shows_true_values, shows_real_changes, shows_only_news, shows_sensitive,
+  are_parts_of, is_action, credits_authors, puts_back, reverts_as_parts_do, ends_at_final_values,
+  keeps_fields_in_order, expands_to, has_each_change_once, never_combines_across_missing,
+  never_combines_across_others, shows_true_values, shows_real_changes, shows_only_news,
+  shows_sensitive,
 }
 import ./core/story { story_is_true }
 import ./core/timeline { Timeline, is_timeline_of }
@@ -65,6 +67,13 @@ pub fn condense(take changes: List<Change>, options: Options = Options {}) -> Hi
     keeps_fields_in_order(level, result.changes) and ends_at_final_values(level, result.changes)
   }
 
+  claim every entry in result.edits {
+    entry.reverted.is_empty() or puts_back(entry.changes, entry.reverted, result.changes)
+  }
+
+  claim reverts_as_parts_do(result.overview, result.actions)
+    and reverts_as_parts_do(result.actions, result.edits)
+
   timeline = Timeline(changes)
   edits = group_edits(timeline, min(options.edit_gap, options.session_gap))
   undone = find_undone(timeline, edits)
@@ -95,9 +104,13 @@ pub fn condense(take changes: List<Change>, options: Options = Options {}) -> Hi
   proof story_is_true(action_entries, actions, timeline)
   proof story_is_true(stretch_entries, overview, timeline)
 
+  proof edits_put_back(edit_entries, edits, undone, timeline)
+
   // Each level was merged from the one below it.
   proof entries_nest(stretch_entries, overview, action_entries, actions)
   proof entries_nest(action_entries, actions, edit_entries, edits)
+  proof reverted_nests(stretch_entries, action_entries, undone)
+  proof reverted_nests(action_entries, edit_entries, undone)
   History {
     changes: timeline.changes,
     edits: edit_entries,

@@ -58,6 +58,19 @@ pub spec fn describes(level: [Entry], grouping: Grouping) -> Bool {
   }
 }
 
+// Whether an entry's `reverted` has what its changes undid and nothing else, oldest first.
+pub spec fn lists_undone(entry: Entry, undone: [List<Size>]) -> Bool {
+  (every position in entry.changes {
+    position < undone.size and every reverted in undone[position] { entry.reverted.has(reverted) }
+  })
+    and (every reverted in entry.reverted {
+      any position in entry.changes { undone[position].has(reverted) }
+    })
+    and every b in 0..entry.reverted.size {
+      every a in 0..b { entry.reverted[a] <= entry.reverted[b] }
+    }
+}
+
 // Entries nest as the groups that they describe do.
 pub proof fn entries_nest(level: [Entry], grouping: Grouping, below: [Entry], finer: Grouping) {
   require describes(level, grouping), describes(below, finer), grouping.is_merged_from(finer)
@@ -76,6 +89,7 @@ pub fn describe_all(
   proved require kinds.size == grouping.groups.size
   claim describes(result, grouping)
   claim every group, entry in result { entry.kind == kinds[group] }
+  claim every entry in result { lists_undone(entry, undone) }
   claim has_each_change_once(result, timeline.changes)
   claim credits_authors(result, timeline.changes)
   claim never_combines_across_others(result, timeline.changes)
@@ -107,6 +121,7 @@ fn describe(
   proved require timeline.has_positions(positions) and is_ascending(positions)
   proved require undone.size == timeline.changes.size
   claim result.changes == positions and result.parts == parts and result.kind == kind
+  claim lists_undone(result, undone)
   claim result.author == timeline.first_of(positions).author
   claim every position in positions {
     if sensitive_fields.has(timeline.changes[position].field) {

@@ -65,9 +65,20 @@ pub spec fn Grouping.is_merged_from(self, finer: Grouping) -> Bool {
     }
 }
 
+// Whether each group's changes are all to one cell.
+pub spec fn Grouping.are_edits_of(self, timeline: Timeline) -> Bool {
+  @is_faithful_to(timeline) and every a, group in @group_of {
+    every b, other in @group_of {
+      if group == other { timeline.cells[a] == timeline.cells[b] }
+    }
+  }
+}
+
 // Puts each change in a group of its own.
 pub fn Grouping.singles(timeline: Timeline) -> Grouping {
   claim result.is_faithful_to(timeline)
+  claim result.groups.size == timeline.changes.size
+    and every position, group in result.group_of { group == position }
 
   count = timeline.changes.size
   group_of = List.filled_by(count, position => Size(position))
@@ -94,6 +105,10 @@ pub fn Grouping.merge<Topic: Key + Copy + Owned>(
   require topics.size == @groups.size
   proved require @is_faithful_to(timeline)
   claim result.is_faithful_to(timeline) and result.is_merged_from(self)
+  claim every parts in result.parts {
+    every part in parts { topics[part] == topics[parts[0]] }
+  }
+
   claim every parts in result.parts { parts.size > 0 }
 
   var drafts = List<Draft>(), labels = List<Size>()
@@ -108,6 +123,20 @@ pub fn Grouping.merge<Topic: Key + Copy + Owned>(
     invariant every latest in latest_in_cell { latest <= drafts.size }
     invariant every key, label in latest_on_topic {
       label < drafts.size and drafts[label].author == key.0
+    }
+
+    // Parts that have the same label have the same topic.
+    invariant every label in labels { label < drafts.size }
+    invariant every key, label in latest_on_topic {
+      every done in 0..part {
+        if labels[done] == label { topics[done] == key.1 }
+      }
+    }
+
+    invariant every a in 0..part {
+      every b in 0..part {
+        if labels[a] == labels[b] { topics[a] == topics[b] }
+      }
     }
 
     // Each change so far is in a group of its own author's, and no later than its cell's latest.

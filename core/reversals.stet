@@ -1,5 +1,6 @@
 // Finds the edits that put a field back to how it was before another person's work.
 import ./grouping { Grouping }
+import ./rules { follows_missing, is_ascending, is_previous, puts_back }
 import ./timeline { Timeline }
 
 // One cell's latest changes. A turn is a run of one author's changes, however long it took.
@@ -10,36 +11,110 @@ type Turns {
   previous: List<Size> = [],
 }
 
-spec fn Turns.is_within(self, timeline: Timeline) -> Bool {
-  (every position in @current { position < timeline.changes.size })
-    and every position in @previous { position < timeline.changes.size }
+// Whether these could be a cell's turns just after its change at `latest`.
+spec fn Turns.are_as_of(self, timeline: Timeline, latest: Int) -> Bool {
+  if @current.is_empty() { return @previous.is_empty() }
+  is_turn(timeline, @current, latest)
+    and (@previous.is_empty()
+      or (is_turn(timeline, @previous, latest)
+        and timeline.changes[@previous[0]].author != timeline.changes[@current[0]].author))
+}
+
+// Whether these are one author's changes to the same cell as `latest`, which follow on from each
+// other to the value that `latest` gave it.
+spec fn is_turn(timeline: Timeline, turn: [Size], latest: Int) -> Bool {
+  changes = timeline.changes
+  0 <= latest < changes.size
+    and turn.size > 0
+    and (every position in turn { position <= latest })
+    and (every position in turn {
+      timeline.cells[position] == timeline.cells[latest]
+        and changes[position].author == changes[turn[0]].author
+    })
+    and is_ascending(turn)
+    and (every index in 1..turn.size {
+      changes[turn[index]].old_value == changes[turn[index - 1]].new_value
+    })
+    and changes[turn[turn.size - 1]].new_value == changes[latest].new_value
+}
+
+// Whether only an edit's last change undoes anything, and the edit really puts back what it does.
+pub spec fn is_fair(undone: [List<Size>], timeline: Timeline, edits: Grouping) -> Bool {
+  undone.size == timeline.changes.size
+    and edits.group_of.size == undone.size
+    and every position, reverted in undone {
+      positions = edits.groups[edits.group_of[position]]
+      reverted.is_empty()
+        or (position == positions[positions.size - 1]
+          and puts_back(positions, reverted, timeline.changes))
+    }
 }
 
 // For each change, returns another author's changes that it undid, oldest first. An edit is
 // judged by where it ends up and not by what it passes through, so only its last change has any.
 pub fn find_undone(timeline: Timeline, edits: Grouping) -> List<List<Size>> {
-  proved require edits.is_faithful_to(timeline)
-  claim result.size == timeline.changes.size
-  claim every reverted in result {
-    every position in reverted { position < timeline.changes.size }
-  }
+  proved require edits.are_edits_of(timeline)
+  claim is_fair(result, timeline, edits)
 
   var undone = List.filled(timeline.changes.size, List<Size>())
   var turns_in_cell = List.filled(timeline.cell_count, Turns {})
-  for positions in edits.groups {
-    invariant every turns in turns_in_cell { turns.is_within(timeline) }
+  spec var latest_in_cell = List.filled(timeline.cell_count, -1)
+  for index, positions in edits.groups {
+    invariant is_fair(undone, timeline, edits)
+    invariant turns_in_cell.size == timeline.cell_count
+      and latest_in_cell.size == timeline.cell_count
+    invariant every cell, turns in turns_in_cell { turns.are_as_of(timeline, latest_in_cell[cell]) }
+    invariant every cell, latest in latest_in_cell {
+      latest == -1 or (timeline.cells.get(latest) == cell and edits.group_of[latest] < index)
+    }
+
+    invariant every position, group in edits.group_of {
+      if group < index { position <= latest_in_cell[timeline.cells[position]] }
+    }
 
     last = positions[positions.size - 1]
-    undone[last] = turns_in_cell[timeline.cells[last]].add_edit(timeline, positions)
+    proof edit_is_a_turn(timeline, edits, index)
+    spec before = latest_in_cell[timeline.cells[last]]
+    prove before == -1 or is_previous(timeline.changes, before, positions[0])
+    undone[last] =
+      turns_in_cell[timeline.cells[last]].add_edit(timeline, positions, proof_only(before))
+    spec latest_in_cell = latest_in_cell.with_item_at(timeline.cells[last], last)
   }
 
   undone
 }
 
-// Takes in the cell's next edit, and returns the changes that it undid.
-fn Turns.add_edit(edit self, timeline: Timeline, positions: [Size]) -> List<Size> {
-  proved require timeline.has_positions(positions) and @is_within(timeline)
-  claim @is_within(timeline) and every position in result { position < timeline.changes.size }
+// Nothing comes between an edit's changes, not even a missing one, so they follow on from each
+// other.
+proof fn edit_is_a_turn(timeline: Timeline, edits: Grouping, index: Int) {
+  require edits.are_edits_of(timeline), 0 <= index < edits.groups.size
+
+  spec positions = edits.groups[index]
+  claim is_turn(timeline, positions, positions[positions.size - 1])
+
+  prove every at in 1..positions.size {
+    timeline.changes[positions[at]].old_value == timeline.changes[positions[at - 1]].new_value
+  } by {
+    prove edits.group_of[positions[at]] == index and edits.group_of[positions[at - 1]] == index
+    prove every between in positions[at - 1] + 1..positions[at] { edits.group_of[between] != index }
+    prove is_previous(timeline.changes, positions[at - 1], positions[at])
+    prove not follows_missing(timeline.changes, positions[at])
+  }
+}
+
+// Takes in the cell's next edit, and returns the changes that it undid. `before` is the position of
+// the cell's change before that edit, or -1.
+fn Turns.add_edit(
+  edit self,
+  timeline: Timeline,
+  positions: [Size],
+  before: ProofOnly<Int>,
+) -> List<Size> {
+  proved require positions.size > 0 and is_turn(timeline, positions, positions[positions.size - 1])
+  proved require @are_as_of(timeline, before)
+  proved require before == -1 or is_previous(timeline.changes, before, positions[0])
+  claim @are_as_of(timeline, positions[positions.size - 1])
+  claim result.is_empty() or puts_back(positions, result, timeline.changes)
 
   first = timeline.first_of(positions)
   new_value = timeline.last_of(positions).new_value

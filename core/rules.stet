@@ -246,6 +246,39 @@ pub spec fn is_last_in_field(changes: [Change], position: Int) -> Bool {
   }
 }
 
+// Whether an edit with these changes really put back what the `reverted` ones had replaced. Those
+// are one other person's earlier changes to the same field. The edit began at the value that they
+// left, and ended at a different one, which is what they'd found there.
+pub spec fn puts_back(positions: [Size], reverted: [Size], changes: [Change]) -> Bool {
+  if positions.is_empty() or reverted.is_empty() { return false }
+  first = changes.get(positions[0]) else return false
+  last = changes.get(positions[positions.size - 1]) else return false
+  their_first = changes.get(reverted[0]) else return false
+  their_last = changes.get(reverted[reverted.size - 1]) else return false
+  their_first.author != first.author
+    and first.old_value == their_last.new_value
+    and last.new_value == their_first.old_value
+    and last.new_value != first.old_value
+    and is_same_field(first, last)
+    and every position in reverted {
+      reverted[0] <= position <= reverted[reverted.size - 1] < positions[0]
+        and is_same_field(changes[position], first)
+        and changes[position].author == their_first.author
+    }
+}
+
+// An entry has reverted just what its parts have.
+pub spec fn reverts_as_parts_do(level: [Entry], below: [Entry]) -> Bool {
+  every entry in level {
+    (every part in entry.parts {
+      part < below.size and every position in below[part].reverted { entry.reverted.has(position) }
+    })
+      and every position in entry.reverted {
+        any part in entry.parts { below[part].reverted.has(position) }
+      }
+  }
+}
+
 // An entry's parts are different entries of the level below, which between them have just its
 // changes.
 pub spec fn expands_to(level: [Entry], below: [Entry]) -> Bool {

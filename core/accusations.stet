@@ -1,0 +1,39 @@
+// Proves that the entries accuse just those whom `find_undone` does. There's no code here.
+import ./entries { Entry, describes, lists_undone }
+import ./grouping { Grouping }
+import ./reversals { is_fair }
+import ./rules { expands_to, puts_back, reverts_as_parts_do }
+import ./timeline { Timeline }
+
+pub proof fn edits_put_back(
+  level: [Entry],
+  edits: Grouping,
+  undone: [List<Size>],
+  timeline: Timeline,
+) {
+  require describes(level, edits), is_fair(undone, timeline, edits)
+  require every entry in level { lists_undone(entry, undone) }
+  claim every entry in level {
+    entry.reverted.is_empty() or puts_back(entry.changes, entry.reverted, timeline.changes)
+  }
+
+  prove every index, entry in level {
+    if not entry.reverted.is_empty() { puts_back(entry.changes, entry.reverted, timeline.changes) }
+  } by {
+    spec found = undone[entry.changes[entry.changes.size - 1]]
+    prove every position in entry.changes { edits.group_of[position] == index }
+    prove every position in entry.reverted { found.has(position) }
+    prove found.has(entry.reverted[0]) and found.has(entry.reverted[entry.reverted.size - 1])
+    prove puts_back(entry.changes, found, timeline.changes)
+    prove entry.reverted.has(found[0]) and entry.reverted.has(found[found.size - 1])
+    prove entry.reverted[0] == found[0]
+    prove entry.reverted[entry.reverted.size - 1] == found[found.size - 1]
+  }
+}
+
+pub proof fn reverted_nests(level: [Entry], below: [Entry], undone: [List<Size>]) {
+  require expands_to(level, below)
+  require (every entry in level { lists_undone(entry, undone) }),
+    every entry in below { lists_undone(entry, undone) }
+  claim reverts_as_parts_do(level, below)
+}
