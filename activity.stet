@@ -4,17 +4,17 @@ pub module
 
 must not panic
 
-import ./core/accusations { edits_put_back, reverted_nests }
+import ./core/accusations { edits_put_back, kinds_fit_entries, reverted_nests }
 import ./core/actions { action_kinds }
 import ./core/edits { group_edits }
 import ./core/entries { describe_all, entries_nest }
 import ./core/options
 import ./core/reversals { find_undone }
 import ./core/rules {
-  are_parts_of, is_action, credits_authors, puts_back, reverts_as_parts_do, ends_at_final_values,
-  keeps_fields_in_order, expands_to, has_each_change_once, never_combines_across_missing,
-  never_combines_across_others, shows_true_values, shows_real_changes, shows_only_news,
-  shows_sensitive,
+  are_parts_of, is_action, credits_authors, have_true_kinds, puts_back, reverts_as_parts_do,
+  ends_at_final_values, keeps_fields_in_order, expands_to, has_each_change_once,
+  never_combines_across_missing, never_combines_across_others, shows_true_values,
+  shows_real_changes, shows_only_news, shows_sensitive,
 }
 import ./core/story { story_is_true }
 import ./core/timeline { Timeline, is_timeline_of }
@@ -71,6 +71,7 @@ pub fn condense(take changes: List<Change>, options: Options = Options {}) -> Hi
     entry.reverted.is_empty() or puts_back(entry.changes, entry.reverted, result.changes)
   }
 
+  claim have_true_kinds(result.actions, result.edits, result.changes)
   claim reverts_as_parts_do(result.overview, result.actions)
     and reverts_as_parts_do(result.actions, result.edits)
 
@@ -105,6 +106,7 @@ pub fn condense(take changes: List<Change>, options: Options = Options {}) -> Hi
   proof story_is_true(stretch_entries, overview, timeline)
 
   proof edits_put_back(edit_entries, edits, undone, timeline)
+  proof kinds_fit_entries(edit_entries, edits, kinds, undone, timeline)
 
   // Each level was merged from the one below it.
   proof entries_nest(stretch_entries, overview, action_entries, actions)

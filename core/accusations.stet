@@ -1,8 +1,9 @@
 // Proves that the entries accuse just those whom `find_undone` does. There's no code here.
-import ./entries { Entry, describes, lists_undone }
+import ./actions { are_kinds_of }
+import ./entries { Entry, Kind, describes, lists_undone }
 import ./grouping { Grouping }
 import ./reversals { is_fair }
-import ./rules { expands_to, puts_back, reverts_as_parts_do }
+import ./rules { expands_to, fits_kind, puts_back, reverts_as_parts_do }
 import ./timeline { Timeline }
 
 pub proof fn edits_put_back(
@@ -36,4 +37,29 @@ pub proof fn reverted_nests(level: [Entry], below: [Entry], undone: [List<Size>]
   require (every entry in level { lists_undone(entry, undone) }),
     every entry in below { lists_undone(entry, undone) }
   claim reverts_as_parts_do(level, below)
+}
+
+pub proof fn kinds_fit_entries(
+  level: [Entry],
+  edits: Grouping,
+  kinds: [Kind],
+  undone: [List<Size>],
+  timeline: Timeline,
+) {
+  require describes(level, edits),
+    is_fair(undone, timeline, edits),
+    are_kinds_of(kinds, edits, undone, timeline)
+  require every entry in level { lists_undone(entry, undone) }
+  claim every index, entry in level {
+    fits_kind(kinds[index], entry.changes, entry.reverted, timeline.changes)
+  }
+
+  prove every index, entry in level {
+    fits_kind(kinds[index], entry.changes, entry.reverted, timeline.changes)
+  } by {
+    spec found = undone[entry.changes[entry.changes.size - 1]]
+    prove every position in entry.changes { edits.group_of[position] == index }
+    prove every position in entry.reverted { found.has(position) }
+    prove if found.size > 0 { entry.reverted.has(found[0]) }
+  }
 }

@@ -3,8 +3,22 @@ import ./bulk { find_bulk_runs }
 import ./entries { Kind }
 import ./grouping { Grouping }
 import ./options { Options }
-import ./rules { is_action }
+import ./reversals { is_fair }
+import ./rules { fits_kind }
 import ./timeline { Timeline }
+
+// Whether there's a kind for each edit, which is true of it.
+pub spec fn are_kinds_of(
+  kinds: [Kind],
+  edits: Grouping,
+  undone: [List<Size>],
+  timeline: Timeline,
+) -> Bool {
+  kinds.size == edits.groups.size and every index, positions in edits.groups {
+    undone.get(positions[positions.size - 1]) is some(reverted)
+      and fits_kind(kinds[index], positions, reverted, timeline.changes)
+  }
+}
 
 // Returns the kind of action that each edit is part of. An author's edits that get equal kinds
 // are merged.
@@ -14,13 +28,8 @@ pub fn action_kinds(
   undone: [List<Size>],
   options: Options,
 ) -> List<Kind> {
-  proved require edits.is_faithful_to(timeline) and undone.size == timeline.changes.size
-  proved require every reverted in undone {
-    every position in reverted { position < timeline.changes.size }
-  }
-
-  claim result.size == edits.groups.size
-  claim every kind in result { is_action(kind) }
+  proved require edits.are_edits_of(timeline) and is_fair(undone, timeline, edits)
+  claim are_kinds_of(result, edits, undone, timeline)
 
   var kinds = edits.groups.map(positions => {
     last = positions[positions.size - 1]
@@ -33,6 +42,8 @@ pub fn action_kinds(
 
   gap = min(options.bulk_gap, options.session_gap)
   for run in find_bulk_runs(timeline, edits, gap, options.bulk_min_records) {
+    invariant are_kinds_of(kinds, edits, undone, timeline)
+
     // A run that does nothing but undo one person's work is better told as that. One that happens
     // to undo some work along the way stays whole.
     if kinds[run[0]] is :reversal(_) and run.all(index => kinds[index] == kinds[run[0]]) {
@@ -40,7 +51,11 @@ pub fn action_kinds(
     }
 
     last = timeline.last_of(edits.groups[run[0]])
-    for index in run { kinds[index] = :bulk(last.field, last.new_value) }
+    for index in run {
+      invariant are_kinds_of(kinds, edits, undone, timeline)
+
+      kinds[index] = :bulk(last.field, last.new_value)
+    }
   }
 
   kinds

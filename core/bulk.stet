@@ -5,6 +5,27 @@ import ./timeline { Timeline }
 // One author's edits that give a field the same value, without a pause.
 type Run { edits: List<Size>, end: Moment }
 
+// Whether there are some edits, which all give the same field the same value.
+pub spec fn is_run(timeline: Timeline, edits: Grouping, run: [Size]) -> Bool {
+  if run.is_empty() { return false }
+  positions = edits.groups.get(run[0]) else return false
+  last = timeline.changes.get(positions[positions.size - 1]) else return false
+  every index in run { sets(timeline, edits, index, last.field, last.new_value) }
+}
+
+// Whether this edit ends by giving the field this value.
+pub spec fn sets(
+  timeline: Timeline,
+  edits: Grouping,
+  index: Int,
+  field: Text,
+  value: Text?,
+) -> Bool {
+  positions = edits.groups.get(index) else return false
+  last = timeline.changes.get(positions[positions.size - 1]) else return false
+  last.field == field and last.new_value == value
+}
+
 // Returns the edits of each run that reaches at least `min_records` different records. Runs may
 // overlap in time, as when one job sets a priority to high on some records and low on others.
 pub fn find_bulk_runs(
@@ -14,15 +35,14 @@ pub fn find_bulk_runs(
   min_records: Int,
 ) -> List<List<Size>> {
   proved require edits.is_faithful_to(timeline)
-  claim every run in result {
-    run.size > 0 and every index in run { index < edits.groups.size }
-  }
+  claim every run in result { is_run(timeline, edits, run) }
 
   var runs = List<Run>()
   var latest_run = Map<(Text, Text, Text?), Size>()
   for index, positions in edits.groups {
-    invariant every run in runs {
-      run.edits.size > 0 and every member in run.edits { member < index }
+    invariant every run in runs { is_run(timeline, edits, run.edits) }
+    invariant every key, run in latest_run {
+      run < runs.size and sets(timeline, edits, runs[run].edits[0], key.1, key.2)
     }
 
     start = timeline.first_of(positions).time

@@ -279,6 +279,32 @@ pub spec fn reverts_as_parts_do(level: [Entry], below: [Entry]) -> Bool {
   }
 }
 
+// What each action's kind says is true of every edit in it.
+pub spec fn have_true_kinds(actions: [Entry], edits: [Entry], changes: [Change]) -> Bool {
+  every action in actions {
+    action.parts.size > 0 and every part in action.parts {
+      part < edits.size
+        and fits_kind(action.kind, edits[part].changes, edits[part].reverted, changes)
+    }
+  }
+}
+
+// Whether an edit with these changes, which undid the `reverted` ones, may be told as this kind.
+pub spec fn fits_kind(kind: Kind, positions: [Size], reverted: [Size], changes: [Change]) -> Bool {
+  if positions.is_empty() { return false }
+  last = changes.get(positions[positions.size - 1]) else return false
+  match kind {
+    :session(record) => every position in positions {
+      position < changes.size and changes[position].record == record
+    }
+    :bulk(field, value) => last.field == field and last.new_value == value
+    :reversal(author) => reverted.size > 0 and every position in reverted {
+      position < changes.size and changes[position].author == author
+    }
+    :field_edit | :stretch => false
+  }
+}
+
 // An entry's parts are different entries of the level below, which between them have just its
 // changes.
 pub spec fn expands_to(level: [Entry], below: [Entry]) -> Bool {
