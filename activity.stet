@@ -11,10 +11,10 @@ import ./core/entries { describe_all, entries_nest }
 import ./core/options
 import ./core/reversals { find_undone }
 import ./core/rules {
-  are_parts_of, is_action, credits_authors, have_true_kinds, puts_back, reverts_as_parts_do,
-  ends_at_final_values, keeps_fields_in_order, expands_to, has_each_change_once,
-  never_combines_across_missing, never_combines_across_others, shows_true_values,
-  shows_real_changes, shows_only_news, shows_sensitive,
+  are_parts_of, is_action, credits_authors, has_true_times_and_records, is_in_starting_order,
+  have_true_kinds, puts_back, reverts_as_parts_do, ends_at_final_values, keeps_fields_in_order,
+  expands_to, has_each_change_once, never_combines_across_missing, never_combines_across_others,
+  shows_true_values, shows_real_changes, shows_only_news, shows_sensitive,
 }
 import ./core/story { story_is_true }
 import ./core/timeline { Timeline, is_timeline_of }
@@ -52,6 +52,11 @@ spec fn History.levels(self) -> [List<Entry>] { [@edits, @actions, @overview] }
 pub fn condense(take changes: List<Change>, options: Options = Options {}) -> History {
   claim terminates
   claim is_timeline_of(result.changes, old changes)
+  claim every level in result.levels() {
+    is_in_starting_order(level)
+      and every entry in level { has_true_times_and_records(entry, result.changes) }
+  }
+
   claim every level in result.levels() { never_combines_across_others(level, result.changes) }
   claim every level in result.levels() { never_combines_across_missing(level, result.changes) }
   claim every level in result.levels() {

@@ -1,10 +1,11 @@
 // Describes a group of changes as an entry that's ready to be worded.
 import ./grouping { Grouping }
 import ./rules {
-  credits_authors, expands_to, has_each_change_once, never_combines_across_missing,
-  never_combines_across_others, shows_as_sensitive, shows_sensitive, shows_true_values,
-  shows_real_changes, shows_only_news, sums_up, is_ascending, are_different_fields,
-  has_real_changes, tells_something, is_about, are_first_and_last,
+  credits_authors, has_true_times_and_records, is_in_starting_order, expands_to,
+  has_each_change_once, never_combines_across_missing, never_combines_across_others,
+  shows_as_sensitive, shows_sensitive, shows_true_values, shows_real_changes, shows_only_news,
+  sums_up, is_ascending, are_different_fields, has_real_changes, tells_something, is_about,
+  are_first_and_last,
 }
 import ./timeline { Timeline }
 
@@ -60,14 +61,18 @@ pub spec fn describes(level: [Entry], grouping: Grouping) -> Bool {
 
 // Whether an entry's `reverted` has what its changes undid and nothing else, oldest first.
 pub spec fn lists_undone(entry: Entry, undone: [List<Size>]) -> Bool {
-  (every position in entry.changes {
-    position < undone.size and every reverted in undone[position] { entry.reverted.has(reverted) }
+  are_undone_by(entry.reverted, entry.changes, undone)
+}
+
+pub spec fn are_undone_by(reverted: [Size], positions: [Size], undone: [List<Size>]) -> Bool {
+  (every position in positions {
+    position < undone.size and every theirs in undone[position] { reverted.has(theirs) }
   })
-    and (every reverted in entry.reverted {
-      any position in entry.changes { undone[position].has(reverted) }
+    and (every theirs in reverted {
+      any position in positions { undone[position].has(theirs) }
     })
-    and every b in 0..entry.reverted.size {
-      every a in 0..b { entry.reverted[a] <= entry.reverted[b] }
+    and every b in 0..reverted.size {
+      every a in 0..b { reverted[a] <= reverted[b] }
     }
 }
 
@@ -91,6 +96,8 @@ pub fn describe_all(
   claim every group, entry in result { entry.kind == kinds[group] }
   claim every entry in result { lists_undone(entry, undone) }
   claim has_each_change_once(result, timeline.changes)
+  claim is_in_starting_order(result)
+  claim every entry in result { has_true_times_and_records(entry, timeline.changes) }
   claim credits_authors(result, timeline.changes)
   claim never_combines_across_others(result, timeline.changes)
   claim never_combines_across_missing(result, timeline.changes)
@@ -121,7 +128,7 @@ fn describe(
   proved require timeline.has_positions(positions) and is_ascending(positions)
   proved require undone.size == timeline.changes.size
   claim result.changes == positions and result.parts == parts and result.kind == kind
-  claim lists_undone(result, undone)
+  claim lists_undone(result, undone) and has_true_times_and_records(result, timeline.changes)
   claim result.author == timeline.first_of(positions).author
   claim every position in positions {
     if sensitive_fields.has(timeline.changes[position].field) {
@@ -149,17 +156,44 @@ fn describe(
     }
   }
 
+  prove every position in positions {
+    if sensitive_fields.has(timeline.changes[position].field) {
+      shows_as_sensitive(touched, position, timeline.changes[position])
+    }
+  }
+
+  prove every shown in touched {
+    positions.has(shown.changes[0]) and timeline.changes[shown.changes[0]].record == shown.record
+  }
+
   Entry {
     kind,
     author: timeline.first_of(positions).author,
     start: timeline.first_of(positions).time,
     end: timeline.last_of(positions).time,
-    records: Set.of(touched.map(field => field.record)).keys(),
+    records: records_of(touched),
     fields: news_in(timeline, touched),
     changes: positions,
-    reverted: positions.flat_map(position => undone[position]).sorted(),
+    reverted: reverted_by(positions, undone),
     parts,
   }
+}
+
+fn reverted_by(positions: [Size], undone: [List<Size>]) -> List<Size> {
+  proved require every position in positions { position < undone.size }
+  claim are_undone_by(result, positions, undone)
+
+  positions.flat_map(position => undone[position]).sorted()
+}
+
+fn records_of(fields: [FieldChange]) -> List<Text> {
+  claim result.all_distinct(record => record)
+  claim every field in fields { result.has(field.record) }
+  claim every record in result {
+    any field in fields { field.record == record }
+  }
+
+  Set.of(fields.map(field => field.record)).keys()
 }
 
 // Leaves out the fields that tell the reader nothing. After a missing change, even one that ended

@@ -14,7 +14,14 @@ pub type Grouping {
 }
   claim is_inverse(@groups, @group_of)
   claim @parts.size == @groups.size
-  claim every positions in @groups { positions.size > 0 }
+  claim are_in_starting_order(@groups)
+
+// Whether no list is empty, and each starts later than those before it.
+pub spec fn are_in_starting_order(lists: [List<Size>]) -> Bool {
+  (every list in lists { list.size > 0 }) and every b in 0..lists.size {
+    every a in 0..b { lists[a][0] < lists[b][0] }
+  }
+}
 
 // Whether each list has just the indexes that carry its label, in order and once each.
 pub spec fn is_inverse(lists: [List<Size>], labels: [Size]) -> Bool {
@@ -114,6 +121,7 @@ pub fn Grouping.merge<Topic: Key + Copy + Owned>(
   var drafts = List<Draft>(), labels = List<Size>()
   var latest_on_topic = Map<(Text, Topic), Size>()
   var latest_in_cell = List<Size>.filled(timeline.cell_count, 0)
+  spec var first_parts = List<Int>()
   for part, positions in @groups {
     invariant labels.size == part and latest_in_cell.size == timeline.cell_count
     invariant every label in 0..drafts.size {
@@ -123,6 +131,17 @@ pub fn Grouping.merge<Topic: Key + Copy + Owned>(
     invariant every latest in latest_in_cell { latest <= drafts.size }
     invariant every key, label in latest_on_topic {
       label < drafts.size and drafts[label].author == key.0
+    }
+
+    // Labels are first used in order.
+    invariant first_parts.size == drafts.size
+    invariant every label, first_part in first_parts {
+      0 <= first_part < part and labels[first_part] == label
+    }
+
+    invariant every done, label in labels { label < drafts.size and first_parts[label] <= done }
+    invariant every b in 0..first_parts.size {
+      every a in 0..b { first_parts[a] < first_parts[b] }
     }
 
     // Parts that have the same label have the same topic.
@@ -169,6 +188,7 @@ pub fn Grouping.merge<Topic: Key + Copy + Owned>(
     } else {
       label = drafts.size
       drafts.push(Draft { author: first.author, end })
+      spec first_parts = first_parts + [part]
     }
 
     labels.push(label)
@@ -176,7 +196,21 @@ pub fn Grouping.merge<Topic: Key + Copy + Owned>(
   }
 
   group_of = @group_of.map(part => labels[part])
-  Grouping { groups: invert(group_of, drafts.size), group_of, parts: invert(labels, drafts.size) }
+  groups = invert(group_of, drafts.size)
+  prove every label, first_part in first_parts {
+    groups[label].size > 0 and groups[label][0] == @groups[first_part][0]
+  } by {
+    spec start = @groups[first_part][0]
+    prove @group_of[start] == first_part and group_of[start] == label
+    prove groups[label].has(start)
+    spec found = groups[label][0]
+    prove found <= start and group_of[found] == label
+    prove first_part <= @group_of[found]
+    prove @groups[@group_of[found]].has(found)
+    prove start <= @groups[@group_of[found]][0] <= found
+  }
+
+  Grouping { groups, group_of, parts: invert(labels, drafts.size) }
 }
 
 // Whether these changes can join a group without jumping ahead of an earlier change to one of their

@@ -99,6 +99,27 @@ pub spec fn shows_as_sensitive(fields: [FieldChange], position: Int, change: Cha
   }
 }
 
+// The entries are in the order of their first changes.
+pub spec fn is_in_starting_order(level: [Entry]) -> Bool {
+  (every entry in level { entry.changes.size > 0 }) and every b in 0..level.size {
+    every a in 0..b { level[a].changes[0] < level[b].changes[0] }
+  }
+}
+
+// An entry has the times of its first and last changes, and each record that it touched, once.
+pub spec fn has_true_times_and_records(entry: Entry, changes: [Change]) -> Bool {
+  entry.changes.size > 0
+    and (every position in entry.changes {
+      position < changes.size and entry.records.has(changes[position].record)
+    })
+    and (every record in entry.records {
+      any position in entry.changes { changes[position].record == record }
+    })
+    and entry.records.all_distinct(record => record)
+    and entry.start == changes[entry.changes[0]].time
+    and entry.end == changes[entry.changes[entry.changes.size - 1]].time
+}
+
 // Each of an entry's fields sums up what the entry did to it, and none is listed twice.
 pub spec fn shows_true_values(level: [Entry], changes: [Change]) -> Bool {
   every entry in level {
