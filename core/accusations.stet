@@ -24,11 +24,7 @@ pub proof fn edits_put_back(
     spec found = undone[entry.changes[entry.changes.size - 1]]
     prove every position in entry.changes { edits.group_of[position] == index }
     prove every position in entry.reverted { found.has(position) }
-    prove found.has(entry.reverted[0]) and found.has(entry.reverted[entry.reverted.size - 1])
-    prove puts_back(entry.changes, found, timeline.changes)
     prove entry.reverted.has(found[0]) and entry.reverted.has(found[found.size - 1])
-    prove entry.reverted[0] == found[0]
-    prove entry.reverted[entry.reverted.size - 1] == found[found.size - 1]
   }
 }
 
@@ -52,14 +48,5 @@ pub proof fn kinds_fit_entries(
   require every entry in level { lists_undone(entry, undone) }
   claim every index, entry in level {
     fits_kind(kinds[index], entry.changes, entry.reverted, timeline.changes)
-  }
-
-  prove every index, entry in level {
-    fits_kind(kinds[index], entry.changes, entry.reverted, timeline.changes)
-  } by {
-    spec found = undone[entry.changes[entry.changes.size - 1]]
-    prove every position in entry.changes { edits.group_of[position] == index }
-    prove every position in entry.reverted { found.has(position) }
-    prove if found.size > 0 { entry.reverted.has(found[0]) }
   }
 }

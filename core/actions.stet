@@ -42,8 +42,6 @@ pub fn action_kinds(
 
   gap = min(options.bulk_gap, options.session_gap)
   for run in find_bulk_runs(timeline, edits, gap, options.bulk_min_records) {
-    invariant are_kinds_of(kinds, edits, undone, timeline)
-
     // A run that does nothing but undo one person's work is better told as that. One that happens
     // to undo some work along the way stays whole.
     if kinds[run[0]] is :reversal(_) and run.all(index => kinds[index] == kinds[run[0]]) {
@@ -51,11 +49,7 @@ pub fn action_kinds(
     }
 
     last = timeline.last_of(edits.groups[run[0]])
-    for index in run {
-      invariant are_kinds_of(kinds, edits, undone, timeline)
-
-      kinds[index] = :bulk(last.field, last.new_value)
-    }
+    for index in run { kinds[index] = :bulk(last.field, last.new_value) }
   }
 
   kinds

@@ -22,6 +22,9 @@ fn arrivals(timeline: Timeline) -> List<Size> {
 
   var latest_arrival = Map<(Text, Text), Size>(), found = List<Size>()
   for position, change in timeline.changes {
+    // Without this, the guard on `cells[arrival]` is only proved some of the time.
+    invariant every _, arrival in latest_arrival { arrival < position }
+
     edit arrival = latest_arrival.get_or_insert((change.author, change.field), position)
     if timeline.cells[arrival] != timeline.cells[position] { arrival = position }
     found.push(arrival)

@@ -95,10 +95,7 @@ proof fn edit_is_a_turn(timeline: Timeline, edits: Grouping, index: Int) {
   prove every at in 1..positions.size {
     timeline.changes[positions[at]].old_value == timeline.changes[positions[at - 1]].new_value
   } by {
-    prove edits.group_of[positions[at]] == index and edits.group_of[positions[at - 1]] == index
-    prove every between in positions[at - 1] + 1..positions[at] { edits.group_of[between] != index }
     prove is_previous(timeline.changes, positions[at - 1], positions[at])
-    prove not follows_missing(timeline.changes, positions[at])
   }
 }
 

@@ -60,18 +60,11 @@ proof fn reads_latest(
   if entry.fields.first_where(shown => is_about(shown, changes[first])) is some(shown) {
     last = shown.changes[shown.changes.size - 1]
     prove entry.changes.has(last) and timeline.cells[last] == cell
-    prove grouping.group_of[last] == count - 1
-    prove grouping.group_of[latest] == count - 1
     prove shown.changes.has(latest)
-    prove last == latest
     return
   }
 
   if grouping.group_of[latest] < count - 1 {
-    prove every later in latest + 1..changes.size {
-      if timeline.cells[later] == cell { grouping.group_of[later] >= count - 1 }
-    }
-
     reads_latest(level, grouping, timeline, count - 1, first, latest)
     return
   }
@@ -79,17 +72,14 @@ proof fn reads_latest(
   // The entry leaves the field out, so it ended at the value that the reader already believes.
   prove entry.changes.has(latest)
   start = entry.changes.first_where(position => timeline.cells.get(position) == cell) else return
-  prove grouping.group_of[start] == count - 1
   prove are_first_and_last(start, latest, entry.changes, changes)
   prove changes[start].old_value == changes[latest].new_value
     and not follows_missing(changes, start)
   if timeline.cells[..start].find_last_where(other => other == cell) is some(previous) {
+    // No change is missing, so the field began at the value that an earlier entry left.
     prove is_previous(changes, previous, start)
-    prove not entry.changes.has(previous)
-    prove grouping.group_of[previous] < count - 1
     reads_latest(level, grouping, timeline, count - 1, first, previous)
   } else {
-    prove start == first
     reads_nothing_yet(level, grouping, timeline, count - 1, first)
   }
 }
@@ -108,10 +98,5 @@ proof fn reads_nothing_yet(
   decreases count
 
   if count == 0 { return }
-  prove every shown in level[count - 1].fields { not is_about(shown, timeline.changes[first]) } by {
-    prove level[count - 1].changes.has(shown.changes[0])
-    prove grouping.group_of[shown.changes[0]] == count - 1
-  }
-
   reads_nothing_yet(level, grouping, timeline, count - 1, first)
 }

@@ -87,10 +87,6 @@ pub fn Timeline.new(take unsorted: List<Change>) -> Timeline {
       is_previous(changes, previous, position)
     }
 
-    prove every earlier in 0..position {
-      if is_previous(changes, earlier, position) { earlier == previous }
-    }
-
     cells.push(cell)
     follows_missing_change.push(
       previous != position and changes[previous].new_value != change.old_value
