@@ -11,10 +11,10 @@ import ./core/entries { describe_all, entries_nest }
 import ./core/options
 import ./core/reversals { find_undone }
 import ./core/rules {
-  are_parts_of, is_action, credits_authors, has_true_times_and_records, is_in_starting_order,
-  have_true_kinds, puts_back, reverts_as_parts_do, ends_at_final_values, keeps_fields_in_order,
-  expands_to, has_each_change_once, never_combines_across_missing, never_combines_across_others,
-  shows_true_values, shows_real_changes, shows_only_news, shows_sensitive,
+  are_parts_of, credits_authors, ends_at_final_values, expands_to, has_each_change_once,
+  has_true_times_and_records, have_true_kinds, is_action, is_in_starting_order,
+  keeps_fields_in_order, never_combines_across_missing, never_combines_across_others, puts_back,
+  reverts_as_parts_do, shows_only_news, shows_real_changes, shows_sensitive, shows_true_values,
 }
 import ./core/story { story_is_true }
 import ./core/timeline { Timeline, is_timeline_of }
@@ -38,9 +38,11 @@ pub type History {
   // Stretches of each author's work, made of actions.
   pub readonly overview: List<Entry>,
 }
+  // Rules 1, 4 and 7, as NOTES.md numbers them. The others are claimed of `condense`.
   claim every level in [@edits, @actions, @overview] { has_each_change_once(level, @changes) }
   claim every level in [@edits, @actions, @overview] { credits_authors(level, @changes) }
   claim expands_to(@overview, @actions) and expands_to(@actions, @edits)
+  // An entry's kind says which level it's in, which `parts_of` relies on.
   claim every entry in @edits { entry.kind is :field_edit and entry.parts.is_empty() }
   claim every entry in @actions { is_action(entry.kind) }
   claim every entry in @overview { entry.kind is :stretch }
@@ -51,27 +53,36 @@ spec fn History.levels(self) -> [List<Entry>] { [@edits, @actions, @overview] }
 // the order given.
 pub fn condense(take changes: List<Change>, options: Options = Options {}) -> History {
   claim terminates
-  claim is_timeline_of(result.changes, old changes)
-  claim every level in result.levels() {
-    is_in_starting_order(level)
-      and every entry in level { has_true_times_and_records(entry, result.changes) }
-  }
 
+  // "Between" and "earlier" below are about this order, which leaves ties as they were given.
+  claim is_timeline_of(result.changes, old changes)
+
+  // Rule 2: nothing is combined across another author's edit, or one that could have been theirs.
   claim every level in result.levels() { never_combines_across_others(level, result.changes) }
   claim every level in result.levels() { never_combines_across_missing(level, result.changes) }
-  claim every level in result.levels() {
-    shows_true_values(level, result.changes) and shows_real_changes(level, result.changes)
-  }
 
+  // Rule 3: a sensitive field always appears. Any other only does if there's something to tell.
   claim every level in result.levels() {
     shows_sensitive(level, result.changes, options.sensitive_fields)
       and shows_only_news(level, result.changes, options.sensitive_fields)
+  }
+
+  // Rule 5: each entry tells the truth, and so does each level when it's read in order.
+  claim every level in result.levels() {
+    shows_true_values(level, result.changes) and shows_real_changes(level, result.changes)
   }
 
   claim every level in result.levels() {
     keeps_fields_in_order(level, result.changes) and ends_at_final_values(level, result.changes)
   }
 
+  claim every level in result.levels() {
+    is_in_starting_order(level)
+      and every entry in level { has_true_times_and_records(entry, result.changes) }
+  }
+
+  // Rule 6: nobody is wrongly said to have reverted work, by an entry's `reverted` or by its kind.
+  // That a real reversal is noticed is only tested.
   claim every entry in result.edits {
     entry.reverted.is_empty() or puts_back(entry.changes, entry.reverted, result.changes)
   }
@@ -88,23 +99,13 @@ pub fn condense(take changes: List<Change>, options: Options = Options {}) -> Hi
   topics = List.filled(actions.groups.size, Kind.stretch)
   overview = actions.merge(timeline, topics, options.stretch_gap)
 
+  kind_of_edit = List.filled(edits.groups.size, Kind.field_edit)
+  kind_of_action = actions.parts.map(parts => kinds[parts[0]])
+  kind_of_stretch = List.filled(overview.groups.size, Kind.stretch)
   sensitive = options.sensitive_fields
-  edit_entries = describe_all(
-    timeline,
-    edits,
-    undone,
-    sensitive,
-    List.filled(edits.groups.size, Kind.field_edit),
-  )
-  action_entries =
-    describe_all(timeline, actions, undone, sensitive, actions.parts.map(parts => kinds[parts[0]]))
-  stretch_entries = describe_all(
-    timeline,
-    overview,
-    undone,
-    sensitive,
-    List.filled(overview.groups.size, Kind.stretch),
-  )
+  edit_entries = describe_all(timeline, edits, undone, sensitive, kind_of_edit)
+  action_entries = describe_all(timeline, actions, undone, sensitive, kind_of_action)
+  stretch_entries = describe_all(timeline, overview, undone, sensitive, kind_of_stretch)
 
   proof story_is_true(edit_entries, edits, timeline)
   proof story_is_true(action_entries, actions, timeline)

@@ -1,11 +1,10 @@
 // Describes a group of changes as an entry that's ready to be worded.
 import ./grouping { Grouping }
 import ./rules {
-  credits_authors, has_true_times_and_records, is_in_starting_order, expands_to,
-  has_each_change_once, never_combines_across_missing, never_combines_across_others,
-  shows_as_sensitive, shows_sensitive, shows_true_values, shows_real_changes, shows_only_news,
-  sums_up, is_ascending, are_different_fields, has_real_changes, tells_something, is_about,
-  are_first_and_last,
+  are_different_fields, are_first_and_last, credits_authors, expands_to, has_each_change_once,
+  has_real_changes, has_true_times_and_records, is_about, is_ascending, is_in_starting_order,
+  never_combines_across_missing, never_combines_across_others, shows_as_sensitive, shows_only_news,
+  shows_real_changes, shows_sensitive, shows_true_values, sums_up, tells_something,
 }
 import ./timeline { Timeline }
 

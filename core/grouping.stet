@@ -124,10 +124,6 @@ pub fn Grouping.merge<Topic: Key + Copy + Owned>(
   spec var first_parts = List<Int>()
   for part, positions in @groups {
     invariant labels.size == part and latest_in_cell.size == timeline.cell_count
-    invariant every label in 0..drafts.size {
-      any given in labels { given == label }
-    }
-
     invariant every latest in latest_in_cell { latest <= drafts.size }
     invariant every key, label in latest_on_topic {
       label < drafts.size and drafts[label].author == key.0
@@ -145,7 +141,6 @@ pub fn Grouping.merge<Topic: Key + Copy + Owned>(
     }
 
     // Parts that have the same label have the same topic.
-    invariant every label in labels { label < drafts.size }
     invariant every key, label in latest_on_topic {
       every done in 0..part {
         if labels[done] == label { topics[done] == key.1 }

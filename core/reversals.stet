@@ -38,7 +38,7 @@ spec fn is_turn(timeline: Timeline, turn: [Size], latest: Int) -> Bool {
     and changes[turn[turn.size - 1]].new_value == changes[latest].new_value
 }
 
-// Whether only an edit's last change undoes anything, and the edit really puts back what it does.
+// Whether only an edit's last change undoes anything, and then the edit really did put it back.
 pub spec fn is_fair(undone: [List<Size>], timeline: Timeline, edits: Grouping) -> Bool {
   undone.size == timeline.changes.size
     and edits.group_of.size == undone.size

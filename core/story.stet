@@ -3,9 +3,9 @@
 import ./entries { Entry, describes }
 import ./grouping { Grouping }
 import ./rules {
-  are_first_and_last, ends_at_final_values, is_about, is_first_in_field, is_last_in_field,
-  is_previous, is_same_field, keeps_fields_in_order, shows_real_changes, shows_true_values,
-  value_read, follows_missing,
+  are_first_and_last, ends_at_final_values, follows_missing, is_about, is_first_in_field,
+  is_last_in_field, is_previous, is_same_field, keeps_fields_in_order, shows_real_changes,
+  shows_true_values, value_read,
 }
 import ./timeline { Timeline }
 
