@@ -257,6 +257,15 @@ test "a sensitive field that's put back hours later still appears in the overvie
   expect history.overview.map(entry => fields_of(entry)) == [["u1.role user>user!"]]
 }
 
+test "by default, a bulk action may pause for ten seconds and a stretch for four hours" {
+  bulk: List<Text> = ["0 ann t1.x >a", "10 ann t2.x >a"]
+  expect kinds_in(history_of(bulk + ["20 ann t3.x >a"]).actions) == [Kind.bulk("x", "a")]
+  expect history_of(bulk + ["21 ann t3.x >a"]).actions.size == 3
+
+  day: List<Text> = ["0 ann t1.x >a", "14400 ann t1.y >b", "28801 ann t1.z >c"]
+  expect positions_in(history_of(day).overview) == [[0, 1], [2]]
+}
+
 test "times that are ages apart, or before 1970, are only far apart" {
   history = history_of(["576460752303 ann t1.x b>c", "-576460752303 ann t1.x a>b"])
   expect history.overview.map(entry => fields_of(entry)) == [["t1.x a>b"], ["t1.x b>c"]]

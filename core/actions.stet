@@ -1,10 +1,10 @@
 // Merges edits into actions, which are the level of the history that most readers want.
-import ./bulk { find_bulk_runs }
+import ./bulk { find_bulk_runs, is_run, sets }
 import ./entries { Kind }
 import ./grouping { Grouping }
 import ./options { Options }
 import ./reversals { is_fair }
-import ./rules { fits_kind }
+import ./rules { fits_kind, puts_back }
 import ./timeline { Timeline }
 
 // Whether there's a kind for each edit, which is true of it.
@@ -31,15 +31,7 @@ pub fn action_kinds(
   proved require edits.are_edits_of(timeline) and is_fair(undone, timeline, edits)
   claim are_kinds_of(result, edits, undone, timeline)
 
-  var kinds = edits.groups.map(positions => {
-    last = positions[positions.size - 1]
-    if undone[last].first() is some(reverted) {
-      Kind.reversal(timeline.changes[reverted].author)
-    } else {
-      Kind.session(timeline.changes[last].record)
-    }
-  })
-
+  var kinds = lone_kinds(timeline, edits, undone)
   gap = min(options.bulk_gap, options.session_gap)
   for run in find_bulk_runs(timeline, edits, gap, options.bulk_min_records) {
     // A run that does nothing but undo one person's work is better told as that. One that happens
@@ -48,9 +40,47 @@ pub fn action_kinds(
       continue
     }
 
-    last = timeline.last_of(edits.groups[run[0]])
-    for index in run { kinds[index] = :bulk(last.field, last.new_value) }
+    mark_as_bulk(timeline, edits, run, edit kinds)
   }
 
   kinds
+}
+
+fn mark_as_bulk(timeline: Timeline, edits: Grouping, run: [Size], edit kinds: List<Kind>) {
+  proved require edits.is_faithful_to(timeline)
+    and is_run(timeline, edits, run)
+    and kinds.size == edits.groups.size
+  claim kinds.size == edits.groups.size
+  claim every index, kind in kinds {
+    kind == (old kinds)[index]
+      or (kind is :bulk(field, value) and sets(timeline, edits, index, field, value))
+  }
+
+  last = timeline.last_of(edits.groups[run[0]])
+  for index in run { kinds[index] = :bulk(last.field, last.new_value) }
+}
+
+fn lone_kinds(timeline: Timeline, edits: Grouping, undone: [List<Size>]) -> List<Kind> {
+  proved require edits.are_edits_of(timeline) and is_fair(undone, timeline, edits)
+  claim are_kinds_of(result, edits, undone, timeline)
+
+  edits.groups.map(
+    positions => lone_kind(timeline, positions, undone[positions[positions.size - 1]])
+  )
+}
+
+// The kind of action that an edit is part of, unless it's in a bulk run.
+fn lone_kind(timeline: Timeline, positions: [Size], reverted: [Size]) -> Kind {
+  proved require is_judged_fairly(timeline, positions, reverted)
+  claim fits_kind(result, positions, reverted, timeline.changes)
+
+  if reverted.first() is some(position) { return :reversal(timeline.changes[position].author) }
+  :session(timeline.last_of(positions).record)
+}
+
+// Whether these changes are all to one cell, and really put back any that they're said to.
+spec fn is_judged_fairly(timeline: Timeline, positions: [Size], reverted: [Size]) -> Bool {
+  timeline.has_positions(positions)
+    and (every position in positions { timeline.cells[position] == timeline.cells[positions[0]] })
+    and (reverted.is_empty() or puts_back(positions, reverted, timeline.changes))
 }

@@ -234,19 +234,46 @@ fn touched_fields(
     any shown in result { is_about(shown, timeline.changes[position]) }
   }
 
-  by_cell = positions.group_by(position => timeline.cells[position]).values()
+  split_by_cell(timeline, positions).map(in_cell => sum_up(timeline, in_cell, sensitive_fields))
+}
 
-  // A program that says `must not panic` proves this function again, and needs this step.
-  prove every in_cell in by_cell { timeline.has_positions(in_cell) }
-  by_cell.map(in_cell => {
-    first = timeline.first_of(in_cell)
-    FieldChange {
-      record: first.record,
-      field: first.field,
-      old_value: first.old_value,
-      new_value: timeline.last_of(in_cell).new_value,
-      is_sensitive: sensitive_fields.has(first.field),
-      changes: in_cell,
+fn split_by_cell(timeline: Timeline, positions: [Size]) -> List<List<Size>> {
+  proved require timeline.has_positions(positions) and is_ascending(positions)
+  claim every in_cell in result { is_one_cell_of(timeline, positions, in_cell) }
+  claim every position in positions {
+    any in_cell in result { in_cell.has(position) }
+  }
+
+  claim every b in 0..result.size {
+    every a in 0..b { timeline.cells[result[a][0]] != timeline.cells[result[b][0]] }
+  }
+
+  positions.group_by(position => timeline.cells[position]).values()
+}
+
+// Whether `in_cell` has just those of the positions that are in some one cell, in order.
+spec fn is_one_cell_of(timeline: Timeline, positions: [Size], in_cell: [Size]) -> Bool {
+  timeline.has_positions(positions)
+    and timeline.has_positions(in_cell)
+    and is_ascending(in_cell)
+    and (every position in in_cell {
+      positions.has(position) and timeline.cells[position] == timeline.cells[in_cell[0]]
+    })
+    and every position in positions {
+      if timeline.cells[position] == timeline.cells[in_cell[0]] { in_cell.has(position) }
     }
-  })
+}
+
+fn sum_up(timeline: Timeline, in_cell: [Size], sensitive_fields: Set<Text>) -> FieldChange {
+  proved require timeline.has_positions(in_cell)
+
+  first = timeline.first_of(in_cell)
+  FieldChange {
+    record: first.record,
+    field: first.field,
+    old_value: first.old_value,
+    new_value: timeline.last_of(in_cell).new_value,
+    is_sensitive: sensitive_fields.has(first.field),
+    changes: in_cell,
+  }
 }

@@ -140,18 +140,9 @@ pub fn Grouping.merge<Topic: Key + Copy + Owned>(
       every a in 0..b { first_parts[a] < first_parts[b] }
     }
 
-    // Parts that have the same label have the same topic.
-    invariant every key, label in latest_on_topic {
-      every done in 0..part {
-        if labels[done] == label { topics[done] == key.1 }
-      }
-    }
-
-    invariant every a in 0..part {
-      every b in 0..part {
-        if labels[a] == labels[b] { topics[a] == topics[b] }
-      }
-    }
+    // A label has the topic of the first part that was given it.
+    invariant every key, label in latest_on_topic { topics[first_parts[label]] == key.1 }
+    invariant every done, label in labels { topics[first_parts[label]] == topics[done] }
 
     // Each change so far is in a group of its own author's, and no later than its cell's latest.
     invariant every position, done in @group_of {

@@ -126,7 +126,34 @@ fn Turns.add_edit(
 
   @current.extend(positions)
   restored = @previous.find_last_where(earlier => timeline.changes[earlier].old_value == new_value)
-  if restored is some(index) { return @previous.split_off(index) }
+  if restored is some(index) {
+    proof puts_back_rest_of_turn(timeline, positions, @previous, index, before)
+    return @previous.split_off(index)
+  }
+
   @previous.clear()
   []
+}
+
+// An edit that goes back to a value from the other person's turn undoes that turn from there on.
+proof fn puts_back_rest_of_turn(
+  timeline: Timeline,
+  positions: [Size],
+  turn: [Size],
+  from: Int,
+  before: Int,
+) {
+  require positions.size > 0, is_turn(timeline, positions, positions[positions.size - 1])
+  require is_turn(timeline, turn, before), is_previous(timeline.changes, before, positions[0])
+  require 0 <= from < turn.size
+
+  spec first = timeline.changes[positions[0]]
+  spec last = timeline.changes[positions[positions.size - 1]]
+
+  require timeline.changes[turn[0]].author != first.author
+  require timeline.changes[before].new_value == first.old_value
+  require timeline.changes[turn[from]].old_value == last.new_value,
+    last.new_value != first.old_value
+
+  claim puts_back(positions, turn[from..], timeline.changes)
 }

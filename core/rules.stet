@@ -271,6 +271,8 @@ pub spec fn is_last_in_field(changes: [Change], position: Int) -> Bool {
 // are one other person's earlier changes to the same field. The edit began at the value that they
 // left, and ended at a different one, which is what they'd found there.
 pub spec fn puts_back(positions: [Size], reverted: [Size], changes: [Change]) -> Bool {
+  opaque
+
   if positions.is_empty() or reverted.is_empty() { return false }
   first = changes.get(positions[0]) else return false
   last = changes.get(positions[positions.size - 1]) else return false
