@@ -302,6 +302,15 @@ pub spec fn reverts_as_parts_do(level: [Entry], below: [Entry]) -> Bool {
   }
 }
 
+// All of an edit's changes are to one field of one record.
+pub spec fn is_in_one_field(entry: Entry, changes: [Change]) -> Bool {
+  every a in entry.changes {
+    every b in entry.changes {
+      a < changes.size and b < changes.size and is_same_field(changes[a], changes[b])
+    }
+  }
+}
+
 // What each action's kind says is true of every edit in it.
 pub spec fn have_true_kinds(actions: [Entry], edits: [Entry], changes: [Change]) -> Bool {
   every action in actions {
