@@ -83,13 +83,26 @@ Sensitive values are flagged and not masked, so decide what your reader may see.
 NOTES.md has the finer rules, such as just what counts as a reversal.
 
 ## What's proved
-For any log and options, when `condense` returns:
-- `history.changes` has exactly your changes, in order of time.
-- Every change belongs to exactly one entry at each level, and that entry names its author.
-- If an entry has two changes to a field of a record, no other author's change to it lies between them in `history.changes`.
-- At each level, every change to a sensitive field is listed in its entry's `fields` and flagged, whatever the values were.
-- An action's or a stretch's `parts` have exactly its changes between them.
+For any log and options, `condense` ends and doesn't panic, unless memory runs out. These are proved of what it returns, at every level. A "field" here is one field of one record.
 
-These would also hold if nothing were condensed. The rest is only tested, by examples and by comparing generated logs with a slow version: which changes are grouped, what counts as a bulk action or a reversal, the order of entries and of ties, the values and times that an entry shows, `parts_of` and `changes_of`. Indexes are checked at run time, and so is that no gap is negative and `bulk_min_records` is at least 2.
+- **Order.** `history.changes` has exactly your changes, in order of time, with ties in the order that you gave them. Entries are in the order of their first changes.
+- **Nothing is lost.** Every change belongs to exactly one entry, and that entry names its author.
+- **Nothing is combined across someone else.** If an entry has two changes to a field, no other author's change to it lies between them, and the values show no change missing between them.
+- **Sensitive fields always appear.** Every change to one is listed in its entry's `fields` and flagged, whatever the values were. No other field is flagged.
+- **An entry tells the truth.** Each of its `fields` is listed once, with all of the entry's changes to it, the value before the first and the value after the last. A field is left out just when it ended as it began, isn't sensitive and doesn't follow a missing change. Its `start`, `end` and `records` are those of its changes.
+- **So does a level.** No change to a field is listed ahead of an earlier one, and reading the entries' `fields` in order leaves each field at the last value that the log gives it.
+- **Nobody is falsely said to have reverted work.** An edit's `reverted` has only one other person's earlier changes to that field. The edit began at the value that they left, and ended at the different one that they'd found. An action or a stretch lists just what its edits do.
+- **An entry's kind is true.** An edit stays in one field. In a `:reversal`, each edit undid the named author's work. In a `:bulk`, each left that field at that value. In a `:session`, each is in that record.
+- **Entries expand.** `parts_of` an action or a stretch returns entries of the next level down, which have each of its changes once and no others. `changes_of` returns exactly an entry's changes, oldest first. Neither panics on one of that history's own entries.
+
+The proofs stop at the log. They can't tell that your times are right, that you passed ties in the order that they happened, or that a change is missing if the values don't show it.
+
+**Only tested.** All of the above would hold if nothing were condensed and no reversal were ever noticed. The rest is tested by examples, and by comparing generated logs, in any order, with a slow version:
+- which changes are grouped, and how the gaps are applied
+- that a bulk action is noticed, and that it has enough records
+- that a real reversal is noticed, that it lists all that it undid, and that it only ever undoes the last other person's work
+- the order of an entry's `records`, `fields` and `reverted`, and of what `parts_of` returns
+
+**Checked at run time.** `Options` panics if a gap is negative or `bulk_min_records` is under 2. `parts_of` and `changes_of` panic if an entry's indexes don't fit the history. Another history's entry may happen to fit, and then the answer means nothing.
 
 A log of 300,000 changes takes under a second, and up to about 2 KB of memory for each change.
