@@ -34,9 +34,32 @@ test "work can be undone a step at a time" {
     == [(2, [1]), (3, [0])]
 }
 
+test "taking back your own reversal isn't another one, even if they'd had that value before" {
+  expect reversals([
+    "0 ann t1.status open>closed",
+    "600 ann t1.status closed>open",
+    "1200 bob t1.status open>closed",
+    "1800 bob t1.status closed>open",
+  ]) == [(2, [1])]
+
+  // Bob only takes back his second step, so he doesn't end at the value that Ann left.
+  expect reversals([
+    "0 ann t1.x b>a",
+    "1 ann t1.x a>b",
+    "2 ann t1.x b>c",
+    "600 bob t1.x c>b",
+    "1200 bob t1.x b>a",
+    "1800 bob t1.x a>b",
+  ]) == [(3, [2]), (4, [1])]
+}
+
 test "an edit is judged by where it ends up" {
   expect reversals(["0 ann t1.x a>abc", "1 bob t1.x abc>ab", "2 bob t1.x ab>a"]) == [(2, [0])]
   expect reversals(["0 ann t1.x a>ab", "1 bob t1.x ab>a", "2 bob t1.x a>ac"]).is_empty()
+
+  // Bob's first edit only passes through "a", so his second doesn't take it back.
+  rows: List<Text> = ["0 ann t1.x a>b", "1 ann t1.x b>c", "2 bob t1.x c>a", "3 bob t1.x a>b"]
+  expect reversals(rows + ["999 bob t1.x b>a"]) == [(3, [1]), (4, [0])]
 }
 
 test "each blow of an edit war reverts the one before" {
