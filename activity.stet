@@ -14,7 +14,8 @@ import ./core/rules {
   are_parts_of, credits_authors, ends_at_final_values, expands_to, has_each_change_once,
   has_true_times_and_records, have_true_kinds, is_action, is_in_one_field, is_in_starting_order,
   keeps_fields_in_order, never_combines_across_missing, never_combines_across_others, puts_back,
-  reverts_as_parts_do, shows_only_news, shows_real_changes, shows_sensitive, shows_true_values,
+  reverts_as_parts_do, reverts_standing_work, shows_only_news, shows_real_changes, shows_sensitive,
+  shows_true_values,
 }
 import ./core/story { story_is_true }
 import ./core/timeline { Timeline, is_timeline_of }
@@ -87,6 +88,7 @@ pub fn condense(take changes: List<Change>, options: Options = Options {}) -> Hi
     entry.reverted.is_empty() or puts_back(entry.changes, entry.reverted, result.changes)
   }
 
+  claim reverts_standing_work(result.edits, result.changes)
   claim every entry in result.edits { is_in_one_field(entry, result.changes) }
   claim have_true_kinds(result.actions, result.edits, result.changes)
   claim reverts_as_parts_do(result.overview, result.actions)

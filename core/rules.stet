@@ -290,6 +290,42 @@ pub spec fn puts_back(positions: [Size], reverted: [Size], changes: [Change]) ->
     }
 }
 
+// An edit only reverts work that was still standing. Since that work began, no third person has
+// edited the field, and the edit's own author hasn't replaced the value that they now go back to.
+// Edits that ended as they began don't count.
+pub spec fn reverts_standing_work(edits: [Entry], changes: [Change]) -> Bool {
+  every entry in edits {
+    every other in edits {
+      if entry.reverted.size > 0 and has_effect(other.changes, changes) {
+        leaves_standing(other.changes[0], entry.reverted[0], entry.changes, changes)
+      }
+    }
+  }
+}
+
+// Whether an edit with these changes ends at a different value from the one that it began at.
+pub spec fn has_effect(positions: [Size], changes: [Change]) -> Bool {
+  if positions.is_empty() { return false }
+  first = changes.get(positions[0]) else return false
+  last = changes.get(positions[positions.size - 1]) else return false
+  first.old_value != last.new_value
+}
+
+// Whether the edit that began at `other` still lets the one with these `positions` revert the work
+// that began at `work`.
+pub spec fn leaves_standing(other: Int, work: Int, positions: [Size], changes: [Change]) -> Bool {
+  if positions.is_empty() { return false }
+  last = changes.get(positions[positions.size - 1]) else return false
+  theirs = changes.get(work) else return false
+  between = changes.get(other) else return false
+  if work < other < positions[0] and is_same_field(between, last) {
+    between.author == theirs.author
+      or (between.author == last.author and between.old_value != last.new_value)
+  } else {
+    true
+  }
+}
+
 // An entry has reverted just what its parts have.
 pub spec fn reverts_as_parts_do(level: [Entry], below: [Entry]) -> Bool {
   every entry in level {

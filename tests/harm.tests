@@ -1,6 +1,6 @@
 // Checks what must never happen to a reader, without regard to how the changes were grouped.
 import activity { Change, Entry, History, condense }
-import ./logs { Order, Settings, Step, Steps, in_order, log_from, options_from }
+import ./logs { Order, Settings, Step, Steps, Tussle, in_order, log_from, options_from, steps_of }
 
 fn levels_of(history: History) -> List<List<Entry>> {
   [history.edits, history.actions, history.overview]
@@ -77,6 +77,18 @@ test "nobody is accused of a reversal that they didn't make" (steps: Steps, sett
       expect entry.reverted.all(position => history.changes[position].author == author)
     }
   }
+}
+
+test "whoever is said to have reverted work has left the field other than they found it" (
+  tussle: Tussle,
+) {
+  history = condense(log_from(steps_of(tussle)))
+  for entry in history.actions.filter(entry => entry.kind is :reversal(_)) {
+    expect entry.fields is [shown] and shown.old_value != shown.new_value
+  }
+
+  reverted = history.edits.flat_map(entry => entry.reverted)
+  expect Set.of(reverted).size == reverted.size
 }
 
 test "expanding the overview all the way gives each raw change once" (

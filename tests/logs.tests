@@ -36,6 +36,24 @@ pub type Step =
 pub type Few = Int where 1 <= it <= 5
 pub type Steps = List<Step> where it.size <= 40
 
+// One author's values for a field, and whether they pause after each, which ends an edit.
+pub data Turn { author: Author, values: List<(Value, Bool)> } where values.size <= 5
+
+// Authors take turns at a single field. Plain steps are spread too thinly to get far into one.
+pub type Tussle = List<Turn> where it.size <= 6
+
+pub fn steps_of(tussle: Tussle) -> List<Step> {
+  var steps = List<Step>()
+  for turn in tussle {
+    for (value, pauses) in turn.values {
+      steps.push(:set(turn.author, :t1, :title, value))
+      if pauses { steps.append([:wait(:edit_gap), :wait(:second)]) }
+    }
+  }
+
+  steps
+}
+
 pub data Settings {
   sensitive_fields: List<Field>,
   edit_gap: Pause,

@@ -1,7 +1,7 @@
 // Compares the package with a slow version, which keeps no state and looks back over the whole log
 // for each decision. It calls nothing of the package's.
 import activity { Change, Entry, FieldChange, Kind, Options, condense }
-import ./logs { Order, Settings, Steps, in_order, log_from, options_from }
+import ./logs { Order, Settings, Steps, Tussle, in_order, log_from, options_from, steps_of }
 
 // The positions of some changes, and the indexes of the groups that they came from.
 data Group { kind: Kind, changes: List<Size>, parts: List<Size> = [], reverted: List<Size> = [] }
@@ -185,8 +185,15 @@ fn Model.entry(self, group: Group) -> Entry {
 }
 
 test "every level matches the slow version" (steps: Steps, settings: Settings?, order: Order) {
-  given = in_order(log_from(steps), order)
-  model = Model { log: oldest_first(given), options: options_from(settings) }
+  expect_as_modeled(in_order(log_from(steps), order), options_from(settings))
+}
+
+test "a tussle over one field matches the slow version" (tussle: Tussle) {
+  expect_as_modeled(log_from(steps_of(tussle)), Options {})
+}
+
+fn expect_as_modeled(given: [Change], options: Options) {
+  model = Model { log: oldest_first(given), options }
   edits = model.edits()
   kinds = edits.map(group => model.action_kind(group, edits))
   actions = model.merge(edits, kinds, model.options.session_gap)
