@@ -40,7 +40,9 @@
 - Bulk actions that set the same field to the same value within a session's gap are one entry, and
   so are one author's reversals of the same person's work.
 - A reversal may undo just the latest part of someone's work, and may go on a step at a time. Once
-  its author has put a value of their own in the field, going back to an older one isn't a reversal.
-- Undoing your own work isn't a reversal, and nor is an edit that ends as it began.
+  its author has put a value of their own in the field, or taken back one of their steps, going
+  back to an older value isn't a reversal.
+- Undoing your own work isn't a reversal, even if it goes back to a value that the other person
+  once had too. Nor is an edit that ends as it began.
 - A bulk action that does nothing but undo one person's work is a reversal. Any other stays a bulk
   action, and lists what it undid in `reverted`.

@@ -4,7 +4,9 @@ pub module
 
 must not panic
 
-import ./core/accusations { edits_put_back, kinds_fit_entries, reverted_nests }
+import ./core/accusations {
+  edits_put_back, edits_revert_standing_work, kinds_fit_entries, reverted_nests,
+}
 import ./core/actions { action_kinds }
 import ./core/edits { group_edits }
 import ./core/entries { describe_all, entries_nest }
@@ -115,6 +117,7 @@ pub fn condense(take changes: List<Change>, options: Options = Options {}) -> Hi
   proof story_is_true(stretch_entries, overview, timeline)
 
   proof edits_put_back(edit_entries, edits, undone, timeline)
+  proof edits_revert_standing_work(edit_entries, edits, undone, timeline)
   proof kinds_fit_entries(edit_entries, edits, kinds, undone, timeline)
 
   // Each level was merged from the one below it.

@@ -2,8 +2,10 @@
 import ./actions { are_kinds_of }
 import ./entries { Entry, Kind, describes, lists_undone }
 import ./grouping { Grouping }
-import ./reversals { is_fair }
-import ./rules { expands_to, fits_kind, puts_back, reverts_as_parts_do }
+import ./reversals { begins_real_edit, is_fair, undoes_standing_work, was_standing }
+import ./rules {
+  expands_to, fits_kind, has_effect, puts_back, reverts_as_parts_do, reverts_standing_work,
+}
 import ./timeline { Timeline }
 
 pub proof fn edits_put_back(
@@ -25,6 +27,36 @@ pub proof fn edits_put_back(
     prove every position in entry.changes { edits.group_of[position] == index }
     prove every position in entry.reverted { found.has(position) }
     prove entry.reverted.has(found[0]) and entry.reverted.has(found[found.size - 1])
+  }
+}
+
+pub proof fn edits_revert_standing_work(
+  level: [Entry],
+  edits: Grouping,
+  undone: [List<Size>],
+  timeline: Timeline,
+) {
+  require describes(level, edits), is_fair(undone, timeline, edits)
+  require undoes_standing_work(undone, timeline, edits)
+  require every entry in level { lists_undone(entry, undone) }
+  claim reverts_standing_work(level, timeline.changes)
+
+  prove every index, entry in level {
+    if not entry.reverted.is_empty() {
+      was_standing(entry.reverted, entry.changes, timeline, edits)
+    }
+  } by {
+    spec found = undone[entry.changes[entry.changes.size - 1]]
+    prove every position in entry.changes { edits.group_of[position] == index }
+    prove every position in entry.reverted { found.has(position) }
+    prove entry.reverted.has(found[0])
+    prove entry.reverted[0] == found[0]
+  }
+
+  prove every other in level {
+    if has_effect(other.changes, timeline.changes) {
+      begins_real_edit(timeline, edits, other.changes[0])
+    }
   }
 }
 

@@ -1,7 +1,9 @@
 // Finds the edits that put a field back to how it was before another person's work.
 import ./grouping { Grouping }
-import ./rules { follows_missing, is_ascending, is_previous, puts_back }
-import ./timeline { Timeline }
+import ./rules {
+  follows_missing, has_effect, is_ascending, is_previous, leaves_standing, puts_back,
+}
+import ./timeline { Change, Timeline }
 
 // One cell's latest changes. A turn is a run of one author's changes, however long it took.
 type Turns {
@@ -9,6 +11,9 @@ type Turns {
   // What's left of the turn before. It's emptied once the current author has written over it,
   // since from then on they're only replacing their own work.
   previous: List<Size> = [],
+  // The values that the current author has replaced while undoing that turn. Going back to one
+  // undoes their own work, even if the other person also had it at some earlier time.
+  replaced: Set<Text?> = Set(),
 }
 
 // Whether these could be a cell's turns just after its change at `latest`.
@@ -38,6 +43,63 @@ spec fn is_turn(timeline: Timeline, turn: [Size], latest: Int) -> Bool {
     and changes[turn[turn.size - 1]].new_value == changes[latest].new_value
 }
 
+// Whether these turns account for every edit to the cell since they began, up to `latest`.
+spec fn Turns.cover_edits(self, timeline: Timeline, edits: Grouping, latest: Int) -> Bool {
+  every start in 0..timeline.changes.size {
+    if start <= latest
+        and timeline.cells.get(latest) == timeline.cells[start]
+        and begins_real_edit(timeline, edits, start) {
+      @cover(timeline.changes, start)
+    }
+  }
+}
+
+// Whether an edit that begins at `start` is by the author of the turn that it falls in, and the
+// value that it replaced is remembered for as long as that matters.
+spec fn Turns.cover(self, changes: [Change], start: Int) -> Bool {
+  change = changes.get(start) else return false
+  if @current.size > 0 and @current[0] <= start {
+    return changes[@current[0]].author == change.author
+      and (@previous.is_empty() or @replaced.has(change.old_value))
+  }
+
+  @previous.is_empty() or start < @previous[0] or changes[@previous[0]].author == change.author
+}
+
+// Whether this is the first change of an edit that didn't end as it began.
+pub spec fn begins_real_edit(timeline: Timeline, edits: Grouping, position: Int) -> Bool {
+  group = edits.group_of.get(position) else return false
+  positions = edits.groups[group]
+  positions[0] == position and has_effect(positions, timeline.changes)
+}
+
+// Whether the changes that this edit is said to have reverted, if any, were still standing.
+pub spec fn was_standing(
+  reverted: [Size],
+  positions: [Size],
+  timeline: Timeline,
+  edits: Grouping,
+) -> Bool {
+  reverted.is_empty() or every other in 0..timeline.changes.size {
+    if begins_real_edit(timeline, edits, other) {
+      leaves_standing(other, reverted[0], positions, timeline.changes)
+    }
+  }
+}
+
+// Whether each edit only undoes work that was still standing.
+pub spec fn undoes_standing_work(
+  undone: [List<Size>],
+  timeline: Timeline,
+  edits: Grouping,
+) -> Bool {
+  every position, reverted in undone {
+    reverted.is_empty()
+      or (edits.group_of.get(position) is some(group)
+        and was_standing(reverted, edits.groups[group], timeline, edits))
+  }
+}
+
 // Whether only an edit's last change undoes anything, and then the edit really did put it back.
 pub spec fn is_fair(undone: [List<Size>], timeline: Timeline, edits: Grouping) -> Bool {
   undone.size == timeline.changes.size
@@ -54,16 +116,20 @@ pub spec fn is_fair(undone: [List<Size>], timeline: Timeline, edits: Grouping) -
 // judged by where it ends up and not by what it passes through, so only its last change has any.
 pub fn find_undone(timeline: Timeline, edits: Grouping) -> List<List<Size>> {
   proved require edits.are_edits_of(timeline)
-  claim is_fair(result, timeline, edits)
+  claim is_fair(result, timeline, edits) and undoes_standing_work(result, timeline, edits)
 
   var undone = List.filled(timeline.changes.size, List<Size>())
   var turns_in_cell = List.filled(timeline.cell_count, Turns {})
   spec var latest_in_cell = List.filled(timeline.cell_count, -1)
   for index, positions in edits.groups {
-    invariant is_fair(undone, timeline, edits)
+    invariant is_fair(undone, timeline, edits) and undoes_standing_work(undone, timeline, edits)
     invariant turns_in_cell.size == timeline.cell_count
       and latest_in_cell.size == timeline.cell_count
     invariant every cell, turns in turns_in_cell { turns.are_as_of(timeline, latest_in_cell[cell]) }
+    invariant every cell, turns in turns_in_cell {
+      turns.cover_edits(timeline, edits, latest_in_cell[cell])
+    }
+
     invariant every cell, latest in latest_in_cell {
       latest == -1 or (timeline.cells.get(latest) == cell and edits.group_of[latest] < index)
     }
@@ -76,12 +142,27 @@ pub fn find_undone(timeline: Timeline, edits: Grouping) -> List<List<Size>> {
     proof edit_is_a_turn(timeline, edits, index)
     spec before = latest_in_cell[timeline.cells[last]]
     prove before == -1 or is_previous(timeline.changes, before, positions[0])
-    undone[last] =
-      turns_in_cell[timeline.cells[last]].add_edit(timeline, positions, proof_only(before))
+    undone[last] = turns_in_cell[timeline.cells[last]].add_edit(
+      timeline,
+      positions,
+      proof_only(edits),
+      proof_only(before),
+    )
     spec latest_in_cell = latest_in_cell.with_item_at(timeline.cells[last], last)
   }
 
   undone
+}
+
+// Whether these changes are a whole edit, within which no other edit to their cell begins.
+spec fn is_one_edit(timeline: Timeline, edits: Grouping, positions: [Size]) -> Bool {
+  timeline.has_positions(positions)
+    and every start in positions[0]..=positions[positions.size - 1] {
+      if timeline.cells[start] == timeline.cells[positions[0]]
+          and begins_real_edit(timeline, edits, start) {
+        start == positions[0] and has_effect(positions, timeline.changes)
+      }
+    }
 }
 
 // Nothing comes between an edit's changes, not even a missing one, so they follow on from each
@@ -91,6 +172,7 @@ proof fn edit_is_a_turn(timeline: Timeline, edits: Grouping, index: Int) {
 
   spec positions = edits.groups[index]
   claim is_turn(timeline, positions, positions[positions.size - 1])
+  claim is_one_edit(timeline, edits, positions)
 
   prove every at in 1..positions.size {
     timeline.changes[positions[at]].old_value == timeline.changes[positions[at - 1]].new_value
@@ -105,34 +187,86 @@ fn Turns.add_edit(
   edit self,
   timeline: Timeline,
   positions: [Size],
+  edits: ProofOnly<Grouping>,
   before: ProofOnly<Int>,
 ) -> List<Size> {
   proved require positions.size > 0 and is_turn(timeline, positions, positions[positions.size - 1])
-  proved require @are_as_of(timeline, before)
+  proved require is_one_edit(timeline, edits, positions)
+  proved require @are_as_of(timeline, before) and @cover_edits(timeline, edits, before)
   proved require before == -1 or is_previous(timeline.changes, before, positions[0])
   claim @are_as_of(timeline, positions[positions.size - 1])
+  claim @cover_edits(timeline, edits, positions[positions.size - 1])
   claim result.is_empty() or puts_back(positions, result, timeline.changes)
-
-  first = timeline.first_of(positions)
-  new_value = timeline.last_of(positions).new_value
+  claim was_standing(result, positions, timeline, edits)
 
   // Whoever made a missing change has already replaced the work that we know of.
   if timeline.follows_missing_change[positions[0]] { self = Turns {} }
-  if first.old_value == new_value { return [] }
+
+  first = timeline.first_of(positions)
+  if first.old_value == timeline.last_of(positions).new_value { return [] }
 
   if @current.first() is some(earlier) and timeline.changes[earlier].author != first.author {
-    @previous = replace(edit @current, [])
+    self = Turns { previous: replace(edit @current, []) }
   }
 
   @current.extend(positions)
+  @take_undone(timeline, positions, edits, before)
+}
+
+// Takes the changes that the current author's latest edit undid out of the previous turn.
+fn Turns.take_undone(
+  edit self,
+  timeline: Timeline,
+  positions: [Size],
+  edits: ProofOnly<Grouping>,
+  before: ProofOnly<Int>,
+) -> List<Size> {
+  proved require @end_with(timeline, positions, edits, before)
+  claim @are_as_of(timeline, positions[positions.size - 1])
+  claim @cover_edits(timeline, edits, positions[positions.size - 1])
+  claim result.is_empty() or puts_back(positions, result, timeline.changes)
+  claim was_standing(result, positions, timeline, edits)
+
+  new_value = timeline.last_of(positions).new_value
   restored = @previous.find_last_where(earlier => timeline.changes[earlier].old_value == new_value)
-  if restored is some(index) {
+  if restored is some(index) and not @replaced.has(new_value) {
+    @replaced.add(timeline.first_of(positions).old_value)
     proof puts_back_rest_of_turn(timeline, positions, @previous, index, before)
     return @previous.split_off(index)
   }
 
   @previous.clear()
   []
+}
+
+// Whether this edit has just joined the current turn, and has yet to be taken out of the previous.
+spec fn Turns.end_with(
+  self,
+  timeline: Timeline,
+  positions: [Size],
+  edits: Grouping,
+  before: Int,
+) -> Bool {
+  if not has_effect(positions, timeline.changes) { return false }
+  changes = timeline.changes
+  first = positions[0]
+  last = positions[positions.size - 1]
+  is_turn(timeline, positions, last)
+    and is_turn(timeline, @current, last)
+    and @current[0] <= first
+    and changes[@current[0]].author == changes[first].author
+    and (@previous.is_empty()
+      or (is_turn(timeline, @previous, before)
+        and is_previous(changes, before, first)
+        and changes[@previous[0]].author != changes[first].author
+        and changes[before].new_value == changes[first].old_value))
+    and every start in 0..=last {
+      if start != first
+          and timeline.cells[start] == timeline.cells[first]
+          and begins_real_edit(timeline, edits, start) {
+        @cover(changes, start)
+      }
+    }
 }
 
 // An edit that goes back to a value from the other person's turn undoes that turn from there on.

@@ -70,7 +70,8 @@ fn Model.has_effect(self, group: Group) -> Bool {
 fn Model.reverted_by(self, latest: Group, earlier: [Group]) -> List<Size> {
   if not @has_effect(latest) or @follows_hole(latest.changes[0]) { return [] }
 
-  // Walk back over the author's own reversals, and then over one other person's edits.
+  // Walk back over the author's own reversals, unless this edit takes one of them back, and then
+  // over one other person's edits.
   var theirs = List<Size>()
   for _, group in reverse earlier {
     if not @is_same_cell(group.changes[0], latest.changes[0]) { continue }
@@ -79,7 +80,7 @@ fn Model.reverted_by(self, latest: Group, earlier: [Group]) -> List<Size> {
       if theirs.first() is some(position) and @log[position].author != author { break }
       if author != @first(latest).author {
         theirs = group.changes + theirs
-      } else if group.reverted.is_empty() {
+      } else if group.reverted.is_empty() or @first(group).old_value == @last(latest).new_value {
         return []
       }
     }
