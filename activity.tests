@@ -279,3 +279,11 @@ test "an entry whose indexes don't fit a history is refused" {
   expect not short.can_expand(Entry { ..long.actions[0], parts: [1] })
   expect not short.can_expand(Entry { ..long.overview[0], changes: [0] })
 }
+
+test "an entry from an older history is refused, even if its indexes fit" {
+  older = history_of(["10 ann t1.title a>b"])
+  newer = history_of(["10 ann t1.title a>b", "5 bob u1.role user>admin"])
+  for entry in [older.edits[0], older.actions[0], older.overview[0]] {
+    expect older.can_expand(entry) and not newer.can_expand(entry)
+  }
+}
