@@ -52,6 +52,10 @@ pub type History {
 
 spec fn History.levels(self) -> [List<Entry>] { [@edits, @actions, @overview] }
 
+spec fn History.owns(self, entry: Entry) -> Bool {
+  @edits.has(entry) or @actions.has(entry) or @overview.has(entry)
+}
+
 // The changes may be in any order, but those that have the same time are taken to have happened in
 // the order given.
 pub fn condense(take changes: List<Change>, options: Options = Options {}) -> History {
@@ -136,6 +140,7 @@ pub fn condense(take changes: List<Change>, options: Options = Options {}) -> Hi
 // Returns the entries one level down that make up one of this history's entries. An edit has none.
 pub fn History.parts_of(self, entry: Entry) -> List<Entry> {
   require @can_expand(entry)
+  claim @owns(entry)
   claim if @overview.has(entry) { are_parts_of(result, entry, @actions) }
   claim if @actions.has(entry) { are_parts_of(result, entry, @edits) }
   claim if @edits.has(entry) { result.is_empty() }
@@ -150,6 +155,7 @@ pub fn History.parts_of(self, entry: Entry) -> List<Entry> {
 // Returns the raw changes behind one of this history's entries, oldest first.
 pub fn History.changes_of(self, entry: Entry) -> List<Change> {
   require @can_expand(entry)
+  claim @owns(entry)
   claim result.size == entry.changes.size
   claim every index, position in entry.changes { @changes.get(position) == result[index] }
 
@@ -158,7 +164,7 @@ pub fn History.changes_of(self, entry: Entry) -> List<Change> {
 
 // Whether an entry's indexes fit this history. Those of its own entries always do.
 fn History.can_expand(self, entry: Entry) -> Bool {
-  claim if @edits.has(entry) or @actions.has(entry) or @overview.has(entry) { result }
+  claim result == @owns(entry)
 
   part_count = if entry.kind is :stretch { @actions.size } else { @edits.size }
   entry.parts.all(part => part < part_count)
