@@ -57,7 +57,7 @@ Each level tells the whole story, with its entries in the order that they began.
 | | `:reversal(author)` | Putting fields back to how they were before that other author's work |
 | `history.edits` | `:field_edit` | A burst of changes to one field, such as typing a title |
 
-`history.parts_of(entry)` returns the entries one level down, and `history.changes_of(entry)` the raw changes. Give them only that history's own entries.
+`history.parts_of(entry)` returns the entries one level down, and `history.changes_of(entry)` the raw changes. They panic unless it's one of that history's own entries, unaltered. So if you condense again, expand the new history's entries, and if you mask values, do it in a copy.
 
 | An entry's | Holds |
 |-|-|
@@ -105,6 +105,6 @@ The proofs stop at the log. They can't tell that your times are right, that you 
 - that no work counts as reverted across a missing change, or after the edit's author has put a value of their own in the field
 - the order of an entry's `records`, `fields` and `reverted`, and of what `parts_of` returns
 
-**Checked at run time.** `Options` panics if a gap is negative or `bulk_min_records` is under 2. `parts_of` and `changes_of` panic if an entry's indexes don't fit the history. Another history's entry may happen to fit, and then the answer means nothing.
+**Checked at run time.** `Options` panics if a gap is negative or `bulk_min_records` is under 2. `parts_of` and `changes_of` look the entry up on every call, and panic if the history doesn't have it. That lookup is proved to be exact.
 
 A log of 300,000 changes takes under a second, and up to about 2 KB of memory for each change.

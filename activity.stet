@@ -45,7 +45,8 @@ pub type History {
   claim every level in [@edits, @actions, @overview] { has_each_change_once(level, @changes) }
   claim every level in [@edits, @actions, @overview] { credits_authors(level, @changes) }
   claim expands_to(@overview, @actions) and expands_to(@actions, @edits)
-  // An entry's kind says which level it's in, which `parts_of` relies on.
+  // An entry is found by its first change, and its kind says which level it's in.
+  claim every level in [@edits, @actions, @overview] { is_in_starting_order(level) }
   claim every entry in @edits { entry.kind is :field_edit and entry.parts.is_empty() }
   claim every entry in @actions { is_action(entry.kind) }
   claim every entry in @overview { entry.kind is :stretch }
@@ -84,8 +85,7 @@ pub fn condense(take changes: List<Change>, options: Options = Options {}) -> Hi
   }
 
   claim every level in result.levels() {
-    is_in_starting_order(level)
-      and every entry in level { has_true_times_and_records(entry, result.changes) }
+    every entry in level { has_true_times_and_records(entry, result.changes) }
   }
 
   // Rule 6: nobody is wrongly said to have reverted work, by an entry's `reverted` or by its kind.
@@ -140,7 +140,7 @@ pub fn condense(take changes: List<Change>, options: Options = Options {}) -> Hi
 // Returns the entries one level down that make up one of this history's entries. An edit has none.
 pub fn History.parts_of(self, entry: Entry) -> List<Entry> {
   require @can_expand(entry)
-  claim @owns(entry)
+  claim @owns(entry)  // This keeps the check above from being loosened.
   claim if @overview.has(entry) { are_parts_of(result, entry, @actions) }
   claim if @actions.has(entry) { are_parts_of(result, entry, @edits) }
   claim if @edits.has(entry) { result.is_empty() }
@@ -155,18 +155,29 @@ pub fn History.parts_of(self, entry: Entry) -> List<Entry> {
 // Returns the raw changes behind one of this history's entries, oldest first.
 pub fn History.changes_of(self, entry: Entry) -> List<Change> {
   require @can_expand(entry)
-  claim @owns(entry)
+  claim @owns(entry)  // This keeps the check above from being loosened.
   claim result.size == entry.changes.size
   claim every index, position in entry.changes { @changes.get(position) == result[index] }
 
   entry.changes.map(position => @changes[position])
 }
 
-// Whether an entry's indexes fit this history. Those of its own entries always do.
+// Whether this is one of the history's own entries. Another's indexes would lead to other changes.
 fn History.can_expand(self, entry: Entry) -> Bool {
   claim result == @owns(entry)
 
-  part_count = if entry.kind is :stretch { @actions.size } else { @edits.size }
-  entry.parts.all(part => part < part_count)
-    and entry.changes.all(position => position < @changes.size)
+  match entry.kind {
+    :field_edit => has_entry(@edits, entry)
+    :session(_) | :bulk(_, _) | :reversal(_) => has_entry(@actions, entry)
+    :stretch => has_entry(@overview, entry)
+  }
+}
+
+fn has_entry(level: [Entry], entry: Entry) -> Bool {
+  proved require is_in_starting_order(level)
+  claim result == level.has(entry)
+
+  first = entry.changes.first() else return false
+  level.get(level.partition_point(other => other.changes[0] < first)) is some(found)
+    and found == entry
 }

@@ -274,10 +274,17 @@ test "times that are ages apart, or before 1970, are only far apart" {
 test "an entry whose indexes don't fit a history is refused" {
   short = history_of(["0 ann t1.x >a", "1 ann t1.x a>b"])
   long = history_of(["0 ann t1.x >a", "1 ann t2.x >b", "2 ann t2.x b>c"])
-  expect short.can_expand(long.actions[0])
+  expect long.can_expand(long.actions[0]) and not short.can_expand(long.actions[0])
   expect not short.can_expand(Entry { ..long.edits[0], changes: [2] })
   expect not short.can_expand(Entry { ..long.actions[0], parts: [1] })
   expect not short.can_expand(Entry { ..long.overview[0], changes: [0] })
+}
+
+test "an entry from an older history still expands if it hasn't changed" {
+  older = history_of(["0 ann t1.x >a"])
+  newer = history_of(["0 ann t1.x >a", "5 bob t1.x a>b"])
+  expect newer.changes_of(older.actions[0]) == older.changes
+  expect newer.parts_of(older.actions[0]) == older.edits
 }
 
 test "an entry from an older history is refused, even if its indexes fit" {
