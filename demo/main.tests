@@ -18,3 +18,18 @@ test "439 changes read as four actions" {
 
     """
 }
+
+// Words each field of each action, in a log where the role is sensitive.
+fn details_of(log: [Change]) -> List<Text> {
+  history = activity.condense(log, Options { sensitive_fields: ["role"] })
+  history.actions.flat_map(action => action.fields.map(shown => detail(shown)))
+}
+
+test "saving a value that a missing change had set isn't changing it and putting it back" {
+  log = [
+    change(0s, "Ann", "ticket 7", "owner", "nobody", "Cat"),
+    change(1s, "Bob", "ticket 7", "owner", "Dan", "Dan"),
+  ]
+
+  expect details_of(log) == [`owner: "nobody" to "Cat"`, `owner: left as "Dan"`]
+}
