@@ -33,3 +33,18 @@ test "saving a value that a missing change had set isn't changing it and putting
 
   expect details_of(log) == [`owner: "nobody" to "Cat"`, `owner: left as "Dan"`]
 }
+
+type Role = agent | admin
+
+test "a field is only said to have been changed if it was" (first: Role, saved: List<Role>) {
+  if saved.is_empty() { return }
+  roles = [first] + saved
+  log = List.filled_by(
+    saved.size,
+    n => change(0s, "Cat", "Dan", "role", roles[n].name, saved[n].name),
+  )
+
+  [said] = details_of(log) else panic("a sensitive field always appears")
+  expect said.contains("left as") == saved.all(role => role == first)
+  expect said.contains("put back") == (saved.last() == first and saved.any(role => role != first))
+}
