@@ -37,7 +37,12 @@ fn headline(entry: Entry) -> Text {
   "{entry.author} {deed} ({entry.changes.size.with_noun("change", "changes")})"
 }
 
-fn detail(shown: FieldChange) -> Text {
+fn detail(shown: FieldChange, changes: [Change]) -> Text {
+  // A row may save a field without changing it.
+  if shown.changes.all(position => changes[position].new_value == shown.old_value) {
+    return "{shown.field}: left as {quoted(shown.new_value)}"
+  }
+
   if shown.old_value == shown.new_value {
     return "{shown.field}: changed, and put back to {quoted(shown.new_value)}"
   }
@@ -58,7 +63,7 @@ fn main() {
 
       // A bulk action's headline already names its field and value.
       if action.kind is :bulk(_, _) { continue }
-      for shown in action.fields { Console.print("    {detail(shown)}") }
+      for shown in action.fields { Console.print("    {detail(shown, history.changes)}") }
     }
   }
 }

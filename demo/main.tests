@@ -22,7 +22,7 @@ test "439 changes read as four actions" {
 // Words each field of each action, in a log where the role is sensitive.
 fn details_of(log: [Change]) -> List<Text> {
   history = activity.condense(log, Options { sensitive_fields: ["role"] })
-  history.actions.flat_map(action => action.fields.map(shown => detail(shown)))
+  history.actions.flat_map(action => action.fields.map(shown => detail(shown, history.changes)))
 }
 
 test "saving a value that a missing change had set isn't changing it and putting it back" {
