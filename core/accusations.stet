@@ -2,10 +2,8 @@
 import ./actions { are_kinds_of }
 import ./entries { Entry, Kind, describes, lists_undone }
 import ./grouping { Grouping }
-import ./reversals { begins_real_edit, is_fair, undoes_standing_work, was_standing }
-import ./rules {
-  expands_to, fits_kind, has_effect, puts_back, reverts_as_parts_do, reverts_standing_work,
-}
+import ./reversals { is_fair, undoes_standing_work, was_standing }
+import ./rules { expands_to, fits_kind, puts_back, reverts_as_parts_do, reverts_standing_work }
 import ./timeline { Timeline }
 
 pub proof fn edits_put_back(
@@ -49,14 +47,6 @@ pub proof fn edits_revert_standing_work(
     spec found = undone[entry.changes[entry.changes.size - 1]]
     prove every position in entry.changes { edits.group_of[position] == index }
     prove every position in entry.reverted { found.has(position) }
-    prove entry.reverted.has(found[0])
-    prove entry.reverted[0] == found[0]
-  }
-
-  prove every other in level {
-    if has_effect(other.changes, timeline.changes) {
-      begins_real_edit(timeline, edits, other.changes[0])
-    }
   }
 }
 

@@ -67,7 +67,7 @@ spec fn Turns.cover(self, changes: [Change], start: Int) -> Bool {
 }
 
 // Whether this is the first change of an edit that didn't end as it began.
-pub spec fn begins_real_edit(timeline: Timeline, edits: Grouping, position: Int) -> Bool {
+spec fn begins_real_edit(timeline: Timeline, edits: Grouping, position: Int) -> Bool {
   group = edits.group_of.get(position) else return false
   positions = edits.groups[group]
   positions[0] == position and has_effect(positions, timeline.changes)
