@@ -91,8 +91,8 @@ For any log and options, `condense` ends and doesn't panic, unless memory runs o
 - **Sensitive fields always appear.** Every change to one is listed in its entry's `fields` and flagged, whatever the values were. No other field is flagged.
 - **An entry tells the truth.** Each of its `fields` is listed once, with all of the entry's changes to it, the value before the first and the value after the last. A field is left out just when it ended as it began, isn't sensitive and doesn't follow a missing change. Its `start`, `end` and `records` are those of its changes.
 - **So does a level.** No change to a field is listed ahead of an earlier one, and reading the entries' `fields` in order leaves each field at the last value that the log gives it.
-- **Nobody is falsely said to have reverted work.** An edit's `reverted` has only one other person's earlier changes to that field. The edit began at the value that they left, and ended at the different one that they'd found. An action or a stretch lists just what its edits do.
-- **Only work that's still standing is reverted.** Since the first change that an edit reverted, no third person has edited the field, and none of its own author's edits began at the value that it goes back to. Edits that ended as they began don't count.
+- **A reversal puts back what another person replaced.** An edit's `reverted` has only one other person's earlier changes to that field. The edit began at the value that they left, and ended at the different one that they'd found. An action or a stretch lists just what its edits do.
+- **It's of the last other person's work, and isn't taking back your own.** Since the first change that an edit reverted, no third person has edited the field, and none of its own author's edits began at the value that it goes back to. Edits that ended as they began don't count.
 - **An entry's kind is true.** An edit stays in one field. In a `:reversal`, each edit undid the named author's work. In a `:bulk`, each left that field at that value. In a `:session`, each is in that record.
 - **Entries expand.** `parts_of` an action or a stretch returns entries of the next level down, which have each of its changes once and no others. `changes_of` returns exactly an entry's changes, oldest first. Neither panics on one of that history's own entries.
 
@@ -107,4 +107,4 @@ The proofs stop at the log. They can't tell that your times are right, that you 
 
 **Checked at run time.** `Options` panics if a gap is negative or `bulk_min_records` is under 2. `parts_of` and `changes_of` look the entry up on every call, and panic if the history doesn't have it. That lookup is proved to be exact.
 
-A log of 300,000 changes takes under a second, and up to about 2 KB of memory for each change.
+A log of 300,000 changes with short values takes about a second, and up to about 2 KB of memory for each change. Each level keeps its own copy of the values that it shows, so long ones can take up to about six times their size in the log.
