@@ -15,6 +15,18 @@
 - **Should a field that ends as it began be shown after a missing change?** It is. If the log has
   Ann's a to b and then Bob's c to c, hiding Bob's would leave the reader believing b, against
   rule 5. So a field that isn't sensitive can have equal old and new values, in this case alone.
+- **Should changes with the same time be ordered by their values?** They're taken as given. So a
+  newest-first log with whole seconds isn't condensed, ends at wrong values, and can swap who
+  reverted whom. Following old and new values would mend most of that, but not a to b and b to a.
+- **Is undoing a single keystroke a reversal?** It is. If Ann types "Hi." and Bob deletes the full
+  stop, he has reverted her last change. We could ask that he undo a whole edit instead.
+- **Should a bulk action keep a last record that its author changes again at once?** It doesn't,
+  since that's one edit, which is judged by where it ends up. If Ann closes four tickets and a
+  minute later reopens them, last first, she closed three. Ending the edit there would count four,
+  but would also put the first letter that someone types into a bulk action that it happens to match.
+- **Should edits that end as they began count toward a bulk action?** They do. If Ann makes three
+  users admins, and puts each straight back, that's a bulk action that sets their role to "user".
+  Only its raw changes show more. They could be three sessions instead.
 
 ## Rules that must always hold
 1. No change is lost or counted twice: each belongs to exactly one entry at each level.
@@ -29,7 +41,8 @@
 ## Other rules
 - A change is never listed ahead of the one that it replaced. So another author's edit can split a
   session, a stretch or a bulk action, and an author's own bulk action can split their session.
-  The pieces of a bulk action are still bulk actions, however small.
+  The pieces of a bulk action are still bulk actions, however small. Later work only joins the
+  latest piece, and its pause is measured from that piece's end.
 - If a change starts from a value other than the one its field was last given, a change is missing
   from the log. Nothing is combined across it on that field, and no earlier work counts as reverted.
 - An edit also ends when its author goes on to the same field of another record.
@@ -44,5 +57,5 @@
   back to an older value isn't a reversal.
 - Undoing your own work isn't a reversal, even if it goes back to a value that the other person
   once had too. Nor is an edit that ends as it began.
-- A bulk action that does nothing but undo one person's work is a reversal. Any other stays a bulk
-  action, and lists what it undid in `reverted`.
+- A bulk action whose every edit undoes the same person's work is a reversal. Any other stays a bulk
+  action, even if its other edits changed nothing, and lists what it undid in `reverted`.
