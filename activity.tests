@@ -146,6 +146,64 @@ test "reverting one person's work in several records is one entry, apart from ot
   expect history.parts_of(by_bob[0]).map(entry => entry.reverted) == [[1], [0]]
 }
 
+// Ann types a title in one edit, and goes a letter too far.
+const typo: List<Text> = [
+  "0 ann t1.title P>Pl",
+  "1 ann t1.title Pl>Plan",
+  "2 ann t1.title Plan>Plann",
+]
+
+fn sensitive_role() -> Options { Options { sensitive_fields: ["role"] } }
+
+fn reverted_in(level: [Entry]) -> List<List<Size>> { level.map(entry => entry.reverted) }
+
+test "fixing someone's typo isn't reverting their work" {
+  history = history_of(typo + ["600 bob t1.title Plann>Plan"], sensitive_role())
+  expect kinds_in(history.actions) == [Kind.session("t1"), :session("t1")]
+  expect history.actions.map(entry => entry.author) == ["ann", "bob"]
+  for level in [history.edits, history.actions, history.overview] {
+    expect reverted_in(level) == [[], []]
+  }
+}
+
+test "work can be reverted a whole edit at a time" {
+  rows = typo + [
+    "300 ann t1.title Plann>Plann_B",
+    "301 ann t1.title Plann_B>Plann_B2",
+    "600 bob t1.title Plann_B2>Plann",
+    "900 bob t1.title Plann>P",
+  ]
+  history = history_of(rows, sensitive_role())
+  expect reverted_in(history.edits) == [[], [], [3, 4], [0, 1, 2]]
+  expect kinds_in(history.actions) == [Kind.session("t1"), :reversal("ann")]
+  expect history.actions.map(entry => entry.author) == ["ann", "bob"]
+}
+
+test "a value that the other person only passed through is the author's own" {
+  trimmed = typo + ["600 bob t1.title Plann>Plan"]
+  later = history_of(trimmed + ["900 bob t1.title Plan>P"], sensitive_role())
+  expect kinds_in(later.actions) == [Kind.session("t1"), :session("t1")]
+  expect reverted_in(later.edits) == [[], [], []]
+
+  at_once = history_of(trimmed + ["601 bob t1.title Plan>P"], sensitive_role())
+  expect kinds_in(at_once.actions) == [Kind.session("t1"), :reversal("ann")]
+  expect reverted_in(at_once.edits) == [[], [0, 1, 2]]
+}
+
+test "an edit is reverted from its start, even if it passed through that value again" {
+  history = history_of(
+    [
+      "0 ann t1.status open>closed",
+      "1 ann t1.status closed>open",
+      "2 ann t1.status open>closed",
+      "600 bob t1.status closed>open",
+    ],
+    sensitive_role(),
+  )
+  expect kinds_in(history.actions) == [Kind.session("t1"), :reversal("ann")]
+  expect reverted_in(history.actions) == [[], [0, 1, 2]]
+}
+
 // Makes the same change to the status of records t0, t1 and so on, a second apart.
 fn sweep(start: Int, author: Str, count: Size, values: Str) -> List<Text> {
   List.filled_by(count, n => "{start + n} {author} t{n}.status {values}")
