@@ -37,6 +37,7 @@
    values that it really had, to the one that it ended with.
 6. Nobody is said to have reverted work unless they put back what another person had replaced.
 7. Expanding an entry gives whole entries of the next level down, with exactly its changes.
+8. Nobody is said to have reverted just part of one of my edits.
 
 ## Other rules
 - A change is never listed ahead of the one that it replaced. So another author's edit can split a

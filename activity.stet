@@ -16,8 +16,8 @@ import ./core/rules {
   are_parts_of, credits_authors, ends_at_final_values, expands_to, has_each_change_once,
   has_true_times_and_records, have_true_kinds, is_action, is_in_one_field, is_in_starting_order,
   keeps_fields_in_order, never_combines_across_missing, never_combines_across_others, puts_back,
-  reverts_as_parts_do, reverts_standing_work, shows_only_news, shows_real_changes, shows_sensitive,
-  shows_true_values,
+  reverts_as_parts_do, reverts_standing_work, reverts_whole_edits, shows_only_news,
+  shows_real_changes, shows_sensitive, shows_true_values,
 }
 import ./core/story { story_is_true }
 import ./core/timeline { Timeline, is_timeline_of }
@@ -99,6 +99,9 @@ pub fn condense(take changes: List<Change>, options: Options = Options {}) -> Hi
   claim have_true_kinds(result.actions, result.edits, result.changes)
   claim reverts_as_parts_do(result.overview, result.actions)
     and reverts_as_parts_do(result.actions, result.edits)
+
+  // Rule 8: nobody is said to have reverted just part of an edit.
+  claim every level in result.levels() { reverts_whole_edits(level, result.edits) }
 
   timeline = Timeline(changes)
   edits = group_edits(timeline, min(options.edit_gap, options.session_gap))

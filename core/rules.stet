@@ -326,6 +326,19 @@ pub spec fn leaves_standing(other: Int, work: Int, positions: [Size], changes: [
   }
 }
 
+// An entry that reverted one of an edit's changes reverted them all.
+pub spec fn reverts_whole_edits(level: [Entry], edits: [Entry]) -> Bool {
+  every entry in level {
+    every theirs in edits {
+      every position in theirs.changes {
+        if entry.reverted.has(position) {
+          every other in theirs.changes { entry.reverted.has(other) }
+        }
+      }
+    }
+  }
+}
+
 // An entry has reverted just what its parts have.
 pub spec fn reverts_as_parts_do(level: [Entry], below: [Entry]) -> Bool {
   every entry in level {

@@ -91,6 +91,18 @@ test "whoever is said to have reverted work has left the field other than they f
   expect Set.of(reverted).size == reverted.size
 }
 
+test "nobody is said to have reverted just part of an edit" (tussle: Tussle) {
+  history = condense(log_from(steps_of(tussle)))
+  for level in levels_of(history) {
+    for entry in level {
+      for theirs in history.edits {
+        undone = theirs.changes.filter(position => entry.reverted.has(position))
+        expect undone.is_empty() or undone == theirs.changes
+      }
+    }
+  }
+}
+
 test "expanding the overview all the way gives each raw change once" (
   steps: Steps,
   settings: Settings?,

@@ -72,14 +72,14 @@ fn Model.reverted_by(self, latest: Group, earlier: [Group]) -> List<Size> {
 
   // Walk back over the author's own reversals, unless this edit takes one of them back, and then
   // over one other person's edits.
-  var theirs = List<Size>()
+  var theirs = List<Group>()
   for _, group in reverse earlier {
     if not @is_same_cell(group.changes[0], latest.changes[0]) { continue }
     if @has_effect(group) {
       author = @first(group).author
-      if theirs.first() is some(position) and @log[position].author != author { break }
+      if theirs.first() is some(later) and @first(later).author != author { break }
       if author != @first(latest).author {
-        theirs = group.changes + theirs
+        theirs.insert(0, group)
       } else if group.reverted.is_empty() or @first(group).old_value == @last(latest).new_value {
         return []
       }
@@ -88,10 +88,10 @@ fn Model.reverted_by(self, latest: Group, earlier: [Group]) -> List<Size> {
     if @follows_hole(group.changes[0]) { break }
   }
 
-  standing = theirs.filter(position => not earlier.any(group => group.reverted.has(position)))
-  from = standing.find_last_where(position => @log[position].old_value == @last(latest).new_value)
+  standing = theirs.filter(group => not earlier.any(other => other.reverted.has(group.changes[0])))
+  from = standing.find_last_where(group => @first(group).old_value == @last(latest).new_value)
     else return []
-  standing[from..]
+  standing[from..].flat_map(group => group.changes)
 }
 
 fn Model.lone_kind(self, group: Group) -> Kind {
