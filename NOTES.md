@@ -18,8 +18,6 @@
 - **Should changes with the same time be ordered by their values?** They're taken as given. So a
   newest-first log with whole seconds isn't condensed, ends at wrong values, and can swap who
   reverted whom. Following old and new values would mend most of that, but not a to b and b to a.
-- **Is undoing a single keystroke a reversal?** It is. If Ann types "Hi." and Bob deletes the full
-  stop, he has reverted her last change. We could ask that he undo a whole edit instead.
 - **Should a bulk action keep a last record that its author changes again at once?** It doesn't,
   since that's one edit, which is judged by where it ends up. If Ann closes four tickets and a
   minute later reopens them, last first, she closed three. Ending the edit there would count four,
@@ -53,9 +51,14 @@
   unless the field is sensitive or a missing change gave it that value.
 - Bulk actions that set the same field to the same value within a session's gap are one entry, and
   so are one author's reversals of the same person's work.
-- A reversal may undo just the latest part of someone's work, and may go on a step at a time. Once
-  its author has put a value of their own in the field, or taken back one of their steps, going
-  back to an older value isn't a reversal.
+- A reversal undoes whole edits. It goes back to the value at which one of the other person's edits
+  began, and if several did, to the latest that still stands. `reverted` has every change of that
+  edit, and of their later edits to the field that still stand. Edits that ended as they began
+  don't count.
+- A reversal may undo just someone's latest edits, and may go on a step at a time. Once its author
+  has put a value of their own in the field, or taken back one of their steps, going back to an
+  older value isn't a reversal. A value that the other person only passed through counts as the
+  author's own.
 - Undoing your own work isn't a reversal, even if it goes back to a value that the other person
   once had too. Nor is an edit that ends as it began.
 - A bulk action whose every edit undoes the same person's work is a reversal. Any other stays a bulk

@@ -54,7 +54,7 @@ Each level tells the whole story, with its entries in the order that they began.
 | `history.overview` | `:stretch` | What one author did until they took a long break |
 | `history.actions` | `:session(record)` | One author's sitting at one record |
 | | `:bulk(field, value)` | One author quickly giving a field the same value in many records |
-| | `:reversal(author)` | Putting fields back to how they were before that other author's work |
+| | `:reversal(author)` | Putting fields back to how they were before that other author's edits |
 | `history.edits` | `:field_edit` | A burst of changes to one field, such as typing a title |
 
 `history.parts_of(entry)` returns the entries one level down, and `history.changes_of(entry)` the raw changes. They panic unless it's one of that history's own entries, unaltered. So if you condense again, expand the new history's entries, and if you mask values, do it in a copy.
@@ -92,6 +92,7 @@ For any log and options, `condense` ends and doesn't panic, unless memory runs o
 - **An entry tells the truth.** Each of its `fields` is listed once, with all of the entry's changes to it, the value before the first and the value after the last. A field is left out just when it ended as it began, isn't sensitive and doesn't follow a missing change. Its `start`, `end` and `records` are those of its changes.
 - **So does a level.** No change to a field is listed ahead of an earlier one, and reading the entries' `fields` in order leaves each field at the last value that the log gives it.
 - **A reversal puts back what another person replaced.** An edit's `reverted` has only one other person's earlier changes to that field. The edit began at the value that they left, and ended at the different one that they'd found. An action or a stretch lists just what its edits do.
+- **It undoes whole edits.** If an entry's `reverted` has one of an edit's changes, it has them all. So going back to a value that their edits only passed through, as in deleting the last letter that they typed, isn't a reversal.
 - **It's of the last other person's work, and isn't taking back your own.** Since the first change that an edit reverted, no third person has edited the field, and none of its own author's edits began at the value that it goes back to. Edits that ended as they began don't count.
 - **An entry's kind is true.** An edit stays in one field. In a `:reversal`, each edit undid the named author's work. In a `:bulk`, each left that field at that value. In a `:session`, each is in that record.
 - **Entries expand.** `parts_of` an action or a stretch returns entries of the next level down, which have each of its changes once and no others. `changes_of` returns exactly an entry's changes, oldest first. Neither panics on one of that history's own entries.
@@ -101,7 +102,7 @@ The proofs stop at the log. They can't tell that your times are right, that you 
 **Only tested.** All of the above would hold if nothing were condensed and no reversal were ever noticed. The rest is tested by examples, and by comparing generated logs, in any order, with a slow version:
 - which changes are grouped, and how the gaps are applied
 - that a bulk action is noticed, and that it has enough records
-- that a real reversal is noticed, and that it lists all that it undid, once each
+- that a real reversal is noticed, that it goes back to the latest edit that began at its value, and that it lists each edit that it undid, once, and none that ended as it began
 - that no work counts as reverted across a missing change, or after the edit's author has put a value of their own in the field
 - the order of an entry's `records`, `fields` and `reverted`, and of what `parts_of` returns
 

@@ -5,7 +5,7 @@ pub module
 must not panic
 
 import ./core/accusations {
-  edits_put_back, edits_revert_standing_work, kinds_fit_entries, reverted_nests,
+  edits_put_back, edits_revert_standing_work, edits_stay_whole, kinds_fit_entries, reverted_nests,
 }
 import ./core/actions { action_kinds }
 import ./core/edits { group_edits }
@@ -126,6 +126,10 @@ pub fn condense(take changes: List<Change>, options: Options = Options {}) -> Hi
   proof edits_put_back(edit_entries, edits, undone, timeline)
   proof edits_revert_standing_work(edit_entries, edits, undone, timeline)
   proof kinds_fit_entries(edit_entries, edits, kinds, undone, timeline)
+
+  proof edits_stay_whole(edit_entries, edit_entries, edits, undone)
+  proof edits_stay_whole(action_entries, edit_entries, edits, undone)
+  proof edits_stay_whole(stretch_entries, edit_entries, edits, undone)
 
   // Each level was merged from the one below it.
   proof entries_nest(stretch_entries, overview, action_entries, actions)

@@ -3,7 +3,9 @@ import ./actions { are_kinds_of }
 import ./entries { Entry, Kind, describes, lists_undone }
 import ./grouping { Grouping }
 import ./reversals { is_fair, undoes_standing_work, was_standing }
-import ./rules { expands_to, fits_kind, puts_back, reverts_as_parts_do, reverts_standing_work }
+import ./rules {
+  expands_to, fits_kind, puts_back, reverts_as_parts_do, reverts_standing_work, reverts_whole_edits,
+}
 import ./timeline { Timeline }
 
 pub proof fn edits_put_back(
@@ -48,6 +50,17 @@ pub proof fn edits_revert_standing_work(
     prove every position in entry.changes { edits.group_of[position] == index }
     prove every position in entry.reverted { found.has(position) }
   }
+}
+
+pub proof fn edits_stay_whole(
+  level: [Entry],
+  edit_entries: [Entry],
+  edits: Grouping,
+  undone: [List<Size>],
+) {
+  require describes(edit_entries, edits), every entry in level { lists_undone(entry, undone) }
+  require every reverted in undone { edits.are_whole_groups(reverted) }
+  claim reverts_whole_edits(level, edit_entries)
 }
 
 pub proof fn reverted_nests(level: [Entry], below: [Entry], undone: [List<Size>]) {

@@ -81,6 +81,14 @@ pub spec fn Grouping.are_edits_of(self, timeline: Timeline) -> Bool {
   }
 }
 
+// Whether these positions have all of each group that they have any of.
+pub spec fn Grouping.are_whole_groups(self, positions: [Size]) -> Bool {
+  every position in positions {
+    position < @group_of.size
+      and every other in @groups[@group_of[position]] { positions.has(other) }
+  }
+}
+
 // Puts each change in a group of its own.
 pub fn Grouping.singles(timeline: Timeline) -> Grouping {
   claim result.is_faithful_to(timeline)
@@ -96,6 +104,13 @@ pub fn Grouping.singles(timeline: Timeline) -> Grouping {
 pub fn Grouping.without_parts(take self) -> Grouping {
   parts = List.filled(@groups.size, List<Size>())
   Grouping { ..self, parts }
+}
+
+// Whether the change at this position is the first of its group.
+pub fn Grouping.begins_group(self, position: Size) -> Bool {
+  require position < @group_of.size
+
+  @groups[@group_of[position]][0] == position
 }
 
 // A merged group, while more parts may still join it.

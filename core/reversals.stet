@@ -43,6 +43,10 @@ spec fn is_turn(timeline: Timeline, turn: [Size], latest: Int) -> Bool {
     and changes[turn[turn.size - 1]].new_value == changes[latest].new_value
 }
 
+spec fn Turns.are_whole(self, edits: Grouping) -> Bool {
+  edits.are_whole_groups(@current) and edits.are_whole_groups(@previous)
+}
+
 // Whether these turns account for every edit to the cell since they began, up to `latest`.
 spec fn Turns.cover_edits(self, timeline: Timeline, edits: Grouping, latest: Int) -> Bool {
   every start in 0..timeline.changes.size {
@@ -68,6 +72,9 @@ spec fn Turns.cover(self, changes: [Change], start: Int) -> Bool {
 
 // Whether this is the first change of an edit that didn't end as it began.
 spec fn begins_real_edit(timeline: Timeline, edits: Grouping, position: Int) -> Bool {
+  // Without this, `take_undone` takes a long search, which an importer would have to repeat.
+  opaque
+
   group = edits.group_of.get(position) else return false
   positions = edits.groups[group]
   positions[0] == position and has_effect(positions, timeline.changes)
@@ -117,12 +124,15 @@ pub spec fn is_fair(undone: [List<Size>], timeline: Timeline, edits: Grouping) -
 pub fn find_undone(timeline: Timeline, edits: Grouping) -> List<List<Size>> {
   proved require edits.are_edits_of(timeline)
   claim is_fair(result, timeline, edits) and undoes_standing_work(result, timeline, edits)
+  claim every reverted in result { edits.are_whole_groups(reverted) }
 
   var undone = List.filled(timeline.changes.size, List<Size>())
   var turns_in_cell = List.filled(timeline.cell_count, Turns {})
   spec var latest_in_cell = List.filled(timeline.cell_count, -1)
   for index, positions in edits.groups {
     invariant is_fair(undone, timeline, edits) and undoes_standing_work(undone, timeline, edits)
+    invariant every reverted in undone { edits.are_whole_groups(reverted) }
+    invariant every turns in turns_in_cell { turns.are_whole(edits) }
     invariant turns_in_cell.size == timeline.cell_count
       and latest_in_cell.size == timeline.cell_count
     invariant every cell, turns in turns_in_cell { turns.are_as_of(timeline, latest_in_cell[cell]) }
@@ -142,12 +152,8 @@ pub fn find_undone(timeline: Timeline, edits: Grouping) -> List<List<Size>> {
     proof edit_is_a_turn(timeline, edits, index)
     spec before = latest_in_cell[timeline.cells[last]]
     prove before == -1 or is_previous(timeline.changes, before, positions[0])
-    undone[last] = turns_in_cell[timeline.cells[last]].add_edit(
-      timeline,
-      positions,
-      proof_only(edits),
-      proof_only(before),
-    )
+    undone[last] =
+      turns_in_cell[timeline.cells[last]].add_edit(timeline, positions, edits, proof_only(before))
     spec latest_in_cell = latest_in_cell.with_item_at(timeline.cells[last], last)
   }
 
@@ -172,7 +178,7 @@ proof fn edit_is_a_turn(timeline: Timeline, edits: Grouping, index: Int) {
 
   spec positions = edits.groups[index]
   claim is_turn(timeline, positions, positions[positions.size - 1])
-  claim is_one_edit(timeline, edits, positions)
+  claim is_one_edit(timeline, edits, positions) and edits.are_whole_groups(positions)
 
   prove every at in 1..positions.size {
     timeline.changes[positions[at]].old_value == timeline.changes[positions[at - 1]].new_value
@@ -187,17 +193,19 @@ fn Turns.add_edit(
   edit self,
   timeline: Timeline,
   positions: [Size],
-  edits: ProofOnly<Grouping>,
+  edits: Grouping,
   before: ProofOnly<Int>,
 ) -> List<Size> {
   proved require positions.size > 0 and is_turn(timeline, positions, positions[positions.size - 1])
-  proved require is_one_edit(timeline, edits, positions)
+  proved require is_one_edit(timeline, edits, positions) and edits.are_whole_groups(positions)
+  proved require edits.is_faithful_to(timeline) and @are_whole(edits)
   proved require @are_as_of(timeline, before) and @cover_edits(timeline, edits, before)
   proved require before == -1 or is_previous(timeline.changes, before, positions[0])
   claim @are_as_of(timeline, positions[positions.size - 1])
   claim @cover_edits(timeline, edits, positions[positions.size - 1])
   claim result.is_empty() or puts_back(positions, result, timeline.changes)
   claim was_standing(result, positions, timeline, edits)
+  claim @are_whole(edits) and edits.are_whole_groups(result)
 
   // Whoever made a missing change has already replaced the work that we know of.
   if timeline.follows_missing_change[positions[0]] { self = Turns {} }
@@ -213,25 +221,32 @@ fn Turns.add_edit(
   @take_undone(timeline, positions, edits, before)
 }
 
-// Takes the changes that the current author's latest edit undid out of the previous turn.
+// Takes the edits that the current author's latest one undid out of the previous turn. A value that
+// one of those only passed through isn't one to go back to, so it counts as the author's own.
 fn Turns.take_undone(
   edit self,
   timeline: Timeline,
   positions: [Size],
-  edits: ProofOnly<Grouping>,
+  edits: Grouping,
   before: ProofOnly<Int>,
 ) -> List<Size> {
   proved require @end_with(timeline, positions, edits, before)
+  proved require edits.is_faithful_to(timeline) and @are_whole(edits)
   claim @are_as_of(timeline, positions[positions.size - 1])
   claim @cover_edits(timeline, edits, positions[positions.size - 1])
   claim result.is_empty() or puts_back(positions, result, timeline.changes)
   claim was_standing(result, positions, timeline, edits)
+  claim @are_whole(edits) and edits.are_whole_groups(result)
 
   new_value = timeline.last_of(positions).new_value
-  restored = @previous.find_last_where(earlier => timeline.changes[earlier].old_value == new_value)
+  restored = @previous.find_last_where(earlier => {
+    edits.begins_group(earlier) and timeline.changes[earlier].old_value == new_value
+  })
+
   if restored is some(index) and not @replaced.has(new_value) {
     @replaced.add(timeline.first_of(positions).old_value)
     proof puts_back_rest_of_turn(timeline, positions, @previous, index, before)
+    proof splits_between_edits(timeline, edits, @previous, index, before)
     return @previous.split_off(index)
   }
 
@@ -290,4 +305,21 @@ proof fn puts_back_rest_of_turn(
     last.new_value != first.old_value
 
   claim puts_back(positions, turn[from..], timeline.changes)
+}
+
+// One cell's edits don't overlap, so cutting a turn where one of them begins leaves each whole.
+proof fn splits_between_edits(
+  timeline: Timeline,
+  edits: Grouping,
+  turn: [Size],
+  at: Int,
+  before: Int,
+) {
+  require edits.is_faithful_to(timeline), is_turn(timeline, turn, before)
+  require edits.are_whole_groups(turn), 0 <= at < turn.size, edits.begins_group(turn[at])
+  claim edits.are_whole_groups(turn[..at]) and edits.are_whole_groups(turn[at..])
+
+  prove every index, position in turn {
+    (index < at) == (edits.group_of[position] < edits.group_of[turn[at]])
+  }
 }

@@ -24,14 +24,20 @@ test "undoing your own change, or making a new one, isn't" {
   expect reversals(["0 ann t1.x a>b", "1 bob t2.x b>a"]).is_empty()
 }
 
-test "one reversal can undo several edits, or just the last change of one" {
+test "one reversal can undo several edits, but not just the last change of one" {
   expect reversals(["0 ann t1.x a>b", "9000 ann t1.x b>c", "9001 bob t1.x c>a"]) == [(2, [0, 1])]
-  expect reversals(["0 ann t1.x a>b", "1 ann t1.x b>c", "2 bob t1.x c>b"]) == [(2, [1])]
+  expect reversals(["0 ann t1.x a>b", "1 ann t1.x b>c", "2 bob t1.x c>b"]).is_empty()
 }
 
-test "work can be undone a step at a time" {
-  expect reversals(["0 ann t1.x a>b", "1 ann t1.x b>c", "2 bob t1.x c>b", "999 bob t1.x b>a"])
+test "work can be undone an edit at a time" {
+  expect reversals(["0 ann t1.x a>b", "200 ann t1.x b>c", "201 bob t1.x c>b", "999 bob t1.x b>a"])
     == [(2, [1]), (3, [0])]
+}
+
+test "a reversal goes back to the latest edit that began at its value, and not to a later change" {
+  rows: List<Text> = ["0 ann t1.x a>b", "200 ann t1.x b>a", "400 ann t1.x a>c"]
+  expect reversals(rows + ["600 ann t1.x c>a", "601 ann t1.x a>d", "999 bob t1.x d>a"])
+    == [(5, [2, 3, 4])]
 }
 
 test "taking back your own reversal isn't another one, even if they'd had that value before" {
@@ -45,8 +51,8 @@ test "taking back your own reversal isn't another one, even if they'd had that v
   // Bob only takes back his second step, so he doesn't end at the value that Ann left.
   expect reversals([
     "0 ann t1.x b>a",
-    "1 ann t1.x a>b",
-    "2 ann t1.x b>c",
+    "200 ann t1.x a>b",
+    "400 ann t1.x b>c",
     "600 bob t1.x c>b",
     "1200 bob t1.x b>a",
     "1800 bob t1.x a>b",
@@ -58,7 +64,7 @@ test "an edit is judged by where it ends up" {
   expect reversals(["0 ann t1.x a>ab", "1 bob t1.x ab>a", "2 bob t1.x a>ac"]).is_empty()
 
   // Bob's first edit only passes through "a", so his second doesn't take it back.
-  rows: List<Text> = ["0 ann t1.x a>b", "1 ann t1.x b>c", "2 bob t1.x c>a", "3 bob t1.x a>b"]
+  rows: List<Text> = ["0 ann t1.x a>b", "200 ann t1.x b>c", "201 bob t1.x c>a", "202 bob t1.x a>b"]
   expect reversals(rows + ["999 bob t1.x b>a"]) == [(3, [1]), (4, [0])]
 }
 
@@ -75,4 +81,10 @@ test "work that was already replaced can't be reverted" {
 test "an edit that changes nothing doesn't hide a reversal, and isn't one" {
   expect reversals(["0 ann t1.x a>b", "1 cat t1.x b>b", "2 bob t1.x b>a"]) == [(2, [0])]
   expect reversals(["0 ann t1.x a>b", "1 ann t1.x b>a", "2 bob t1.x a>a"]).is_empty()
+}
+
+test "an edit that ended as it began isn't reverted, and isn't one to go back to" {
+  rows: List<Text> = ["0 ann t1.x a>b", "200 ann t1.x b>c", "201 ann t1.x c>b"]
+  expect reversals(rows + ["999 bob t1.x b>a"]) == [(3, [0])]
+  expect reversals(rows + ["999 bob t1.x b>c"]).is_empty()
 }
