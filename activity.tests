@@ -292,6 +292,54 @@ test "a bulk action is split by an edit to a record that it has yet to reach" {
   expect history.actions[2].kind == :bulk("status", "closed")
 }
 
+// Ann makes three users admins in this field, and puts each straight back.
+fn brief_promotions(field: Str) -> List<Text> {
+  List.filled_by(
+    6,
+    n => "{n} ann u{n / 2 + 1}.{field} {if n % 2 == 0 { "user>admin" } else { "admin>user" }}",
+  )
+}
+
+test "making three users admins and putting each straight back is three sessions" {
+  history = history_of(brief_promotions("role"), sensitive_role())
+  expect kinds_in(history.actions) == [Kind.session("u1"), :session("u2"), :session("u3")]
+  expect positions_in(history.actions) == [[0, 1], [2, 3], [4, 5]]
+  expect history.actions.map(entry => fields_of(entry))
+    == [["u1.role user>user!"], ["u2.role user>user!"], ["u3.role user>user!"]]
+}
+
+test "a field that isn't sensitive counts toward a bulk action, even if it's put straight back" {
+  history = history_of(brief_promotions("mode"), sensitive_role())
+  [entry] = history.actions else panic("expected one action")
+  expect entry.kind == :bulk("mode", "user")
+  expect entry.records.size == 3 and entry.changes.size == 6 and entry.fields.is_empty()
+}
+
+test "a bulk action leaves out a sensitive field that's put back, but not one that's only saved" {
+  rows: List<Text> = [
+    "0 ann u1.role guest>user",
+    "1 ann u2.role user>admin",
+    "2 ann u2.role admin>user",
+    "3 ann u3.role user>user",
+    "4 ann u4.role guest>user",
+  ]
+  history = history_of(rows, sensitive_role())
+  expect kinds_in(history.actions) == [Kind.bulk("role", "user"), :session("u2")]
+  expect history.actions[0].records == ["u1", "u3", "u4"]
+}
+
+test "a sensitive field that's put straight back doesn't bridge a pause in a bulk action" {
+  rows: List<Text> = [
+    "0 ann u1.role guest>user",
+    "1 ann u2.role guest>user",
+    "8 ann u3.role user>admin",
+    "9 ann u3.role admin>user",
+    "16 ann u4.role guest>user",
+  ]
+  expect kinds_in(history_of(rows, sensitive_role()).actions)
+    == [Kind.session("u1"), :session("u2"), :session("u3"), :session("u4")]
+}
+
 test "the overview has a stretch for each author's day, which expands to its actions" {
   history = history_of(
     ["0 ann u1.title >a", "60 bob u2.title >b", "7200 ann u2.title b>"]
