@@ -36,6 +36,8 @@
 6. Nobody is said to have reverted work unless they put back what another person had replaced.
 7. Expanding an entry gives whole entries of the next level down, with exactly its changes.
 8. Nobody is said to have reverted just part of one of my edits.
+9. A sensitive field that was changed and put straight back in one edit is never told as part of a
+   bulk action.
 
 ## Other rules
 - A change is never listed ahead of the one that it replaced. So another author's edit can split a

@@ -17,7 +17,7 @@ import ./core/rules {
   has_true_times_and_records, have_true_kinds, is_action, is_in_one_field, is_in_starting_order,
   keeps_fields_in_order, never_combines_across_missing, never_combines_across_others, puts_back,
   reverts_as_parts_do, reverts_standing_work, reverts_whole_edits, shows_only_news,
-  shows_real_changes, shows_sensitive, shows_true_values,
+  shows_real_changes, shows_sensitive, shows_true_values, tells_round_trips_as_sessions,
 }
 import ./core/story { story_is_true }
 import ./core/timeline { Timeline, is_timeline_of }
@@ -102,6 +102,11 @@ pub fn condense(take changes: List<Change>, options: Options = Options {}) -> Hi
 
   // Rule 8: nobody is said to have reverted just part of an edit.
   claim every level in result.levels() { reverts_whole_edits(level, result.edits) }
+
+  // Rule 9: a sensitive field that's put straight back is never lost in a bulk action.
+  claim tells_round_trips_as_sessions(
+    result.actions, result.edits, result.changes, options.sensitive_fields,
+  )
 
   timeline = Timeline(changes)
   edits = group_edits(timeline, min(options.edit_gap, options.session_gap))

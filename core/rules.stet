@@ -386,6 +386,39 @@ pub spec fn fits_kind(kind: Kind, positions: [Size], reverted: [Size], changes: 
   }
 }
 
+// A sensitive field that was changed and put straight back is told as part of a session.
+pub spec fn tells_round_trips_as_sessions(
+  actions: [Entry],
+  edits: [Entry],
+  changes: [Change],
+  sensitive_fields: [Text],
+) -> Bool {
+  every action in actions {
+    every part in action.parts {
+      if part < edits.size
+          and is_sensitive_round_trip(edits[part].changes, changes, sensitive_fields) {
+        action.kind is :session(_)
+      }
+    }
+  }
+}
+
+// Whether an edit with these changes is to a sensitive field, and ends as it began, having held
+// another value on the way.
+pub spec fn is_sensitive_round_trip(
+  positions: [Size],
+  changes: [Change],
+  sensitive_fields: [Text],
+) -> Bool {
+  if positions.is_empty() { return false }
+  first = changes.get(positions[0]) else return false
+  sensitive_fields.has(first.field)
+    and not has_effect(positions, changes)
+    and any position in positions {
+      position < changes.size and changes[position].new_value != first.old_value
+    }
+}
+
 // An entry's parts are different entries of the level below, which between them have just its
 // changes.
 pub spec fn expands_to(level: [Entry], below: [Entry]) -> Bool {

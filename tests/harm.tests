@@ -1,6 +1,9 @@
 // Checks what must never happen to a reader, without regard to how the changes were grouped.
-import activity { Change, Entry, History, condense }
-import ./logs { Order, Settings, Step, Steps, Tussle, in_order, log_from, options_from, steps_of }
+import activity { Change, Entry, History, Options, condense }
+import ./logs {
+  Order, Settings, Step, Steps, Tour, Tussle, in_order, log_from, options_from, steps_of,
+  steps_of_tour,
+}
 
 fn levels_of(history: History) -> List<List<Entry>> {
   [history.edits, history.actions, history.overview]
@@ -99,6 +102,15 @@ test "nobody is said to have reverted just part of an edit" (tussle: Tussle) {
         undone = theirs.changes.filter(position => entry.reverted.has(position))
         expect undone.is_empty() or undone == theirs.changes
       }
+    }
+  }
+}
+
+test "a bulk action never hides that a sensitive field was changed and put back" (tour: Tour) {
+  history = condense(log_from(steps_of_tour(tour)), Options { sensitive_fields: ["role"] })
+  for entry in history.actions.filter(entry => entry.kind is :bulk(_, _)) {
+    for shown in entry.fields.filter(shown => shown.old_value == shown.new_value) {
+      expect shown.changes.all(position => history.changes[position].new_value == shown.old_value)
     }
   }
 }

@@ -54,6 +54,26 @@ pub fn steps_of(tussle: Tussle) -> List<Step> {
   steps
 }
 
+// A stop at one record, to give its role some values. Two pauses in a row end a bulk action.
+pub data Visit { record: Record, is_green: List<Bool>, pauses: Bool } where is_green.size <= 3
+
+// One author goes from record to record, whose roles all start out red. Plain steps seldom put a
+// field straight back in the middle of a bulk action.
+pub type Tour = List<Visit> where it.size <= 10
+
+pub fn steps_of_tour(tour: Tour) -> List<Step> {
+  var steps: List<Step> = [:set_everywhere(:bob, :role, :red)]
+  for visit in tour {
+    for is_green in visit.is_green {
+      steps.push(:set(:ann, visit.record, :role, if is_green { :green } else { :red }))
+    }
+
+    if visit.pauses { steps.push(:wait(:bulk_gap)) }
+  }
+
+  steps
+}
+
 pub data Settings {
   sensitive_fields: List<Field>,
   edit_gap: Pause,

@@ -1,7 +1,9 @@
 // Compares the package with a slow version, which keeps no state and looks back over the whole log
 // for each decision. It calls nothing of the package's.
 import activity { Change, Entry, FieldChange, Kind, Options, condense }
-import ./logs { Order, Settings, Steps, Tussle, in_order, log_from, options_from, steps_of }
+import ./logs {
+  Order, Settings, Steps, Tour, Tussle, in_order, log_from, options_from, steps_of, steps_of_tour,
+}
 
 // The positions of some changes, and the indexes of the groups that they came from.
 data Group { kind: Kind, changes: List<Size>, parts: List<Size> = [], reverted: List<Size> = [] }
@@ -99,13 +101,22 @@ fn Model.lone_kind(self, group: Group) -> Kind {
   :reversal(@log[position].author)
 }
 
+fn Model.may_be_in_bulk(self, group: Group) -> Bool {
+  not @options.sensitive_fields.has(@first(group).field)
+    or @has_effect(group)
+    or group.changes.all(position => @log[position].old_value == @log[position].new_value)
+}
+
 fn Model.action_kind(self, group: Group, edits: [Group]) -> Kind {
+  if not @may_be_in_bulk(group) { return :session(@first(group).record) }
+
   made = @last(group)
   alike = edits.filter(other => {
     change = @last(other)
     change.author == made.author
       and change.field == made.field
       and change.new_value == made.new_value
+      and @may_be_in_bulk(other)
   })
 
   var run = List<Group>()
@@ -191,6 +202,11 @@ test "every level matches the slow version" (steps: Steps, settings: Settings?, 
 
 test "a tussle over one field matches the slow version" (tussle: Tussle) {
   expect_as_modeled(log_from(steps_of(tussle)), Options {})
+}
+
+test "a tour of the records matches the slow version" (tour: Tour, is_sensitive: Bool) {
+  options = Options { sensitive_fields: [if is_sensitive { "role" } else { "title" }] }
+  expect_as_modeled(log_from(steps_of_tour(tour)), options)
 }
 
 fn expect_as_modeled(given: [Change], options: Options) {
