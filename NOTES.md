@@ -22,9 +22,6 @@
   since that's one edit, which is judged by where it ends up. If Ann closes four tickets and a
   minute later reopens them, last first, she closed three. Ending the edit there would count four,
   but would also put the first letter that someone types into a bulk action that it happens to match.
-- **Should edits that end as they began count toward a bulk action?** They do. If Ann makes three
-  users admins, and puts each straight back, that's a bulk action that sets their role to "user".
-  Only its raw changes show more. They could be three sessions instead.
 
 ## Rules that must always hold
 1. No change is lost or counted twice: each belongs to exactly one entry at each level.
@@ -47,7 +44,12 @@
 - If a change starts from a value other than the one its field was last given, a change is missing
   from the log. Nothing is combined across it on that field, and no earlier work counts as reverted.
 - An edit also ends when its author goes on to the same field of another record.
-- Bulk actions and reversals are judged by where an edit ends up, and not by what it passes through.
+- An edit to a sensitive field that ends as it began, having held another value on the way, is part
+  of a session on its record. It doesn't count toward a bulk action's records, or bridge a pause in
+  one. A save that never changed the value does, and so does any edit to a field that isn't
+  sensitive.
+- Otherwise, bulk actions and reversals are judged by where an edit ends up, and not by what it
+  passes through. So a role that goes from guest to admin to user in one edit is set to user.
 - A bulk action is about one field, so setting two fields across many records is two of them.
 - A record that already had the value is in a bulk action's `records`, but not in its `fields`
   unless the field is sensitive or a missing change gave it that value.

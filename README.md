@@ -89,6 +89,7 @@ For any log and options, `condense` ends and doesn't panic, unless memory runs o
 - **Nothing is lost.** Every change belongs to exactly one entry, and that entry names its author.
 - **Nothing is combined across someone else.** If an entry has two changes to a field, no other author's change to it lies between them, and the values show no change missing between them.
 - **Sensitive fields always appear.** Every change to one is listed in its entry's `fields` and flagged, whatever the values were. No other field is flagged.
+- **One that's put straight back is never in a bulk action.** If an edit to a sensitive field ends as it began, having held another value on the way, it's part of a `:session` on its record.
 - **An entry tells the truth.** Each of its `fields` is listed once, with all of the entry's changes to it, the value before the first and the value after the last. A field is left out just when it ended as it began, isn't sensitive and doesn't follow a missing change. Its `start`, `end` and `records` are those of its changes.
 - **So does a level.** No change to a field is listed ahead of an earlier one, and reading the entries' `fields` in order leaves each field at the last value that the log gives it.
 - **A reversal puts back what another person replaced.** An edit's `reverted` has only one other person's earlier changes to that field. The edit began at the value that they left, and ended at the different one that they'd found. An action or a stretch lists just what its edits do.
@@ -101,7 +102,7 @@ The proofs stop at the log. They can't tell that your times are right, that you 
 
 **Only tested.** All of the above would hold if nothing were condensed and no reversal were ever noticed. The rest is tested by examples, and by comparing generated logs, in any order, with a slow version:
 - which changes are grouped, and how the gaps are applied
-- that a bulk action is noticed, and that it has enough records
+- that a bulk action is noticed, and that it has enough records. A sensitive field that's put straight back doesn't count toward those, or bridge a pause
 - that a real reversal is noticed, that it goes back to the latest edit that began at its value, and that it lists each edit that it undid, once, and none that ended as it began
 - that no work counts as reverted across a missing change, or after the edit's author has put a value of their own in the field
 - the order of an entry's `records`, `fields` and `reverted`, and of what `parts_of` returns

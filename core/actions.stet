@@ -4,7 +4,7 @@ import ./entries { Kind }
 import ./grouping { Grouping }
 import ./options { Options }
 import ./reversals { is_fair }
-import ./rules { fits_kind, puts_back }
+import ./rules { fits_kind, has_effect, is_sensitive_round_trip, puts_back }
 import ./timeline { Timeline }
 
 // Whether there's a kind for each edit, which is true of it.
@@ -20,6 +20,20 @@ pub spec fn are_kinds_of(
   }
 }
 
+// Whether each edit that changes a sensitive field and puts it straight back is part of a session.
+pub spec fn puts_round_trips_in_sessions(
+  kinds: [Kind],
+  edits: Grouping,
+  timeline: Timeline,
+  sensitive_fields: [Text],
+) -> Bool {
+  kinds.size == edits.groups.size and every index, positions in edits.groups {
+    if is_sensitive_round_trip(positions, timeline.changes, sensitive_fields) {
+      kinds[index] is :session(_)
+    }
+  }
+}
+
 // Returns the kind of action that each edit is part of. An author's edits that get equal kinds
 // are merged.
 pub fn action_kinds(
@@ -30,10 +44,15 @@ pub fn action_kinds(
 ) -> List<Kind> {
   proved require edits.are_edits_of(timeline) and is_fair(undone, timeline, edits)
   claim are_kinds_of(result, edits, undone, timeline)
+  claim puts_round_trips_in_sessions(result, edits, timeline, options.sensitive_fields)
 
   var kinds = lone_kinds(timeline, edits, undone)
   gap = min(options.bulk_gap, options.session_gap)
-  for run in find_bulk_runs(timeline, edits, gap, options.bulk_min_records) {
+  runs = find_bulk_runs(timeline, edits, gap, options.bulk_min_records, options.sensitive_fields)
+  for run in runs {
+    invariant are_kinds_of(kinds, edits, undone, timeline)
+    invariant puts_round_trips_in_sessions(kinds, edits, timeline, options.sensitive_fields)
+
     // A run that does nothing but undo one person's work is better told as that. One that happens
     // to undo some work along the way stays whole.
     if kinds[run[0]] is :reversal(_) and run.all(index => kinds[index] == kinds[run[0]]) {
@@ -53,7 +72,9 @@ fn mark_as_bulk(timeline: Timeline, edits: Grouping, run: [Size], edit kinds: Li
   claim kinds.size == edits.groups.size
   claim every index, kind in kinds {
     kind == (old kinds)[index]
-      or (kind is :bulk(field, value) and sets(timeline, edits, index, field, value))
+      or (run.has(index)
+        and kind is :bulk(field, value)
+        and sets(timeline, edits, index, field, value))
   }
 
   last = timeline.last_of(edits.groups[run[0]])
@@ -63,6 +84,9 @@ fn mark_as_bulk(timeline: Timeline, edits: Grouping, run: [Size], edit kinds: Li
 fn lone_kinds(timeline: Timeline, edits: Grouping, undone: [List<Size>]) -> List<Kind> {
   proved require edits.are_edits_of(timeline) and is_fair(undone, timeline, edits)
   claim are_kinds_of(result, edits, undone, timeline)
+  claim every index, positions in edits.groups {
+    has_effect(positions, timeline.changes) or result[index] is :session(_)
+  }
 
   edits.groups.map(
     positions => lone_kind(timeline, positions, undone[positions[positions.size - 1]])
@@ -73,6 +97,7 @@ fn lone_kinds(timeline: Timeline, edits: Grouping, undone: [List<Size>]) -> List
 fn lone_kind(timeline: Timeline, positions: [Size], reverted: [Size]) -> Kind {
   proved require is_judged_fairly(timeline, positions, reverted)
   claim fits_kind(result, positions, reverted, timeline.changes)
+  claim has_effect(positions, timeline.changes) or result is :session(_)
 
   if reverted.first() is some(position) { return :reversal(timeline.changes[position].author) }
   :session(timeline.last_of(positions).record)

@@ -1,5 +1,6 @@
 // Finds the edits that make one change across many records.
 import ./grouping { Grouping }
+import ./rules { is_sensitive_round_trip }
 import ./timeline { Timeline }
 
 // One author's edits that give a field the same value, without a pause.
@@ -26,6 +27,19 @@ pub spec fn sets(
   last.field == field and last.new_value == value
 }
 
+// Whether none of these edits changes a sensitive field and puts it straight back.
+pub spec fn has_no_round_trip(
+  timeline: Timeline,
+  edits: Grouping,
+  run: [Size],
+  sensitive_fields: [Text],
+) -> Bool {
+  every index in run {
+    index < edits.groups.size
+      and not is_sensitive_round_trip(edits.groups[index], timeline.changes, sensitive_fields)
+  }
+}
+
 // Returns the edits of each run that reaches at least `min_records` different records. Runs may
 // overlap in time, as when one job sets a priority to high on some records and low on others.
 pub fn find_bulk_runs(
@@ -33,20 +47,31 @@ pub fn find_bulk_runs(
   edits: Grouping,
   gap: Duration,
   min_records: Int,
+  sensitive_fields: [Text],
 ) -> List<List<Size>> {
-  proved require edits.is_faithful_to(timeline)
+  proved require edits.are_edits_of(timeline)
   claim every run in result { is_run(timeline, edits, run) }
+  claim every run in result { has_no_round_trip(timeline, edits, run, sensitive_fields) }
 
+  sensitive = Set.of(sensitive_fields)
   var runs = List<Run>()
   var latest_run = Map<(Text, Text, Text?), Size>()
   for index, positions in edits.groups {
     invariant every run in runs { is_run(timeline, edits, run.edits) }
+    invariant every run in runs {
+      has_no_round_trip(timeline, edits, run.edits, sensitive_fields)
+    }
+
     invariant every key, run in latest_run {
       run < runs.size and sets(timeline, edits, runs[run].edits[0], key.1, key.2)
     }
 
     start = timeline.first_of(positions).time
     last = timeline.last_of(positions)
+
+    // A bulk action only names the value that its edits end at, so this one would read as routine.
+    if is_round_trip(timeline, positions) and sensitive.has(last.field) { continue }
+
     edit run = latest_run.get_or_insert((last.author, last.field, last.new_value), runs.size)
     if run < runs.size and start - runs[run].end <= gap {
       runs[run].edits.push(index)
@@ -58,6 +83,15 @@ pub fn find_bulk_runs(
   }
 
   runs.map(run => run.edits).filter(run => record_count(timeline, edits, run) >= min_records)
+}
+
+// Whether an edit ends as it began, having held another value on the way.
+fn is_round_trip(timeline: Timeline, positions: [Size]) -> Bool {
+  proved require timeline.has_positions(positions)
+
+  before = timeline.first_of(positions).old_value
+  timeline.last_of(positions).new_value == before
+    and positions.any(position => timeline.changes[position].new_value != before)
 }
 
 // A run's edits are all to one field, so each of its cells is in a different record.
