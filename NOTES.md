@@ -1,27 +1,7 @@
 # Notes
 
 ## Open questions
-- **How far does "across another author's edit to the same field" reach?** We take it to be about
-  that field of that record. If Bob changes a title between two of Ann's changes to it, hers are
-  never in one entry. Her session may still go on with other fields.
-- **Is rolling back several people at once a reversal?** We say no. A reversal undoes the work of
-  the last other person to change the field. A status that goes from open to started to closed and
-  back to open, through three people, looks just like a rollback, and we'd rather not accuse anyone.
-- **Should a reversal have a time limit?** There's none, so reopening a ticket a year after someone
-  closed it is a reversal. The entry says which changes it undid, so the caller can see how old
-  they were.
-- **Should a sensitive field's values be masked?** They aren't. The spec only says that the field
-  always appears, so the entry flags it, and the caller decides what to print.
-- **Should a field that ends as it began be shown after a missing change?** It is. If the log has
-  Ann's a to b and then Bob's c to c, hiding Bob's would leave the reader believing b, against
-  rule 5. So a field that isn't sensitive can have equal old and new values, in this case alone.
-- **Should changes with the same time be ordered by their values?** They're taken as given. So a
-  newest-first log with whole seconds isn't condensed, ends at wrong values, and can swap who
-  reverted whom. Following old and new values would mend most of that, but not a to b and b to a.
-- **Should a bulk action keep a last record that its author changes again at once?** It doesn't,
-  since that's one edit, which is judged by where it ends up. If Ann closes four tickets and a
-  minute later reopens them, last first, she closed three. Ending the edit there would count four,
-  but would also put the first letter that someone types into a bulk action that it happens to match.
+None.
 
 ## Rules that must always hold
 1. No change is lost or counted twice: each belongs to exactly one entry at each level.
@@ -37,12 +17,18 @@
    bulk action.
 
 ## Other rules
+- "The same field" is that field of that record. If Bob changes a title between two of Ann's changes
+  to it, hers are never in one entry. Her session may still go on with other fields.
+- Changes with the same time are taken as given, since their values can't always settle their order.
+- Sensitive values are flagged and not masked. The caller decides what to print.
 - A change is never listed ahead of the one that it replaced. So another author's edit can split a
   session, a stretch or a bulk action, and an author's own bulk action can split their session.
   The pieces of a bulk action are still bulk actions, however small. Later work only joins the
   latest piece, and its pause is measured from that piece's end.
 - If a change starts from a value other than the one its field was last given, a change is missing
   from the log. Nothing is combined across it on that field, and no earlier work counts as reverted.
+- A field that ends as it began is shown after a missing change, even if it isn't sensitive. If the
+  log has Ann's a to b and then Bob's c to c, hiding Bob's would leave the reader believing b.
 - An edit also ends when its author goes on to the same field of another record.
 - An edit to a sensitive field that ends as it began, having held another value on the way, is part
   of a session on its record. It doesn't count toward a bulk action's records, or bridge a pause in
@@ -50,11 +36,16 @@
   sensitive.
 - Otherwise, bulk actions and reversals are judged by where an edit ends up, and not by what it
   passes through. So a role that goes from guest to admin to user in one edit is set to user.
+- A bulk action doesn't keep a last record that its author changes again at once, since that's one
+  edit. If Ann closes four tickets and a minute later reopens them, last first, she closed three.
 - A bulk action is about one field, so setting two fields across many records is two of them.
 - A record that already had the value is in a bulk action's `records`, but not in its `fields`
   unless the field is sensitive or a missing change gave it that value.
 - Bulk actions that set the same field to the same value within a session's gap are one entry, and
   so are one author's reversals of the same person's work.
+- A reversal undoes the work of the last other person to change the field. Rolling back past
+  several people isn't one.
+- A reversal has no time limit, so reopening a ticket a year after someone closed it is one.
 - A reversal undoes whole edits. It goes back to the value at which one of the other person's edits
   began, and if several did, to the latest that still stands. `reverted` has every change of that
   edit, and of their later edits to the field that still stand. Edits that ended as they began

@@ -46,6 +46,8 @@ A `Change` has an `author`, a `time`, a `record`, a `field`, an `old_value` and 
 
 Changes may come in any order, **but pass those that have the same time in the order that they happened.** Names and values are compared exactly, and a record's name has to be unique across your tables.
 
+**If you read your log newest first, reverse it before you pass it in,** or sort it by time and then by row number. Many logs only keep whole seconds, so they're full of ties, and those are taken as given. Otherwise each second's changes are read backwards, with no error: typing isn't condensed, a field can end at the wrong value, and the history can swap who reverted whom.
+
 ## Levels
 Each level tells the whole story, with its entries in the order that they began.
 

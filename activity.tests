@@ -86,6 +86,16 @@ test "a caller's ids come back in order of time" {
   expect history.changes_of(history.edits[0]).map(change => change.id) == ["earlier", "later"]
 }
 
+test "ties are taken as given, so a log that's read newest first has to be reversed" {
+  typing: List<Text> = ["0 ann t1.x b>c", "0 ann t1.x a>b"]
+  expect history_of(typing).actions.map(entry => fields_of(entry)) == [["t1.x b>c"], ["t1.x a>b"]]
+  expect history_of(typing.reversed()).actions.map(entry => fields_of(entry)) == [["t1.x a>c"]]
+
+  undoing: List<Text> = ["0 bob t1.x b>a", "0 ann t1.x a>b"]
+  expect kinds_in(history_of(undoing).actions) == [Kind.session("t1"), :reversal("bob")]
+  expect kinds_in(history_of(undoing.reversed()).actions) == [Kind.session("t1"), :reversal("ann")]
+}
+
 test "a session is one author's work on one record, and expands to its edits" {
   history = history_of([
     "0 ann t1.title >a",
@@ -258,6 +268,14 @@ test "the pages of a bulk action are one entry" {
 test "a bulk action and its quick correction are both shown" {
   history = history_of(sweep(0, "ann", 5, "open>closed") + sweep(5, "ann", 5, "closed>open"))
   expect kinds_in(history.actions) == [Kind.bulk("status", "closed"), :bulk("status", "open")]
+}
+
+test "a bulk action doesn't keep a last record that its author changes again at once" {
+  reopened = List.filled_by(4, n => "{60 + n} ann t{3 - n}.status closed>open")
+  history = history_of(sweep(0, "ann", 4, "open>closed") + reopened)
+  expect kinds_in(history.actions) == [Kind.bulk("status", "closed"), :bulk("status", "open")]
+  expect history.actions.map(entry => entry.records)
+    == [["t0", "t1", "t2"], ["t3", "t2", "t1", "t0"]]
 }
 
 test "a session isn't combined across its own author's bulk change to the field" {
