@@ -46,4 +46,18 @@ fn main() {
       change(n * 5m, "bob", "t1", "title", size - n, size - n - 1)
     }
   })
+
+  check("a long edit, trimmed a letter at a time", (half + 1, 2, 2), n => {
+    if n < half {
+      change(n * 1s, "ann", "t1", "title", n, n + 1)
+    } else {
+      change(n * 5m, "bob", "t1", "title", size - n, size - n - 1)
+    }
+  })
+
+  check(
+    "roles that are put straight back",
+    (half, half, 1),
+    n => change(0s, "ann", "u{n / 2}", "role", n % 2, 1 - n % 2),
+  )
 }
