@@ -46,9 +46,7 @@ pub proof fn edits_revert_standing_work(
       was_standing(entry.reverted, entry.changes, timeline, edits)
     }
   } by {
-    spec found = undone[entry.changes[entry.changes.size - 1]]
     prove every position in entry.changes { edits.group_of[position] == index }
-    prove every position in entry.reverted { found.has(position) }
   }
 }
 

@@ -50,9 +50,6 @@ pub fn action_kinds(
   gap = min(options.bulk_gap, options.session_gap)
   runs = find_bulk_runs(timeline, edits, gap, options.bulk_min_records, options.sensitive_fields)
   for run in runs {
-    invariant are_kinds_of(kinds, edits, undone, timeline)
-    invariant puts_round_trips_in_sessions(kinds, edits, timeline, options.sensitive_fields)
-
     // A run that does nothing but undo one person's work is better told as that. One that happens
     // to undo some work along the way stays whole.
     if kinds[run[0]] is :reversal(_) and run.all(index => kinds[index] == kinds[run[0]]) {

@@ -319,6 +319,7 @@ proof fn splits_between_edits(
   require edits.are_whole_groups(turn), 0 <= at < turn.size, edits.begins_group(turn[at])
   claim edits.are_whole_groups(turn[..at]) and edits.are_whole_groups(turn[at..])
 
+  // The changes before the cut are just those of earlier edits.
   prove every index, position in turn {
     (index < at) == (edits.group_of[position] < edits.group_of[turn[at]])
   }
