@@ -14,7 +14,9 @@ None.
 7. Expanding an entry gives whole entries of the next level down, with exactly its changes.
 8. Nobody is said to have reverted just part of one of my edits.
 9. A sensitive field that was changed and put straight back in one edit is never told as part of a
-   bulk action.
+   bulk action or a batch.
+10. A batch's summary names every value that the batch changed a field to, and no other, with true
+    counts.
 
 ## Other rules
 - "The same field" is that field of that record. If Bob changes a title between two of Ann's changes
@@ -22,23 +24,25 @@ None.
 - Changes with the same time are taken as given, since their values can't always settle their order.
 - Sensitive values are flagged and not masked. The caller decides what to print.
 - A change is never listed ahead of the one that it replaced. So another author's edit can split a
-  session, a stretch or a bulk action, and an author's own bulk action can split their session.
-  The pieces of a bulk action are still bulk actions, however small. Later work only joins the
-  latest piece, and its pause is measured from that piece's end.
+  session, a stretch, a bulk action or a batch. An author's own bulk action or batch can split their
+  session, and an edit that their batch leaves out can split it, if it then comes to that field.
+  The pieces of a bulk action or a batch keep its kind, however small or alike their edits are.
+  Later work only joins the latest piece, and its pause is measured from that piece's end.
 - If a change starts from a value other than the one its field was last given, a change is missing
   from the log. Nothing is combined across it on that field, and no earlier work counts as reverted.
 - A field that ends as it began is shown after a missing change, even if it isn't sensitive. If the
   log has Ann's a to b and then Bob's c to c, hiding Bob's would leave the reader believing b.
 - An edit also ends when its author goes on to the same field of another record.
 - An edit to a sensitive field that ends as it began, having held another value on the way, is part
-  of a session on its record. It doesn't count toward a bulk action's records, or bridge a pause in
-  one. A save that never changed the value does, and so does any edit to a field that isn't
-  sensitive.
+  of a session on its record. It doesn't count toward the records of a bulk action or a batch, or
+  bridge a pause in one. A save that never changed the value does, and so does any edit to a field
+  that isn't sensitive.
 - Otherwise, bulk actions and reversals are judged by where an edit ends up, and not by what it
   passes through. So a role that goes from guest to admin to user in one edit is set to user.
 - A bulk action doesn't keep a last record that its author changes again at once, since that's one
   edit. If Ann closes four tickets and a minute later reopens them, last first, she closed three.
-- A bulk action is about one field, so setting two fields across many records is two of them.
+- A bulk action is about one field, so setting two fields across many records is two of them,
+  unless it's a batch.
 - A record that already had the value is in a bulk action's `records`, but not in its `fields`
   unless the field is sensitive or a missing change gave it that value.
 - Bulk actions that set the same field to the same value within a session's gap are one entry, and
@@ -58,3 +62,12 @@ None.
   once had too. Nor is an edit that ends as it began.
 - A bulk action whose every edit undoes the same person's work is a reversal. Any other stays a bulk
   action, even if its other edits changed nothing, and lists what it undid in `reverted`.
+- Bulk actions and reversals are found first, as if there were no batches. A batch then takes edits
+  from sessions and bulk actions, but never from a reversal. Every other edit keeps its kind, even
+  if that leaves a bulk action with too few records, or with only edits that undid someone's work.
+- A batch's pauses are measured from when one edit began to when the next began. It takes each edit
+  whole, however long that went on.
+- Two runs are never one batch, however alike they are.
+- A change whose old and new values are the same counts toward a batch's run, and is in its
+  `records`. The summary ignores it, even for the order of its fields and values, and even if it's
+  sensitive or follows a missing change. So a summary can be empty.
