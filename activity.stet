@@ -1,4 +1,5 @@
-// Condenses raw field changes into a short history of sessions, bulk actions and reversals.
+// Condenses raw field changes into a short history of sessions, bulk actions, batches and
+// reversals.
 
 pub module
 
@@ -8,6 +9,7 @@ import ./core/accusations {
   edits_put_back, edits_revert_standing_work, edits_stay_whole, kinds_fit_entries, reverted_nests,
 }
 import ./core/actions { action_kinds }
+import ./core/batches { action_topics, kinds_of_actions }
 import ./core/edits { group_edits }
 import ./core/entries { describe_all, entries_nest }
 import ./core/options
@@ -36,7 +38,7 @@ pub type History {
   pub readonly changes: List<Change>,
   // Bursts of changes to one field.
   pub readonly edits: List<Entry>,
-  // Sessions, bulk actions and reversals, made of edits.
+  // Sessions, bulk actions, batches and reversals, made of edits.
   pub readonly actions: List<Entry>,
   // Stretches of each author's work, made of actions.
   pub readonly overview: List<Entry>,
@@ -103,7 +105,7 @@ pub fn condense(take changes: List<Change>, options: Options = Options {}) -> Hi
   // Rule 8: nobody is said to have reverted just part of an edit.
   claim every level in result.levels() { reverts_whole_edits(level, result.edits) }
 
-  // Rule 9: a sensitive field that's put straight back is never lost in a bulk action.
+  // Rule 9: a sensitive field that's put straight back is never lost in a bulk action or a batch.
   claim tells_round_trips_as_sessions(
     result.actions, result.edits, result.changes, options.sensitive_fields,
   )
@@ -112,12 +114,13 @@ pub fn condense(take changes: List<Change>, options: Options = Options {}) -> Hi
   edits = group_edits(timeline, min(options.edit_gap, options.session_gap))
   undone = find_undone(timeline, edits)
   kinds = action_kinds(timeline, edits, undone, options)
-  actions = edits.merge(timeline, kinds, options.session_gap)
-  topics = List.filled(actions.groups.size, Kind.stretch)
-  overview = actions.merge(timeline, topics, options.stretch_gap)
+  topics = action_topics(timeline, edits, kinds, options)
+  actions = edits.merge(timeline, topics, options.session_gap)
+  one_topic = List.filled(actions.groups.size, Kind.stretch)
+  overview = actions.merge(timeline, one_topic, options.stretch_gap)
 
   kind_of_edit = List.filled(edits.groups.size, Kind.field_edit)
-  kind_of_action = actions.parts.map(parts => kinds[parts[0]])
+  kind_of_action = kinds_of_actions(actions, topics)
   kind_of_stretch = List.filled(overview.groups.size, Kind.stretch)
   sensitive = options.sensitive_fields
   edit_entries = describe_all(timeline, edits, undone, sensitive, kind_of_edit)
@@ -159,7 +162,7 @@ pub fn History.parts_of(self, entry: Entry) -> List<Entry> {
 
   match entry.kind {
     :field_edit => []
-    :session(_) | :bulk(_, _) | :reversal(_) => entry.parts.map(part => @edits[part])
+    :session(_) | :bulk(_, _) | :batch | :reversal(_) => entry.parts.map(part => @edits[part])
     :stretch => entry.parts.map(part => @actions[part])
   }
 }
@@ -180,7 +183,7 @@ fn History.can_expand(self, entry: Entry) -> Bool {
 
   match entry.kind {
     :field_edit => has_entry(@edits, entry)
-    :session(_) | :bulk(_, _) | :reversal(_) => has_entry(@actions, entry)
+    :session(_) | :bulk(_, _) | :batch | :reversal(_) => has_entry(@actions, entry)
     :stretch => has_entry(@overview, entry)
   }
 }

@@ -34,8 +34,7 @@ pub spec fn puts_round_trips_in_sessions(
   }
 }
 
-// Returns the kind of action that each edit is part of. An author's edits that get equal kinds
-// are merged.
+// Returns the kind of action that each edit is part of, unless a batch takes it.
 pub fn action_kinds(
   timeline: Timeline,
   edits: Grouping,

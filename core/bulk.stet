@@ -86,7 +86,7 @@ pub fn find_bulk_runs(
 }
 
 // Whether an edit ends as it began, having held another value on the way.
-fn is_round_trip(timeline: Timeline, positions: [Size]) -> Bool {
+pub fn is_round_trip(timeline: Timeline, positions: [Size]) -> Bool {
   proved require timeline.has_positions(positions)
 
   before = timeline.first_of(positions).old_value

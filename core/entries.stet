@@ -15,6 +15,8 @@ pub type Kind =
   | session(Text)
   // Setting this field to this value across many records.
   | bulk(Text, Text?)
+  // One job across many records, with any fields and values.
+  | batch
   // Undoing this other author's work, in one record or many.
   | reversal(Text)
   // All that one author did in a stretch of time, in any records.

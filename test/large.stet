@@ -29,7 +29,8 @@ fn main() {
   check("typing", (1, 1, 1), n => change(n * 1s, "ann", "t1", "title", n, n + 1))
   check("typing, newest first", (1, 1, 1), n => change(-n * 1s, "ann", "t1", "title", n + 1, n))
   check("one bulk action", (size, 1, 1), n => change(0s, "ann", "t{n}", "role", 0, 1))
-  check("an import", (size, size, 1), n => change(0s, "ann", "t{n}", "title", 0, n + 1))
+  check("an import", (size, 1, 1), n => change(0s, "ann", "t{n}", "title", 0, n + 1))
+  check("a slow import", (size, size, 1), n => change(n * 3s, "ann", "t{n}", "title", 0, n + 1))
   check("one wide record", (size, 1, 1), n => change(0s, "ann", "t1", "field {n}", 0, 1))
   check("a crowd", (size, size, size), n => change(n * 1s, "user {n}", "t1", "title", n, n + 1))
   check(

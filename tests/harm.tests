@@ -1,8 +1,8 @@
 // Checks what must never happen to a reader, without regard to how the changes were grouped.
 import activity { Change, Entry, History, Options, condense }
 import ./logs {
-  Order, Settings, Step, Steps, Tour, Tussle, in_order, log_from, options_from, steps_of,
-  steps_of_tour,
+  Job, Order, Settings, Step, Steps, Tour, Tussle, in_order, log_from, options_from, options_of_job,
+  steps_of, steps_of_job, steps_of_tour,
 }
 
 fn levels_of(history: History) -> List<List<Entry>> {
@@ -112,6 +112,37 @@ test "a bulk action never hides that a sensitive field was changed and put back"
     for shown in entry.fields.filter(shown => shown.old_value == shown.new_value) {
       expect shown.changes.all(position => history.changes[position].new_value == shown.old_value)
     }
+  }
+}
+
+test "a batch never hides that a sensitive field was changed and put straight back" (job: Job) {
+  history = condense(log_from(steps_of_job(job)), options_of_job(job))
+  for entry in history.actions.filter(entry => entry.kind is :batch) {
+    for part in history.parts_of(entry) {
+      if part.fields is [shown] and shown.is_sensitive and shown.old_value == shown.new_value {
+        expect history.changes_of(part).all(change => change.new_value == shown.old_value)
+      }
+    }
+  }
+}
+
+test "a batch never hides a reversal, or changes how an edit outside it is told" (job: Job) {
+  log = log_from(steps_of_job(job))
+  history = condense(log, options_of_job(job))
+  unbatched = condense(log, Options { ..options_of_job(job), batch_min_records: Int.max_value() })
+  expect history.edits == unbatched.edits
+  for entry in history.actions {
+    for other in unbatched.actions.filter(other => other.parts.any(part => entry.parts.has(part))) {
+      expect if entry.kind is :batch {
+        other.kind is not :reversal(_)
+      } else {
+        entry.kind == other.kind
+      }
+    }
+  }
+
+  if not history.actions.any(entry => entry.kind is :batch) {
+    expect levels_of(history) == levels_of(unbatched)
   }
 }
 

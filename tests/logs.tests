@@ -1,6 +1,6 @@
 // Makes audit logs for generated tests. They have few authors, records, fields and values, so that
 // their changes often run into each other.
-import activity { Change, Options }
+import activity { Change, Options, RecordCount }
 import random
 
 pub type Author = ann | bob | cat
@@ -19,6 +19,7 @@ pub table Value | text: Str {
 pub table Pause | length: Duration {
   zero          | 0s
   second        | 1s
+  batch_gap     | 2s
   bulk_gap      | 10s
   edit_gap      | 2m
   session_gap   | 30m
@@ -74,13 +75,54 @@ pub fn steps_of_tour(tour: Tour) -> List<Step> {
   steps
 }
 
+// What happens next in a job. It's Bob's, and Ann sometimes gets in his way.
+pub type Task =
+  | set(Record, Field, Value?)
+  | set_and_put_back(Record, Field, Value?)
+  | set_everywhere(Field, Value?)
+  | undo(Few)
+  | set_by_ann(Record, Field, Value?)
+  | set_without_logging(Record, Field, Value?)
+
+pub type Seconds = Int where 0 <= it <= 3
+
+// Each task comes with the pause after it. Plain steps seldom pause for about a batch's gap.
+pub data Job { tasks: List<(Task, Seconds)>, needs_three_records: Bool } where tasks.size <= 20
+
+pub fn steps_of_job(job: Job) -> List<Step> {
+  var steps = List<Step>()
+  for (task, seconds) in job.tasks {
+    match task {
+      :set(record, field, value) => steps.push(:set(:bob, record, field, value))
+      :set_and_put_back(record, field, value) =>
+        steps.append([:set(:bob, record, field, value), :wait(:second), :undo(:bob, 1)])
+      :set_everywhere(field, value) => steps.push(:set_everywhere(:bob, field, value))
+      :undo(count) => steps.push(:undo(:bob, count))
+      :set_by_ann(record, field, value) => steps.push(:set(:ann, record, field, value))
+      :set_without_logging(record, field, value) =>
+        steps.push(:set_without_logging(record, field, value))
+    }
+
+    steps.grow_by(seconds, :wait(:second))
+  }
+
+  steps
+}
+
+pub fn options_of_job(job: Job) -> Options {
+  batch_min_records: RecordCount = if job.needs_three_records { 3 } else { 2 }
+  Options { sensitive_fields: ["role"], batch_min_records }
+}
+
 pub data Settings {
   sensitive_fields: List<Field>,
   edit_gap: Pause,
   session_gap: Pause,
   bulk_gap: Pause,
+  batch_gap: Pause,
   stretch_gap: Pause,
   bulk_min_records: Few,
+  batch_min_records: Few,
 }
 
 // With no settings, the gaps are the defaults and the role is sensitive.
@@ -91,8 +133,10 @@ pub fn options_from(settings: Settings?) -> Options {
     edit_gap: chosen.edit_gap.length,
     session_gap: chosen.session_gap.length,
     bulk_gap: chosen.bulk_gap.length,
+    batch_gap: chosen.batch_gap.length,
     stretch_gap: chosen.stretch_gap.length,
     bulk_min_records: chosen.bulk_min_records + 1,
+    batch_min_records: chosen.batch_min_records + 1,
   }
 }
 

@@ -2,11 +2,19 @@
 // for each decision. It calls nothing of the package's.
 import activity { Change, Entry, FieldChange, Kind, Options, condense }
 import ./logs {
-  Order, Settings, Steps, Tour, Tussle, in_order, log_from, options_from, steps_of, steps_of_tour,
+  Job, Order, Settings, Steps, Tour, Tussle, in_order, log_from, options_from, options_of_job,
+  steps_of, steps_of_job, steps_of_tour,
 }
 
 // The positions of some changes, and the indexes of the groups that they came from.
-data Group { kind: Kind, changes: List<Size>, parts: List<Size> = [], reverted: List<Size> = [] }
+data Group {
+  kind: Kind,
+  changes: List<Size>,
+  parts: List<Size> = [],
+  reverted: List<Size> = [],
+  // In a batch, the position at which its run began.
+  run: Size? = none,
+}
 
 type Model { log: List<Change>, options: Options }
 
@@ -136,18 +144,51 @@ fn Model.action_kind(self, group: Group, edits: [Group]) -> Kind {
   if is_wide and not is_one_reversal { :bulk(made.field, made.new_value) } else { lone }
 }
 
-fn Model.merge(self, parts: [Group], kinds: [Kind], gap: Duration) -> List<Group> {
+// The edits of the run that this edit is in, or no edits if it's left out. Each has the kind that
+// it would otherwise be told as.
+fn Model.run_of(self, group: Group, edits: [Group]) -> List<Group> {
+  kept = edits.filter(other => {
+    @first(other).author == @first(group).author
+      and other.kind is not :reversal(_)
+      and @may_be_in_bulk(other)
+  })
+
+  var from = kept.find(group) else return []
+  var to = from
+  while from > 0 and @is_soon_after(kept[from], kept[from - 1]) { from -= 1 }
+  while to + 1 < kept.size and @is_soon_after(kept[to + 1], kept[to]) { to += 1 }
+  copy kept[from..to + 1]
+}
+
+fn Model.is_soon_after(self, later: Group, earlier: Group) -> Bool {
+  pause = @first(later).time - @first(earlier).time
+  pause <= @options.batch_gap and pause <= @options.session_gap
+}
+
+fn Model.batched(self, group: Group, edits: [Group]) -> Group {
+  run = @run_of(group, edits)
+  records = Set.of(run.map(member => @first(member).record))
+  outcomes = Set.of(run.map(member => (@last(member).field, @last(member).new_value)))
+  if records.size < @options.batch_min_records or outcomes.size == 1 { return group }
+  Group { ..group, kind: :batch, run: run[0].changes[0] }
+}
+
+// Each part has the kind of entry that it's to be merged into.
+fn Model.merge(self, parts: [Group], gap: Duration) -> List<Group> {
   var groups = List<Group>()
   for index, part in parts {
-    latest = groups.find_last_where(
-      group => group.kind == kinds[index] and @first(group).author == @first(part).author
-    )
+    latest = groups.find_last_where(group => {
+      group.kind == part.kind
+        and group.run == part.run
+        and @first(group).author == @first(part).author
+    })
+
     if latest is some(at) and @can_join(part, groups[at], groups[at + 1..], gap) {
       groups[at].changes = (groups[at].changes + part.changes).sorted()
       groups[at].reverted = (groups[at].reverted + part.reverted).sorted()
       groups[at].parts.push(index)
     } else {
-      groups.push(Group { ..part, kind: kinds[index], parts: [index] })
+      groups.push(Group { ..part, parts: [index] })
     }
   }
 
@@ -209,12 +250,18 @@ test "a tour of the records matches the slow version" (tour: Tour, is_sensitive:
   expect_as_modeled(log_from(steps_of_tour(tour)), options)
 }
 
+test "a job matches the slow version" (job: Job) {
+  expect_as_modeled(log_from(steps_of_job(job)), options_of_job(job))
+}
+
 fn expect_as_modeled(given: [Change], options: Options) {
   model = Model { log: oldest_first(given), options }
   edits = model.edits()
-  kinds = edits.map(group => model.action_kind(group, edits))
-  actions = model.merge(edits, kinds, model.options.session_gap)
-  overview = model.merge(actions, actions.map(_ => Kind.stretch), model.options.stretch_gap)
+  unbatched = edits.map(group => Group { ..group, kind: model.action_kind(group, edits) })
+  batched = unbatched.map(group => model.batched(group, unbatched))
+  actions = model.merge(batched, model.options.session_gap)
+  in_stretches = actions.map(group => Group { ..group, kind: :stretch, run: none })
+  overview = model.merge(in_stretches, model.options.stretch_gap)
 
   history = condense(given, model.options)
   expect history.changes == model.log

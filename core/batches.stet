@@ -1,0 +1,89 @@
+// Finds the edits that make one job across many records, whatever their fields and values.
+import ./bulk { is_round_trip }
+import ./entries { Kind }
+import ./grouping { Grouping }
+import ./options { Options }
+import ./timeline { Timeline }
+
+// What an edit is merged by. Batches are numbered, so that two runs are never one entry.
+pub type Topic = batch(Size) | unbatched(Kind)
+
+// Some of one author's edits, each of which began soon after the one before.
+type Run { edits: List<Size>, latest_start: Moment }
+
+// Returns each edit's topic, given the kind of action that it would be part of without batches.
+pub fn action_topics(
+  timeline: Timeline,
+  edits: Grouping,
+  kinds: [Kind],
+  options: Options,
+) -> List<Topic> {
+  proved require edits.is_faithful_to(timeline) and kinds.size == edits.groups.size
+
+  var topics = kinds.map(kind => Topic.unbatched(kind))
+  gap = min(options.batch_gap, options.session_gap)
+  for number, run in find_runs(timeline, edits, kinds, gap, options.sensitive_fields) {
+    if is_batch(timeline, edits, run.edits, options.batch_min_records) {
+      for index in run.edits { topics[index] = :batch(number) }
+    }
+  }
+
+  topics
+}
+
+fn find_runs(
+  timeline: Timeline,
+  edits: Grouping,
+  kinds: [Kind],
+  gap: Duration,
+  sensitive_fields: [Text],
+) -> List<Run> {
+  proved require edits.is_faithful_to(timeline) and kinds.size == edits.groups.size
+
+  sensitive = Set.of(sensitive_fields)
+  var runs = List<Run>()
+  var latest_run = Map<Text, Size>()
+  for index, positions in edits.groups {
+    first = timeline.first_of(positions)
+
+    // These are worth an entry of their own, even in the middle of a job.
+    if kinds[index] is :reversal(_) { continue }
+    if is_round_trip(timeline, positions) and sensitive.has(first.field) { continue }
+
+    edit run = latest_run.get_or_insert(first.author, runs.size)
+    if run < runs.size and first.time - runs[run].latest_start <= gap {
+      runs[run].edits.push(index)
+      runs[run].latest_start = first.time
+    } else {
+      run = runs.size
+      runs.push(Run { edits: [index], latest_start: first.time })
+    }
+  }
+
+  runs
+}
+
+// Whether a run has enough records, and does more than leave one field at one value.
+fn is_batch(timeline: Timeline, edits: Grouping, run: [Size], min_records: Int) -> Bool {
+  proved require edits.is_faithful_to(timeline)
+  proved require run.size > 0 and every index in run { index < edits.groups.size }
+
+  sample = timeline.last_of(edits.groups[run[0]])
+  is_varied = run.any(index => {
+    last = timeline.last_of(edits.groups[index])
+    last.field != sample.field or last.new_value != sample.new_value
+  })
+
+  is_varied
+    and Set.of(run.map(index => timeline.first_of(edits.groups[index]).record)).size >= min_records
+}
+
+// Returns the kind of each action, given the topics that its edits were merged by.
+pub fn kinds_of_actions(actions: Grouping, topics: [Topic]) -> List<Kind> {
+  proved require every parts in actions.parts { parts.size > 0 and parts[0] < topics.size }
+
+  actions.parts.map(parts => match topics[parts[0]] {
+    :batch(_) => Kind.batch
+    :unbatched(kind) => kind
+  })
+}

@@ -1,0 +1,145 @@
+// Examples of which edits make a batch.
+import activity { Change, Entry, History, Options, condense }
+import ../core/samples { changes_from }
+
+fn small_batches() -> Options { Options { sensitive_fields: ["role"], batch_min_records: 3 } }
+
+fn history_of(rows: [Text], options: Options = small_batches()) -> History {
+  condense(changes_from(rows), options)
+}
+
+// Writes each action as its author, its kind and its records.
+fn actions_of(history: History) -> List<Text> {
+  history.actions.map(entry => {
+    kind = match entry.kind {
+      :session(_) => "session"
+      :bulk(_, _) => "bulk"
+      :batch => "batch"
+      :reversal(_) => "reversal"
+      :field_edit | :stretch => panic("that's not an action")
+    }
+
+    "{entry.author} {kind} {entry.records.join(" ")}"
+  })
+}
+
+fn closing(count: Size) -> List<Text> {
+  List.filled_by(count, n => n + 1).flat_map(n => {
+    rows: List<Text> = ["{n} bob t{n}.status open>closed", "{n} bob t{n}.closed_at >{n}"]
+    rows
+  })
+}
+
+test "closing 400 tickets with a closing time is one batch, which expands to its edits" {
+  history = history_of(closing(400), Options {})
+  [entry] = history.actions else panic("expected one action")
+  expect entry.kind is :batch
+  expect entry.records.size == 400 and entry.changes.size == 800 and entry.fields.size == 800
+  expect history.parts_of(entry) == history.edits and history.edits.size == 800
+  expect history.changes_of(entry) == history.changes
+  expect history.overview is [stretch] and history.parts_of(stretch) == [entry]
+}
+
+test "by default, a batch takes ten records" {
+  expect actions_of(history_of(closing(9), Options {}))
+    == ["bob bulk t1 t2 t3 t4 t5 t6 t7 t8 t9"] + List.filled_by(9, n => "bob session t{n + 1}")
+  expect actions_of(history_of(closing(10), Options {}))
+    == ["bob batch t1 t2 t3 t4 t5 t6 t7 t8 t9 t10"]
+}
+
+// Bob raises the prices of p1, p2 and so on at these times, each to a different value.
+fn raises(times: [Int]) -> List<Text> {
+  List.filled_by(times.size, n => "{times[n]} bob p{n + 1}.price 10>{n + 11}")
+}
+
+test "a pause of over two seconds ends a run, and each run is judged by itself" {
+  expect actions_of(history_of(raises([0, 2, 4, 7, 8, 9])))
+    == ["bob batch p1 p2 p3", "bob batch p4 p5 p6"]
+  expect actions_of(history_of(raises([0, 2, 5, 7, 8, 9])))
+    == ["bob session p1", "bob session p2", "bob batch p3 p4 p5 p6"]
+}
+
+test "a batch's gap can be set, up to a session's" {
+  rows = raises([0, 5, 10])
+  patient = Options { ..small_batches(), batch_gap: 5s }
+  expect actions_of(history_of(rows, patient)) == ["bob batch p1 p2 p3"]
+  expect actions_of(history_of(rows, Options { ..patient, session_gap: 4s }))
+    == ["bob session p1", "bob session p2", "bob session p3"]
+}
+
+test "a pause is measured from when an edit began, and a batch takes the edit whole" {
+  typing: List<Text> = ["0 bob p1.name a>b", "3 bob p1.name b>c"]
+  expect actions_of(history_of(typing + ["3 bob p2.price 1>2", "4 bob p3.price 1>3"]))
+    == ["bob session p1", "bob session p2", "bob session p3"]
+  expect actions_of(history_of(typing + ["1 bob p2.price 1>2", "2 bob p3.price 1>3"]))
+    == ["bob batch p1 p2 p3"]
+}
+
+test "a batch counts records, and not fields" {
+  rows: List<Text> = ["0 bob p1.x >a", "0 bob p1.y >b", "0 bob p2.x >c", "0 bob p2.y >d"]
+  expect actions_of(history_of(rows)) == ["bob session p1", "bob session p2"]
+}
+
+test "a sensitive field that's put straight back isn't in a batch, and doesn't bridge a pause" {
+  rows: List<Text> = [
+    "0 bob u1.name a>b",
+    "1 bob u2.name a>c",
+    "2 bob u3.role user>admin",
+    "3 bob u3.role admin>user",
+  ]
+  expect actions_of(history_of(rows + ["4 bob u4.name a>d"]))
+    == ["bob session u1", "bob session u2", "bob session u3", "bob session u4"]
+  expect actions_of(history_of(rows + ["3 bob u4.name a>d"]))
+    == ["bob batch u1 u2 u4", "bob session u3"]
+}
+
+test "a reversal isn't in a batch, though what's changed along with it may be" {
+  history = history_of(
+    raises([0, 1, 2]) + [
+      "600 ann p1.price 11>10",
+      "600 ann p1.updated_at >600",
+      "601 ann p2.price 12>10",
+      "601 ann p2.updated_at >601",
+      "602 ann p3.price 13>10",
+      "602 ann p3.updated_at >602",
+    ]
+  )
+  expect actions_of(history)
+    == ["bob batch p1 p2 p3", "ann reversal p1 p2 p3", "ann batch p1 p2 p3"]
+  expect history.actions.map(entry => entry.reverted) == [[], [0, 1, 2], []]
+  expect history.actions[2].fields.all(shown => shown.field == "updated_at")
+}
+
+test "a batch takes a bulk action's edits if its run does anything else, and says what they undid" {
+  rows: List<Text> = [
+    "0 ann t1.status open>closed",
+    "600 bob t1.status closed>open",
+    "601 bob t2.status new>open",
+    "602 bob t3.status new>open",
+    "610 bob t4.status new>open",
+  ]
+  expect actions_of(history_of(rows)) == ["ann session t1", "bob bulk t1 t2 t3 t4"]
+
+  history = history_of(rows + ["602 bob t3.note >a"])
+  expect actions_of(history) == ["ann session t1", "bob batch t1 t2 t3", "bob bulk t4"]
+  expect history.actions.map(entry => entry.reverted) == [[], [0], []]
+}
+
+test "someone else's edit or a missing change splits a batch, and the pieces are batches" {
+  start: List<Text> = ["0 bob p1.price 10>11", "1 bob p2.price 20>22"]
+  interrupted = history_of(start + ["1 ann p3.price 30>35", "2 bob p3.price 35>33"])
+  expect actions_of(interrupted) == ["bob batch p1 p2", "ann session p3", "bob batch p3"]
+  expect actions_of(history_of(start + ["2 bob p3.price 30>33", "3 bob p1.price 12>13"]))
+    == ["bob batch p1 p2 p3", "bob batch p1"]
+}
+
+test "an edit that a batch leaves out splits it, if the batch then comes to that field" {
+  history = history_of([
+    "0 bob u1.role guest>user",
+    "1 bob u2.role user>admin",
+    "1 bob u2.role admin>user",
+    "2 bob u3.role guest>user",
+    "3 bob u2.role user>guest",
+  ])
+  expect actions_of(history) == ["bob batch u1 u3", "bob session u2", "bob batch u2"]
+}
