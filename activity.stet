@@ -22,6 +22,7 @@ import ./core/rules {
   shows_real_changes, shows_sensitive, shows_true_values, tells_round_trips_as_sessions,
 }
 import ./core/story { story_is_true }
+import ./core/summaries
 import ./core/timeline { Timeline, is_timeline_of }
 
 pub type Change = timeline.Change
@@ -31,6 +32,8 @@ pub type RecordCount = options.RecordCount
 pub type Entry = entries.Entry
 pub type Kind = entries.Kind
 pub type FieldChange = entries.FieldChange
+pub type FieldSummary = summaries.FieldSummary
+pub type ValueCount = summaries.ValueCount
 
 // Each level tells the whole story, with its entries in the order that they began.
 pub type History {
@@ -119,10 +122,10 @@ pub fn condense(take changes: List<Change>, options: Options = Options {}) -> Hi
   one_topic = List.filled(actions.groups.size, Kind.stretch)
   overview = actions.merge(timeline, one_topic, options.stretch_gap)
 
-  kind_of_edit = List.filled(edits.groups.size, Kind.field_edit)
-  kind_of_action = kinds_of_actions(actions, topics)
-  kind_of_stretch = List.filled(overview.groups.size, Kind.stretch)
   sensitive = options.sensitive_fields
+  kind_of_edit = List.filled(edits.groups.size, Kind.field_edit)
+  kind_of_action = kinds_of_actions(timeline, actions, topics, sensitive)
+  kind_of_stretch = List.filled(overview.groups.size, Kind.stretch)
   edit_entries = describe_all(timeline, edits, undone, sensitive, kind_of_edit)
   action_entries = describe_all(timeline, actions, undone, sensitive, kind_of_action)
   stretch_entries = describe_all(timeline, overview, undone, sensitive, kind_of_stretch)
@@ -162,7 +165,7 @@ pub fn History.parts_of(self, entry: Entry) -> List<Entry> {
 
   match entry.kind {
     :field_edit => []
-    :session(_) | :bulk(_, _) | :batch | :reversal(_) => entry.parts.map(part => @edits[part])
+    :session(_) | :bulk(_, _) | :batch(_) | :reversal(_) => entry.parts.map(part => @edits[part])
     :stretch => entry.parts.map(part => @actions[part])
   }
 }
@@ -183,7 +186,7 @@ fn History.can_expand(self, entry: Entry) -> Bool {
 
   match entry.kind {
     :field_edit => has_entry(@edits, entry)
-    :session(_) | :bulk(_, _) | :batch | :reversal(_) => has_entry(@actions, entry)
+    :session(_) | :bulk(_, _) | :batch(_) | :reversal(_) => has_entry(@actions, entry)
     :stretch => has_entry(@overview, entry)
   }
 }

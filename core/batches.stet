@@ -3,6 +3,7 @@ import ./bulk { is_round_trip }
 import ./entries { Kind }
 import ./grouping { Grouping }
 import ./options { Options }
+import ./summaries { summarize }
 import ./timeline { Timeline }
 
 // What an edit is merged by. Batches are numbered, so that two runs are never one entry.
@@ -78,12 +79,20 @@ fn is_batch(timeline: Timeline, edits: Grouping, run: [Size], min_records: Int) 
     and Set.of(run.map(index => timeline.first_of(edits.groups[index]).record)).size >= min_records
 }
 
-// Returns the kind of each action, given the topics that its edits were merged by.
-pub fn kinds_of_actions(actions: Grouping, topics: [Topic]) -> List<Kind> {
+// Returns the kind of each action, given the topics that its edits were merged by. Each piece of a
+// batch gets a summary of its own.
+pub fn kinds_of_actions(
+  timeline: Timeline,
+  actions: Grouping,
+  topics: [Topic],
+  sensitive_fields: [Text],
+) -> List<Kind> {
+  proved require actions.is_faithful_to(timeline)
   proved require every parts in actions.parts { parts.size > 0 and parts[0] < topics.size }
 
-  actions.parts.map(parts => match topics[parts[0]] {
-    :batch(_) => Kind.batch
+  sensitive = Set.of(sensitive_fields)
+  List.filled_by(actions.groups.size, group => match topics[actions.parts[group][0]] {
+    :batch(_) => Kind.batch(summarize(timeline, actions.groups[group], sensitive))
     :unbatched(kind) => kind
   })
 }

@@ -6,6 +6,7 @@ import ./rules {
   never_combines_across_missing, never_combines_across_others, shows_as_sensitive, shows_only_news,
   shows_real_changes, shows_sensitive, shows_true_values, sums_up, tells_something,
 }
+import ./summaries { FieldSummary }
 import ./timeline { Timeline }
 
 pub type Kind =
@@ -15,8 +16,8 @@ pub type Kind =
   | session(Text)
   // Setting this field to this value across many records.
   | bulk(Text, Text?)
-  // One job across many records, with any fields and values.
-  | batch
+  // One job across many records, with this summary of its changes.
+  | batch(List<FieldSummary>)
   // Undoing this other author's work, in one record or many.
   | reversal(Text)
   // All that one author did in a stretch of time, in any records.

@@ -379,7 +379,7 @@ pub spec fn fits_kind(kind: Kind, positions: [Size], reverted: [Size], changes: 
       position < changes.size and changes[position].record == record
     }
     :bulk(field, value) => last.field == field and last.new_value == value
-    :batch => true
+    :batch(_) => true
     :reversal(author) => reverted.size > 0 and every position in reverted {
       position < changes.size and changes[position].author == author
     }
@@ -451,5 +451,5 @@ pub spec fn are_parts_of(parts: [Entry], whole: Entry, below: [Entry]) -> Bool {
 }
 
 pub spec fn is_action(kind: Kind) -> Bool {
-  kind is :session(_) | :bulk(_, _) | :batch | :reversal(_)
+  kind is :session(_) | :bulk(_, _) | :batch(_) | :reversal(_)
 }

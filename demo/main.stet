@@ -30,7 +30,7 @@ fn headline(entry: Entry) -> Text {
   deed = match entry.kind {
     :field_edit | :session(_) => "edited {place}"
     :bulk(field, value) => "set {field} to {quoted(value)} in {place}"
-    :batch => "changed {place}"
+    :batch(_) => "changed {place}"
     :reversal(author) => "reverted {author}'s work in {place}"
     :stretch => "worked on {place}"
   }

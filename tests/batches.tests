@@ -1,4 +1,4 @@
-// Examples of which edits make a batch.
+// Examples of which edits make a batch, and of its summary.
 import activity { Change, Entry, History, Options, condense }
 import ../core/samples { changes_from }
 
@@ -14,12 +14,22 @@ fn actions_of(history: History) -> List<Text> {
     kind = match entry.kind {
       :session(_) => "session"
       :bulk(_, _) => "bulk"
-      :batch => "batch"
+      :batch(_) => "batch"
       :reversal(_) => "reversal"
       :field_edit | :stretch => panic("that's not an action")
     }
 
     "{entry.author} {kind} {entry.records.join(" ")}"
+  })
+}
+
+// Writes a batch's summary with a line for each field, and a "!" after one that's sensitive.
+fn summary_of(entry: Entry) -> List<Text> {
+  :batch(summary) = entry.kind else panic("expected a batch")
+  summary.map(listed => {
+    flag = if listed.is_sensitive { "!" } else { "" }
+    values = listed.values.map(counted => "{counted.value else "unset"} in {counted.record_count}")
+    "{listed.field}{flag} in {listed.record_count}: {values.join(", ")}"
   })
 }
 
@@ -33,7 +43,8 @@ fn closing(count: Size) -> List<Text> {
 test "closing 400 tickets with a closing time is one batch, which expands to its edits" {
   history = history_of(closing(400), Options {})
   [entry] = history.actions else panic("expected one action")
-  expect entry.kind is :batch
+  times = List.filled_by(400, n => "{n + 1} in 1").join(", ")
+  expect summary_of(entry) == ["status in 400: closed in 400", "closed_at in 400: {times}"]
   expect entry.records.size == 400 and entry.changes.size == 800 and entry.fields.size == 800
   expect history.parts_of(entry) == history.edits and history.edits.size == 800
   expect history.changes_of(entry) == history.changes
@@ -108,6 +119,7 @@ test "a reversal isn't in a batch, though what's changed along with it may be" {
     == ["bob batch p1 p2 p3", "ann reversal p1 p2 p3", "ann batch p1 p2 p3"]
   expect history.actions.map(entry => entry.reverted) == [[], [0, 1, 2], []]
   expect history.actions[2].fields.all(shown => shown.field == "updated_at")
+  expect summary_of(history.actions[2]) == ["updated_at in 3: 600 in 1, 601 in 1, 602 in 1"]
 }
 
 test "a batch takes a bulk action's edits if its run does anything else, and says what they undid" {
@@ -129,6 +141,8 @@ test "someone else's edit or a missing change splits a batch, and the pieces are
   start: List<Text> = ["0 bob p1.price 10>11", "1 bob p2.price 20>22"]
   interrupted = history_of(start + ["1 ann p3.price 30>35", "2 bob p3.price 35>33"])
   expect actions_of(interrupted) == ["bob batch p1 p2", "ann session p3", "bob batch p3"]
+  expect summary_of(interrupted.actions[0]) == ["price in 2: 11 in 1, 22 in 1"]
+  expect summary_of(interrupted.actions[2]) == ["price in 1: 33 in 1"]
   expect actions_of(history_of(start + ["2 bob p3.price 30>33", "3 bob p1.price 12>13"]))
     == ["bob batch p1 p2 p3", "bob batch p1"]
 }
@@ -142,4 +156,56 @@ test "an edit that a batch leaves out splits it, if the batch then comes to that
     "3 bob u2.role user>guest",
   ])
   expect actions_of(history) == ["bob batch u1 u3", "bob session u2", "bob batch u2"]
+}
+
+test "a summary has each value that a field was changed to, even one that was replaced" {
+  history = history_of([
+    "0 bob u1.role guest>admin",
+    "1 bob u2.role guest>user",
+    "2 bob u3.role guest>owner",
+    "2 bob u3.role owner>user",
+    "3 bob u4.role user>user",
+    "4 bob u5.role guest>",
+  ])
+  expect actions_of(history) == ["bob batch u1 u2 u3 u4 u5"]
+  expect history.actions[0].fields.map(shown => shown.is_sensitive) == List.filled(5, true)
+  expect summary_of(history.actions[0])
+    == ["role! in 4: user in 2, admin in 1, owner in 1, unset in 1"]
+}
+
+test "making three users admins and then putting them all back is a batch that says so" {
+  history = history_of(
+    List.filled_by(
+      6,
+      n => "{n} bob u{n % 3 + 1}.role {if n < 3 { "user>admin" } else { "admin>user" }}",
+    )
+  )
+  expect actions_of(history) == ["bob batch u1 u2 u3"]
+  expect history.actions[0].fields.size == 3
+    and history.actions[0].fields.all(
+      shown => shown.is_sensitive and shown.old_value == "user" and shown.new_value == "user"
+    )
+  expect summary_of(history.actions[0]) == ["role! in 3: admin in 3, user in 3"]
+}
+
+test "a summary counts records and not changes, and tells unset from empty text" {
+  var log = changes_from([
+    "0 bob t1.x a>b",
+    "0 bob t1.x b>a",
+    "0 bob t1.x a>b",
+    "0 bob t2.x a>",
+    "0 bob t3.x a>",
+    "0 bob t4.x a>",
+  ])
+  log[3].new_value = ""
+  expect summary_of(condense(log, small_batches()).actions[0])
+    == ["x in 4: unset in 2, b in 1, a in 1,  in 1"]
+}
+
+test "a save that changes nothing has no say in a summary, or in its order" {
+  saves: List<Text> = ["0 bob t1.x b>b", "0 bob t2.role c>c", "0 bob t3.y d>d"]
+  expect summary_of(history_of(saves).actions[0]).is_empty()
+
+  history = history_of(saves + ["1 bob t4.y >e", "1 bob t5.x >a", "1 bob t6.x >b"])
+  expect summary_of(history.actions[0]) == ["y in 1: e in 1", "x in 2: a in 1, b in 1"]
 }

@@ -117,7 +117,7 @@ test "a bulk action never hides that a sensitive field was changed and put back"
 
 test "a batch never hides that a sensitive field was changed and put straight back" (job: Job) {
   history = condense(log_from(steps_of_job(job)), options_of_job(job))
-  for entry in history.actions.filter(entry => entry.kind is :batch) {
+  for entry in history.actions.filter(entry => entry.kind is :batch(_)) {
     for part in history.parts_of(entry) {
       if part.fields is [shown] and shown.is_sensitive and shown.old_value == shown.new_value {
         expect history.changes_of(part).all(change => change.new_value == shown.old_value)
@@ -133,7 +133,7 @@ test "a batch never hides a reversal, or changes how an edit outside it is told"
   expect history.edits == unbatched.edits
   for entry in history.actions {
     for other in unbatched.actions.filter(other => other.parts.any(part => entry.parts.has(part))) {
-      expect if entry.kind is :batch {
+      expect if entry.kind is :batch(_) {
         other.kind is not :reversal(_)
       } else {
         entry.kind == other.kind
@@ -141,7 +141,7 @@ test "a batch never hides a reversal, or changes how an edit outside it is told"
     }
   }
 
-  if not history.actions.any(entry => entry.kind is :batch) {
+  if not history.actions.any(entry => entry.kind is :batch(_)) {
     expect levels_of(history) == levels_of(unbatched)
   }
 }

@@ -1,6 +1,6 @@
 // Compares the package with a slow version, which keeps no state and looks back over the whole log
 // for each decision. It calls nothing of the package's.
-import activity { Change, Entry, FieldChange, Kind, Options, condense }
+import activity { Change, Entry, FieldChange, FieldSummary, Kind, Options, ValueCount, condense }
 import ./logs {
   Job, Order, Settings, Steps, Tour, Tussle, in_order, log_from, options_from, options_of_job,
   steps_of, steps_of_job, steps_of_tour,
@@ -170,7 +170,7 @@ fn Model.batched(self, group: Group, edits: [Group]) -> Group {
   records = Set.of(run.map(member => @first(member).record))
   outcomes = Set.of(run.map(member => (@last(member).field, @last(member).new_value)))
   if records.size < @options.batch_min_records or outcomes.size == 1 { return group }
-  Group { ..group, kind: :batch, run: run[0].changes[0] }
+  Group { ..group, kind: :batch([]), run: run[0].changes[0] }
 }
 
 // Each part has the kind of entry that it's to be merged into.
@@ -203,6 +203,44 @@ fn Model.can_join(self, part: Group, group: Group, later: [Group], gap: Duration
   })
 }
 
+fn Model.summary(self, group: Group) -> List<FieldSummary> {
+  changes = group.changes
+    .map(position => @log[position])
+    .filter(change => change.old_value != change.new_value)
+  var summary = List<FieldSummary>()
+  for change in changes {
+    if summary.any(listed => listed.field == change.field) { continue }
+    in_field = changes.filter(other => other.field == change.field)
+    summary.push(FieldSummary {
+      field: change.field,
+      is_sensitive: @options.sensitive_fields.has(change.field),
+      record_count: records_in(in_field),
+      values: values_in(in_field),
+    })
+  }
+
+  summary
+}
+
+// Puts each value after the last one so far that has at least as many records.
+fn values_in(changes: [Change]) -> List<ValueCount> {
+  var values = List<ValueCount>()
+  for change in changes {
+    if values.any(listed => listed.value == change.new_value) { continue }
+    record_count = records_in(changes.filter(other => other.new_value == change.new_value))
+    at = values.count(listed => listed.record_count >= record_count)
+    values.insert(at, ValueCount { value: change.new_value, record_count })
+  }
+
+  values
+}
+
+fn records_in(changes: [Change]) -> Size {
+  var records = List<Text>()
+  for change in changes { records.push_unique(change.record) }
+  records.size
+}
+
 fn Model.entry(self, group: Group) -> Entry {
   var records = List<Text>(), fields = List<FieldChange>()
   for position in group.changes {
@@ -225,7 +263,7 @@ fn Model.entry(self, group: Group) -> Entry {
   }
 
   Entry {
-    kind: group.kind,
+    kind: if group.kind is :batch(_) { :batch(@summary(group)) } else { group.kind },
     author: @first(group).author,
     start: @first(group).time,
     end: @last(group).time,
