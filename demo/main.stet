@@ -1,5 +1,5 @@
 // A program that uses the package. It makes up a morning at a help desk, and words its history.
-import activity { Change, Entry, FieldChange, Options }
+import activity { Change, Entry, FieldChange, FieldSummary, Options }
 
 fn change(after: Duration, author: Str, record: Str, field: Str, from: Str, to: Str) -> Change {
   Change { author, time: Moment.epoch() + after, record, field, old_value: from, new_value: to }
@@ -20,6 +20,11 @@ fn audit_log() -> List<Change> {
   }
 
   log.push(change(45m, "Bob", "ticket 7", "priority", "urgent", "low"))
+  for n in 500..900 {
+    log.push(change(60m + n * 1s, "Bob", "ticket {n}", "status", "open", "closed"))
+    log.push(change(60m + n * 1s, "Bob", "ticket {n}", "closed_at", "", "{n}"))
+  }
+
   log.push(change(90m, "Cat", "user Dan", "role", "agent", "admin"))
   log.push(change(91m, "Cat", "user Dan", "role", "admin", "agent"))
   log
@@ -30,12 +35,34 @@ fn headline(entry: Entry) -> Text {
   deed = match entry.kind {
     :field_edit | :session(_) => "edited {place}"
     :bulk(field, value) => "set {field} to {quoted(value)} in {place}"
-    :batch(_) => "changed {place}"
+    :batch([]) => "saved {place} with nothing changed"
+    :batch(summary) => {
+      outcomes = summary.map(listed => outcome(listed, entry.records.size))
+      "changed {place}: {outcomes.join(", and ")}"
+    }
     :reversal(author) => "reverted {author}'s work in {place}"
     :stretch => "worked on {place}"
   }
 
   "{entry.author} {deed} ({entry.changes.size.with_noun("change", "changes")})"
+}
+
+// Words what a batch of this many records did to one field.
+fn outcome(listed: FieldSummary, batch_size: Size) -> Text {
+  // An odd one out is just what a reader of a sensitive field is looking for, so name every value.
+  if listed.is_sensitive and listed.values.size > 1 {
+    counts = listed.values.map(counted => "{quoted(counted.value)} in {counted.record_count}")
+    return "{listed.field} to {counts.join(", to ")}"
+  }
+
+  values = if listed.values is [only] {
+    quoted(only.value)
+  } else {
+    "{listed.values.size} different values"
+  }
+
+  share = if listed.record_count < batch_size { " in {listed.record_count}" } else { "" }
+  "{listed.field} to {values}{share}"
 }
 
 fn detail(shown: FieldChange, changes: [Change]) -> Text {
@@ -62,8 +89,8 @@ fn main() {
     for action in history.parts_of(stretch) {
       Console.print("  {headline(action)}")
 
-      // A bulk action's headline already names its field and value.
-      if action.kind is :bulk(_, _) { continue }
+      // These headlines already say what became of the fields.
+      if action.kind is :bulk(_, _) | :batch(_) { continue }
       for shown in action.fields { Console.print("    {detail(shown, history.changes)}") }
     }
   }

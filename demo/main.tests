@@ -1,6 +1,6 @@
 import system { FakeLog, FakeStdout }
 
-test "439 changes read as four actions" {
+test "1,239 changes read as five actions" {
   var stdout = FakeStdout.new()
   with Console = edit stdout, Log = FakeLog.new() { main() }
   expect stdout.out.utf8_lossy() == """
@@ -8,10 +8,11 @@ test "439 changes read as four actions" {
       Ann edited ticket 7 (36 changes)
         title: "" to "Printer jams on every second page"
         priority: "low" to "urgent"
-    Bob worked on 401 records (401 changes)
+    Bob worked on 801 records (1,201 changes)
       Bob set status to "closed" in 400 records (400 changes)
       Bob reverted Ann's work in ticket 7 (1 change)
         priority: "urgent" to "low"
+      Bob changed 400 records: status to "closed", and closed_at to 400 different values (800 changes)
     Cat worked on user Dan (2 changes)
       Cat edited user Dan (2 changes)
         role: changed, and put back to "agent"
@@ -32,6 +33,30 @@ test "saving a value that a missing change had set isn't changing it and putting
   ]
 
   expect details_of(log) == [`owner: "nobody" to "Cat"`, `owner: left as "Dan"`]
+}
+
+fn headlines_of(log: [Change]) -> List<Text> {
+  history = activity.condense(log, Options { sensitive_fields: ["role"] })
+  history.actions.map(action => headline(action))
+}
+
+test "a batch names each value of a sensitive field, and says if a field missed some records" {
+  users = List.filled_by(400, n => change(0s, "Cat", "user {n}", "role", "", "agent"))
+  odd_ones = [
+    change(1s, "Cat", "user 7", "role", "agent", "admin"),
+    change(1s, "Cat", "user 7", "role", "admin", "guest"),
+    change(1s, "Cat", "user 8", "team", "", "sales"),
+  ]
+
+  expect headlines_of(users + odd_ones) == [
+    `Cat changed 400 records: role to "agent" in 400, to "admin" in 1, to "guest" in 1, `
+      + `and team to "sales" in 1 (403 changes)`,
+  ]
+}
+
+test "a batch that changed nothing isn't said to have" {
+  saves = List.filled_by(10, n => change(0s, "Cat", "user {n}", "name", "{n}", "{n}"))
+  expect headlines_of(saves) == ["Cat saved 10 records with nothing changed (10 changes)"]
 }
 
 type Role = agent | admin
