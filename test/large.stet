@@ -31,6 +31,22 @@ fn main() {
   check("one bulk action", (size, 1, 1), n => change(0s, "ann", "t{n}", "role", 0, 1))
   check("an import", (size, 1, 1), n => change(0s, "ann", "t{n}", "title", 0, n + 1))
   check("a slow import", (size, size, 1), n => change(n * 3s, "ann", "t{n}", "title", 0, n + 1))
+  check(
+    "a batch of many fields",
+    (size, 1, 1),
+    n => change(0s, "ann", "t{n}", "field {n}", 0, n + 1),
+  )
+  check(
+    "many batches",
+    (size, size / 10, 1),
+    n => change(n / 10 * 3s, "ann", "t{n}", "x", 0, n + 1),
+  )
+  check(
+    "a batch that missing changes cut to pieces",
+    (size, size - 9, size - 9),
+    n => change(0s, "ann", "t{min(n, 9)}", "title", 0, n + 1),
+  )
+
   check("one wide record", (size, 1, 1), n => change(0s, "ann", "t1", "field {n}", 0, 1))
   check("a crowd", (size, size, size), n => change(n * 1s, "user {n}", "t1", "title", n, n + 1))
   check(
