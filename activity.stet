@@ -16,10 +16,11 @@ import ./core/options
 import ./core/reversals { find_undone }
 import ./core/rules {
   are_parts_of, credits_authors, ends_at_final_values, expands_to, has_each_change_once,
-  has_true_times_and_records, have_true_kinds, is_action, is_in_one_field, is_in_starting_order,
-  keeps_fields_in_order, never_combines_across_missing, never_combines_across_others, puts_back,
-  reverts_as_parts_do, reverts_standing_work, reverts_whole_edits, shows_only_news,
-  shows_real_changes, shows_sensitive, shows_true_values, tells_round_trips_as_sessions,
+  has_true_times_and_records, have_true_kinds, have_true_summaries, is_action, is_in_one_field,
+  is_in_starting_order, keeps_fields_in_order, never_combines_across_missing,
+  never_combines_across_others, puts_back, reverts_as_parts_do, reverts_standing_work,
+  reverts_whole_edits, shows_only_news, shows_real_changes, shows_sensitive, shows_true_values,
+  tells_round_trips_as_sessions,
 }
 import ./core/story { story_is_true }
 import ./core/summaries
@@ -112,6 +113,9 @@ pub fn condense(take changes: List<Change>, options: Options = Options {}) -> Hi
   claim tells_round_trips_as_sessions(
     result.actions, result.edits, result.changes, options.sensitive_fields,
   )
+
+  // Rule 10: a batch's summary names just the values that it changed a field to, with true counts.
+  claim have_true_summaries(result.actions, result.changes, options.sensitive_fields)
 
   timeline = Timeline(changes)
   edits = group_edits(timeline, min(options.edit_gap, options.session_gap))

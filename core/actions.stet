@@ -43,12 +43,15 @@ pub fn action_kinds(
 ) -> List<Kind> {
   proved require edits.are_edits_of(timeline) and is_fair(undone, timeline, edits)
   claim are_kinds_of(result, edits, undone, timeline)
+  claim every kind in result { kind is not :batch(_) }
   claim puts_round_trips_in_sessions(result, edits, timeline, options.sensitive_fields)
 
   var kinds = lone_kinds(timeline, edits, undone)
   gap = min(options.bulk_gap, options.session_gap)
   runs = find_bulk_runs(timeline, edits, gap, options.bulk_min_records, options.sensitive_fields)
   for run in runs {
+    invariant every kind in kinds { kind is not :batch(_) }
+
     // A run that does nothing but undo one person's work is better told as that. One that happens
     // to undo some work along the way stays whole.
     if kinds[run[0]] is :reversal(_) and run.all(index => kinds[index] == kinds[run[0]]) {
@@ -80,6 +83,7 @@ fn mark_as_bulk(timeline: Timeline, edits: Grouping, run: [Size], edit kinds: Li
 fn lone_kinds(timeline: Timeline, edits: Grouping, undone: [List<Size>]) -> List<Kind> {
   proved require edits.are_edits_of(timeline) and is_fair(undone, timeline, edits)
   claim are_kinds_of(result, edits, undone, timeline)
+  claim every kind in result { kind is not :batch(_) }
   claim every index, positions in edits.groups {
     has_effect(positions, timeline.changes) or result[index] is :session(_)
   }
@@ -92,7 +96,7 @@ fn lone_kinds(timeline: Timeline, edits: Grouping, undone: [List<Size>]) -> List
 // The kind of action that an edit is part of, unless it's in a bulk run.
 fn lone_kind(timeline: Timeline, positions: [Size], reverted: [Size]) -> Kind {
   proved require is_judged_fairly(timeline, positions, reverted)
-  claim fits_kind(result, positions, reverted, timeline.changes)
+  claim fits_kind(result, positions, reverted, timeline.changes) and result is not :batch(_)
   claim has_effect(positions, timeline.changes) or result is :session(_)
 
   if reverted.first() is some(position) { return :reversal(timeline.changes[position].author) }

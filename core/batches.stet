@@ -1,8 +1,9 @@
 // Finds the edits that make one job across many records, whatever their fields and values.
-import ./bulk { is_round_trip }
+import ./bulk { has_no_round_trip, is_round_trip }
 import ./entries { Kind }
 import ./grouping { Grouping }
 import ./options { Options }
+import ./rules { is_sensitive_round_trip, is_summary_of }
 import ./summaries { summarize }
 import ./timeline { Timeline }
 
@@ -19,7 +20,15 @@ pub fn action_topics(
   kinds: [Kind],
   options: Options,
 ) -> List<Topic> {
-  proved require edits.is_faithful_to(timeline) and kinds.size == edits.groups.size
+  proved require edits.are_edits_of(timeline) and kinds.size == edits.groups.size
+  claim result.size == kinds.size
+  claim every index, topic in result {
+    match topic {
+      :batch(_) =>
+        not is_sensitive_round_trip(edits.groups[index], timeline.changes, options.sensitive_fields)
+      :unbatched(kind) => kind == kinds[index]
+    }
+  }
 
   var topics = kinds.map(kind => Topic.unbatched(kind))
   gap = min(options.batch_gap, options.session_gap)
@@ -39,7 +48,10 @@ fn find_runs(
   gap: Duration,
   sensitive_fields: [Text],
 ) -> List<Run> {
-  proved require edits.is_faithful_to(timeline) and kinds.size == edits.groups.size
+  proved require edits.are_edits_of(timeline) and kinds.size == edits.groups.size
+  claim every run in result {
+    run.edits.size > 0 and has_no_round_trip(timeline, edits, run.edits, sensitive_fields)
+  }
 
   sensitive = Set.of(sensitive_fields)
   var runs = List<Run>()
@@ -89,6 +101,15 @@ pub fn kinds_of_actions(
 ) -> List<Kind> {
   proved require actions.is_faithful_to(timeline)
   proved require every parts in actions.parts { parts.size > 0 and parts[0] < topics.size }
+  claim result.size == actions.groups.size
+  claim every group, kind in result {
+    match topics[actions.parts[group][0]] {
+      :batch(_) => kind is :batch(summary)
+        and is_summary_of(summary, actions.groups[group], timeline.changes)
+        and every listed in summary { listed.is_sensitive == sensitive_fields.has(listed.field) }
+      :unbatched(other) => kind == other
+    }
+  }
 
   sensitive = Set.of(sensitive_fields)
   List.filled_by(actions.groups.size, group => match topics[actions.parts[group][0]] {

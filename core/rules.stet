@@ -1,6 +1,7 @@
 // The rules that hold at every level, in terms of just what a caller can see. These are only for
 // claims, and share nothing with the code that makes the entries.
 import ./entries { Entry, FieldChange, Kind }
+import ./summaries { FieldSummary }
 import ./timeline { Change }
 
 // Every change is in an entry, none is in two, and no entry lists one twice.
@@ -417,6 +418,92 @@ pub spec fn is_sensitive_round_trip(
     and not has_effect(positions, changes)
     and any position in positions {
       position < changes.size and changes[position].new_value != first.old_value
+    }
+}
+
+// Each batch's summary is true of its own changes.
+pub spec fn have_true_summaries(
+  actions: [Entry],
+  changes: [Change],
+  sensitive_fields: [Text],
+) -> Bool {
+  every action in actions {
+    if action.kind is :batch(summary) {
+      is_summary_of(summary, action.changes, changes)
+        and every listed in summary { listed.is_sensitive == sensitive_fields.has(listed.field) }
+    }
+  }
+}
+
+// Whether this sums up each field that these changes really changed, once, and no other.
+pub spec fn is_summary_of(summary: [FieldSummary], positions: [Size], changes: [Change]) -> Bool {
+  opaque
+
+  real = real_changes(positions, changes)
+  summary.all_distinct(listed => listed.field)
+    and (every position in real {
+      any listed in summary { listed.field == changes[position].field }
+    })
+    and every listed in summary {
+      is_field_summary_of(listed, changes_to_field(listed.field, real, changes), changes)
+    }
+}
+
+// Whether this names each value that these changes gave, once, and no other. Its counts are true,
+// and the largest is first.
+pub spec fn is_field_summary_of(listed: FieldSummary, in_field: [Size], changes: [Change]) -> Bool {
+  opaque
+
+  values = listed.values
+  is_record_count(listed.record_count, in_field, changes)
+    and values.all_distinct(counted => counted.value)
+    and (every position in in_field {
+      position < changes.size
+        and any counted in values { counted.value == changes[position].new_value }
+    })
+    and (every counted in values {
+      is_record_count(
+        counted.record_count,
+        changes_to_value(counted.value, in_field, changes),
+        changes,
+      )
+    })
+    and every b in 0..values.size {
+      every a in 0..b { values[a].record_count >= values[b].record_count }
+    }
+}
+
+// Leaves out the changes whose old and new values are the same.
+pub spec fn real_changes(positions: [Size], changes: [Change]) -> [Size] {
+  positions.filter(position => {
+    position < changes.size and changes[position].old_value != changes[position].new_value
+  })
+}
+
+pub spec fn changes_to_field(field: Text, positions: [Size], changes: [Change]) -> [Size] {
+  positions.filter(position => position < changes.size and changes[position].field == field)
+}
+
+pub spec fn changes_to_value(value: Text?, positions: [Size], changes: [Change]) -> [Size] {
+  positions.filter(position => position < changes.size and changes[position].new_value == value)
+}
+
+// Whether there are some changes, and they're in just this many different records.
+pub spec fn is_record_count(count: Int, positions: [Size], changes: [Change]) -> Bool {
+  opaque
+
+  positions.size > 0 and any records: [Text] {
+    records.size == count and are_records_of(records, positions, changes)
+  }
+}
+
+pub spec fn are_records_of(records: [Text], positions: [Size], changes: [Change]) -> Bool {
+  records.all_distinct(record => record)
+    and (every position in positions {
+      position < changes.size and records.has(changes[position].record)
+    })
+    and every record in records {
+      any position in positions { changes[position].record == record }
     }
 }
 

@@ -1,4 +1,8 @@
 // Sums up a batch, so that a caller can word it without going through its changes.
+import ./rules {
+  are_records_of, changes_to_field, changes_to_value, is_field_summary_of, is_record_count,
+  is_summary_of, real_changes,
+}
 import ./timeline { Timeline }
 
 // What a batch did to the field of this name, in whichever records.
@@ -23,13 +27,31 @@ pub fn summarize(
   sensitive_fields: Set<Text>,
 ) -> List<FieldSummary> {
   proved require timeline.has_positions(positions)
+  claim is_summary_of(result, positions, timeline.changes)
+  claim every listed in result { listed.is_sensitive == sensitive_fields.has(listed.field) }
 
   changes = timeline.changes
-  positions
-    .filter(position => changes[position].old_value != changes[position].new_value)
-    .group_by(position => changes[position].field)
-    .values()
+  real = positions.filter(position => changes[position].old_value != changes[position].new_value)
+  prove real == real_changes(positions, changes)
+  split_by_field(timeline, real)
     .map(in_field => summarize_field(timeline, in_field, sensitive_fields))
+}
+
+fn split_by_field(timeline: Timeline, positions: [Size]) -> List<List<Size>> {
+  proved require every position in positions { position < timeline.changes.size }
+  claim every in_field in result {
+    timeline.has_positions(in_field)
+      and in_field
+        == changes_to_field(timeline.changes[in_field[0]].field, positions, timeline.changes)
+  }
+
+  claim every position in positions {
+    any in_field in result { in_field.has(position) }
+  }
+
+  claim result.all_distinct(in_field => timeline.changes[in_field[0]].field)
+
+  positions.group_by(position => timeline.changes[position].field).values()
 }
 
 fn summarize_field(
@@ -38,15 +60,15 @@ fn summarize_field(
   sensitive_fields: Set<Text>,
 ) -> FieldSummary {
   proved require timeline.has_positions(in_field)
+  claim is_field_summary_of(result, in_field, timeline.changes)
+  claim result.field == timeline.first_of(in_field).field
+  claim result.is_sensitive == sensitive_fields.has(result.field)
 
   field = timeline.first_of(in_field).field
-  var values = in_field
-    .group_by(position => timeline.changes[position].new_value)
-    .values()
-    .map(to_value => ValueCount {
-      value: timeline.first_of(to_value).new_value,
-      record_count: count_records(timeline, to_value),
-    })
+  var values = split_by_value(timeline, in_field).map(to_value => ValueCount {
+    value: timeline.first_of(to_value).new_value,
+    record_count: count_records(timeline, to_value),
+  })
 
   values.sort_by(counted => -counted.record_count)
   FieldSummary {
@@ -57,9 +79,28 @@ fn summarize_field(
   }
 }
 
-// These changes are all to one field, so each of their cells is in a different record.
+fn split_by_value(timeline: Timeline, positions: [Size]) -> List<List<Size>> {
+  proved require timeline.has_positions(positions)
+  claim every to_value in result {
+    timeline.has_positions(to_value)
+      and to_value
+        == changes_to_value(timeline.changes[to_value[0]].new_value, positions, timeline.changes)
+  }
+
+  claim every position in positions {
+    any to_value in result { to_value.has(position) }
+  }
+
+  claim result.all_distinct(to_value => timeline.changes[to_value[0]].new_value)
+
+  positions.group_by(position => timeline.changes[position].new_value).values()
+}
+
 fn count_records(timeline: Timeline, positions: [Size]) -> Size {
   proved require timeline.has_positions(positions)
+  claim is_record_count(result, positions, timeline.changes)
 
-  Set.of(positions.map(position => timeline.cells[position])).size
+  records = Set.of(positions.map(position => timeline.changes[position].record))
+  prove are_records_of(records.keys(), positions, timeline.changes)
+  records.size
 }
