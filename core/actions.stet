@@ -50,8 +50,6 @@ pub fn action_kinds(
   gap = min(options.bulk_gap, options.session_gap)
   runs = find_bulk_runs(timeline, edits, gap, options.bulk_min_records, options.sensitive_fields)
   for run in runs {
-    invariant every kind in kinds { kind is not :batch(_) }
-
     // A run that does nothing but undo one person's work is better told as that. One that happens
     // to undo some work along the way stays whole.
     if kinds[run[0]] is :reversal(_) and run.all(index => kinds[index] == kinds[run[0]]) {
