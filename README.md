@@ -1,5 +1,5 @@
 # activity
-Condenses thousands of raw field changes into a short history of sessions, bulk actions and reversals. Each entry is plain data for you to word, and expands back to the changes behind it. The package does no input or output.
+Condenses thousands of raw field changes into a short history of sessions, bulk actions, batches and reversals. Each entry is plain data for you to word, and expands back to the changes behind it. The package does no input or output.
 
 Add it to a program with `stet add PATH/TO/THIS/FOLDER audit/activity`, and then:
 
@@ -25,6 +25,7 @@ fn main() {
     deed = match entry.kind {
       :session(record) => "edited {record}"
       :bulk(field, _) => "set {field} in {entry.records.size} records"
+      :batch(summary) => "changed {summary.size} fields across {entry.records.size} records"
       :reversal(author) => "reverted {author}'s work"
       :field_edit | :stretch => panic("those are in the other levels")
     }
@@ -56,6 +57,7 @@ Each level tells the whole story, with its entries in the order that they began.
 | `history.overview` | `:stretch` | What one author did until they took a long break |
 | `history.actions` | `:session(record)` | One author's sitting at one record |
 | | `:bulk(field, value)` | One author quickly giving a field the same value in many records |
+| | `:batch(summary)` | One author's quick job across many records, with any fields and values |
 | | `:reversal(author)` | Putting fields back to how they were before that other author's edits |
 | `history.edits` | `:field_edit` | A burst of changes to one field, such as typing a title |
 
@@ -70,16 +72,37 @@ Each level tells the whole story, with its entries in the order that they began.
 | `reverted` | The positions of other people's changes that it undid |
 | `parts` | Its parts, as indexes into the next level down |
 
-Sensitive values are flagged and not masked, so decide what your reader may see.
+Sensitive values are flagged and not masked, in a batch's summary too, so decide what your reader may see.
+
+## Batches
+Closing 400 tickets with a closing time, raising 400 prices or importing a file is one action, a batch.
+
+A *run* is one author's edits, for as long as each begins at most `batch_gap` after the one before began. It's a batch if it reaches `batch_min_records` different records, unless its edits all leave the same field at the same value. A batch takes the whole run, even edits that would otherwise be a bulk action, and its `reverted` lists whatever they undid.
+
+- Two kinds of edit are left out of runs, and keep their own entries: those in a `:reversal`, and a sensitive field that's changed and put straight back in one edit.
+- **A job that pauses for longer than `batch_gap` is judged a run at a time.** Each run that's big enough is a batch of its own, and the rest are told as sessions and bulk actions. If your jobs pause between pages, raise `batch_gap`.
+- Someone else's edit or a missing change can split a batch, as it can a bulk action. The pieces are still batches, however small.
+
+Each batch or piece has a summary of its own changes, so you can word it without going through them: "Bob changed 400 records: status to closed, and closed_at to 400 different values." demo/main.stet does that. The summary is a list with a `FieldSummary` for each field name, in the order that they were first changed.
+
+| A `FieldSummary`'s | Holds |
+|-|-|
+| `field`, `is_sensitive` | The field's name, and whether it's sensitive |
+| `record_count` | The number of records in which it was changed |
+| `values` | A `ValueCount` for every value that it was changed to, with the `value` and the `record_count` of different records that were changed to it. The one with the most records is first, and ties are in the order that they first appeared |
+
+Unset is a value, and differs from empty text. A value that was later replaced counts too, so one admin among 400 new users is in plain sight even if they were demoted a moment later. That also means that the values' counts can add up to more than the field's, and that the summary doesn't say where a record ended up. The entry's `fields` do. A change whose old and new values are the same is ignored, so a summary can be empty.
 
 ## Options
 | Option | Default | Meaning |
 |-|-|-|
 | `sensitive_fields` | None | The names of the fields that always appear, in whichever record |
 | `edit_gap` | 2 minutes | The longest pause within an edit |
-| `session_gap` | 30 minutes | The longest pause within an action. It also caps `edit_gap` and `bulk_gap` |
+| `session_gap` | 30 minutes | The longest pause within an action. It also caps `edit_gap`, `bulk_gap` and `batch_gap` |
 | `bulk_gap` | 10 seconds | The longest pause between records, for a change to be seen as a bulk action |
 | `bulk_min_records` | 3 | The fewest records that make a bulk action |
+| `batch_gap` | 2 seconds | The longest time from the start of one edit to the start of the next, within a batch's run |
+| `batch_min_records` | 10 | The fewest records that make a batch |
 | `stretch_gap` | 4 hours | The longest pause between the actions of a stretch |
 
 NOTES.md has the finer rules, such as just what counts as a reversal.
@@ -91,13 +114,14 @@ For any log and options, `condense` ends and doesn't panic, unless memory runs o
 - **Nothing is lost.** Every change belongs to exactly one entry, and that entry names its author.
 - **Nothing is combined across someone else.** If an entry has two changes to a field, no other author's change to it lies between them, and the values show no change missing between them.
 - **Sensitive fields always appear.** Every change to one is listed in its entry's `fields` and flagged, whatever the values were. No other field is flagged.
-- **One that's put straight back is never in a bulk action.** If an edit to a sensitive field ends as it began, having held another value on the way, it's part of a `:session` on its record.
+- **One that's put straight back is never in a bulk action or a batch.** If an edit to a sensitive field ends as it began, having held another value on the way, it's part of a `:session` on its record.
 - **An entry tells the truth.** Each of its `fields` is listed once, with all of the entry's changes to it, the value before the first and the value after the last. A field is left out just when it ended as it began, isn't sensitive and doesn't follow a missing change. Its `start`, `end` and `records` are those of its changes.
 - **So does a level.** No change to a field is listed ahead of an earlier one, and reading the entries' `fields` in order leaves each field at the last value that the log gives it.
 - **A reversal puts back what another person replaced.** An edit's `reverted` has only one other person's earlier changes to that field. The edit began at the value that they left, and ended at the different one that they'd found. An action or a stretch lists just what its edits do.
 - **It undoes whole edits.** If an entry's `reverted` has one of an edit's changes, it has them all. So going back to a value that their edits only passed through, as in deleting the last letter that they typed, isn't a reversal.
 - **It's of the last other person's work, and isn't taking back your own.** Since the first change that an edit reverted, no third person has edited the field, and none of its own author's edits began at the value that it goes back to. Edits that ended as they began don't count.
 - **An entry's kind is true.** An edit stays in one field. In a `:reversal`, each edit undid the named author's work. In a `:bulk`, each left that field at that value. In a `:session`, each is in that record.
+- **A batch's summary is true.** It names each field that the batch changed and each value that it changed that field to, once, and no others. Each count is the number of different records that were so changed, and the values are in order of their counts, largest first. Just the sensitive fields are flagged. Changes whose old and new values are the same don't count.
 - **Entries expand.** `parts_of` an action or a stretch returns entries of the next level down, which have each of its changes once and no others. `changes_of` returns exactly an entry's changes, oldest first. Neither panics on one of that history's own entries.
 
 The proofs stop at the log. They can't tell that your times are right, that you passed ties in the order that they happened, or that a change is missing if the values don't show it.
@@ -105,10 +129,12 @@ The proofs stop at the log. They can't tell that your times are right, that you 
 **Only tested.** All of the above would hold if nothing were condensed and no reversal were ever noticed. The rest is tested by examples, and by comparing generated logs, in any order, with a slow version:
 - which changes are grouped, and how the gaps are applied
 - that a bulk action is noticed, and that it has enough records. A sensitive field that's put straight back doesn't count toward those, or bridge a pause
+- which runs are batches, that a batch takes its whole run and nothing from a reversal, and that other edits keep their kinds
 - that a real reversal is noticed, that it goes back to the latest edit that began at its value, and that it lists each edit that it undid, once, and none that ended as it began
 - that no work counts as reverted across a missing change, or after the edit's author has put a value of their own in the field
 - the order of an entry's `records`, `fields` and `reverted`, and of what `parts_of` returns
+- the order of a summary's fields, and of values whose counts tie
 
-**Checked at run time.** `Options` panics if a gap is negative or `bulk_min_records` is under 2. `parts_of` and `changes_of` look the entry up on every call, and panic if the history doesn't have it. That lookup is proved to be exact.
+**Checked at run time.** `Options` panics if a gap is negative, or if `bulk_min_records` or `batch_min_records` is under 2. `parts_of` and `changes_of` look the entry up on every call, and panic if the history doesn't have it. That lookup is proved to be exact.
 
-A log of 300,000 changes with short values takes about a second, and up to about 2 KB of memory for each change. Each level keeps its own copy of the values that it shows, so long ones can take up to about six times their size in the log.
+A log of 300,000 changes with short values takes about a second, even if it's one batch and every value is different, and up to about 2 KB of memory for each change. Each level keeps its own copy of the values that it shows, so long ones can take up to about six times their size in the log.
