@@ -1,22 +1,29 @@
 # Notes
 
 ## Open questions
-None.
+- Should `hidden_fields` be able to hide a sensitive field, as when `*_at` matches a sensitive
+  `deleted_at`? The ticket leaves a hidden field out of every entry, but it doesn't name rule 3, and
+  SPEC.md says that a sensitive field always appears. So for now it isn't hidden, in `fields` or in
+  summaries. To hide one, take it out of `sensitive_fields`.
 
 ## Rules that must always hold
 1. No change is lost or counted twice: each belongs to exactly one entry at each level.
 2. My changes to a field are never combined across someone else's edit to it.
-3. A sensitive field always appears, even when it was changed and put straight back.
+3. A sensitive field always appears, even when it was changed and put straight back, and even if an
+   item of `hidden_fields` matches it. It never counts as hidden.
 4. Nobody's work is shown under another person's name.
-5. The short history tells the truth: reading any level's entries in order takes each field through
-   values that it really had, to the one that it ended with.
+5. The short history tells the truth: reading any level's entries in order takes each field that
+   isn't hidden through values that it really had, to the one that it ended with.
 6. Nobody is said to have reverted work unless they put back what another person had replaced.
 7. Expanding an entry gives whole entries of the next level down, with exactly its changes.
 8. Nobody is said to have reverted just part of one of my edits.
 9. A sensitive field that was changed and put straight back in one edit is never told as part of a
    bulk action or a batch.
 10. A batch's summary names every value that the batch changed a field to, and no other, with true
-    counts.
+    counts. It leaves out hidden fields.
+11. Hiding a field only takes it out of `fields` and summaries, at every level. The entries are
+    otherwise the same, and expand to the same changes.
+12. A field that no item of `hidden_fields` matches is shown just as it is with nothing hidden.
 
 ## Other rules
 - "The same field" is that field of that record. If Bob changes a title between two of Ann's changes
@@ -30,8 +37,8 @@ None.
   Later work only joins the latest piece, and its pause is measured from that piece's end.
 - If a change starts from a value other than the one its field was last given, a change is missing
   from the log. Nothing is combined across it on that field, and no earlier work counts as reverted.
-- A field that ends as it began is shown after a missing change, even if it isn't sensitive. If the
-  log has Ann's a to b and then Bob's c to c, hiding Bob's would leave the reader believing b.
+- A field that ends as it began is shown after a missing change, unless it's hidden. If the log has
+  Ann's a to b and then Bob's c to c, leaving Bob's out would leave the reader believing b.
 - An edit also ends when its author goes on to the same field of another record.
 - An edit to a sensitive field that ends as it began, having held another value on the way, is part
   of a session on its record. It doesn't count toward the records of a bulk action or a batch, or
@@ -44,7 +51,7 @@ None.
 - A bulk action is about one field, so setting two fields across many records is two of them,
   unless it's a batch.
 - A record that already had the value is in a bulk action's `records`, but not in its `fields`
-  unless the field is sensitive or a missing change gave it that value.
+  unless the field is sensitive, or isn't hidden and a missing change gave it that value.
 - Bulk actions that set the same field to the same value within a session's gap are one entry, and
   so are one author's reversals of the same person's work.
 - A reversal undoes the work of the last other person to change the field. Rolling back past
