@@ -127,12 +127,13 @@ pub fn condense(take changes: List<Change>, options: Options = Options {}) -> Hi
   overview = actions.merge(timeline, one_topic, options.stretch_gap)
 
   sensitive = options.sensitive_fields
+  hidden = options.hidden_fields
   kind_of_edit = List.filled(edits.groups.size, Kind.field_edit)
   kind_of_action = kinds_of_actions(timeline, actions, topics, sensitive)
   kind_of_stretch = List.filled(overview.groups.size, Kind.stretch)
-  edit_entries = describe_all(timeline, edits, undone, sensitive, kind_of_edit)
-  action_entries = describe_all(timeline, actions, undone, sensitive, kind_of_action)
-  stretch_entries = describe_all(timeline, overview, undone, sensitive, kind_of_stretch)
+  edit_entries = describe_all(timeline, edits, undone, sensitive, hidden, kind_of_edit)
+  action_entries = describe_all(timeline, actions, undone, sensitive, hidden, kind_of_action)
+  stretch_entries = describe_all(timeline, overview, undone, sensitive, hidden, kind_of_stretch)
 
   proof story_is_true(edit_entries, edits, timeline)
   proof story_is_true(action_entries, actions, timeline)

@@ -1,5 +1,6 @@
 // Describes a group of changes as an entry that's ready to be worded.
 import ./grouping { Grouping }
+import ./hiding { is_hidden }
 import ./rules {
   are_different_fields, are_first_and_last, credits_authors, expands_to, has_each_change_once,
   has_real_changes, has_true_times_and_records, is_about, is_ascending, is_in_starting_order,
@@ -33,7 +34,8 @@ pub data Entry {
   // Every record that it touched, in the order that it first did.
   records: List<Text>,
   // What it did to each field. One that ended as it began is left out, unless it's sensitive or
-  // follows a change that's missing from the log. So an entry with no fields has no news.
+  // follows a change that's missing from the log. A hidden one is always left out. So an entry with
+  // no fields has no news.
   fields: List<FieldChange>,
   // All of its changes, including those that `fields` leaves out.
   changes: List<Size>,
@@ -90,6 +92,7 @@ pub fn describe_all(
   grouping: Grouping,
   undone: [List<Size>],
   sensitive_fields: [Text],
+  hidden_fields: [Text],
   kinds: [Kind],
 ) -> List<Entry> {
   proved require grouping.is_faithful_to(timeline) and undone.size == timeline.changes.size
@@ -113,7 +116,7 @@ pub fn describe_all(
     invariant level.size == group
 
     parts = grouping.parts[group]
-    level.push(describe(timeline, positions, parts, kinds[group], undone, sensitive))
+    level.push(describe(timeline, positions, parts, kinds[group], undone, sensitive, hidden_fields))
   }
 
   level
@@ -126,6 +129,7 @@ fn describe(
   kind: Kind,
   undone: [List<Size>],
   sensitive_fields: Set<Text>,
+  hidden_fields: [Text],
 ) -> Entry {
   proved require timeline.has_positions(positions) and is_ascending(positions)
   proved require undone.size == timeline.changes.size
@@ -174,7 +178,7 @@ fn describe(
     start: timeline.first_of(positions).time,
     end: timeline.last_of(positions).time,
     records: records_of(touched),
-    fields: news_in(timeline, touched),
+    fields: news_in(timeline, touched, sensitive_fields, hidden_fields),
     changes: positions,
     reverted: reverted_by(positions, undone),
     parts,
@@ -198,10 +202,15 @@ fn records_of(fields: [FieldChange]) -> List<Text> {
   Set.of(fields.map(field => field.record)).keys()
 }
 
-// Leaves out the fields that tell the reader nothing. After a missing change, even one that ended
-// as it began has a value that they haven't been told of, and they'd go on believing the one
-// before.
-fn news_in(timeline: Timeline, fields: [FieldChange]) -> List<FieldChange> {
+// Leaves out the fields that are hidden, or tell the reader nothing. After a missing change, even
+// one that ended as it began has a value that they haven't been told of, and they'd go on believing
+// the one before.
+fn news_in(
+  timeline: Timeline,
+  fields: [FieldChange],
+  sensitive_fields: Set<Text>,
+  hidden_fields: [Text],
+) -> List<FieldChange> {
   proved require every field in fields { timeline.has_positions(field.changes) }
   proved require are_different_fields(fields)
   claim are_different_fields(result)
@@ -214,9 +223,10 @@ fn news_in(timeline: Timeline, fields: [FieldChange]) -> List<FieldChange> {
   }
 
   fields.filter(field => {
-    field.is_sensitive
+    is_news = field.is_sensitive
       or field.old_value != field.new_value
       or timeline.follows_missing_change[field.changes[0]]
+    is_news and not is_hidden(field.field, hidden_fields, sensitive_fields)
   })
 }
 

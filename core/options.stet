@@ -5,6 +5,9 @@ pub type RecordCount = Int where it >= 2
 pub data Options {
   // The names of the fields that always appear, in whichever record.
   sensitive_fields: List<Text> = [],
+  // The names of the fields that never appear, unless they're sensitive. An item that begins with
+  // `*` matches every name that ends with the rest of it.
+  hidden_fields: List<Text> = [],
   // Between the changes of one edit.
   edit_gap: Gap = 2m,
   // Between the edits of one action. It also caps `edit_gap`, `bulk_gap` and `batch_gap`.

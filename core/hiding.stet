@@ -1,0 +1,10 @@
+// Decides which fields the reader is never shown.
+
+// A sensitive field always appears, so no item can hide one.
+pub fn is_hidden(field: Str, hidden_fields: [Text], sensitive_fields: Set<Text>) -> Bool {
+  hidden_fields.any(item => matches(item, field)) and not sensitive_fields.has(field)
+}
+
+fn matches(item: Str, field: Str) -> Bool {
+  if item.strip_prefix("*") is some(ending) { field.ends_with(ending) } else { field == item }
+}

@@ -1,0 +1,102 @@
+// Examples of what `hidden_fields` leaves out, and of what it leaves alone.
+import activity { Entry, History, Options, condense }
+import ../core/samples { changes_from }
+
+fn history_of(rows: [Text], hidden_fields: [Text], sensitive_fields: [Text] = []) -> History {
+  condense(changes_from(rows), Options { hidden_fields, sensitive_fields })
+}
+
+// Writes each entry as the names of its fields, with a "!" after each that's sensitive.
+fn shown_in(level: [Entry]) -> List<Text> {
+  level.map(entry => {
+    entry.fields.map(shown => "{shown.field}{if shown.is_sensitive { "!" } else { "" }}").join(" ")
+  })
+}
+
+// Returns the ones that a session shows, of some fields that it set.
+fn shown_of(fields: [Text], hidden_fields: [Text]) -> List<Text> {
+  history = history_of(fields.map(field => "0 ann t1.{field} >x"), hidden_fields)
+  [session] = history.actions else panic("expected one action")
+  expect session.kind == :session("t1") and session.changes.size == fields.size
+  session.fields.map(shown => shown.field)
+}
+
+test "a hidden field is left out at every level, and keeps its edit" {
+  rows: List<Text> = ["0 ann t1.title A>B", "0 ann t1.updated_at >0"]
+  history = history_of(rows, ["updated_at"])
+  expect shown_in(history.edits) == ["title", ""]
+  expect shown_in(history.actions) == ["title"] and shown_in(history.overview) == ["title"]
+  session = history.actions[0]
+  expect session.kind == :session("t1") and session.changes == [0, 1] and session.parts == [0, 1]
+
+  plain = condense(changes_from(rows))
+  expect shown_in(plain.edits) == ["title", "updated_at"]
+  expect shown_in(plain.actions + plain.overview) == ["title updated_at", "title updated_at"]
+}
+
+test "an entry that has only hidden fields is still there, and expands" {
+  rows: List<Text> = [
+    "0 ann t1.status open>closed",
+    "0 ann t1.updated_at >0",
+    "600 bob t1.status closed>open",
+    "600 bob t1.updated_at 0>600",
+  ]
+
+  history = history_of(rows, ["updated_at"])
+  expect history.actions.map(entry => entry.author) == ["ann", "bob", "bob"]
+  expect history.actions.map(entry => entry.kind)
+    == [:session("t1"), :reversal("ann"), :session("t1")]
+  expect shown_in(history.actions) == ["status", "status", ""]
+  expect history.actions[1].reverted == [0]
+  expect history.changes_of(history.actions[2]) == changes_from(rows[3..])
+  expect history.actions[2].records == ["t1"]
+  expect shown_in(history.overview) == ["status", "status"]
+  expect history.overview[1].author == "bob" and history.overview[1].changes == [2, 3]
+}
+
+test "an item matches a whole name, or its ending if the item begins with a star" {
+  fields: List<Text> = [
+    "seen_at", "_at", "format", "etag", "etag2", "my_etag", "Seen_AT", "a*b", "axb", "seen_at_home",
+  ]
+
+  expect shown_of(fields, ["*_at", "etag", "a*b", "etag", "nothing"])
+    == ["format", "etag2", "my_etag", "Seen_AT", "axb", "seen_at_home"]
+}
+
+test "only an item's first star is special, and an empty item only matches an empty name" {
+  fields: List<Text> = ["", "a", "a*", "*a", "ab", "café"]
+  expect shown_of(fields, ["*"]).is_empty()
+  expect shown_of(fields, ["**"]) == ["", "a", "*a", "ab", "café"]
+  expect shown_of(fields, ["**a"]) == ["", "a", "a*", "ab", "café"]
+  expect shown_of(fields, ["a*"]) == ["", "a", "*a", "ab", "café"]
+  expect shown_of(fields, [""]) == ["a", "a*", "*a", "ab", "café"]
+  expect shown_of(fields, ["*é"]) == ["", "a", "a*", "*a", "ab"]
+}
+
+test "a hidden field still makes a bulk action and a reversal" {
+  rows: List<Text> = [
+    "0 bob t1.synced no>yes",
+    "1 bob t2.synced no>yes",
+    "2 bob t3.synced no>yes",
+    "600 ann t1.synced yes>no",
+  ]
+
+  history = history_of(rows, ["synced"])
+  [bulk, reversal] = history.actions else panic("expected two actions")
+  expect bulk.kind == :bulk("synced", "yes") and bulk.records == ["t1", "t2", "t3"]
+  expect reversal.author == "ann" and reversal.kind == :reversal("bob") and reversal.reverted == [0]
+  expect shown_in(history.actions) == ["", ""]
+}
+
+test "a hidden field is left out even after a missing change" {
+  history = history_of(["0 ann t1.etag a>b", "1 ann t1.etag c>c"], ["etag"])
+  expect history.actions.map(entry => entry.kind) == [:session("t1"), :session("t1")]
+  expect shown_in(each(history.edits, history.actions, history.overview)) == ["", ""]
+}
+
+test "a sensitive field appears even if an item matches it" {
+  rows: List<Text> = ["0 ann t1.deleted_at >0", "1 ann t1.deleted_at 0>", "1 ann t1.updated_at >1"]
+  history = history_of(rows, ["updated_at", each("deleted_at", "*_at", "*")], ["deleted_at"])
+  expect shown_in(history.edits) == ["deleted_at!", ""]
+  expect shown_in(history.actions + history.overview) == ["deleted_at!", "deleted_at!"]
+}
