@@ -129,7 +129,7 @@ pub fn condense(take changes: List<Change>, options: Options = Options {}) -> Hi
   sensitive = options.sensitive_fields
   hidden = options.hidden_fields
   kind_of_edit = List.filled(edits.groups.size, Kind.field_edit)
-  kind_of_action = kinds_of_actions(timeline, actions, topics, sensitive)
+  kind_of_action = kinds_of_actions(timeline, actions, topics, sensitive, hidden)
   kind_of_stretch = List.filled(overview.groups.size, Kind.stretch)
   edit_entries = describe_all(timeline, edits, undone, sensitive, hidden, kind_of_edit)
   action_entries = describe_all(timeline, actions, undone, sensitive, hidden, kind_of_action)

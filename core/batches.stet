@@ -98,6 +98,7 @@ pub fn kinds_of_actions(
   actions: Grouping,
   topics: [Topic],
   sensitive_fields: [Text],
+  hidden_fields: [Text],
 ) -> List<Kind> {
   proved require actions.is_faithful_to(timeline)
   proved require every parts in actions.parts { parts.size > 0 and parts[0] < topics.size }
@@ -113,7 +114,7 @@ pub fn kinds_of_actions(
 
   sensitive = Set.of(sensitive_fields)
   List.filled_by(actions.groups.size, group => match topics[actions.parts[group][0]] {
-    :batch(_) => Kind.batch(summarize(timeline, actions.groups[group], sensitive))
+    :batch(_) => Kind.batch(summarize(timeline, actions.groups[group], sensitive, hidden_fields))
     :unbatched(kind) => kind
   })
 }

@@ -1,4 +1,5 @@
 // Sums up a batch, so that a caller can word it without going through its changes.
+import ./hiding { is_hidden }
 import ./rules {
   are_records_of, changes_to_field, changes_to_value, is_field_summary_of, is_record_count,
   is_summary_of, real_changes,
@@ -19,21 +20,27 @@ pub data FieldSummary {
 // A value, and the number of different records that were changed to it.
 pub data ValueCount { value: Text?, record_count: Size }
 
-// Lists the fields in the order that they were first changed. A change whose old and new values are
-// the same is ignored.
+// Lists the fields that aren't hidden, in the order that they were first changed. A change whose
+// old and new values are the same is ignored.
 pub fn summarize(
   timeline: Timeline,
   positions: [Size],
   sensitive_fields: Set<Text>,
+  hidden_fields: [Text],
 ) -> List<FieldSummary> {
   proved require timeline.has_positions(positions)
   claim is_summary_of(result, positions, timeline.changes)
   claim every listed in result { listed.is_sensitive == sensitive_fields.has(listed.field) }
 
   changes = timeline.changes
-  real = positions.filter(position => changes[position].old_value != changes[position].new_value)
-  prove real == real_changes(positions, changes)
-  split_by_field(timeline, real)
+  told = positions.filter(position => {
+    change = changes[position]
+    change.old_value != change.new_value
+      and not is_hidden(change.field, hidden_fields, sensitive_fields)
+  })
+
+  prove told == real_changes(positions, changes)
+  split_by_field(timeline, told)
     .map(in_field => summarize_field(timeline, in_field, sensitive_fields))
 }
 

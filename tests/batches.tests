@@ -51,6 +51,27 @@ test "closing 400 tickets with a closing time is one batch, which expands to its
   expect history.overview is [stretch] and history.parts_of(stretch) == [entry]
 }
 
+test "a hidden field counts toward a batch, but is left out of its summary" {
+  [entry] = history_of(closing(400), Options { hidden_fields: ["*_at"] }).actions
+    else panic("expected one action")
+  expect summary_of(entry) == ["status in 400: closed in 400"]
+  expect entry.records.size == 400 and entry.changes.size == 800 and entry.fields.size == 400
+}
+
+test "a batch of only hidden fields has an empty summary" {
+  [entry] = history_of(closing(400), Options { hidden_fields: ["*"] }).actions
+    else panic("expected one action")
+  expect summary_of(entry).is_empty()
+  expect entry.records.size == 400 and entry.changes.size == 800 and entry.fields.is_empty()
+}
+
+test "a sensitive field stays in a summary even if an item matches it" {
+  rows: List<Text> = ["0 bob u1.role >user", "0 bob u2.role >admin", "0 bob u3.name >Cat"]
+  [entry] = history_of(rows, Options { ..small_batches(), hidden_fields: ["*"] }).actions
+    else panic("expected one action")
+  expect summary_of(entry) == ["role! in 2: user in 1, admin in 1"]
+}
+
 test "by default, a batch takes ten records" {
   expect actions_of(history_of(closing(9), Options {}))
     == ["bob bulk t1 t2 t3 t4 t5 t6 t7 t8 t9"] + List.filled_by(9, n => "bob session t{n + 1}")
