@@ -1,8 +1,8 @@
 // Checks what must never happen to a reader, without regard to how the changes were grouped.
 import activity { Change, Entry, History, Options, condense }
 import ./logs {
-  Job, Order, Settings, Step, Steps, Tour, Tussle, in_order, log_from, options_from, options_of_job,
-  steps_of, steps_of_job, steps_of_tour,
+  Items, Job, Order, Settings, Step, Steps, Tour, Tussle, hiding, in_order, log_from, options_from,
+  options_of_job, steps_of, steps_of_job, steps_of_tour,
 }
 
 fn levels_of(history: History) -> List<List<Entry>> {
@@ -144,6 +144,42 @@ test "a batch never hides a reversal, or changes how an edit outside it is told"
   if not history.actions.any(entry => entry.kind is :batch(_)) {
     expect levels_of(history) == levels_of(unbatched)
   }
+}
+
+test "hiding fields changes nothing else" (steps: Steps, settings: Settings?, items: Items) {
+  expect_only_hides(log_from(steps), options_from(settings), items)
+}
+
+test "hiding fields changes nothing else about a job" (job: Job, items: Items, is_sensitive: Bool) {
+  options = options_of_job(job)
+  sensitive_fields = options.sensitive_fields.filter(_ => is_sensitive)
+  expect_only_hides(log_from(steps_of_job(job)), Options { ..options, sensitive_fields }, items)
+}
+
+// Compares a history with one that hides nothing, from which the fields are stripped by hand.
+fn expect_only_hides(log: [Change], options: Options, items: Items) {
+  matched: List<Text> = items.flat_map(item => item.matched).map(field => field.name)
+  plain = condense(log, options)
+  history = condense(log, hiding(items, options))
+  expect history.changes == plain.changes
+  for index, level in levels_of(history) {
+    plain_level = levels_of(plain)[index]
+    expect level == plain_level.map(entry => stripped(entry, matched))
+    for at, entry in level {
+      expect history.changes_of(entry) == plain.changes_of(plain_level[at])
+      expect history.parts_of(entry)
+        == plain.parts_of(plain_level[at]).map(part => stripped(part, matched))
+    }
+  }
+}
+
+fn stripped(take entry: Entry, fields: [Text]) -> Entry {
+  entry.fields.retain(shown => shown.is_sensitive or not fields.has(shown.field))
+  if edit entry.kind is :batch(summary) {
+    summary.retain(listed => listed.is_sensitive or not fields.has(listed.field))
+  }
+
+  entry
 }
 
 test "expanding the overview all the way gives each raw change once" (

@@ -140,6 +140,26 @@ pub fn options_from(settings: Settings?) -> Options {
   }
 }
 
+// Items for `hidden_fields`, which between them match each field, both and neither.
+pub table Item | text: Str | matched: List<Field> {
+  title        | "title"   | [:title]
+  role         | "role"    | [:role]
+  ending_title | "*title"  | [:title]
+  ending_ole   | "*ole"    | [:role]
+  ending_le    | "*le"     | [:title, :role]
+  everything   | "*"       | [:title, :role]
+  just_le      | "le"      | []
+  ending_tit   | "*tit"    | []
+  upper_case   | "*LE"     | []
+  inner_star   | "t*le"    | []
+}
+
+pub type Items = List<Item> where it.size <= 3
+
+pub fn hiding(items: Items, options: Options) -> Options {
+  Options { ..options, hidden_fields: items.map(item => item.text) }
+}
+
 type App { now: Moment, values: Map<(Text, Text), Text?> = Map(), log: List<Change> = [] }
 
 fn App.set(edit self, author: Author, record: Str, field: Str, new_value: Text?) {

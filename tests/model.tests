@@ -2,8 +2,8 @@
 // for each decision. It calls nothing of the package's.
 import activity { Change, Entry, FieldChange, FieldSummary, Kind, Options, ValueCount, condense }
 import ./logs {
-  Job, Order, Settings, Steps, Tour, Tussle, in_order, log_from, options_from, options_of_job,
-  steps_of, steps_of_job, steps_of_tour,
+  Items, Job, Order, Settings, Steps, Tour, Tussle, hiding, in_order, log_from, options_from,
+  options_of_job, steps_of, steps_of_job, steps_of_tour,
 }
 
 // The positions of some changes, and the indexes of the groups that they came from.
@@ -203,13 +203,19 @@ fn Model.can_join(self, part: Group, group: Group, later: [Group], gap: Duration
   })
 }
 
+fn Model.is_hidden(self, field: Str) -> Bool {
+  if @options.sensitive_fields.has(field) { return false }
+  @options.hidden_fields.has(field)
+    or any start in 0..=field.size { @options.hidden_fields.has("*{field[start..]}") }
+}
+
 fn Model.summary(self, group: Group) -> List<FieldSummary> {
   changes = group.changes
     .map(position => @log[position])
     .filter(change => change.old_value != change.new_value)
   var summary = List<FieldSummary>()
   for change in changes {
-    if summary.any(listed => listed.field == change.field) { continue }
+    if @is_hidden(change.field) or summary.any(listed => listed.field == change.field) { continue }
     in_field = changes.filter(other => other.field == change.field)
     summary.push(FieldSummary {
       field: change.field,
@@ -250,7 +256,7 @@ fn Model.entry(self, group: Group) -> Entry {
     new_value = @log[changes[changes.size - 1]].new_value
     is_sensitive = @options.sensitive_fields.has(change.field)
     is_shown = is_sensitive or change.old_value != new_value or @follows_hole(position)
-    if changes[0] == position and is_shown {
+    if changes[0] == position and is_shown and not @is_hidden(change.field) {
       fields.push(FieldChange {
         record: change.record,
         field: change.field,
@@ -290,6 +296,14 @@ test "a tour of the records matches the slow version" (tour: Tour, is_sensitive:
 
 test "a job matches the slow version" (job: Job) {
   expect_as_modeled(log_from(steps_of_job(job)), options_of_job(job))
+}
+
+test "hidden fields match the slow version" (steps: Steps, settings: Settings?, items: Items) {
+  expect_as_modeled(log_from(steps), hiding(items, options_from(settings)))
+}
+
+test "a job with hidden fields matches the slow version" (job: Job, items: Items) {
+  expect_as_modeled(log_from(steps_of_job(job)), hiding(items, options_of_job(job)))
 }
 
 fn expect_as_modeled(given: [Change], options: Options) {
