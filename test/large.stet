@@ -4,6 +4,11 @@ import activity { Change, Options }
 
 const size = 300_000
 
+const bookkeeping: List<Text> = [
+  "*_at", "*_on", "*_by", "*_hash", "*_count", "*_token",
+  "*_cache", "*_version", "etag", "synced", "revision", "checksum",
+]
+
 fn change(after: Duration, author: Str, record: Str, field: Str, from: Int, to: Int) -> Change {
   Change {
     author,
@@ -15,10 +20,10 @@ fn change(after: Duration, author: Str, record: Str, field: Str, from: Int, to: 
   }
 }
 
-fn check(name: Str, expected: (Int, Int, Int), nth: fn(Int) -> Change) {
+fn check(name: Str, expected: (Int, Int, Int), nth: fn(Int) -> Change, hidden_fields: [Text] = []) {
   log = List.filled_by(size, n => nth(n))
   start = Clock.monotonic()
-  history = activity.condense(log, Options { sensitive_fields: ["role"] })
+  history = activity.condense(log, Options { sensitive_fields: ["role"], hidden_fields })
   Console.print("{name}: {Clock.monotonic() - start}")
 
   counts = (Int(history.edits.size), Int(history.actions.size), Int(history.overview.size))
@@ -35,6 +40,18 @@ fn main() {
     "a batch of many fields",
     (size, 1, 1),
     n => change(0s, "ann", "t{n}", "field {n}", 0, n + 1),
+  )
+  check(
+    "a batch of many fields, which a dozen items don't hide",
+    (size, 1, 1),
+    n => change(0s, "ann", "t{n}", "field {n}", 0, n + 1),
+    bookkeeping,
+  )
+  check(
+    "an import with hidden timestamps",
+    (size, 1, 1),
+    n => change(0s, "ann", "t{n / 2}", if n % 2 == 0 { "title" } else { "updated_at" }, 0, n + 1),
+    bookkeeping,
   )
   check(
     "many batches",
