@@ -19,8 +19,8 @@ import ./core/rules {
   has_true_times_and_records, have_true_kinds, have_true_summaries, is_action, is_in_one_field,
   is_in_starting_order, keeps_fields_in_order, never_combines_across_missing,
   never_combines_across_others, puts_back, reverts_as_parts_do, reverts_standing_work,
-  reverts_whole_edits, shows_only_news, shows_real_changes, shows_sensitive, shows_true_values,
-  tells_round_trips_as_sessions,
+  reverts_whole_edits, shows_none_hidden, shows_only_news, shows_real_changes, shows_sensitive,
+  shows_true_values, tells_round_trips_as_sessions,
 }
 import ./core/story { story_is_true }
 import ./core/summaries
@@ -81,13 +81,21 @@ pub fn condense(take changes: List<Change>, options: Options = Options {}) -> Hi
       and shows_only_news(level, result.changes, options.sensitive_fields)
   }
 
+  // Rules 11 and 12, in part: no hidden field is shown, and the claims below excuse no other. That
+  // the entries are the same as with nothing hidden is only tested.
+  claim every level in result.levels() { shows_none_hidden(level, options.hidden_fields) }
+
   // Rule 5: each entry tells the truth, and so does each level when it's read in order.
   claim every level in result.levels() {
-    shows_true_values(level, result.changes) and shows_real_changes(level, result.changes)
+    shows_true_values(level, result.changes)
+      and shows_real_changes(level, result.changes, options.hidden_fields)
   }
 
   claim every level in result.levels() {
-    keeps_fields_in_order(level, result.changes) and ends_at_final_values(level, result.changes)
+    keeps_fields_in_order(level, result.changes)
+      and ends_at_final_values(
+        level, result.changes, options.sensitive_fields, options.hidden_fields,
+      )
   }
 
   claim every level in result.levels() {
@@ -115,7 +123,9 @@ pub fn condense(take changes: List<Change>, options: Options = Options {}) -> Hi
   )
 
   // Rule 10: a batch's summary names just the values that it changed a field to, with true counts.
-  claim have_true_summaries(result.actions, result.changes, options.sensitive_fields)
+  claim have_true_summaries(
+    result.actions, result.changes, options.sensitive_fields, options.hidden_fields,
+  )
 
   timeline = Timeline(changes)
   edits = group_edits(timeline, min(options.edit_gap, options.session_gap))
@@ -135,9 +145,9 @@ pub fn condense(take changes: List<Change>, options: Options = Options {}) -> Hi
   action_entries = describe_all(timeline, actions, undone, sensitive, hidden, kind_of_action)
   stretch_entries = describe_all(timeline, overview, undone, sensitive, hidden, kind_of_stretch)
 
-  proof story_is_true(edit_entries, edits, timeline)
-  proof story_is_true(action_entries, actions, timeline)
-  proof story_is_true(stretch_entries, overview, timeline)
+  proof story_is_true(edit_entries, edits, timeline, sensitive, hidden)
+  proof story_is_true(action_entries, actions, timeline, sensitive, hidden)
+  proof story_is_true(stretch_entries, overview, timeline, sensitive, hidden)
 
   proof edits_put_back(edit_entries, edits, undone, timeline)
   proof edits_revert_standing_work(edit_entries, edits, undone, timeline)

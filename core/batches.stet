@@ -3,7 +3,7 @@ import ./bulk { has_no_round_trip, is_round_trip }
 import ./entries { Kind }
 import ./grouping { Grouping }
 import ./options { Options }
-import ./rules { is_sensitive_round_trip, is_summary_of }
+import ./rules { is_sensitive_round_trip, is_summary_of, names_sensitive }
 import ./summaries { summarize }
 import ./timeline { Timeline }
 
@@ -106,7 +106,8 @@ pub fn kinds_of_actions(
   claim every group, kind in result {
     match topics[actions.parts[group][0]] {
       :batch(_) => kind is :batch(summary)
-        and is_summary_of(summary, actions.groups[group], timeline.changes)
+        and is_summary_of(summary, actions.groups[group], timeline.changes, hidden_fields)
+        and names_sensitive(summary, actions.groups[group], timeline.changes, sensitive_fields)
         and every listed in summary { listed.is_sensitive == sensitive_fields.has(listed.field) }
       :unbatched(other) => kind == other
     }

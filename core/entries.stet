@@ -4,8 +4,9 @@ import ./hiding { is_hidden }
 import ./rules {
   are_different_fields, are_first_and_last, credits_authors, expands_to, has_each_change_once,
   has_real_changes, has_true_times_and_records, is_about, is_ascending, is_in_starting_order,
-  never_combines_across_missing, never_combines_across_others, shows_as_sensitive, shows_only_news,
-  shows_real_changes, shows_sensitive, shows_true_values, sums_up, tells_something,
+  is_matched, never_combines_across_missing, never_combines_across_others, shows_as_sensitive,
+  shows_none_hidden, shows_only_news, shows_real_changes, shows_sensitive, shows_true_values,
+  sums_up, tells_something,
 }
 import ./summaries { FieldSummary }
 import ./timeline { Timeline }
@@ -107,7 +108,9 @@ pub fn describe_all(
   claim never_combines_across_others(result, timeline.changes)
   claim never_combines_across_missing(result, timeline.changes)
   claim shows_sensitive(result, timeline.changes, sensitive_fields)
-  claim shows_true_values(result, timeline.changes) and shows_real_changes(result, timeline.changes)
+  claim shows_true_values(result, timeline.changes)
+  claim shows_real_changes(result, timeline.changes, hidden_fields)
+  claim shows_none_hidden(result, hidden_fields)
   claim shows_only_news(result, timeline.changes, sensitive_fields)
 
   sensitive = Set.of(sensitive_fields)
@@ -143,11 +146,12 @@ fn describe(
   }
 
   claim are_different_fields(result.fields)
-    and has_real_changes(result.fields, positions, timeline.changes)
+    and has_real_changes(result.fields, positions, timeline.changes, hidden_fields)
   claim every shown in result.fields {
     sums_up(shown, positions, timeline.changes)
       and shown.is_sensitive == sensitive_fields.has(shown.field)
       and tells_something(shown, timeline.changes)
+      and (shown.is_sensitive or not is_matched(shown.field, hidden_fields))
   }
 
   touched = touched_fields(timeline, positions, sensitive_fields)
@@ -215,11 +219,16 @@ fn news_in(
   proved require are_different_fields(fields)
   claim are_different_fields(result)
   claim every field in result {
-    fields.has(field) and tells_something(field, timeline.changes)
+    fields.has(field)
+      and tells_something(field, timeline.changes)
+      and not is_hidden(field.field, hidden_fields, sensitive_fields)
   }
 
   claim every field in fields {
-    if tells_something(field, timeline.changes) { result.has(field) }
+    if tells_something(field, timeline.changes)
+        and not is_hidden(field.field, hidden_fields, sensitive_fields) {
+      result.has(field)
+    }
   }
 
   fields.filter(field => {

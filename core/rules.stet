@@ -100,6 +100,34 @@ pub spec fn shows_as_sensitive(fields: [FieldChange], position: Int, change: Cha
   }
 }
 
+// No entry shows a field that an item matches, unless it's sensitive.
+pub spec fn shows_none_hidden(level: [Entry], hidden_fields: [Text]) -> Bool {
+  every entry in level {
+    every shown in entry.fields {
+      shown.is_sensitive or not is_matched(shown.field, hidden_fields)
+    }
+  }
+}
+
+pub spec fn is_matched(field: Str, hidden_fields: [Text]) -> Bool {
+  opaque
+
+  any item in hidden_fields { item_matches(item, field) }
+}
+
+pub spec fn is_visible(field: Text, sensitive_fields: [Text], hidden_fields: [Text]) -> Bool {
+  sensitive_fields.has(field) or not is_matched(field, hidden_fields)
+}
+
+// Whether the item is the field's name, or is a `*` and then the end of that name.
+pub spec fn item_matches(item: Str, field: Str) -> Bool {
+  opaque
+
+  start = field.size - (item.size - 1)
+  item == field
+    or (item.size > 0 and item[0] == '*' and start >= 0 and item.bytes[1..] == field.bytes[start..])
+}
+
 // The entries are in the order of their first changes.
 pub spec fn is_in_starting_order(level: [Entry]) -> Bool {
   (every entry in level { entry.changes.size > 0 }) and every b in 0..level.size {
@@ -163,17 +191,25 @@ pub spec fn is_ascending(indexes: [Size]) -> Bool {
   }
 }
 
-// No entry leaves out a field that it really changed.
-pub spec fn shows_real_changes(level: [Entry], changes: [Change]) -> Bool {
-  every entry in level { has_real_changes(entry.fields, entry.changes, changes) }
+// No entry leaves out a field that it really changed, unless an item matches it.
+pub spec fn shows_real_changes(level: [Entry], changes: [Change], hidden_fields: [Text]) -> Bool {
+  every entry in level {
+    has_real_changes(entry.fields, entry.changes, changes, hidden_fields)
+  }
 }
 
-// Whether each field is listed if these changes leave it with a different value from the one that
-// it had before them, or from the one that the log last gave it.
-pub spec fn has_real_changes(fields: [FieldChange], positions: [Size], changes: [Change]) -> Bool {
+// Whether each field that no item matches is listed if these changes leave it with a different
+// value from the one that it had before them, or from the one that the log last gave it.
+pub spec fn has_real_changes(
+  fields: [FieldChange],
+  positions: [Size],
+  changes: [Change],
+  hidden_fields: [Text],
+) -> Bool {
   every first in positions {
     every last in positions {
       if are_first_and_last(first, last, positions, changes)
+          and not is_matched(changes[first].field, hidden_fields)
           and (changes[first].old_value != changes[last].new_value
             or follows_missing(changes, first)) {
         any shown in fields { is_about(shown, changes[first]) }
@@ -231,13 +267,20 @@ pub spec fn keeps_fields_in_order(level: [Entry], changes: [Change]) -> Bool {
   }
 }
 
-// Someone who reads all the entries' fields is left believing each field's last value in the log.
-pub spec fn ends_at_final_values(level: [Entry], changes: [Change]) -> Bool {
+// Someone who reads all the entries' fields is left believing each field's last value in the log,
+// unless it's hidden.
+pub spec fn ends_at_final_values(
+  level: [Entry],
+  changes: [Change],
+  sensitive_fields: [Text],
+  hidden_fields: [Text],
+) -> Bool {
   every first in 0..changes.size {
     every last in 0..changes.size {
       if is_first_in_field(changes, first)
           and is_last_in_field(changes, last)
-          and is_same_field(changes[first], changes[last]) {
+          and is_same_field(changes[first], changes[last])
+          and is_visible(changes[first].field, sensitive_fields, hidden_fields) {
         value_read(level, level.size, changes[first]) == changes[last].new_value
       }
     }
@@ -421,31 +464,54 @@ pub spec fn is_sensitive_round_trip(
     }
 }
 
-// Each batch's summary is true of its own changes.
+// Each batch's summary is true of its own changes, and has every sensitive field that they changed.
 pub spec fn have_true_summaries(
   actions: [Entry],
   changes: [Change],
   sensitive_fields: [Text],
+  hidden_fields: [Text],
 ) -> Bool {
   every action in actions {
     if action.kind is :batch(summary) {
-      is_summary_of(summary, action.changes, changes)
+      is_summary_of(summary, action.changes, changes, hidden_fields)
+        and names_sensitive(summary, action.changes, changes, sensitive_fields)
         and every listed in summary { listed.is_sensitive == sensitive_fields.has(listed.field) }
     }
   }
 }
 
-// Whether this sums up each field that these changes really changed, once, and no other.
-pub spec fn is_summary_of(summary: [FieldSummary], positions: [Size], changes: [Change]) -> Bool {
+pub spec fn names_sensitive(
+  summary: [FieldSummary],
+  positions: [Size],
+  changes: [Change],
+  sensitive_fields: [Text],
+) -> Bool {
+  every position in real_changes(positions, changes) {
+    if sensitive_fields.has(changes[position].field) {
+      any listed in summary { listed.field == changes[position].field }
+    }
+  }
+}
+
+// Whether this sums up each field that these changes really changed, once, and no other. It may
+// leave out one that an item matches, and has to unless it's sensitive.
+pub spec fn is_summary_of(
+  summary: [FieldSummary],
+  positions: [Size],
+  changes: [Change],
+  hidden_fields: [Text],
+) -> Bool {
   opaque
 
   real = real_changes(positions, changes)
   summary.all_distinct(listed => listed.field)
     and (every position in real {
-      any listed in summary { listed.field == changes[position].field }
+      is_matched(changes[position].field, hidden_fields)
+        or any listed in summary { listed.field == changes[position].field }
     })
     and every listed in summary {
       is_field_summary_of(listed, changes_to_field(listed.field, real, changes), changes)
+        and (listed.is_sensitive or not is_matched(listed.field, hidden_fields))
     }
 }
 

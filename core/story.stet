@@ -1,11 +1,11 @@
-// Proves that reading a level in order leaves each field at the value that it ended with. There's
-// no code here.
+// Proves that reading a level in order leaves each field that isn't hidden at the value that it
+// ended with. There's no code here.
 import ./entries { Entry, describes }
 import ./grouping { Grouping }
 import ./rules {
   are_first_and_last, ends_at_final_values, follows_missing, is_about, is_first_in_field,
-  is_last_in_field, is_previous, is_same_field, keeps_fields_in_order, shows_real_changes,
-  shows_true_values, value_read,
+  is_last_in_field, is_previous, is_same_field, is_visible, keeps_fields_in_order,
+  shows_real_changes, shows_sensitive, shows_true_values, value_read,
 }
 import ./timeline { Timeline }
 
@@ -13,25 +13,33 @@ pub spec fn is_truthful(level: [Entry], grouping: Grouping, timeline: Timeline) 
   describes(level, grouping)
     and grouping.is_faithful_to(timeline)
     and shows_true_values(level, timeline.changes)
-    and shows_real_changes(level, timeline.changes)
 }
 
-pub proof fn story_is_true(level: [Entry], grouping: Grouping, timeline: Timeline) {
+pub proof fn story_is_true(
+  level: [Entry],
+  grouping: Grouping,
+  timeline: Timeline,
+  sensitive: [Text],
+  hidden: [Text],
+) {
   require is_truthful(level, grouping, timeline)
+  require shows_sensitive(level, timeline.changes, sensitive)
+  require shows_real_changes(level, timeline.changes, hidden)
   claim keeps_fields_in_order(level, timeline.changes)
-  claim ends_at_final_values(level, timeline.changes)
+  claim ends_at_final_values(level, timeline.changes, sensitive, hidden)
 
   changes = timeline.changes
   prove every first in 0..changes.size {
     every last in 0..changes.size {
       if is_first_in_field(changes, first)
           and is_last_in_field(changes, last)
-          and is_same_field(changes[first], changes[last]) {
+          and is_same_field(changes[first], changes[last])
+          and is_visible(changes[first].field, sensitive, hidden) {
         value_read(level, level.size, changes[first]) == changes[last].new_value
       }
     }
   } by {
-    reads_latest(level, grouping, timeline, level.size, first, last)
+    reads_latest(level, grouping, timeline, sensitive, hidden, level.size, first, last)
   }
 }
 
@@ -40,11 +48,16 @@ proof fn reads_latest(
   level: [Entry],
   grouping: Grouping,
   timeline: Timeline,
+  sensitive: [Text],
+  hidden: [Text],
   count: Int,
   first: Int,
   latest: Int,
 ) {
   require is_truthful(level, grouping, timeline), is_first_in_field(timeline.changes, first)
+  require shows_sensitive(level, timeline.changes, sensitive)
+  require shows_real_changes(level, timeline.changes, hidden)
+  require is_visible(timeline.changes[first].field, sensitive, hidden)
   require 0 <= latest < timeline.changes.size, timeline.cells[latest] == timeline.cells[first]
   require grouping.group_of[latest] < count <= level.size
   require every later in latest + 1..timeline.changes.size {
@@ -65,7 +78,7 @@ proof fn reads_latest(
   }
 
   if grouping.group_of[latest] < count - 1 {
-    reads_latest(level, grouping, timeline, count - 1, first, latest)
+    reads_latest(level, grouping, timeline, sensitive, hidden, count - 1, first, latest)
     return
   }
 
@@ -78,7 +91,7 @@ proof fn reads_latest(
   if timeline.cells[..start].find_last_where(other => other == cell) is some(previous) {
     // No change is missing, so the field began at the value that an earlier entry left.
     prove is_previous(changes, previous, start)
-    reads_latest(level, grouping, timeline, count - 1, first, previous)
+    reads_latest(level, grouping, timeline, sensitive, hidden, count - 1, first, previous)
   } else {
     reads_nothing_yet(level, grouping, timeline, count - 1, first)
   }

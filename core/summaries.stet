@@ -29,18 +29,19 @@ pub fn summarize(
   hidden_fields: [Text],
 ) -> List<FieldSummary> {
   proved require timeline.has_positions(positions)
-  claim is_summary_of(result, positions, timeline.changes)
+  claim is_summary_of(result, positions, timeline.changes, hidden_fields)
   claim every listed in result { listed.is_sensitive == sensitive_fields.has(listed.field) }
+  claim every position in real_changes(positions, timeline.changes) {
+    if sensitive_fields.has(timeline.changes[position].field) {
+      any listed in result { listed.field == timeline.changes[position].field }
+    }
+  }
 
   changes = timeline.changes
-  told = positions.filter(position => {
-    change = changes[position]
-    change.old_value != change.new_value
-      and not is_hidden(change.field, hidden_fields, sensitive_fields)
-  })
-
-  prove told == real_changes(positions, changes)
-  split_by_field(timeline, told)
+  real = positions.filter(position => changes[position].old_value != changes[position].new_value)
+  prove real == real_changes(positions, changes)
+  split_by_field(timeline, real)
+    .filter(in_field => not is_hidden(changes[in_field[0]].field, hidden_fields, sensitive_fields))
     .map(in_field => summarize_field(timeline, in_field, sensitive_fields))
 }
 
