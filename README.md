@@ -67,7 +67,7 @@ Each level tells the whole story, with its entries in the order that they began.
 |-|-|
 | `author`, `start`, `end` | Who, and the times of its first and last changes |
 | `records` | Every record that it touched |
-| `fields` | Each field's `record`, `field`, `old_value`, `new_value`, `is_sensitive` and `changes`. One that ended as it began is left out unless it's sensitive, or the log is missing the change that gave it that value. So you can hide an entry that has none |
+| `fields` | Each field's `record`, `field`, `old_value`, `new_value`, `is_sensitive` and `changes`. One that ended as it began is left out unless it's sensitive, or the log is missing the change that gave it that value. A [hidden field](#hidden-fields) is always left out. So you can skip an entry that has none |
 | `changes` | All its changes, as positions in `history.changes`, which is your log in order of time |
 | `reverted` | The positions of other people's changes that it undid |
 | `parts` | Its parts, as indexes into the next level down |
@@ -83,7 +83,7 @@ A *run* is one author's edits, for as long as each begins at most `batch_gap` af
 - **A job that pauses for longer than `batch_gap` is judged a run at a time.** Each run that's big enough is a batch of its own, and the rest are told as sessions and bulk actions. If your jobs pause between pages, raise `batch_gap`.
 - Someone else's edit or a missing change can split a batch, as it can a bulk action. The pieces are still batches, however small.
 
-Each batch or piece has a summary of its own changes, so you can word it without going through them: "Bob changed 400 records: status to closed, and closed_at to 400 different values." demo/main.stet does that. The summary is a list with a `FieldSummary` for each field name, in the order that they were first changed.
+Each batch or piece has a summary of its own changes, so you can word it without going through them: "Bob changed 400 records: status to closed, and closed_at to 400 different values." demo/main.stet does that. The summary is a list with a `FieldSummary` for each field name that isn't hidden, in the order that they were first changed.
 
 | A `FieldSummary`'s | Holds |
 |-|-|
@@ -93,10 +93,25 @@ Each batch or piece has a summary of its own changes, so you can word it without
 
 Unset is a value, and differs from empty text. A value that was later replaced counts too, so one admin among 400 new users is in plain sight even if they were demoted a moment later. That also means that the values' counts can add up to more than the field's, and that the summary doesn't say where a record ended up. The entry's `fields` do. A change whose old and new values are the same is ignored, so a summary can be empty.
 
+## Hidden fields
+Most systems stamp every save with fields that nobody wants to read. List those in `hidden_fields`, and they're left out of every entry's `fields`, at every level, and out of every batch's summary.
+
+```stet
+history = activity.condense(log, Options { hidden_fields: ["*_at", "etag"] })
+```
+
+An item hides the field of just that name, in whichever record. One that begins with `*` hides every field whose name ends with the rest of it, so `*_at` covers `updated_at` and `synced_at`. Anywhere else, `*` is an ordinary character. Case matters, and an item may be repeated or match nothing.
+
+- **A sensitive field is never hidden,** even if an item matches it. If `deleted_at` is in `sensitive_fields`, `*_at` hides the other timestamps, and that one still appears, in summaries too.
+- **Nothing else changes.** A hidden field's changes are grouped as usual, and count toward bulk actions, batches and reversals. They're still in an entry's `changes`, their records are in its `records`, and `:bulk(field, value)` may name one. So hiding tidies a history, and doesn't keep a value secret.
+- An entry that has only hidden fields is still there, with no `fields`, so you can skip it. If it's a batch, its summary is empty, so don't word that as "nothing changed" when you hide fields.
+- The reader isn't told a hidden field's last value, even after a missing change.
+
 ## Options
 | Option | Default | Meaning |
 |-|-|-|
 | `sensitive_fields` | None | The names of the fields that always appear, in whichever record |
+| `hidden_fields` | None | The names of the fields that never appear unless they're sensitive, or `*` and the end of a name |
 | `edit_gap` | 2 minutes | The longest pause within an edit |
 | `session_gap` | 30 minutes | The longest pause within an action. It also caps `edit_gap`, `bulk_gap` and `batch_gap` |
 | `bulk_gap` | 10 seconds | The longest pause between records, for a change to be seen as a bulk action |
@@ -113,15 +128,16 @@ For any log and options, `condense` ends and doesn't panic, unless memory runs o
 - **Order.** `history.changes` has exactly your changes, in order of time, with ties in the order that you gave them. Entries are in the order of their first changes.
 - **Nothing is lost.** Every change belongs to exactly one entry, and that entry names its author.
 - **Nothing is combined across someone else.** If an entry has two changes to a field, no other author's change to it lies between them, and the values show no change missing between them.
-- **Sensitive fields always appear.** Every change to one is listed in its entry's `fields` and flagged, whatever the values were. No other field is flagged.
+- **Sensitive fields always appear.** Every change to one is listed in its entry's `fields` and flagged, whatever the values were and whatever `hidden_fields` has. No other field is flagged.
 - **One that's put straight back is never in a bulk action or a batch.** If an edit to a sensitive field ends as it began, having held another value on the way, it's part of a `:session` on its record.
-- **An entry tells the truth.** Each of its `fields` is listed once, with all of the entry's changes to it, the value before the first and the value after the last. A field is left out just when it ended as it began, isn't sensitive and doesn't follow a missing change. Its `start`, `end` and `records` are those of its changes.
-- **So does a level.** No change to a field is listed ahead of an earlier one, and reading the entries' `fields` in order leaves each field at the last value that the log gives it.
+- **Hidden fields never appear,** in an entry's `fields` or a batch's summary. A field is hidden just when it isn't sensitive, and an item is its name, or is `*` and then the end of its name.
+- **An entry tells the truth.** Each of its `fields` is listed once, with all of the entry's changes to it, the value before the first and the value after the last. A field is left out just when it's hidden, or when it ended as it began, isn't sensitive and doesn't follow a missing change. Its `start`, `end` and `records` are those of its changes.
+- **So does a level.** No change to a field is listed ahead of an earlier one, and reading the entries' `fields` in order leaves each field that isn't hidden at the last value that the log gives it.
 - **A reversal puts back what another person replaced.** An edit's `reverted` has only one other person's earlier changes to that field. The edit began at the value that they left, and ended at the different one that they'd found. An action or a stretch lists just what its edits do.
 - **It undoes whole edits.** If an entry's `reverted` has one of an edit's changes, it has them all. So going back to a value that their edits only passed through, as in deleting the last letter that they typed, isn't a reversal.
 - **It's of the last other person's work, and isn't taking back your own.** Since the first change that an edit reverted, no third person has edited the field, and none of its own author's edits began at the value that it goes back to. Edits that ended as they began don't count.
 - **An entry's kind is true.** An edit stays in one field. In a `:reversal`, each edit undid the named author's work. In a `:bulk`, each left that field at that value. In a `:session`, each is in that record.
-- **A batch's summary is true.** It names each field that the batch changed and each value that it changed that field to, once, and no others. Each count is the number of different records that were so changed, and the values are in order of their counts, largest first. Just the sensitive fields are flagged. Changes whose old and new values are the same don't count.
+- **A batch's summary is true.** It names each field that the batch changed, unless it's hidden, and each value that it changed that field to, once, and no others. Each count is the number of different records that were so changed, and the values are in order of their counts, largest first. Just the sensitive fields are flagged. Changes whose old and new values are the same don't count.
 - **Entries expand.** `parts_of` an action or a stretch returns entries of the next level down, which have each of its changes once and no others. `changes_of` returns exactly an entry's changes, oldest first. Neither panics on one of that history's own entries.
 
 The proofs stop at the log. They can't tell that your times are right, that you passed ties in the order that they happened, or that a change is missing if the values don't show it.
@@ -130,6 +146,7 @@ The proofs stop at the log. They can't tell that your times are right, that you 
 - which changes are grouped, and how the gaps are applied
 - that a bulk action is noticed, and that it has enough records. A sensitive field that's put straight back doesn't count toward those, or bridge a pause
 - which runs are batches, that a batch takes its whole run and nothing from a reversal, and that other edits keep their kinds
+- that hiding a field changes nothing else, so the entries and their other fields are just as they are with nothing hidden
 - that a real reversal is noticed, that it goes back to the latest edit that began at its value, and that it lists each edit that it undid, once, and none that ended as it began
 - that no work counts as reverted across a missing change, or after the edit's author has put a value of their own in the field
 - the order of an entry's `records`, `fields` and `reverted`, and of what `parts_of` returns
@@ -137,4 +154,4 @@ The proofs stop at the log. They can't tell that your times are right, that you 
 
 **Checked at run time.** `Options` panics if a gap is negative, or if `bulk_min_records` or `batch_min_records` is under 2. `parts_of` and `changes_of` look the entry up on every call, and panic if the history doesn't have it. That lookup is proved to be exact.
 
-A log of 300,000 changes with short values takes about a second, even if it's one batch and every value is different, and up to about 2 KB of memory for each change. Each level keeps its own copy of the values that it shows, so long ones can take up to about six times their size in the log.
+A log of 300,000 changes with short values takes about a second, even if it's one batch and every value is different, or `hidden_fields` has a dozen items, and up to about 2 KB of memory for each change. Each level keeps its own copy of the values that it shows, so long ones can take up to about six times their size in the log.
