@@ -110,7 +110,7 @@ An item hides the field of just that name, in whichever record. One that begins 
 ## Options
 | Option | Default | Meaning |
 |-|-|-|
-| `sensitive_fields` | None | The names of the fields that always appear, in whichever record |
+| `sensitive_fields` | None | The exact names of the fields that always appear, in whichever record. `*` isn't special here |
 | `hidden_fields` | None | The names of the fields that never appear unless they're sensitive, or `*` and the end of a name |
 | `edit_gap` | 2 minutes | The longest pause within an edit |
 | `session_gap` | 30 minutes | The longest pause within an action. It also caps `edit_gap`, `bulk_gap` and `batch_gap` |
@@ -123,20 +123,20 @@ An item hides the field of just that name, in whichever record. One that begins 
 NOTES.md has the finer rules, such as just what counts as a reversal.
 
 ## What's proved
-For any log and options, `condense` ends and doesn't panic, unless memory runs out. These are proved of what it returns, at every level. A "field" here is one field of one record.
+For any log and options, `condense` ends and doesn't panic, unless memory runs out. These are proved of what it returns, at every level. A "field" here is one field of one record, except in a batch's summary. An "edit" is an entry of `history.edits`. Where an edit begins and ends is only tested, so the rules about edits are proved of the edits that were found.
 
 - **Order.** `history.changes` has exactly your changes, in order of time, with ties in the order that you gave them. Entries are in the order of their first changes.
 - **Nothing is lost.** Every change belongs to exactly one entry, and that entry names its author.
 - **Nothing is combined across someone else.** If an entry has two changes to a field, no other author's change to it lies between them, and the values show no change missing between them.
-- **Sensitive fields always appear.** Every change to one is listed in its entry's `fields` and flagged, whatever the values were and whatever `hidden_fields` has. No other field is flagged.
-- **One that's put straight back is never in a bulk action or a batch.** If an edit to a sensitive field ends as it began, having held another value on the way, it's part of a `:session` on its record.
-- **Hidden fields never appear,** in an entry's `fields` or a batch's summary. A field is hidden just when it isn't sensitive, and an item is its name, or is `*` and then the end of its name.
+- **Sensitive fields always appear.** If an entry has a change to one, the field is in its `fields` and flagged, whatever the values were and whatever `hidden_fields` has. No other field is flagged. But `fields` only has the values before and after, so use `changes_of` to see any in between.
+- **A sensitive edit that ends as it began is kept out of bulk actions and batches,** if the field held another value on the way. So an edit that takes a role from user to admin and back is part of a `:session` on its record. But one that goes from guest to user, to admin and back to user may be told as a bulk "set role to user". A change that's put back in a separate edit may be in a bulk action or a batch too.
+- **Hidden fields never appear in an entry's `fields` or a batch's summary.** A field is hidden just when it isn't sensitive, and an item is its name, or is `*` and then the end of its name.
 - **An entry tells the truth.** Each of its `fields` is listed once, with all of the entry's changes to it, the value before the first and the value after the last. A field is left out just when it's hidden, or when it ended as it began, isn't sensitive and doesn't follow a missing change. Its `start`, `end` and `records` are those of its changes.
-- **So does a level.** No change to a field is listed ahead of an earlier one, and reading the entries' `fields` in order leaves each field that isn't hidden at the last value that the log gives it.
+- **A level tells the truth.** No change to a field is listed ahead of an earlier one, and reading the entries' `fields` in order leaves each field that isn't hidden at the last value that the log gives it.
 - **A reversal puts back what another person replaced.** An edit's `reverted` has only one other person's earlier changes to that field. The edit began at the value that they left, and ended at the different one that they'd found. An action or a stretch lists just what its edits do.
-- **It undoes whole edits.** If an entry's `reverted` has one of an edit's changes, it has them all. So going back to a value that their edits only passed through, as in deleting the last letter that they typed, isn't a reversal.
-- **It's of the last other person's work, and isn't taking back your own.** Since the first change that an edit reverted, no third person has edited the field, and none of its own author's edits began at the value that it goes back to. Edits that ended as they began don't count.
-- **An entry's kind is true.** An edit stays in one field. In a `:reversal`, each edit undid the named author's work. In a `:bulk`, each left that field at that value. In a `:session`, each is in that record.
+- **A reversal undoes whole edits.** If an entry's `reverted` has one of an edit's changes, it has them all. So deleting the last letter that someone typed isn't a reversal, unless that letter was an edit of its own, as it is after a long pause.
+- **A reversal only undoes the last other person's work.** If Bob's edit reverted Ann's work, no third person has edited the field since that work began. Nor is Bob taking back his own: none of his edits since then began at the value that he goes back to. Edits that ended as they began don't count.
+- **An entry's kind is true.** An edit stays in one field. Each edit in a `:reversal` undid the named author's work, each in a `:bulk` left the named field at the named value, and each in a `:session` is in the named record.
 - **A batch's summary is true.** It names each field that the batch changed, unless it's hidden, and each value that it changed that field to, once, and no others. Each count is the number of different records that were so changed, and the values are in order of their counts, largest first. Just the sensitive fields are flagged. Changes whose old and new values are the same don't count.
 - **Entries expand.** `parts_of` an action or a stretch returns entries of the next level down, which have each of its changes once and no others. `changes_of` returns exactly an entry's changes, oldest first. Neither panics on one of that history's own entries.
 
