@@ -83,7 +83,7 @@ pub spec fn never_combines_across_missing(level: [Entry], changes: [Change]) -> 
 pub spec fn shows_sensitive(level: [Entry], changes: [Change], sensitive_fields: [Text]) -> Bool {
   every entry in level {
     every position in entry.changes {
-      if position < changes.size and sensitive_fields.has(changes[position].field) {
+      if position < changes.size and is_matched(changes[position].field, sensitive_fields) {
         shows_as_sensitive(entry.fields, position, changes[position])
       }
     }
@@ -109,14 +109,15 @@ pub spec fn shows_none_hidden(level: [Entry], hidden_fields: [Text]) -> Bool {
   }
 }
 
-pub spec fn is_matched(field: Str, hidden_fields: [Text]) -> Bool {
+// The items of `sensitive_fields` and of `hidden_fields` match in the same way.
+pub spec fn is_matched(field: Str, items: [Text]) -> Bool {
   opaque
 
-  any item in hidden_fields { item_matches(item, field) }
+  any item in items { item_matches(item, field) }
 }
 
 pub spec fn is_visible(field: Text, sensitive_fields: [Text], hidden_fields: [Text]) -> Bool {
-  sensitive_fields.has(field) or not is_matched(field, hidden_fields)
+  is_matched(field, sensitive_fields) or not is_matched(field, hidden_fields)
 }
 
 // Whether the item is the field's name, or is a `*` and then the end of that name.
@@ -239,7 +240,8 @@ pub spec fn are_first_and_last(
 pub spec fn shows_only_news(level: [Entry], changes: [Change], sensitive_fields: [Text]) -> Bool {
   every entry in level {
     every shown in entry.fields {
-      shown.is_sensitive == sensitive_fields.has(shown.field) and tells_something(shown, changes)
+      shown.is_sensitive == is_matched(shown.field, sensitive_fields)
+        and tells_something(shown, changes)
     }
   }
 }
@@ -457,7 +459,7 @@ pub spec fn is_sensitive_round_trip(
 ) -> Bool {
   if positions.is_empty() { return false }
   first = changes.get(positions[0]) else return false
-  sensitive_fields.has(first.field)
+  is_matched(first.field, sensitive_fields)
     and not has_effect(positions, changes)
     and any position in positions {
       position < changes.size and changes[position].new_value != first.old_value
@@ -475,7 +477,9 @@ pub spec fn have_true_summaries(
     if action.kind is :batch(summary) {
       is_summary_of(summary, action.changes, changes, hidden_fields)
         and names_sensitive(summary, action.changes, changes, sensitive_fields)
-        and every listed in summary { listed.is_sensitive == sensitive_fields.has(listed.field) }
+        and every listed in summary {
+          listed.is_sensitive == is_matched(listed.field, sensitive_fields)
+        }
     }
   }
 }
@@ -487,7 +491,7 @@ pub spec fn names_sensitive(
   sensitive_fields: [Text],
 ) -> Bool {
   every position in real_changes(positions, changes) {
-    if sensitive_fields.has(changes[position].field) {
+    if is_matched(changes[position].field, sensitive_fields) {
       any listed in summary { listed.field == changes[position].field }
     }
   }

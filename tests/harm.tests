@@ -1,8 +1,8 @@
 // Checks what must never happen to a reader, without regard to how the changes were grouped.
 import activity { Change, Entry, History, Options, condense }
 import ./logs {
-  Items, Job, Order, Settings, Step, Steps, Tour, Tussle, hiding, in_order, log_from, options_from,
-  options_of_job, steps_of, steps_of_job, steps_of_tour,
+  Items, Job, Lists, Order, Settings, Step, Steps, Tour, Tussle, hiding, in_order, listing,
+  log_from, matched_by, options_from, options_of_job, steps_of, steps_of_job, steps_of_tour,
 }
 
 fn levels_of(history: History) -> List<List<Entry>> {
@@ -146,6 +146,13 @@ test "a batch never hides a reversal, or changes how an edit outside it is told"
   }
 }
 
+test "an item protects a field just as its exact name would" (job: Job, lists: Lists) {
+  log = log_from(steps_of_job(job))
+  options = listing(lists, options_of_job(job))
+  by_name = Options { ..options, sensitive_fields: matched_by(lists.sensitive) }
+  expect levels_of(condense(log, options)) == levels_of(condense(log, by_name))
+}
+
 test "hiding fields changes nothing else" (steps: Steps, settings: Settings?, items: Items) {
   expect_only_hides(log_from(steps), options_from(settings), items)
 }
@@ -158,7 +165,7 @@ test "hiding fields changes nothing else about a job" (job: Job, items: Items, i
 
 // Compares a history with one that hides nothing, from which the fields are stripped by hand.
 fn expect_only_hides(log: [Change], options: Options, items: Items) {
-  matched: List<Text> = items.flat_map(item => item.matched).map(field => field.name)
+  matched = matched_by(items)
   plain = condense(log, options)
   history = condense(log, hiding(items, options))
   expect history.changes == plain.changes

@@ -140,7 +140,7 @@ pub fn options_from(settings: Settings?) -> Options {
   }
 }
 
-// Items for `hidden_fields`, which between them match each field, both and neither.
+// Items for either list of fields, which between them match each field, both and neither.
 pub table Item | text: Str | matched: List<Field> {
   title        | "title"   | [:title]
   role         | "role"    | [:role]
@@ -158,6 +158,17 @@ pub type Items = List<Item> where it.size <= 3
 
 pub fn hiding(items: Items, options: Options) -> Options {
   Options { ..options, hidden_fields: items.map(item => item.text) }
+}
+
+pub data Lists { sensitive: Items, hidden: Items }
+
+pub fn listing(lists: Lists, options: Options) -> Options {
+  sensitive_fields: List<Text> = lists.sensitive.map(item => item.text)
+  hiding(lists.hidden, Options { ..options, sensitive_fields })
+}
+
+pub fn matched_by(items: Items) -> List<Text> {
+  items.flat_map(item => item.matched).map(field => field.name)
 }
 
 type App { now: Moment, values: Map<(Text, Text), Text?> = Map(), log: List<Change> = [] }

@@ -2,8 +2,8 @@
 // for each decision. It calls nothing of the package's.
 import activity { Change, Entry, FieldChange, FieldSummary, Kind, Options, ValueCount, condense }
 import ./logs {
-  Items, Job, Order, Settings, Steps, Tour, Tussle, hiding, in_order, log_from, options_from,
-  options_of_job, steps_of, steps_of_job, steps_of_tour,
+  Items, Job, Lists, Order, Settings, Steps, Tour, Tussle, hiding, in_order, listing, log_from,
+  options_from, options_of_job, steps_of, steps_of_job, steps_of_tour,
 }
 
 // The positions of some changes, and the indexes of the groups that they came from.
@@ -110,7 +110,7 @@ fn Model.lone_kind(self, group: Group) -> Kind {
 }
 
 fn Model.may_be_in_bulk(self, group: Group) -> Bool {
-  not @options.sensitive_fields.has(@first(group).field)
+  not @is_sensitive(@first(group).field)
     or @has_effect(group)
     or group.changes.all(position => @log[position].old_value == @log[position].new_value)
 }
@@ -203,10 +203,14 @@ fn Model.can_join(self, part: Group, group: Group, later: [Group], gap: Duration
   })
 }
 
+fn is_listed(field: Str, items: [Text]) -> Bool {
+  items.has(field) or any start in 0..=field.size { items.has("*{field[start..]}") }
+}
+
+fn Model.is_sensitive(self, field: Str) -> Bool { is_listed(field, @options.sensitive_fields) }
+
 fn Model.is_hidden(self, field: Str) -> Bool {
-  if @options.sensitive_fields.has(field) { return false }
-  @options.hidden_fields.has(field)
-    or any start in 0..=field.size { @options.hidden_fields.has("*{field[start..]}") }
+  is_listed(field, @options.hidden_fields) and not @is_sensitive(field)
 }
 
 fn Model.summary(self, group: Group) -> List<FieldSummary> {
@@ -219,7 +223,7 @@ fn Model.summary(self, group: Group) -> List<FieldSummary> {
     in_field = changes.filter(other => other.field == change.field)
     summary.push(FieldSummary {
       field: change.field,
-      is_sensitive: @options.sensitive_fields.has(change.field),
+      is_sensitive: @is_sensitive(change.field),
       record_count: records_in(in_field),
       values: values_in(in_field),
     })
@@ -254,7 +258,7 @@ fn Model.entry(self, group: Group) -> Entry {
     records.push_unique(change.record)
     changes = group.changes.filter(other => @is_same_cell(other, position))
     new_value = @log[changes[changes.size - 1]].new_value
-    is_sensitive = @options.sensitive_fields.has(change.field)
+    is_sensitive = @is_sensitive(change.field)
     is_shown = is_sensitive or change.old_value != new_value or @follows_hole(position)
     if changes[0] == position and is_shown and not @is_hidden(change.field) {
       fields.push(FieldChange {
@@ -304,6 +308,10 @@ test "hidden fields match the slow version" (steps: Steps, settings: Settings?, 
 
 test "a job with hidden fields matches the slow version" (job: Job, items: Items) {
   expect_as_modeled(log_from(steps_of_job(job)), hiding(items, options_of_job(job)))
+}
+
+test "any items in either list match the slow version" (job: Job, lists: Lists) {
+  expect_as_modeled(log_from(steps_of_job(job)), listing(lists, options_of_job(job)))
 }
 
 fn expect_as_modeled(given: [Change], options: Options) {
