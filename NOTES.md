@@ -1,16 +1,14 @@
 # Notes
 
 ## Open questions
-- Should `hidden_fields` be able to hide a sensitive field, as when `*_at` matches a sensitive
-  `deleted_at`? The ticket leaves a hidden field out of every entry, but it doesn't name rule 3, and
-  SPEC.md says that a sensitive field always appears. So for now it isn't hidden, in `fields` or in
-  summaries. To hide one, take it out of `sensitive_fields`.
+None.
 
 ## Rules that must always hold
 1. No change is lost or counted twice: each belongs to exactly one entry at each level.
 2. My changes to a field are never combined across someone else's edit to it.
 3. A sensitive field always appears, even when it was changed and put straight back, and even if an
-   item of `hidden_fields` matches it. It never counts as hidden.
+   item of `hidden_fields` matches it. It never counts as hidden. The items of both lists match in
+   the same way.
 4. Nobody's work is shown under another person's name.
 5. The short history tells the truth: reading any level's entries in order takes each field that
    isn't hidden through values that it really had, to the one that it ended with.

@@ -72,6 +72,11 @@ Each level tells the whole story, with its entries in the order that they began.
 | `reverted` | The positions of other people's changes that it undid |
 | `parts` | Its parts, as indexes into the next level down |
 
+## Sensitive fields
+A field that an item of `sensitive_fields` matches always appears, and is flagged, even if it was changed and put straight back.
+
+An item matches the field of just that name, in whichever record. One that begins with `*` matches every field whose name ends with the rest of it, so `*_token` covers `api_token` and `reset_token`. Anywhere else, `*` is an ordinary character. Case matters, and an item may be repeated or match nothing.
+
 Sensitive values are flagged and not masked, in a batch's summary too, so decide what your reader may see.
 
 ## Batches
@@ -100,7 +105,7 @@ Most systems stamp every save with fields that nobody wants to read. List those 
 history = activity.condense(log, Options { hidden_fields: ["*_at", "etag"] })
 ```
 
-An item hides the field of just that name, in whichever record. One that begins with `*` hides every field whose name ends with the rest of it, so `*_at` covers `updated_at` and `synced_at`. Anywhere else, `*` is an ordinary character. Case matters, and an item may be repeated or match nothing.
+Items match just as they do for [sensitive fields](#sensitive-fields), so `*_at` covers `updated_at` and `synced_at`.
 
 - **A sensitive field is never hidden,** even if an item matches it. If `deleted_at` is in `sensitive_fields`, `*_at` hides the other timestamps, and that one still appears, in summaries too.
 - **Nothing else changes.** A hidden field's changes are grouped as usual, and count toward bulk actions, batches and reversals. They're still in an entry's `changes`, their records are in its `records`, and `:bulk(field, value)` may name one. So hiding tidies a history, and doesn't keep a value secret.
@@ -110,7 +115,7 @@ An item hides the field of just that name, in whichever record. One that begins 
 ## Options
 | Option | Default | Meaning |
 |-|-|-|
-| `sensitive_fields` | None | The exact names of the fields that always appear, in whichever record. `*` isn't special here |
+| `sensitive_fields` | None | The names of the fields that always appear, in whichever record, or `*` and the end of a name |
 | `hidden_fields` | None | The names of the fields that never appear unless they're sensitive, or `*` and the end of a name |
 | `edit_gap` | 2 minutes | The longest pause within an edit |
 | `session_gap` | 30 minutes | The longest pause within an action. It also caps `edit_gap`, `bulk_gap` and `batch_gap` |

@@ -127,7 +127,7 @@ pub fn condense(take changes: List<Change>, options: Options = Options {}) -> Hi
     result.actions, result.changes, options.sensitive_fields, options.hidden_fields,
   )
 
-  timeline = Timeline(changes)
+  timeline = Timeline(changes, options)
   edits = group_edits(timeline, min(options.edit_gap, options.session_gap))
   undone = find_undone(timeline, edits)
   kinds = action_kinds(timeline, edits, undone, options)
@@ -136,18 +136,22 @@ pub fn condense(take changes: List<Change>, options: Options = Options {}) -> Hi
   one_topic = List.filled(actions.groups.size, Kind.stretch)
   overview = actions.merge(timeline, one_topic, options.stretch_gap)
 
-  sensitive = options.sensitive_fields
-  hidden = options.hidden_fields
   kind_of_edit = List.filled(edits.groups.size, Kind.field_edit)
-  kind_of_action = kinds_of_actions(timeline, actions, topics, sensitive, hidden)
+  kind_of_action = kinds_of_actions(timeline, actions, topics)
   kind_of_stretch = List.filled(overview.groups.size, Kind.stretch)
-  edit_entries = describe_all(timeline, edits, undone, sensitive, hidden, kind_of_edit)
-  action_entries = describe_all(timeline, actions, undone, sensitive, hidden, kind_of_action)
-  stretch_entries = describe_all(timeline, overview, undone, sensitive, hidden, kind_of_stretch)
+  edit_entries = describe_all(timeline, edits, undone, kind_of_edit)
+  action_entries = describe_all(timeline, actions, undone, kind_of_action)
+  stretch_entries = describe_all(timeline, overview, undone, kind_of_stretch)
 
-  proof story_is_true(edit_entries, edits, timeline, sensitive, hidden)
-  proof story_is_true(action_entries, actions, timeline, sensitive, hidden)
-  proof story_is_true(stretch_entries, overview, timeline, sensitive, hidden)
+  proof story_is_true(
+    edit_entries, edits, timeline, options.sensitive_fields, options.hidden_fields,
+  )
+  proof story_is_true(
+    action_entries, actions, timeline, options.sensitive_fields, options.hidden_fields,
+  )
+  proof story_is_true(
+    stretch_entries, overview, timeline, options.sensitive_fields, options.hidden_fields,
+  )
 
   proof edits_put_back(edit_entries, edits, undone, timeline)
   proof edits_revert_standing_work(edit_entries, edits, undone, timeline)

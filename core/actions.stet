@@ -25,10 +25,9 @@ pub spec fn puts_round_trips_in_sessions(
   kinds: [Kind],
   edits: Grouping,
   timeline: Timeline,
-  sensitive_fields: [Text],
 ) -> Bool {
   kinds.size == edits.groups.size and every index, positions in edits.groups {
-    if is_sensitive_round_trip(positions, timeline.changes, sensitive_fields) {
+    if is_sensitive_round_trip(positions, timeline.changes, timeline.sensitive_fields) {
       kinds[index] is :session(_)
     }
   }
@@ -44,11 +43,11 @@ pub fn action_kinds(
   proved require edits.are_edits_of(timeline) and is_fair(undone, timeline, edits)
   claim are_kinds_of(result, edits, undone, timeline)
   claim every kind in result { kind is not :batch(_) }
-  claim puts_round_trips_in_sessions(result, edits, timeline, options.sensitive_fields)
+  claim puts_round_trips_in_sessions(result, edits, timeline)
 
   var kinds = lone_kinds(timeline, edits, undone)
   gap = min(options.bulk_gap, options.session_gap)
-  runs = find_bulk_runs(timeline, edits, gap, options.bulk_min_records, options.sensitive_fields)
+  runs = find_bulk_runs(timeline, edits, gap, options.bulk_min_records)
   for run in runs {
     // A run that does nothing but undo one person's work is better told as that. One that happens
     // to undo some work along the way stays whole.

@@ -3,7 +3,7 @@ import ./bulk { has_no_round_trip, is_round_trip }
 import ./entries { Kind }
 import ./grouping { Grouping }
 import ./options { Options }
-import ./rules { is_sensitive_round_trip, is_summary_of, names_sensitive }
+import ./rules { is_matched, is_sensitive_round_trip, is_summary_of, names_sensitive }
 import ./summaries { summarize }
 import ./timeline { Timeline }
 
@@ -24,15 +24,18 @@ pub fn action_topics(
   claim result.size == kinds.size
   claim every index, topic in result {
     match topic {
-      :batch(_) =>
-        not is_sensitive_round_trip(edits.groups[index], timeline.changes, options.sensitive_fields)
+      :batch(_) => not is_sensitive_round_trip(
+        edits.groups[index],
+        timeline.changes,
+        timeline.sensitive_fields,
+      )
       :unbatched(kind) => kind == kinds[index]
     }
   }
 
   var topics = kinds.map(kind => Topic.unbatched(kind))
   gap = min(options.batch_gap, options.session_gap)
-  for number, run in find_runs(timeline, edits, kinds, gap, options.sensitive_fields) {
+  for number, run in find_runs(timeline, edits, kinds, gap) {
     if is_batch(timeline, edits, run.edits, options.batch_min_records) {
       for index in run.edits { topics[index] = :batch(number) }
     }
@@ -41,19 +44,12 @@ pub fn action_topics(
   topics
 }
 
-fn find_runs(
-  timeline: Timeline,
-  edits: Grouping,
-  kinds: [Kind],
-  gap: Duration,
-  sensitive_fields: [Text],
-) -> List<Run> {
+fn find_runs(timeline: Timeline, edits: Grouping, kinds: [Kind], gap: Duration) -> List<Run> {
   proved require edits.are_edits_of(timeline) and kinds.size == edits.groups.size
   claim every run in result {
-    run.edits.size > 0 and has_no_round_trip(timeline, edits, run.edits, sensitive_fields)
+    run.edits.size > 0 and has_no_round_trip(timeline, edits, run.edits)
   }
 
-  sensitive = Set.of(sensitive_fields)
   var runs = List<Run>()
   var latest_run = Map<Text, Size>()
   for index, positions in edits.groups {
@@ -61,7 +57,7 @@ fn find_runs(
 
     // These are worth an entry of their own, even in the middle of a job.
     if kinds[index] is :reversal(_) { continue }
-    if is_round_trip(timeline, positions) and sensitive.has(first.field) { continue }
+    if is_round_trip(timeline, positions) and timeline.is_sensitive(positions[0]) { continue }
 
     edit run = latest_run.get_or_insert(first.author, runs.size)
     if run < runs.size and first.time - runs[run].latest_start <= gap {
@@ -93,29 +89,29 @@ fn is_batch(timeline: Timeline, edits: Grouping, run: [Size], min_records: Int) 
 
 // Returns the kind of each action, given the topics that its edits were merged by. Each piece of a
 // batch gets a summary of its own.
-pub fn kinds_of_actions(
-  timeline: Timeline,
-  actions: Grouping,
-  topics: [Topic],
-  sensitive_fields: [Text],
-  hidden_fields: [Text],
-) -> List<Kind> {
+pub fn kinds_of_actions(timeline: Timeline, actions: Grouping, topics: [Topic]) -> List<Kind> {
   proved require actions.is_faithful_to(timeline)
   proved require every parts in actions.parts { parts.size > 0 and parts[0] < topics.size }
   claim result.size == actions.groups.size
   claim every group, kind in result {
     match topics[actions.parts[group][0]] {
       :batch(_) => kind is :batch(summary)
-        and is_summary_of(summary, actions.groups[group], timeline.changes, hidden_fields)
-        and names_sensitive(summary, actions.groups[group], timeline.changes, sensitive_fields)
-        and every listed in summary { listed.is_sensitive == sensitive_fields.has(listed.field) }
+        and is_summary_of(summary, actions.groups[group], timeline.changes, timeline.hidden_fields)
+        and names_sensitive(
+          summary,
+          actions.groups[group],
+          timeline.changes,
+          timeline.sensitive_fields,
+        )
+        and every listed in summary {
+          listed.is_sensitive == is_matched(listed.field, timeline.sensitive_fields)
+        }
       :unbatched(other) => kind == other
     }
   }
 
-  sensitive = Set.of(sensitive_fields)
   List.filled_by(actions.groups.size, group => match topics[actions.parts[group][0]] {
-    :batch(_) => Kind.batch(summarize(timeline, actions.groups[group], sensitive, hidden_fields))
+    :batch(_) => Kind.batch(summarize(timeline, actions.groups[group]))
     :unbatched(kind) => kind
   })
 }

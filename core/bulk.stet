@@ -28,15 +28,14 @@ pub spec fn sets(
 }
 
 // Whether none of these edits changes a sensitive field and puts it straight back.
-pub spec fn has_no_round_trip(
-  timeline: Timeline,
-  edits: Grouping,
-  run: [Size],
-  sensitive_fields: [Text],
-) -> Bool {
+pub spec fn has_no_round_trip(timeline: Timeline, edits: Grouping, run: [Size]) -> Bool {
   every index in run {
     index < edits.groups.size
-      and not is_sensitive_round_trip(edits.groups[index], timeline.changes, sensitive_fields)
+      and not is_sensitive_round_trip(
+        edits.groups[index],
+        timeline.changes,
+        timeline.sensitive_fields,
+      )
   }
 }
 
@@ -47,20 +46,16 @@ pub fn find_bulk_runs(
   edits: Grouping,
   gap: Duration,
   min_records: Int,
-  sensitive_fields: [Text],
 ) -> List<List<Size>> {
   proved require edits.are_edits_of(timeline)
   claim every run in result { is_run(timeline, edits, run) }
-  claim every run in result { has_no_round_trip(timeline, edits, run, sensitive_fields) }
+  claim every run in result { has_no_round_trip(timeline, edits, run) }
 
-  sensitive = Set.of(sensitive_fields)
   var runs = List<Run>()
   var latest_run = Map<(Text, Text, Text?), Size>()
   for index, positions in edits.groups {
     invariant every run in runs { is_run(timeline, edits, run.edits) }
-    invariant every run in runs {
-      has_no_round_trip(timeline, edits, run.edits, sensitive_fields)
-    }
+    invariant every run in runs { has_no_round_trip(timeline, edits, run.edits) }
 
     invariant every key, run in latest_run {
       run < runs.size and sets(timeline, edits, runs[run].edits[0], key.1, key.2)
@@ -70,7 +65,7 @@ pub fn find_bulk_runs(
     last = timeline.last_of(positions)
 
     // A bulk action only names the value that its edits end at, so this one would read as routine.
-    if is_round_trip(timeline, positions) and sensitive.has(last.field) { continue }
+    if is_round_trip(timeline, positions) and timeline.is_sensitive(positions[0]) { continue }
 
     edit run = latest_run.get_or_insert((last.author, last.field, last.new_value), runs.size)
     if run < runs.size and start - runs[run].end <= gap {

@@ -1,6 +1,5 @@
 // Describes a group of changes as an entry that's ready to be worded.
 import ./grouping { Grouping }
-import ./hiding { is_hidden }
 import ./rules {
   are_different_fields, are_first_and_last, credits_authors, expands_to, has_each_change_once,
   has_real_changes, has_true_times_and_records, is_about, is_ascending, is_in_starting_order,
@@ -92,8 +91,6 @@ pub fn describe_all(
   timeline: Timeline,
   grouping: Grouping,
   undone: [List<Size>],
-  sensitive_fields: [Text],
-  hidden_fields: [Text],
   kinds: [Kind],
 ) -> List<Entry> {
   proved require grouping.is_faithful_to(timeline) and undone.size == timeline.changes.size
@@ -107,19 +104,18 @@ pub fn describe_all(
   claim credits_authors(result, timeline.changes)
   claim never_combines_across_others(result, timeline.changes)
   claim never_combines_across_missing(result, timeline.changes)
-  claim shows_sensitive(result, timeline.changes, sensitive_fields)
+  claim shows_sensitive(result, timeline.changes, timeline.sensitive_fields)
   claim shows_true_values(result, timeline.changes)
-  claim shows_real_changes(result, timeline.changes, hidden_fields)
-  claim shows_none_hidden(result, hidden_fields)
-  claim shows_only_news(result, timeline.changes, sensitive_fields)
+  claim shows_real_changes(result, timeline.changes, timeline.hidden_fields)
+  claim shows_none_hidden(result, timeline.hidden_fields)
+  claim shows_only_news(result, timeline.changes, timeline.sensitive_fields)
 
-  sensitive = Set.of(sensitive_fields)
   var level = List<Entry>()
   for group, positions in grouping.groups {
     invariant level.size == group
 
     parts = grouping.parts[group]
-    level.push(describe(timeline, positions, parts, kinds[group], undone, sensitive, hidden_fields))
+    level.push(describe(timeline, positions, parts, kinds[group], undone))
   }
 
   level
@@ -131,8 +127,6 @@ fn describe(
   parts: [Size],
   kind: Kind,
   undone: [List<Size>],
-  sensitive_fields: Set<Text>,
-  hidden_fields: [Text],
 ) -> Entry {
   proved require timeline.has_positions(positions) and is_ascending(positions)
   proved require undone.size == timeline.changes.size
@@ -140,21 +134,21 @@ fn describe(
   claim lists_undone(result, undone) and has_true_times_and_records(result, timeline.changes)
   claim result.author == timeline.first_of(positions).author
   claim every position in positions {
-    if sensitive_fields.has(timeline.changes[position].field) {
+    if is_matched(timeline.changes[position].field, timeline.sensitive_fields) {
       shows_as_sensitive(result.fields, position, timeline.changes[position])
     }
   }
 
   claim are_different_fields(result.fields)
-    and has_real_changes(result.fields, positions, timeline.changes, hidden_fields)
+    and has_real_changes(result.fields, positions, timeline.changes, timeline.hidden_fields)
   claim every shown in result.fields {
     sums_up(shown, positions, timeline.changes)
-      and shown.is_sensitive == sensitive_fields.has(shown.field)
+      and shown.is_sensitive == is_matched(shown.field, timeline.sensitive_fields)
       and tells_something(shown, timeline.changes)
-      and (shown.is_sensitive or not is_matched(shown.field, hidden_fields))
+      and (shown.is_sensitive or not is_matched(shown.field, timeline.hidden_fields))
   }
 
-  touched = touched_fields(timeline, positions, sensitive_fields)
+  touched = touched_fields(timeline, positions)
   prove every first in positions {
     every last in positions {
       every shown in touched {
@@ -167,7 +161,7 @@ fn describe(
   }
 
   prove every position in positions {
-    if sensitive_fields.has(timeline.changes[position].field) {
+    if is_matched(timeline.changes[position].field, timeline.sensitive_fields) {
       shows_as_sensitive(touched, position, timeline.changes[position])
     }
   }
@@ -182,7 +176,7 @@ fn describe(
     start: timeline.first_of(positions).time,
     end: timeline.last_of(positions).time,
     records: records_of(touched),
-    fields: news_in(timeline, touched, sensitive_fields, hidden_fields),
+    fields: news_in(timeline, touched),
     changes: positions,
     reverted: reverted_by(positions, undone),
     parts,
@@ -209,24 +203,18 @@ fn records_of(fields: [FieldChange]) -> List<Text> {
 // Leaves out the fields that are hidden, or tell the reader nothing. After a missing change, even
 // one that ended as it began has a value that they haven't been told of, and they'd go on believing
 // the one before.
-fn news_in(
-  timeline: Timeline,
-  fields: [FieldChange],
-  sensitive_fields: Set<Text>,
-  hidden_fields: [Text],
-) -> List<FieldChange> {
+fn news_in(timeline: Timeline, fields: [FieldChange]) -> List<FieldChange> {
   proved require every field in fields { timeline.has_positions(field.changes) }
   proved require are_different_fields(fields)
   claim are_different_fields(result)
   claim every field in result {
     fields.has(field)
       and tells_something(field, timeline.changes)
-      and not is_hidden(field.field, hidden_fields, sensitive_fields)
+      and not timeline.is_hidden(field.changes[0])
   }
 
   claim every field in fields {
-    if tells_something(field, timeline.changes)
-        and not is_hidden(field.field, hidden_fields, sensitive_fields) {
+    if tells_something(field, timeline.changes) and not timeline.is_hidden(field.changes[0]) {
       result.has(field)
     }
   }
@@ -235,28 +223,24 @@ fn news_in(
     is_news = field.is_sensitive
       or field.old_value != field.new_value
       or timeline.follows_missing_change[field.changes[0]]
-    is_news and not is_hidden(field.field, hidden_fields, sensitive_fields)
+    is_news and not timeline.is_hidden(field.changes[0])
   })
 }
 
 // Sums up what these changes did to each cell, even if that was nothing in the end.
-fn touched_fields(
-  timeline: Timeline,
-  positions: [Size],
-  sensitive_fields: Set<Text>,
-) -> List<FieldChange> {
+fn touched_fields(timeline: Timeline, positions: [Size]) -> List<FieldChange> {
   proved require timeline.has_positions(positions) and is_ascending(positions)
   claim are_different_fields(result)
   claim every shown in result {
     sums_up(shown, positions, timeline.changes)
-      and shown.is_sensitive == sensitive_fields.has(shown.field)
+      and shown.is_sensitive == is_matched(shown.field, timeline.sensitive_fields)
   }
 
   claim every position in positions {
     any shown in result { is_about(shown, timeline.changes[position]) }
   }
 
-  split_by_cell(timeline, positions).map(in_cell => sum_up(timeline, in_cell, sensitive_fields))
+  split_by_cell(timeline, positions).map(in_cell => sum_up(timeline, in_cell))
 }
 
 fn split_by_cell(timeline: Timeline, positions: [Size]) -> List<List<Size>> {
@@ -286,7 +270,7 @@ spec fn is_one_cell_of(timeline: Timeline, positions: [Size], in_cell: [Size]) -
     }
 }
 
-fn sum_up(timeline: Timeline, in_cell: [Size], sensitive_fields: Set<Text>) -> FieldChange {
+fn sum_up(timeline: Timeline, in_cell: [Size]) -> FieldChange {
   proved require timeline.has_positions(in_cell)
 
   first = timeline.first_of(in_cell)
@@ -295,7 +279,7 @@ fn sum_up(timeline: Timeline, in_cell: [Size], sensitive_fields: Set<Text>) -> F
     field: first.field,
     old_value: first.old_value,
     new_value: timeline.last_of(in_cell).new_value,
-    is_sensitive: sensitive_fields.has(first.field),
+    is_sensitive: timeline.is_sensitive(in_cell[0]),
     changes: in_cell,
   }
 }

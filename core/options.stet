@@ -3,10 +3,10 @@ pub type RecordCount = Int where it >= 2
 
 // Each gap is the longest pause that still counts as carrying on.
 pub data Options {
-  // The names of the fields that always appear, in whichever record.
+  // The names of the fields that always appear, in whichever record. An item that begins with `*`
+  // matches every name that ends with the rest of it.
   sensitive_fields: List<Text> = [],
-  // The names of the fields that never appear, unless they're sensitive. An item that begins with
-  // `*` matches every name that ends with the rest of it.
+  // The names of the fields that never appear, unless they're sensitive. Items match as above.
   hidden_fields: List<Text> = [],
   // Between the changes of one edit.
   edit_gap: Gap = 2m,

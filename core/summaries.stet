@@ -1,8 +1,7 @@
 // Sums up a batch, so that a caller can word it without going through its changes.
-import ./hiding { is_hidden }
 import ./rules {
-  are_records_of, changes_to_field, changes_to_value, is_field_summary_of, is_record_count,
-  is_summary_of, real_changes,
+  are_records_of, changes_to_field, changes_to_value, is_field_summary_of, is_matched,
+  is_record_count, is_summary_of, names_sensitive, real_changes,
 }
 import ./timeline { Timeline }
 
@@ -22,27 +21,21 @@ pub data ValueCount { value: Text?, record_count: Size }
 
 // Lists the fields that aren't hidden, in the order that they were first changed. A change whose
 // old and new values are the same is ignored.
-pub fn summarize(
-  timeline: Timeline,
-  positions: [Size],
-  sensitive_fields: Set<Text>,
-  hidden_fields: [Text],
-) -> List<FieldSummary> {
+pub fn summarize(timeline: Timeline, positions: [Size]) -> List<FieldSummary> {
   proved require timeline.has_positions(positions)
-  claim is_summary_of(result, positions, timeline.changes, hidden_fields)
-  claim every listed in result { listed.is_sensitive == sensitive_fields.has(listed.field) }
-  claim every position in real_changes(positions, timeline.changes) {
-    if sensitive_fields.has(timeline.changes[position].field) {
-      any listed in result { listed.field == timeline.changes[position].field }
-    }
+  claim is_summary_of(result, positions, timeline.changes, timeline.hidden_fields)
+  claim every listed in result {
+    listed.is_sensitive == is_matched(listed.field, timeline.sensitive_fields)
   }
+
+  claim names_sensitive(result, positions, timeline.changes, timeline.sensitive_fields)
 
   changes = timeline.changes
   real = positions.filter(position => changes[position].old_value != changes[position].new_value)
   prove real == real_changes(positions, changes)
   split_by_field(timeline, real)
-    .filter(in_field => not is_hidden(changes[in_field[0]].field, hidden_fields, sensitive_fields))
-    .map(in_field => summarize_field(timeline, in_field, sensitive_fields))
+    .filter(in_field => not timeline.is_hidden(in_field[0]))
+    .map(in_field => summarize_field(timeline, in_field))
 }
 
 fn split_by_field(timeline: Timeline, positions: [Size]) -> List<List<Size>> {
@@ -62,17 +55,12 @@ fn split_by_field(timeline: Timeline, positions: [Size]) -> List<List<Size>> {
   positions.group_by(position => timeline.changes[position].field).values()
 }
 
-fn summarize_field(
-  timeline: Timeline,
-  in_field: [Size],
-  sensitive_fields: Set<Text>,
-) -> FieldSummary {
+fn summarize_field(timeline: Timeline, in_field: [Size]) -> FieldSummary {
   proved require timeline.has_positions(in_field)
   claim is_field_summary_of(result, in_field, timeline.changes)
   claim result.field == timeline.first_of(in_field).field
-  claim result.is_sensitive == sensitive_fields.has(result.field)
+  claim result.is_sensitive == is_matched(result.field, timeline.sensitive_fields)
 
-  field = timeline.first_of(in_field).field
   var values = split_by_value(timeline, in_field).map(to_value => ValueCount {
     value: timeline.first_of(to_value).new_value,
     record_count: count_records(timeline, to_value),
@@ -80,8 +68,8 @@ fn summarize_field(
 
   values.sort_by(counted => -counted.record_count)
   FieldSummary {
-    field,
-    is_sensitive: sensitive_fields.has(field),
+    field: timeline.first_of(in_field).field,
+    is_sensitive: timeline.is_sensitive(in_field[0]),
     record_count: count_records(timeline, in_field),
     values,
   }

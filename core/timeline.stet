@@ -2,7 +2,9 @@
 //
 // A *position* is a change's index in that order. A *cell* is one field of one record.
 
-import ./rules { follows_missing, is_previous }
+import ./matching { match_all }
+import ./options { Options }
+import ./rules { follows_missing, is_matched, is_previous, is_visible }
 
 // One row of an audit log. A value is none if the field was unset, or its record didn't exist.
 pub data Change {
@@ -24,6 +26,11 @@ pub type Timeline {
   // Whether each change starts from a value other than the one that its cell was last given. If it
   // does, the log is missing a change, which could be anyone's.
   pub readonly follows_missing_change: List<Bool>,
+  // The caller's two lists, and whether an item of each matches each cell's field.
+  pub readonly sensitive_fields: ProofOnly<List<Text>>,
+  pub readonly hidden_fields: ProofOnly<List<Text>>,
+  matches_sensitive: List<Bool>,
+  matches_hidden: List<Bool>,
 }
   claim @cells.size == @changes.size and @follows_missing_change.size == @changes.size
   claim every position, follows in @follows_missing_change {
@@ -34,6 +41,11 @@ pub type Timeline {
     every b in 0..@changes.size {
       (@cells[a] == @cells[b]) == is_same_cell(@changes[a], @changes[b])
     }
+  }
+  claim @matches_sensitive.size == @cell_count and @matches_hidden.size == @cell_count
+  claim every position, change in @changes {
+    @matches_sensitive[@cells[position]] == is_matched(change.field, @sensitive_fields)
+      and @matches_hidden[@cells[position]] == is_matched(change.field, @hidden_fields)
   }
 
 pub spec fn is_same_cell(a: Change, b: Change) -> Bool {
@@ -54,8 +66,10 @@ pub spec fn is_timeline_of(changes: [Change], given: [Change]) -> Bool {
     and keeps_ties(changes, given, (a, b) => a.time < b.time)
 }
 
-pub fn Timeline.new(take unsorted: List<Change>) -> Timeline {
+pub fn Timeline.new(take unsorted: List<Change>, options: Options = Options {}) -> Timeline {
   claim is_timeline_of(result.changes, old unsorted)
+  claim result.sensitive_fields == options.sensitive_fields
+    and result.hidden_fields == options.hidden_fields
 
   changes = unsorted.sorted_by(change => change.time)
   var latest_in_cell = Map<(Text, Text), Size>()
@@ -93,7 +107,32 @@ pub fn Timeline.new(take unsorted: List<Change>) -> Timeline {
     )
   }
 
-  Timeline { changes, cells, cell_count: latest_in_cell.size, follows_missing_change }
+  fields = List.filled_by(latest_in_cell.size, cell => latest_in_cell.key_at(cell).1[..])
+  Timeline {
+    changes,
+    cells,
+    cell_count: latest_in_cell.size,
+    follows_missing_change,
+    sensitive_fields: proof_only(options.sensitive_fields),
+    hidden_fields: proof_only(options.hidden_fields),
+    matches_sensitive: match_all(fields, options.sensitive_fields),
+    matches_hidden: match_all(fields, options.hidden_fields),
+  }
+}
+
+pub fn Timeline.is_sensitive(self, position: Size) -> Bool {
+  proved require position < @changes.size
+  claim result == is_matched(@changes[position].field, @sensitive_fields)
+
+  @matches_sensitive[@cells[position]]
+}
+
+// A sensitive field always appears, so no item can hide one.
+pub fn Timeline.is_hidden(self, position: Size) -> Bool {
+  proved require position < @changes.size
+  claim result != is_visible(@changes[position].field, @sensitive_fields, @hidden_fields)
+
+  @matches_hidden[@cells[position]] and not @is_sensitive(position)
 }
 
 // Whether there are some positions, and each is that of a change.
