@@ -22,6 +22,8 @@ None.
 11. Hiding a field only takes it out of `fields` and summaries, at every level. The entries are
     otherwise the same, and expand to the same changes.
 12. A field that no item of `hidden_fields` matches is shown just as it is with nothing hidden.
+13. Every entry shows each value that it changed a sensitive field to, and no bulk action changes
+    one to a value that it doesn't name.
 
 ## Other rules
 - "The same field" is that field of that record. If Bob changes a title between two of Ann's changes

@@ -53,6 +53,9 @@ pub data FieldChange {
   old_value: Text?,
   new_value: Text?,
   is_sensitive: Bool,
+  // If it's sensitive, each value that the entry changed it to, in order and with repeats. A save
+  // that left it as it was adds none. Any other field has none.
+  values: List<Text?>,
   changes: List<Size>,
 }
 
@@ -280,6 +283,7 @@ fn sum_up(timeline: Timeline, in_cell: [Size]) -> FieldChange {
     old_value: first.old_value,
     new_value: timeline.last_of(in_cell).new_value,
     is_sensitive: timeline.is_sensitive(in_cell[0]),
+    values: [],
     changes: in_cell,
   }
 }

@@ -100,6 +100,28 @@ pub spec fn shows_as_sensitive(fields: [FieldChange], position: Int, change: Cha
   }
 }
 
+// Each value that an entry changed a sensitive field to is listed under that field.
+pub spec fn shows_sensitive_values(
+  level: [Entry],
+  changes: [Change],
+  sensitive_fields: [Text],
+) -> Bool {
+  every entry in level {
+    every position in entry.changes {
+      if changes.get(position) is some(change) and is_sensitive_change(change, sensitive_fields) {
+        any shown in entry.fields {
+          is_about(shown, change) and shown.values.has(change.new_value)
+        }
+      }
+    }
+  }
+}
+
+// Whether this gives a sensitive field a value other than the one that it had.
+pub spec fn is_sensitive_change(change: Change, sensitive_fields: [Text]) -> Bool {
+  is_matched(change.field, sensitive_fields) and change.old_value != change.new_value
+}
+
 // No entry shows a field that an item matches, unless it's sensitive.
 pub spec fn shows_none_hidden(level: [Entry], hidden_fields: [Text]) -> Bool {
   every entry in level {
@@ -180,6 +202,18 @@ pub spec fn sums_up(shown: FieldChange, positions: [Size], changes: [Change]) ->
     and is_ascending(listed)
     and shown.old_value == changes[listed[0]].old_value
     and shown.new_value == changes[listed[listed.size - 1]].new_value
+    and has_true_values(shown, changes)
+}
+
+// Whether a sensitive field lists just the values that it was changed to, in order. Any other lists
+// none.
+pub spec fn has_true_values(shown: FieldChange, changes: [Change]) -> Bool {
+  opaque
+
+  if not shown.is_sensitive { return shown.values.is_empty() }
+  real = real_changes(shown.changes, changes)
+  shown.values.size == real.size
+    and every index, position in real { shown.values[index] == changes[position].new_value }
 }
 
 pub spec fn is_about(shown: FieldChange, change: Change) -> Bool {
@@ -464,6 +498,33 @@ pub spec fn is_sensitive_round_trip(
     and any position in positions {
       position < changes.size and changes[position].new_value != first.old_value
     }
+}
+
+// A bulk action only changes a sensitive field to the value that it names.
+pub spec fn bulk_actions_name_sensitive_values(
+  actions: [Entry],
+  changes: [Change],
+  sensitive_fields: [Text],
+) -> Bool {
+  every action in actions {
+    if action.kind is :bulk(_, value) {
+      has_only_sensitive_value(value, action.changes, changes, sensitive_fields)
+    }
+  }
+}
+
+// Whether none of these changes takes a sensitive field to any value but this one.
+pub spec fn has_only_sensitive_value(
+  value: Text?,
+  positions: [Size],
+  changes: [Change],
+  sensitive_fields: [Text],
+) -> Bool {
+  every position in positions {
+    if changes.get(position) is some(change) and is_sensitive_change(change, sensitive_fields) {
+      change.new_value == value
+    }
+  }
 }
 
 // Each batch's summary is true of its own changes, and has every sensitive field that they changed.

@@ -115,6 +115,22 @@ test "a bulk action never hides that a sensitive field was changed and put back"
   }
 }
 
+test "each value that a sensitive field is given can be read without expanding anything" (
+  tour: Tour,
+  settings: Settings?,
+) {
+  options = Options { ..options_from(settings), sensitive_fields: ["role"] }
+  history = condense(log_from(steps_of_tour(tour)), options)
+  for entry in levels_of(history).flat_map(level => level) {
+    for change in history.changes_of(entry).filter(change => change.old_value != change.new_value) {
+      expect entry.fields.any(
+        shown => shown.record == change.record and shown.values.has(change.new_value)
+      )
+      if entry.kind is :bulk(_, value) { expect value == change.new_value }
+    }
+  }
+}
+
 test "a batch never hides that a sensitive field was changed and put straight back" (job: Job) {
   history = condense(log_from(steps_of_job(job)), options_of_job(job))
   for entry in history.actions.filter(entry => entry.kind is :batch(_)) {

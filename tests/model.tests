@@ -109,14 +109,26 @@ fn Model.lone_kind(self, group: Group) -> Kind {
   :reversal(@log[position].author)
 }
 
+// The values that these changes gave a sensitive field, if they changed it.
+fn Model.sensitive_values(self, positions: [Size]) -> List<Text?> {
+  positions
+    .map(position => @log[position])
+    .filter(change => @is_sensitive(change.field) and change.old_value != change.new_value)
+    .map(change => change.new_value)
+}
+
 fn Model.may_be_in_bulk(self, group: Group) -> Bool {
+  @sensitive_values(group.changes).all(value => value == @last(group).new_value)
+}
+
+fn Model.may_be_in_run(self, group: Group) -> Bool {
   not @is_sensitive(@first(group).field)
     or @has_effect(group)
     or group.changes.all(position => @log[position].old_value == @log[position].new_value)
 }
 
 fn Model.action_kind(self, group: Group, edits: [Group]) -> Kind {
-  if not @may_be_in_bulk(group) { return :session(@first(group).record) }
+  if not @may_be_in_bulk(group) { return @lone_kind(group) }
 
   made = @last(group)
   alike = edits.filter(other => {
@@ -150,7 +162,7 @@ fn Model.run_of(self, group: Group, edits: [Group]) -> List<Group> {
   kept = edits.filter(other => {
     @first(other).author == @first(group).author
       and other.kind is not :reversal(_)
-      and @may_be_in_bulk(other)
+      and @may_be_in_run(other)
   })
 
   var from = kept.find(group) else return []
@@ -169,7 +181,8 @@ fn Model.batched(self, group: Group, edits: [Group]) -> Group {
   run = @run_of(group, edits)
   records = Set.of(run.map(member => @first(member).record))
   outcomes = Set.of(run.map(member => (@last(member).field, @last(member).new_value)))
-  if records.size < @options.batch_min_records or outcomes.size == 1 { return group }
+  is_one_change = outcomes.size == 1 and run.all(member => @may_be_in_bulk(member))
+  if records.size < @options.batch_min_records or is_one_change { return group }
   Group { ..group, kind: :batch([]), run: run[0].changes[0] }
 }
 
@@ -267,6 +280,7 @@ fn Model.entry(self, group: Group) -> Entry {
         old_value: change.old_value,
         new_value,
         is_sensitive,
+        values: @sensitive_values(changes),
         changes,
       })
     }
@@ -295,6 +309,11 @@ test "a tussle over one field matches the slow version" (tussle: Tussle) {
 
 test "a tour of the records matches the slow version" (tour: Tour, is_sensitive: Bool) {
   options = Options { sensitive_fields: [if is_sensitive { "role" } else { "title" }] }
+  expect_as_modeled(log_from(steps_of_tour(tour)), options)
+}
+
+test "a tour that's long enough for a batch matches the slow version" (tour: Tour) {
+  options = Options { sensitive_fields: ["role"], batch_min_records: 3 }
   expect_as_modeled(log_from(steps_of_tour(tour)), options)
 }
 
