@@ -44,8 +44,11 @@ None.
   of a session on its record. It doesn't count toward the records of a bulk action or a batch, or
   bridge a pause in one. A save that never changed the value does, and so does any edit to a field
   that isn't sensitive.
+- Any other edit that changed a sensitive field to a value that it doesn't end at is kept out of
+  bulk actions in the same way, but not out of reversals or batches. It's in a session unless one of
+  those takes it, even if it's in the middle of a bulk action.
 - Otherwise, bulk actions and reversals are judged by where an edit ends up, and not by what it
-  passes through. So a role that goes from guest to admin to user in one edit is set to user.
+  passes through. So a status that goes from open to held to closed in one edit is set to closed.
 - A bulk action doesn't keep a last record that its author changes again at once, since that's one
   edit. If Ann closes four tickets and a minute later reopens them, last first, she closed three.
 - A bulk action is about one field, so setting two fields across many records is two of them,

@@ -67,7 +67,7 @@ Each level tells the whole story, with its entries in the order that they began.
 |-|-|
 | `author`, `start`, `end` | Who, and the times of its first and last changes |
 | `records` | Every record that it touched |
-| `fields` | Each field's `record`, `field`, `old_value`, `new_value`, `is_sensitive` and `changes`. One that ended as it began is left out unless it's sensitive, or the log is missing the change that gave it that value. A [hidden field](#hidden-fields) is always left out. So you can skip an entry that has none |
+| `fields` | Each field's `record`, `field`, `old_value`, `new_value`, `is_sensitive`, [`values`](#sensitive-fields) and `changes`. One that ended as it began is left out unless it's sensitive, or the log is missing the change that gave it that value. A [hidden field](#hidden-fields) is always left out. So you can skip an entry that has none |
 | `changes` | All its changes, as positions in `history.changes`, which is your log in order of time |
 | `reverted` | The positions of other people's changes that it undid |
 | `parts` | Its parts, as indexes into the next level down |
@@ -77,12 +77,15 @@ A field that an item of `sensitive_fields` matches always appears, and is flagge
 
 An item matches the field of just that name, in whichever record. One that begins with `*` matches every field whose name ends with the rest of it, so `*_token` covers `api_token` and `reset_token`. Anywhere else, `*` is an ordinary character. Case matters, and an item may be repeated or match nothing.
 
-Sensitive values are flagged and not masked, in a batch's summary too, so decide what your reader may see.
+- **Its `values` has each value that the entry changed it to,** in order and with repeats, at every level. So a role that goes from guest to user, to admin and back to user lists user, admin and user. A save that left it as it was adds none, and a field that isn't sensitive lists none.
+- **A bulk action only changes it to the value that it names.** An edit that changed it to any value but the one that it ends at is in a session, unless a reversal or a batch takes it.
+
+Sensitive values are flagged and not masked, in `values` and in a batch's summary too, so decide what your reader may see.
 
 ## Batches
 Closing 400 tickets with a closing time, raising 400 prices or importing a file is one action, a batch.
 
-A *run* is one author's edits, for as long as each begins at most `batch_gap` after the one before began. It's a batch if it reaches `batch_min_records` different records, unless its edits all leave the same field at the same value. A batch takes the whole run, even edits that would otherwise be a bulk action, and its `reverted` lists whatever they undid.
+A *run* is one author's edits, for as long as each begins at most `batch_gap` after the one before began. It's a batch if it reaches `batch_min_records` different records, unless its edits all leave the same field at the same value, and none changed a sensitive field to another on the way. A batch takes the whole run, even edits that would otherwise be a bulk action, and its `reverted` lists whatever they undid.
 
 - Two kinds of edit are left out of runs, and keep their own entries: those in a `:reversal`, and a sensitive field that's changed and put straight back in one edit.
 - **A job that pauses for longer than `batch_gap` is judged a run at a time.** Each run that's big enough is a batch of its own, and the rest are told as sessions and bulk actions. If your jobs pause between pages, raise `batch_gap`.

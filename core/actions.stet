@@ -4,7 +4,9 @@ import ./entries { Kind }
 import ./grouping { Grouping }
 import ./options { Options }
 import ./reversals { is_fair }
-import ./rules { fits_kind, has_effect, is_sensitive_round_trip, puts_back }
+import ./rules {
+  fits_kind, has_effect, has_only_sensitive_value, is_sensitive_round_trip, puts_back,
+}
 import ./timeline { Timeline }
 
 // Whether there's a kind for each edit, which is true of it.
@@ -44,6 +46,11 @@ pub fn action_kinds(
   claim are_kinds_of(result, edits, undone, timeline)
   claim every kind in result { kind is not :batch(_) }
   claim puts_round_trips_in_sessions(result, edits, timeline)
+  claim every index, positions in edits.groups {
+    if result[index] is :bulk(_, value) {
+      has_only_sensitive_value(value, positions, timeline.changes, timeline.sensitive_fields)
+    }
+  }
 
   var kinds = lone_kinds(timeline, edits, undone)
   gap = min(options.bulk_gap, options.session_gap)

@@ -1,5 +1,5 @@
 // Finds the edits that make one job across many records, whatever their fields and values.
-import ./bulk { has_no_round_trip, is_round_trip }
+import ./bulk { has_detour }
 import ./entries { Kind }
 import ./grouping { Grouping }
 import ./options { Options }
@@ -44,6 +44,18 @@ pub fn action_topics(
   topics
 }
 
+// Whether none of these edits changes a sensitive field and puts it straight back.
+spec fn has_no_round_trip(timeline: Timeline, edits: Grouping, run: [Size]) -> Bool {
+  every index in run {
+    index < edits.groups.size
+      and not is_sensitive_round_trip(
+        edits.groups[index],
+        timeline.changes,
+        timeline.sensitive_fields,
+      )
+  }
+}
+
 fn find_runs(timeline: Timeline, edits: Grouping, kinds: [Kind], gap: Duration) -> List<Run> {
   proved require edits.are_edits_of(timeline) and kinds.size == edits.groups.size
   claim every run in result {
@@ -72,7 +84,16 @@ fn find_runs(timeline: Timeline, edits: Grouping, kinds: [Kind], gap: Duration) 
   runs
 }
 
-// Whether a run has enough records, and does more than leave one field at one value.
+// Whether an edit ends as it began, having held another value on the way.
+fn is_round_trip(timeline: Timeline, positions: [Size]) -> Bool {
+  proved require timeline.has_positions(positions)
+
+  before = timeline.first_of(positions).old_value
+  timeline.last_of(positions).new_value == before
+    and positions.any(position => timeline.changes[position].new_value != before)
+}
+
+// Whether a run has enough records, and does more than a bulk action could tell.
 fn is_batch(timeline: Timeline, edits: Grouping, run: [Size], min_records: Int) -> Bool {
   proved require edits.is_faithful_to(timeline)
   proved require run.size > 0 and every index in run { index < edits.groups.size }
@@ -80,7 +101,9 @@ fn is_batch(timeline: Timeline, edits: Grouping, run: [Size], min_records: Int) 
   sample = timeline.last_of(edits.groups[run[0]])
   is_varied = run.any(index => {
     last = timeline.last_of(edits.groups[index])
-    last.field != sample.field or last.new_value != sample.new_value
+    last.field != sample.field
+      or last.new_value != sample.new_value
+      or has_detour(timeline, edits.groups[index])
   })
 
   is_varied

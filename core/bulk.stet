@@ -1,6 +1,6 @@
 // Finds the edits that make one change across many records.
 import ./grouping { Grouping }
-import ./rules { is_sensitive_round_trip }
+import ./rules { has_only_sensitive_value }
 import ./timeline { Timeline }
 
 // One author's edits that give a field the same value, without a pause.
@@ -14,7 +14,7 @@ pub spec fn is_run(timeline: Timeline, edits: Grouping, run: [Size]) -> Bool {
   every index in run { sets(timeline, edits, index, last.field, last.new_value) }
 }
 
-// Whether this edit ends by giving the field this value.
+// Whether this edit ends by giving the field this value, and gives a sensitive field no other.
 pub spec fn sets(
   timeline: Timeline,
   edits: Grouping,
@@ -24,19 +24,9 @@ pub spec fn sets(
 ) -> Bool {
   positions = edits.groups.get(index) else return false
   last = timeline.changes.get(positions[positions.size - 1]) else return false
-  last.field == field and last.new_value == value
-}
-
-// Whether none of these edits changes a sensitive field and puts it straight back.
-pub spec fn has_no_round_trip(timeline: Timeline, edits: Grouping, run: [Size]) -> Bool {
-  every index in run {
-    index < edits.groups.size
-      and not is_sensitive_round_trip(
-        edits.groups[index],
-        timeline.changes,
-        timeline.sensitive_fields,
-      )
-  }
+  last.field == field
+    and last.new_value == value
+    and has_only_sensitive_value(value, positions, timeline.changes, timeline.sensitive_fields)
 }
 
 // Returns the edits of each run that reaches at least `min_records` different records. Runs may
@@ -49,13 +39,11 @@ pub fn find_bulk_runs(
 ) -> List<List<Size>> {
   proved require edits.are_edits_of(timeline)
   claim every run in result { is_run(timeline, edits, run) }
-  claim every run in result { has_no_round_trip(timeline, edits, run) }
 
   var runs = List<Run>()
   var latest_run = Map<(Text, Text, Text?), Size>()
   for index, positions in edits.groups {
     invariant every run in runs { is_run(timeline, edits, run.edits) }
-    invariant every run in runs { has_no_round_trip(timeline, edits, run.edits) }
 
     invariant every key, run in latest_run {
       run < runs.size and sets(timeline, edits, runs[run].edits[0], key.1, key.2)
@@ -65,7 +53,7 @@ pub fn find_bulk_runs(
     last = timeline.last_of(positions)
 
     // A bulk action only names the value that its edits end at, so this one would read as routine.
-    if is_round_trip(timeline, positions) and timeline.is_sensitive(positions[0]) { continue }
+    if has_detour(timeline, positions) { continue }
 
     edit run = latest_run.get_or_insert((last.author, last.field, last.new_value), runs.size)
     if run < runs.size and start - runs[run].end <= gap {
@@ -80,13 +68,17 @@ pub fn find_bulk_runs(
   runs.map(run => run.edits).filter(run => record_count(timeline, edits, run) >= min_records)
 }
 
-// Whether an edit ends as it began, having held another value on the way.
-pub fn is_round_trip(timeline: Timeline, positions: [Size]) -> Bool {
+// Whether an edit changed a sensitive field to any value but the one that it ends at.
+pub fn has_detour(timeline: Timeline, positions: [Size]) -> Bool {
   proved require timeline.has_positions(positions)
 
-  before = timeline.first_of(positions).old_value
-  timeline.last_of(positions).new_value == before
-    and positions.any(position => timeline.changes[position].new_value != before)
+  end_value = timeline.last_of(positions).new_value
+  positions.any(position => {
+    change = timeline.changes[position]
+    timeline.is_sensitive(position)
+      and change.new_value != change.old_value
+      and change.new_value != end_value
+  })
 }
 
 // A run's edits are all to one field, so each of its cells is in a different record.

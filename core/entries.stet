@@ -277,13 +277,20 @@ fn sum_up(timeline: Timeline, in_cell: [Size]) -> FieldChange {
   proved require timeline.has_positions(in_cell)
 
   first = timeline.first_of(in_cell)
+  is_sensitive = timeline.is_sensitive(in_cell[0])
   FieldChange {
     record: first.record,
     field: first.field,
     old_value: first.old_value,
     new_value: timeline.last_of(in_cell).new_value,
-    is_sensitive: timeline.is_sensitive(in_cell[0]),
-    values: [],
+    is_sensitive,
+    values: if is_sensitive { values_given(timeline, in_cell) } else { [] },
     changes: in_cell,
   }
+}
+
+fn values_given(timeline: Timeline, positions: [Size]) -> List<Text?> {
+  proved require timeline.has_positions(positions)
+
+  timeline.without_saves(positions).map(position => timeline.changes[position].new_value)
 }

@@ -1,7 +1,7 @@
 // Sums up a batch, so that a caller can word it without going through its changes.
 import ./rules {
   are_records_of, changes_to_field, changes_to_value, is_field_summary_of, is_matched,
-  is_record_count, is_summary_of, names_sensitive, real_changes,
+  is_record_count, is_summary_of, names_sensitive,
 }
 import ./timeline { Timeline }
 
@@ -30,10 +30,7 @@ pub fn summarize(timeline: Timeline, positions: [Size]) -> List<FieldSummary> {
 
   claim names_sensitive(result, positions, timeline.changes, timeline.sensitive_fields)
 
-  changes = timeline.changes
-  real = positions.filter(position => changes[position].old_value != changes[position].new_value)
-  prove real == real_changes(positions, changes)
-  split_by_field(timeline, real)
+  split_by_field(timeline, timeline.without_saves(positions))
     .filter(in_field => not timeline.is_hidden(in_field[0]))
     .map(in_field => summarize_field(timeline, in_field))
 }

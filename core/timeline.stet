@@ -4,7 +4,7 @@
 
 import ./matching { match_all }
 import ./options { Options }
-import ./rules { follows_missing, is_matched, is_previous, is_visible }
+import ./rules { follows_missing, is_matched, is_previous, is_visible, real_changes }
 
 // One row of an audit log. A value is none if the field was unset, or its record didn't exist.
 pub data Change {
@@ -150,4 +150,12 @@ pub fn Timeline.last_of(self, positions: [Size]) -> read Change {
   proved require @has_positions(positions)
 
   @changes[positions[positions.size - 1]]
+}
+
+// Leaves out the saves, which are the changes whose old and new values are the same.
+pub fn Timeline.without_saves(self, positions: [Size]) -> List<Size> {
+  proved require @has_positions(positions)
+  claim result == real_changes(positions, @changes)
+
+  positions.filter(position => @changes[position].old_value != @changes[position].new_value)
 }

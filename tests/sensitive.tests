@@ -6,11 +6,14 @@ fn history_of(rows: [Text], sensitive_fields: [Text], hidden_fields: [Text] = []
   condense(changes_from(rows), Options { sensitive_fields, hidden_fields })
 }
 
-// Writes an entry's fields as the rows do, with a "!" after each that's sensitive.
+// Writes an entry's fields as the rows do, with a "!" after each that's sensitive, and then the
+// values that it lists.
 fn fields_of(entry: Entry) -> List<Text> {
   entry.fields.map(shown => {
     flag = if shown.is_sensitive { "!" } else { "" }
-    "{shown.record}.{shown.field} {shown.old_value else ""}>{shown.new_value else ""}{flag}"
+    ends = "{shown.old_value else ""}>{shown.new_value else ""}"
+    values = shown.values.map(value => value else "unset").join(",")
+    "{shown.record}.{shown.field} {ends}{flag}{values}"
   })
 }
 
@@ -25,13 +28,14 @@ const token_rows: List<Text> = [
 test "an item that begins with a star makes every field with that ending sensitive" {
   [session] = history_of(token_rows, ["*_token", "a*b"]).actions else panic("expected one action")
   expect session.kind == :session("u1")
-  expect fields_of(session) == ["u1.api_token a>a!", "u1.api_Token >x", "u1.axb >x", "u1.a*b >x!"]
+  expect fields_of(session)
+    == ["u1.api_token a>a!b,a", "u1.api_Token >x", "u1.axb >x", "u1.a*b >x!x"]
 }
 
 test "a field that both lists match is sensitive, and isn't hidden" {
   history = history_of(token_rows, ["*_token", "a*b"], ["*"])
   for level in [history.actions, history.overview] {
-    expect level.flat_map(entry => fields_of(entry)) == ["u1.api_token a>a!", "u1.a*b >x!"]
+    expect level.flat_map(entry => fields_of(entry)) == ["u1.api_token a>a!b,a", "u1.a*b >x!x"]
   }
 }
 
@@ -61,6 +65,67 @@ test "a brief admin among ten makes a batch, though every edit ends alike" {
 test "every level's fields mention a brief admin" {
   history = history_of(brief_admin(4), ["role"])
   for level in [history.edits, history.actions, history.overview] {
-    expect level.any(entry => "{entry.fields}".contains("admin"))
+    expect level.flat_map(entry => fields_of(entry)) == [
+      "u1.role guest>user!user",
+      "u2.role guest>user!user",
+      "u3.role guest>user!user",
+      "u4.role guest>user!user,admin,user",
+    ]
   }
+
+  expect history.parts_of(history.actions[1]).size == 1 and history.overview.size == 1
+}
+
+test "a field that isn't sensitive is judged by where it ends, and lists no values" {
+  history = history_of(brief_admin(4), [])
+  expect history.actions is [bulk] and bulk.kind == :bulk("role", "user") and bulk.records.size == 4
+  for entry in history.edits + history.actions + history.overview {
+    expect entry.fields.all(shown => shown.values.is_empty())
+  }
+}
+
+test "a brief admin doesn't count toward a bulk action, or bridge a pause in one" {
+  expect history_of(brief_admin(3), ["role"]).actions.map(entry => entry.kind)
+    == [:session("u1"), :session("u2"), :session("u3")]
+
+  rows: List<Text> = [
+    "0 bob u1.role guest>user",
+    "1 bob u2.role guest>user",
+    "8 bob u3.role guest>admin",
+    "9 bob u3.role admin>user",
+    "16 bob u4.role guest>user",
+  ]
+  expect history_of(rows, ["role"]).actions.map(entry => entry.kind)
+    == [:session("u1"), :session("u2"), :session("u3"), :session("u4")]
+}
+
+test "a reversal lists the values that it passed through" {
+  rows: List<Text> = [
+    "0 ann u1.role user>guest",
+    "600 bob u1.role guest>admin",
+    "610 bob u1.role admin>admin",
+    "630 bob u1.role admin>user",
+  ]
+  [session, reversal] = history_of(rows, ["role"]).actions else panic("expected two actions")
+  expect session.author == "ann" and session.kind == :session("u1")
+  expect reversal.author == "bob" and reversal.kind == :reversal("ann") and reversal.reverted == [0]
+  expect fields_of(reversal) == ["u1.role guest>user!admin,user"]
+}
+
+test "a save adds no value, and doesn't keep an edit out of a bulk action" {
+  rows: List<Text> = [
+    "0 bob u1.role guest>guest",
+    "1 bob u1.role guest>user",
+    "2 bob u2.role guest>user",
+    "3 bob u3.role user>user",
+  ]
+  [bulk] = history_of(rows, ["role"]).actions else panic("expected one action")
+  expect bulk.kind == :bulk("role", "user")
+  expect fields_of(bulk)
+    == ["u1.role guest>user!user", "u2.role guest>user!user", "u3.role user>user!"]
+}
+
+test "unsetting a sensitive field gives it a value too" {
+  history = history_of(["0 bob u1.role user>", "1 bob u1.role >user"], ["role"])
+  expect history.actions[0].fields[0].values == [none, "user"]
 }
