@@ -71,11 +71,14 @@ fn detail(shown: FieldChange, changes: [Change]) -> Text {
     return "{shown.field}: left as {quoted(shown.new_value)}"
   }
 
+  // Only a sensitive field lists its values. The last is the one that it ends at.
+  passed = shown.values.first_items(max(shown.values.size - 1, 0)).map(value => quoted(value))
+  detour = if passed.is_empty() { "" } else { " to {passed.join(", to ")}," }
   if shown.old_value == shown.new_value {
-    return "{shown.field}: changed, and put back to {quoted(shown.new_value)}"
+    return "{shown.field}: changed{detour} and put back to {quoted(shown.new_value)}"
   }
 
-  "{shown.field}: {quoted(shown.old_value)} to {quoted(shown.new_value)}"
+  "{shown.field}: {quoted(shown.old_value)}{detour} to {quoted(shown.new_value)}"
 }
 
 fn quoted(value: Text?) -> Text {

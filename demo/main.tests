@@ -15,7 +15,7 @@ test "1,239 changes read as five actions" {
       Bob changed 400 records: status to "closed", and closed_at to 400 different values (800 changes)
     Cat worked on user Dan (2 changes)
       Cat edited user Dan (2 changes)
-        role: changed, and put back to "agent"
+        role: changed to "admin", and put back to "agent"
 
     """
 }
@@ -33,6 +33,19 @@ test "saving a value that a missing change had set isn't changing it and putting
   ]
 
   expect details_of(log) == [`owner: "nobody" to "Cat"`, `owner: left as "Dan"`]
+}
+
+test "each value that a sensitive field passed through is named, and no other field's" {
+  log = ["role", "team"].flat_map(field => {
+    steps: List<Change> = [
+      change(0s, "Cat", "Dan", field, "a", "b"),
+      change(1s, "Cat", "Dan", field, "b", "c"),
+      change(2s, "Cat", "Dan", field, "c", "b"),
+    ]
+    steps
+  })
+
+  expect details_of(log) == [`role: "a" to "b", to "c", to "b"`, `team: "a" to "b"`]
 }
 
 fn headlines_of(log: [Change]) -> List<Text> {
@@ -71,5 +84,6 @@ test "a field is only said to have been changed if it was" (first: Role, saved: 
 
   [said] = details_of(log) else panic("a sensitive field always appears")
   expect said.contains("left as") == saved.all(role => role == first)
+  expect said.contains("admin") == roles.has(:admin)
   expect said.contains("put back") == (saved.last() == first and saved.any(role => role != first))
 }
