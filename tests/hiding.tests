@@ -100,3 +100,21 @@ test "a sensitive field appears even if an item matches it" {
   expect shown_in(history.edits) == ["deleted_at!", ""]
   expect shown_in(history.actions + history.overview) == ["deleted_at!", "deleted_at!"]
 }
+
+test "a hidden stamp doesn't join a ticket's closing to its reopening a week later" {
+  stamps = List.filled_by(503, n => "{1200 * (n + 1)} ann t1.seen_at {n}>{n + 1}")
+  history = history_of(
+    stamps + ["0 ann t1.status open>closed", "604800 ann t1.status closed>open"],
+    ["seen_at"],
+  )
+
+  expect shown_in(history.actions) == ["status", "", "status"]
+  expect history.actions.all(entry => entry.kind == :session("t1"))
+  expect history.actions.map(entry => entry.changes.size) == [1, 503, 1]
+  expect history.actions
+      .flat_map(entry => entry.fields)
+      .map(shown => (shown.old_value, shown.new_value))
+    == [("open", "closed"), ("closed", "open")]
+  expect history.overview.map(entry => entry.parts) == [[0], [1], [2]]
+  expect shown_in(history.overview) == ["status", "", "status"]
+}

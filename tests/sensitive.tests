@@ -35,8 +35,11 @@ test "an item that begins with a star makes every field with that ending sensiti
 test "a field that both lists match is sensitive, and isn't hidden" {
   history = history_of(token_rows, ["*_token", "a*b"], ["*"])
   for level in [history.actions, history.overview] {
-    expect level.flat_map(entry => fields_of(entry)) == ["u1.api_token a>a!b,a", "u1.a*b >x!x"]
+    expect level.map(entry => fields_of(entry)) == [["u1.api_token a>a!b,a", "u1.a*b >x!x"], []]
+    expect level.map(entry => entry.changes) == [[0, 1, 4], [2, 3]]
   }
+
+  expect history.actions.all(entry => entry.kind == :session("u1"))
 }
 
 // Bob makes some guests users, and the last one is an admin for half a minute.
