@@ -19,9 +19,10 @@ None.
    bulk action or a batch.
 10. A batch's summary names every value that the batch changed a field to, and no other, with true
     counts. It leaves out hidden fields.
-11. Hiding a field only takes it out of `fields` and summaries, at every level. The entries are
-    otherwise the same, and expand to the same changes.
-12. A field that no item of `hidden_fields` matches is shown just as it is with nothing hidden.
+11. At every level, an entry has only hidden fields' changes, or none of them. One that has them has
+    no `fields` and no summary to show, and still expands.
+12. Changes to hidden fields never alter what else I'm shown. The other entries are just what the
+    log would give without those changes, apart from positions and indexes.
 13. Every entry shows each value that it changed a sensitive field to, and no bulk action changes
     one to a value that it doesn't name.
 

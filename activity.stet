@@ -18,9 +18,9 @@ import ./core/rules {
   are_parts_of, bulk_actions_name_sensitive_values, credits_authors, ends_at_final_values,
   expands_to, has_each_change_once, has_true_times_and_records, have_true_kinds,
   have_true_summaries, is_action, is_in_one_field, is_in_starting_order, keeps_fields_in_order,
-  never_combines_across_missing, never_combines_across_others, puts_back, reverts_as_parts_do,
-  reverts_standing_work, reverts_whole_edits, shows_none_hidden, shows_only_news,
-  shows_real_changes, shows_sensitive, shows_sensitive_values, shows_true_values,
+  keeps_hidden_apart, never_combines_across_missing, never_combines_across_others, puts_back,
+  reverts_as_parts_do, reverts_standing_work, reverts_whole_edits, shows_none_hidden,
+  shows_only_news, shows_real_changes, shows_sensitive, shows_sensitive_values, shows_true_values,
   tells_round_trips_as_sessions,
 }
 import ./core/story { story_is_true }
@@ -82,9 +82,12 @@ pub fn condense(take changes: List<Change>, options: Options = Options {}) -> Hi
       and shows_only_news(level, result.changes, options.sensitive_fields)
   }
 
-  // Rules 11 and 12, in part: no hidden field is shown, and the claims below excuse no other. That
-  // the entries are the same as with nothing hidden is only tested.
+  // Rule 11: hidden changes have entries of their own, which show nothing. The claims below excuse
+  // no other field. Rule 12, that the other entries don't depend on those changes, is only tested.
   claim every level in result.levels() { shows_none_hidden(level, options.hidden_fields) }
+  claim every level in result.levels() {
+    keeps_hidden_apart(level, result.changes, options.sensitive_fields, options.hidden_fields)
+  }
 
   // Rule 5: each entry tells the truth, and so does each level when it's read in order.
   claim every level in result.levels() {

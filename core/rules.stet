@@ -131,6 +131,25 @@ pub spec fn shows_none_hidden(level: [Entry], hidden_fields: [Text]) -> Bool {
   }
 }
 
+// An entry has only hidden fields' changes, or none of them.
+pub spec fn keeps_hidden_apart(
+  level: [Entry],
+  changes: [Change],
+  sensitive_fields: [Text],
+  hidden_fields: [Text],
+) -> Bool {
+  every entry in level {
+    every a in entry.changes {
+      every b in entry.changes {
+        if a < changes.size and b < changes.size {
+          is_visible(changes[a].field, sensitive_fields, hidden_fields)
+            == is_visible(changes[b].field, sensitive_fields, hidden_fields)
+        }
+      }
+    }
+  }
+}
+
 // The items of `sensitive_fields` and of `hidden_fields` match in the same way.
 pub spec fn is_matched(field: Str, items: [Text]) -> Bool {
   opaque

@@ -169,40 +169,68 @@ test "an item protects a field just as its exact name would" (job: Job, lists: L
   expect levels_of(condense(log, options)) == levels_of(condense(log, by_name))
 }
 
-test "hiding fields changes nothing else" (steps: Steps, settings: Settings?, items: Items) {
-  expect_only_hides(log_from(steps), options_from(settings), items)
+test "hidden changes alter nothing else" (steps: Steps, settings: Settings?, items: Items) {
+  expect_told_apart(log_from(steps), hiding(items, options_from(settings)), matched_by(items))
 }
 
-test "hiding fields changes nothing else about a job" (job: Job, items: Items, is_sensitive: Bool) {
+test "hidden changes alter nothing else about a job" (job: Job, items: Items, is_sensitive: Bool) {
   options = options_of_job(job)
   sensitive_fields = options.sensitive_fields.filter(_ => is_sensitive)
-  expect_only_hides(log_from(steps_of_job(job)), Options { ..options, sensitive_fields }, items)
+  expect_told_apart(
+    log_from(steps_of_job(job)),
+    hiding(items, Options { ..options, sensitive_fields }),
+    matched_by(items),
+  )
 }
 
-// Compares a history with one that hides nothing, from which the fields are stripped by hand.
-fn expect_only_hides(log: [Change], options: Options, items: Items) {
-  matched = matched_by(items)
-  plain = condense(log, options)
-  history = condense(log, hiding(items, options))
-  expect history.changes == plain.changes
-  for index, level in levels_of(history) {
-    plain_level = levels_of(plain)[index]
-    expect level == plain_level.map(entry => stripped(entry, matched))
-    for at, entry in level {
-      expect history.changes_of(entry) == plain.changes_of(plain_level[at])
-      expect history.parts_of(entry)
-        == plain.parts_of(plain_level[at]).map(part => stripped(part, matched))
+test "no stamps that are added to a job alter how it's told" (job: Job, stamping: Job) {
+  stamps =
+    log_from(steps_of_job(stamping)).map(change => Change { ..change, field: "{change.field}_at" })
+  options = Options { ..options_of_job(job), hidden_fields: ["*_at"] }
+  expect_told_apart(log_from(steps_of_job(job)) + stamps, options, ["title_at", "role_at"])
+}
+
+// Compares a history with those of its hidden changes alone, and of its other changes alone.
+fn expect_told_apart(log: [Change], options: Options, matched: [Text]) {
+  hidden = matched.filter(field => not options.sensitive_fields.has(field))
+  history = condense(log, options)
+  for wants_hidden in [false, true] {
+    kept = history.changes.map(change => hidden.has(change.field) == wants_hidden)
+    alone = condense(
+      log.filter(change => hidden.has(change.field) == wants_hidden),
+      if wants_hidden { options } else { Options { ..options, hidden_fields: [] } },
+    )
+
+    var kept_below = List<Bool>()
+    for index, level in levels_of(history) {
+      entries = level.filter(entry => entry.changes.any(position => kept[position]))
+      expect entries.map(entry => renumbered(entry, kept, kept_below)) == levels_of(alone)[index]
+      for at, entry in entries {
+        twin = levels_of(alone)[index][at]
+        expect history.changes_of(entry) == alone.changes_of(twin)
+        expect history.parts_of(entry).map(part => history.changes_of(part))
+          == alone.parts_of(twin).map(part => alone.changes_of(part))
+        if wants_hidden {
+          expect entry.fields.is_empty() and entry.kind is not :batch([_, ..])
+        }
+      }
+
+      kept_below = level.map(entry => kept[entry.changes[0]])
     }
   }
 }
 
-fn stripped(take entry: Entry, fields: [Text]) -> Entry {
-  entry.fields.retain(shown => shown.is_sensitive or not fields.has(shown.field))
-  if edit entry.kind is :batch(summary) {
-    summary.retain(listed => listed.is_sensitive or not fields.has(listed.field))
-  }
-
+// Gives an entry the positions and indexes that it would have among just what's kept.
+fn renumbered(take entry: Entry, kept: [Bool], kept_below: [Bool]) -> Entry {
+  for edit shown in entry.fields { shown.changes = ranks(shown.changes, kept) }
+  entry.changes = ranks(entry.changes, kept)
+  entry.reverted = ranks(entry.reverted, kept)
+  entry.parts = ranks(entry.parts, kept_below)
   entry
+}
+
+fn ranks(indexes: [Size], kept: [Bool]) -> List<Size> {
+  indexes.map(index => kept[..index].count(is_kept => is_kept))
 }
 
 test "expanding the overview all the way gives each raw change once" (

@@ -35,6 +35,12 @@ fn Model.is_same_cell(self, a: Int, b: Int) -> Bool {
   @log[a].record == @log[b].record and @log[a].field == @log[b].field
 }
 
+// Hidden changes are only grouped among themselves.
+fn Model.may_go_together(self, a: Group, b: Group) -> Bool {
+  @first(a).author == @first(b).author
+    and @is_hidden(@first(a).field) == @is_hidden(@first(b).field)
+}
+
 fn Model.previous_in_cell(self, position: Int) -> Int? {
   for earlier in reverse 0..position {
     if @is_same_cell(earlier, position) { return earlier }
@@ -160,9 +166,7 @@ fn Model.action_kind(self, group: Group, edits: [Group]) -> Kind {
 // it would otherwise be told as.
 fn Model.run_of(self, group: Group, edits: [Group]) -> List<Group> {
   kept = edits.filter(other => {
-    @first(other).author == @first(group).author
-      and other.kind is not :reversal(_)
-      and @may_be_in_run(other)
+    @may_go_together(other, group) and other.kind is not :reversal(_) and @may_be_in_run(other)
   })
 
   var from = kept.find(group) else return []
@@ -191,9 +195,7 @@ fn Model.merge(self, parts: [Group], gap: Duration) -> List<Group> {
   var groups = List<Group>()
   for index, part in parts {
     latest = groups.find_last_where(group => {
-      group.kind == part.kind
-        and group.run == part.run
-        and @first(group).author == @first(part).author
+      group.kind == part.kind and group.run == part.run and @may_go_together(group, part)
     })
 
     if latest is some(at) and @can_join(part, groups[at], groups[at + 1..], gap) {
