@@ -85,7 +85,7 @@ Sensitive values are flagged and not masked, in `values` and in a batch's summar
 ## Batches
 Closing 400 tickets with a closing time, raising 400 prices or importing a file is one action, a batch.
 
-A *run* is one author's edits, for as long as each begins at most `batch_gap` after the one before began. It's a batch if it reaches `batch_min_records` different records, unless its edits all leave the same field at the same value, and none changed a sensitive field to another on the way. A batch takes the whole run, even edits that would otherwise be a bulk action, and its `reverted` lists whatever they undid.
+A *run* is one author's edits, for as long as each begins at most `batch_gap` after the one before began. Edits to hidden fields have runs of their own. It's a batch if it reaches `batch_min_records` different records, unless its edits all leave the same field at the same value, and none changed a sensitive field to another on the way. A batch takes the whole run, even edits that would otherwise be a bulk action, and its `reverted` lists whatever they undid.
 
 - Two kinds of edit are left out of runs, and keep their own entries: those in a `:reversal`, and a sensitive field that's changed and put straight back in one edit.
 - **A job that pauses for longer than `batch_gap` is judged a run at a time.** Each run that's big enough is a batch of its own, and the rest are told as sessions and bulk actions. If your jobs pause between pages, raise `batch_gap`.
@@ -111,8 +111,9 @@ history = activity.condense(log, Options { hidden_fields: ["*_at", "etag"] })
 Items match just as they do for [sensitive fields](#sensitive-fields), so `*_at` covers `updated_at` and `synced_at`.
 
 - **A sensitive field is never hidden,** even if an item matches it. If `deleted_at` is in `sensitive_fields`, `*_at` hides the other timestamps, and that one still appears, in summaries too.
-- **Nothing else changes.** A hidden field's changes are grouped as usual, and count toward bulk actions, batches and reversals. They're still in an entry's `changes`, their records are in its `records`, and `:bulk(field, value)` may name one. So hiding tidies a history, and doesn't keep a value secret.
-- An entry that has only hidden fields is still there, with no `fields`, so you can skip it. If it's a batch, its summary is empty, so don't word that as "nothing changed" when you hide fields.
+- **Hidden changes never alter what else is shown.** At every level, an entry has only hidden fields' changes, or none of them. Those with none are just what the log would give without the hidden changes, apart from positions and indexes. So a stamp can't keep a session going, or turn a bulk action into a batch.
+- **Hidden changes have entries of their own, so skip any entry that has no `fields`.** They're grouped among themselves by the usual rules. If such an entry is a batch, its summary is empty, so don't word that as "nothing changed" when you hide fields.
+- Those entries still have their `changes` and `records`, they still expand, and `:bulk(field, value)` may name a hidden field. So hiding tidies a history, and doesn't keep a value secret.
 - The reader isn't told a hidden field's last value, even after a missing change.
 
 ## Options

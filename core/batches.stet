@@ -10,7 +10,8 @@ import ./timeline { Timeline }
 // What an edit is merged by. Batches are numbered, so that two runs are never one entry.
 pub type Topic = batch(Size) | unbatched(Kind)
 
-// Some of one author's edits, each of which began soon after the one before.
+// Some of one author's edits, each of which began soon after the one before. Edits to hidden fields
+// have runs of their own.
 type Run { edits: List<Size>, latest_start: Moment }
 
 // Returns each edit's topic, given the kind of action that it would be part of without batches.
@@ -63,7 +64,7 @@ fn find_runs(timeline: Timeline, edits: Grouping, kinds: [Kind], gap: Duration) 
   }
 
   var runs = List<Run>()
-  var latest_run = Map<Text, Size>()
+  var latest_run = Map<(Text, Bool), Size>()
   for index, positions in edits.groups {
     first = timeline.first_of(positions)
 
@@ -71,7 +72,7 @@ fn find_runs(timeline: Timeline, edits: Grouping, kinds: [Kind], gap: Duration) 
     if kinds[index] is :reversal(_) { continue }
     if is_round_trip(timeline, positions) and timeline.is_sensitive(positions[0]) { continue }
 
-    edit run = latest_run.get_or_insert(first.author, runs.size)
+    edit run = latest_run.get_or_insert((first.author, timeline.is_hidden(positions[0])), runs.size)
     if run < runs.size and first.time - runs[run].latest_start <= gap {
       runs[run].edits.push(index)
       runs[run].latest_start = first.time

@@ -36,13 +36,16 @@ pub spec fn is_inverse(lists: [List<Size>], labels: [Size]) -> Bool {
     }
 }
 
-// Each group has one author, and a cell's changes never go back to an earlier group. So a group
-// that has two changes to a cell also has every change to it in between. After a missing
-// change, they go on to a later group.
+// Each group has one author, and only hidden changes or none. A cell's changes never go back to an
+// earlier group, so a group that has two changes to a cell also has every change to it in between.
+// After a missing change, they go on to a later group.
 pub spec fn Grouping.is_faithful_to(self, timeline: Timeline) -> Bool {
   @group_of.size == timeline.changes.size and every b in 0..@group_of.size {
     every a in 0..b {
-      (if @group_of[a] == @group_of[b] { timeline.changes[a].author == timeline.changes[b].author })
+      (if @group_of[a] == @group_of[b] {
+        timeline.changes[a].author == timeline.changes[b].author
+          and timeline.is_hidden(a) == timeline.is_hidden(b)
+      })
         and (if timeline.cells[a] == timeline.cells[b] {
           may_follow(timeline, @group_of[a], @group_of[b], b)
         })
@@ -114,10 +117,11 @@ pub fn Grouping.begins_group(self, position: Size) -> Bool {
 }
 
 // A merged group, while more parts may still join it.
-type Draft { author: Text, end: Moment }
+type Draft { author: Text, is_hidden: Bool, end: Moment }
 
-// Merges the groups that have the same author and topic. It starts a new group after a pause that's
-// longer than `gap`, and wherever joining would take a change past another one to the same cell.
+// Merges the groups that have the same author and topic, but never hidden changes with others. It
+// starts a new group after a pause that's longer than `gap`, and wherever joining would take a
+// change past another one to the same cell.
 pub fn Grouping.merge<Topic: Key + Copy + Owned>(
   self,
   timeline: Timeline,
@@ -134,14 +138,14 @@ pub fn Grouping.merge<Topic: Key + Copy + Owned>(
   claim every parts in result.parts { parts.size > 0 }
 
   var drafts = List<Draft>(), labels = List<Size>()
-  var latest_on_topic = Map<(Text, Topic), Size>()
+  var latest_on_topic = Map<(Text, Bool, Topic), Size>()
   var latest_in_cell = List<Size>.filled(timeline.cell_count, 0)
   spec var first_parts = List<Int>()
   for part, positions in @groups {
     invariant labels.size == part and latest_in_cell.size == timeline.cell_count
     invariant every latest in latest_in_cell { latest <= drafts.size }
     invariant every key, label in latest_on_topic {
-      label < drafts.size and drafts[label].author == key.0
+      label < drafts.size and drafts[label].author == key.0 and drafts[label].is_hidden == key.1
     }
 
     // Labels are first used in order.
@@ -156,7 +160,7 @@ pub fn Grouping.merge<Topic: Key + Copy + Owned>(
     }
 
     // A label has the topic of the first part that was given it.
-    invariant every key, label in latest_on_topic { topics[first_parts[label]] == key.1 }
+    invariant every key, label in latest_on_topic { topics[first_parts[label]] == key.2 }
     invariant every done, label in labels { topics[first_parts[label]] == topics[done] }
 
     // Each change so far is in a group of its own author's, and no later than its cell's latest.
@@ -164,6 +168,7 @@ pub fn Grouping.merge<Topic: Key + Copy + Owned>(
       if done < part {
         labels[done] < drafts.size
           and drafts[labels[done]].author == timeline.changes[position].author
+          and drafts[labels[done]].is_hidden == timeline.is_hidden(position)
           and labels[done] <= latest_in_cell[timeline.cells[position]]
       }
     }
@@ -179,7 +184,8 @@ pub fn Grouping.merge<Topic: Key + Copy + Owned>(
 
     first = timeline.first_of(positions)
     end = timeline.last_of(positions).time
-    edit label = latest_on_topic.get_or_insert((first.author, topics[part]), drafts.size)
+    is_hidden = timeline.is_hidden(positions[0])
+    edit label = latest_on_topic.get_or_insert((first.author, is_hidden, topics[part]), drafts.size)
     joins = label < drafts.size
       and first.time - drafts[label].end <= gap
       and keeps_order(timeline, positions, label, latest_in_cell)
@@ -188,7 +194,7 @@ pub fn Grouping.merge<Topic: Key + Copy + Owned>(
       drafts[label].end = max(drafts[label].end, end)
     } else {
       label = drafts.size
-      drafts.push(Draft { author: first.author, end })
+      drafts.push(Draft { author: first.author, is_hidden, end })
       spec first_parts = first_parts + [part]
     }
 

@@ -49,7 +49,7 @@ fn main() {
   )
   check(
     "an import with hidden timestamps",
-    (size, 1, 1),
+    (size, 2, 2),
     n => change(0s, "ann", "t{n / 2}", if n % 2 == 0 { "title" } else { "updated_at" }, 0, n + 1),
     bookkeeping,
   )

@@ -51,11 +51,13 @@ test "closing 400 tickets with a closing time is one batch, which expands to its
   expect history.overview is [stretch] and history.parts_of(stretch) == [entry]
 }
 
-test "a hidden field counts toward a batch, but is left out of its summary" {
-  [entry] = history_of(closing(400), Options { hidden_fields: ["*_at"] }).actions
-    else panic("expected one action")
-  expect summary_of(entry) == ["status in 400: closed in 400"]
-  expect entry.records.size == 400 and entry.changes.size == 800 and entry.fields.size == 400
+test "a hidden field doesn't turn a bulk action into a batch, but may have a batch of its own" {
+  [bulk, stamps] = history_of(closing(400), Options { hidden_fields: ["*_at"] }).actions
+    else panic("expected two actions")
+  expect bulk.kind == :bulk("status", "closed")
+  expect bulk.records.size == 400 and bulk.changes.size == 400 and bulk.fields.size == 400
+  expect summary_of(stamps).is_empty()
+  expect stamps.records.size == 400 and stamps.changes.size == 400 and stamps.fields.is_empty()
 }
 
 test "a batch of only hidden fields has an empty summary" {
@@ -67,9 +69,13 @@ test "a batch of only hidden fields has an empty summary" {
 
 test "a sensitive field stays in a summary even if an item matches it" {
   rows: List<Text> = ["0 bob u1.role >user", "0 bob u2.role >admin", "0 bob u3.name >Cat"]
-  [entry] = history_of(rows, Options { ..small_batches(), hidden_fields: ["*"] }).actions
-    else panic("expected one action")
-  expect summary_of(entry) == ["role! in 2: user in 1, admin in 1"]
+  options = Options { ..small_batches(), hidden_fields: ["*"] }
+  expect actions_of(history_of(rows, options))
+    == ["bob session u1", "bob session u2", "bob session u3"]
+
+  history = history_of(rows + ["0 bob u4.role >user"], options)
+  expect actions_of(history) == ["bob batch u1 u2 u4", "bob session u3"]
+  expect summary_of(history.actions[0]) == ["role! in 3: user in 2, admin in 1"]
 }
 
 test "by default, a batch takes ten records" {

@@ -13,21 +13,25 @@ fn shown_in(level: [Entry]) -> List<Text> {
   })
 }
 
-// Returns the ones that a session shows, of some fields that it set.
+// Returns the ones that are shown, of some fields that were set in one sitting.
 fn shown_of(fields: [Text], hidden_fields: [Text]) -> List<Text> {
   history = history_of(fields.map(field => "0 ann t1.{field} >x"), hidden_fields)
-  [session] = history.actions else panic("expected one action")
-  expect session.kind == :session("t1") and session.changes.size == fields.size
-  session.fields.map(shown => shown.field)
+  shown = history.actions.flat_map(session => session.fields).map(listed => listed.field)
+  expect history.actions.all(session => session.kind == :session("t1"))
+  expect history.actions.map(session => Int(session.changes.size)).sorted()
+    == [Int(shown.size), fields.size - shown.size].filter(count => count > 0).sorted()
+  shown
 }
 
-test "a hidden field is left out at every level, and keeps its edit" {
+test "a hidden field is left out at every level, and has entries of its own" {
   rows: List<Text> = ["0 ann t1.title A>B", "0 ann t1.updated_at >0"]
   history = history_of(rows, ["updated_at"])
-  expect shown_in(history.edits) == ["title", ""]
-  expect shown_in(history.actions) == ["title"] and shown_in(history.overview) == ["title"]
-  session = history.actions[0]
-  expect session.kind == :session("t1") and session.changes == [0, 1] and session.parts == [0, 1]
+  expect shown_in(each(history.edits, history.actions, history.overview)) == ["title", ""]
+  for index, session in history.actions {
+    expect session.kind == :session("t1")
+      and session.changes == [index]
+      and session.parts == [index]
+  }
 
   plain = condense(changes_from(rows))
   expect shown_in(plain.edits) == ["title", "updated_at"]
@@ -43,15 +47,16 @@ test "an entry that has only hidden fields is still there, and expands" {
   ]
 
   history = history_of(rows, ["updated_at"])
-  expect history.actions.map(entry => entry.author) == ["ann", "bob", "bob"]
+  expect history.actions.map(entry => entry.author) == ["ann", "ann", "bob", "bob"]
   expect history.actions.map(entry => entry.kind)
-    == [:session("t1"), :reversal("ann"), :session("t1")]
-  expect shown_in(history.actions) == ["status", "status", ""]
-  expect history.actions[1].reverted == [0]
-  expect history.changes_of(history.actions[2]) == changes_from(rows[3..])
-  expect history.actions[2].records == ["t1"]
-  expect shown_in(history.overview) == ["status", "status"]
-  expect history.overview[1].author == "bob" and history.overview[1].changes == [2, 3]
+    == [:session("t1"), :session("t1"), :reversal("ann"), :session("t1")]
+  expect shown_in(history.actions) == ["status", "", "status", ""]
+  expect history.actions[2].reverted == [0]
+  expect history.changes_of(history.actions[3]) == changes_from(rows[3..])
+  expect history.actions[3].records == ["t1"]
+  expect shown_in(history.overview) == ["status", "", "status", ""]
+  expect history.overview[3].author == "bob" and history.overview[3].changes == [3]
+  expect history.parts_of(history.overview[3]) == [history.actions[3]]
 }
 
 test "an item matches a whole name, or its ending if the item begins with a star" {
@@ -97,8 +102,7 @@ test "a hidden field is left out even after a missing change" {
 test "a sensitive field appears even if an item matches it" {
   rows: List<Text> = ["0 ann t1.deleted_at >0", "1 ann t1.deleted_at 0>", "1 ann t1.updated_at >1"]
   history = history_of(rows, ["updated_at", each("deleted_at", "*_at", "*")], ["deleted_at"])
-  expect shown_in(history.edits) == ["deleted_at!", ""]
-  expect shown_in(history.actions + history.overview) == ["deleted_at!", "deleted_at!"]
+  expect shown_in(each(history.edits, history.actions, history.overview)) == ["deleted_at!", ""]
 }
 
 test "a hidden stamp doesn't join a ticket's closing to its reopening a week later" {
