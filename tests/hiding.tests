@@ -122,3 +122,33 @@ test "a hidden stamp doesn't join a ticket's closing to its reopening a week lat
   expect history.overview.map(entry => entry.parts) == [[0], [1], [2]]
   expect shown_in(history.overview) == ["status", "", "status"]
 }
+
+test "a hidden stamp that goes back to an old value accuses nobody" {
+  rows: List<Text> = [
+    "0 ann t1.title A>B",
+    "0 ann t1.updated_by bob>ann",
+    "600 bob t1.status open>closed",
+    "600 bob t1.updated_by ann>bob",
+  ]
+
+  history = history_of(rows, ["updated_by"])
+  expect history.actions.all(entry => entry.kind == :session("t1"))
+  for level in [history.edits, history.actions, history.overview] {
+    expect level.map(entry => entry.changes) == [[0], [1], [2], [3]]
+    expect shown_in(level) == ["title", "", "status", ""]
+    expect level.all(entry => entry.reverted.is_empty())
+  }
+
+  expect history_of(rows, []).actions.last() is some(last)
+    and last.kind == :reversal("ann")
+    and last.changes == [3]
+    and last.reverted == [1]
+}
+
+test "putting back a hidden field in many records is a bulk action that undid nothing" {
+  rows = List.filled_by(3, n => "0 ann t{n}.synced no>yes")
+    + List.filled_by(3, n => "600 bob t{n}.synced yes>no")
+  history = history_of(rows, ["synced"])
+  expect history.actions.map(entry => entry.kind) == [:bulk("synced", "yes"), :bulk("synced", "no")]
+  expect history.actions.all(entry => entry.reverted.is_empty())
+}
