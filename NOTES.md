@@ -25,6 +25,7 @@ None.
     log would give without those changes, apart from positions and indexes.
 13. Every entry shows each value that it changed a sensitive field to, and no bulk action changes
     one to a value that it doesn't name.
+14. Changes to hidden fields never accuse anyone: none is in a reversal, or in any `reverted`.
 
 ## Other rules
 - "The same field" is that field of that record. If Bob changes a title between two of Ann's changes

@@ -17,11 +17,11 @@ import ./core/reversals { find_undone }
 import ./core/rules {
   are_parts_of, bulk_actions_name_sensitive_values, credits_authors, ends_at_final_values,
   expands_to, has_each_change_once, has_true_times_and_records, have_true_kinds,
-  have_true_summaries, is_action, is_in_one_field, is_in_starting_order, keeps_fields_in_order,
-  keeps_hidden_apart, never_combines_across_missing, never_combines_across_others, puts_back,
-  reverts_as_parts_do, reverts_standing_work, reverts_whole_edits, shows_none_hidden,
-  shows_only_news, shows_real_changes, shows_sensitive, shows_sensitive_values, shows_true_values,
-  tells_round_trips_as_sessions,
+  have_true_summaries, hidden_accuses_nobody, is_action, is_in_one_field, is_in_starting_order,
+  keeps_fields_in_order, keeps_hidden_apart, never_combines_across_missing,
+  never_combines_across_others, puts_back, reverts_as_parts_do, reverts_standing_work,
+  reverts_whole_edits, shows_none_hidden, shows_only_news, shows_real_changes, shows_sensitive,
+  shows_sensitive_values, shows_true_values, tells_round_trips_as_sessions,
 }
 import ./core/story { story_is_true }
 import ./core/summaries
@@ -138,6 +138,11 @@ pub fn condense(take changes: List<Change>, options: Options = Options {}) -> Hi
   }
 
   claim bulk_actions_name_sensitive_values(result.actions, result.changes, options.sensitive_fields)
+
+  // Rule 14: a hidden field is never in a reversal, or in any `reverted`.
+  claim every level in result.levels() {
+    hidden_accuses_nobody(level, result.changes, options.sensitive_fields, options.hidden_fields)
+  }
 
   timeline = Timeline(changes, options)
   edits = group_edits(timeline, min(options.edit_gap, options.session_gap))

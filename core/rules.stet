@@ -450,6 +450,32 @@ pub spec fn reverts_as_parts_do(level: [Entry], below: [Entry]) -> Bool {
   }
 }
 
+// No hidden change is said to have been reverted, and no entry that has one accuses anyone.
+pub spec fn hidden_accuses_nobody(
+  level: [Entry],
+  changes: [Change],
+  sensitive_fields: [Text],
+  hidden_fields: [Text],
+) -> Bool {
+  every entry in level {
+    if entry.kind is :reversal(_) or not entry.reverted.is_empty() {
+      are_visible(entry.changes, changes, sensitive_fields, hidden_fields)
+        and are_visible(entry.reverted, changes, sensitive_fields, hidden_fields)
+    }
+  }
+}
+
+pub spec fn are_visible(
+  positions: [Size],
+  changes: [Change],
+  sensitive_fields: [Text],
+  hidden_fields: [Text],
+) -> Bool {
+  every position in positions {
+    position < changes.size and is_visible(changes[position].field, sensitive_fields, hidden_fields)
+  }
+}
+
 // All of an edit's changes are to one field of one record.
 pub spec fn is_in_one_field(entry: Entry, changes: [Change]) -> Bool {
   every a in entry.changes {

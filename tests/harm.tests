@@ -94,6 +94,22 @@ test "whoever is said to have reverted work has left the field other than they f
   expect Set.of(reverted).size == reverted.size
 }
 
+test "whoever is said to have reverted work did something that the reader can see" (
+  job: Job,
+  lists: Lists,
+) {
+  history = condense(log_from(steps_of_job(job)), listing(lists, options_of_job(job)))
+  for entry in history.edits.filter(entry => not entry.reverted.is_empty()) {
+    expect not entry.fields.is_empty()
+  }
+
+  for entry in history.actions + history.overview {
+    for theirs in history.edits.filter(theirs => entry.reverted.has(theirs.changes[0])) {
+      expect not theirs.fields.is_empty()
+    }
+  }
+}
+
 test "nobody is said to have reverted just part of an edit" (tussle: Tussle) {
   history = condense(log_from(steps_of(tussle)))
   for level in levels_of(history) {

@@ -84,6 +84,7 @@ fn Model.has_effect(self, group: Group) -> Bool {
 }
 
 fn Model.reverted_by(self, latest: Group, earlier: [Group]) -> List<Size> {
+  if @is_hidden(@first(latest).field) { return [] }
   if not @has_effect(latest) or @follows_hole(latest.changes[0]) { return [] }
 
   // Walk back over the author's own reversals, unless this edit takes one of them back, and then
