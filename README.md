@@ -113,6 +113,7 @@ Items match just as they do for [sensitive fields](#sensitive-fields), so `*_at`
 - **A sensitive field is never hidden,** even if an item matches it. If `deleted_at` is in `sensitive_fields`, `*_at` hides the other timestamps, and that one still appears, in summaries too.
 - **Hidden changes never alter what else is shown.** At every level, an entry has only hidden fields' changes, or none of them. Those with none are just what the log would give without the hidden changes, apart from positions and indexes. So a stamp can't keep a session going, or turn a bulk action into a batch.
 - **Hidden changes have entries of their own, so skip any entry that has no `fields`.** They're grouped among themselves by the usual rules. If such an entry is a batch, its summary is empty, so don't word that as "nothing changed" when you hide fields.
+- **A hidden field never accuses anyone.** It's never in a reversal, or in any `reverted`, even if `updated_by` goes back to an earlier name.
 - Those entries still have their `changes` and `records`, they still expand, and `:bulk(field, value)` may name a hidden field. So hiding tidies a history, and doesn't keep a value secret.
 - The reader isn't told a hidden field's last value, even after a missing change.
 

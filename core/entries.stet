@@ -39,7 +39,7 @@ pub data Entry {
   fields: List<FieldChange>,
   // All of its changes, including those that `fields` leaves out.
   changes: List<Size>,
-  // Other authors' changes that it undid.
+  // Other authors' changes that it undid. None is to a hidden field.
   reverted: List<Size>,
   // The entries that it was merged from, as indexes into the next level down. An edit has none.
   parts: List<Size>,

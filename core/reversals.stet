@@ -107,7 +107,8 @@ pub spec fn undoes_standing_work(
   }
 }
 
-// Whether only an edit's last change undoes anything, and then the edit really did put it back.
+// Whether only an edit's last change undoes anything, and then the edit really did put it back, and
+// its field isn't hidden.
 pub spec fn is_fair(undone: [List<Size>], timeline: Timeline, edits: Grouping) -> Bool {
   undone.size == timeline.changes.size
     and edits.group_of.size == undone.size
@@ -115,6 +116,7 @@ pub spec fn is_fair(undone: [List<Size>], timeline: Timeline, edits: Grouping) -
       positions = edits.groups[edits.group_of[position]]
       reverted.is_empty()
         or (position == positions[positions.size - 1]
+          and not timeline.is_hidden(position)
           and puts_back(positions, reverted, timeline.changes))
     }
 }
@@ -145,10 +147,15 @@ pub fn find_undone(timeline: Timeline, edits: Grouping) -> List<List<Size>> {
     }
 
     invariant every position, group in edits.group_of {
-      if group < index { position <= latest_in_cell[timeline.cells[position]] }
+      if group < index and not timeline.is_hidden(position) {
+        position <= latest_in_cell[timeline.cells[position]]
+      }
     }
 
+    // Nobody means to put back a stamp such as `updated_by`, and the reader couldn't see it anyway.
     last = positions[positions.size - 1]
+    if timeline.is_hidden(last) { continue }
+
     proof edit_is_a_turn(timeline, edits, index)
     spec before = latest_in_cell[timeline.cells[last]]
     prove before == -1 or is_previous(timeline.changes, before, positions[0])

@@ -78,7 +78,7 @@ test "only an item's first star is special, and an empty item only matches an em
   expect shown_of(fields, ["*é"]) == ["", "a", "a*", "*a", "ab"]
 }
 
-test "a hidden field still makes a bulk action and a reversal" {
+test "a hidden field still makes a bulk action, but not a reversal" {
   rows: List<Text> = [
     "0 bob t1.synced no>yes",
     "1 bob t2.synced no>yes",
@@ -87,9 +87,9 @@ test "a hidden field still makes a bulk action and a reversal" {
   ]
 
   history = history_of(rows, ["synced"])
-  [bulk, reversal] = history.actions else panic("expected two actions")
+  [bulk, session] = history.actions else panic("expected two actions")
   expect bulk.kind == :bulk("synced", "yes") and bulk.records == ["t1", "t2", "t3"]
-  expect reversal.author == "ann" and reversal.kind == :reversal("bob") and reversal.reverted == [0]
+  expect session.author == "ann" and session.kind == :session("t1") and session.reverted.is_empty()
   expect shown_in(history.actions) == ["", ""]
 }
 
