@@ -236,3 +236,52 @@ test "a save that changes nothing has no say in a summary, or in its order" {
   history = history_of(saves + ["1 bob t4.y >e", "1 bob t5.x >a", "1 bob t6.x >b"])
   expect summary_of(history.actions[0]) == ["y in 1: e in 1", "x in 2: a in 1, b in 1"]
 }
+
+// Ann resets ten passwords, which the log masks. The last was this before.
+fn resets(last_password: Str) -> List<Text> {
+  List.filled_by(10, n => n + 1).flat_map(n => {
+    rows: List<Text> = [
+      "{n} ann u{n}.password {if n == 10 { last_password } else { "***" }}>***",
+      "{n} ann u{n}.plan free>free",
+      "{n} ann u{n}.reset_at >{n}",
+    ]
+    rows
+  })
+}
+
+fn reset_times() -> Text {
+  "reset_at in 10: {List.filled_by(10, n => "{n + 1} in 1").join(", ")}"
+}
+
+test "a summary names a sensitive field that was only saved, with no records and no values" {
+  [entry] = history_of(resets("***"), Options { sensitive_fields: ["password"] }).actions
+    else panic("expected one action")
+  expect summary_of(entry) == [reset_times(), "password! in 0: "]
+}
+
+test "a sensitive field's saves don't count, if it was also changed" {
+  [entry] = history_of(resets(""), Options { sensitive_fields: ["password"] }).actions
+    else panic("expected one action")
+  expect summary_of(entry) == [reset_times(), "password! in 1: *** in 1"]
+}
+
+test "a batch of password resets names the password, even if their stamps are hidden" {
+  options = Options { sensitive_fields: ["password"], hidden_fields: ["*_at"] }
+  [saves, stamps] = history_of(resets("***"), options).actions else panic("expected two actions")
+  expect saves.changes.size == 20 and summary_of(saves) == ["password! in 0: "]
+  expect stamps.changes.size == 10 and stamps.fields.is_empty() and summary_of(stamps).is_empty()
+}
+
+test "sensitive fields that were only saved come last, in the order that they were first saved" {
+  rows: List<Text> = [
+    "0 bob u1.pin a>a",
+    "0 bob u1.role a>a",
+    "0 bob u2.key a>a",
+    "0 bob u3.pin a>a",
+    "0 bob u3.name a>b",
+    "0 bob u3.role a>b",
+  ]
+  options = Options { ..small_batches(), sensitive_fields: ["key", "role", "pin"] }
+  expect summary_of(history_of(rows, options).actions[0])
+    == ["name in 1: b in 1", "role! in 1: b in 1", "pin! in 0: ", "key! in 0: "]
+}
