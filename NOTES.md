@@ -18,7 +18,7 @@ None.
 9. A sensitive field that was changed and put straight back in one edit is never told as part of a
    bulk action or a batch.
 10. A batch's summary names every value that the batch changed a field to, and no other, with true
-    counts. It leaves out hidden fields.
+    counts. It leaves out hidden fields, and names every sensitive field that the batch touched.
 11. At every level, an entry has only hidden fields' changes, or none of them. One that has them has
     no `fields` and no summary to show, and still expands.
 12. Changes to hidden fields never alter what else I'm shown. The other entries are just what the

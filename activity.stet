@@ -127,6 +127,7 @@ pub fn condense(take changes: List<Change>, options: Options = Options {}) -> Hi
   )
 
   // Rule 10: a batch's summary names just the values that it changed a field to, with true counts.
+  // It also names every sensitive field that the batch touched.
   claim have_true_summaries(
     result.actions, result.changes, options.sensitive_fields, options.hidden_fields,
   )

@@ -572,7 +572,7 @@ pub spec fn has_only_sensitive_value(
   }
 }
 
-// Each batch's summary is true of its own changes, and has every sensitive field that they changed.
+// Each batch's summary is true of its own changes, and has every sensitive field that they touched.
 pub spec fn have_true_summaries(
   actions: [Entry],
   changes: [Change],
@@ -596,15 +596,16 @@ pub spec fn names_sensitive(
   changes: [Change],
   sensitive_fields: [Text],
 ) -> Bool {
-  every position in real_changes(positions, changes) {
-    if is_matched(changes[position].field, sensitive_fields) {
+  every position in positions {
+    if position < changes.size and is_matched(changes[position].field, sensitive_fields) {
       any listed in summary { listed.field == changes[position].field }
     }
   }
 }
 
-// Whether this sums up each field that these changes really changed, once, and no other. It may
-// leave out one that an item matches, and has to unless it's sensitive.
+// Whether this sums up each field that these changes really changed, once, and no other but a
+// sensitive one that they only saved. It may leave out one that an item matches, and has to unless
+// it's sensitive.
 pub spec fn is_summary_of(
   summary: [FieldSummary],
   positions: [Size],
@@ -620,8 +621,29 @@ pub spec fn is_summary_of(
         or any listed in summary { listed.field == changes[position].field }
     })
     and every listed in summary {
-      is_field_summary_of(listed, changes_to_field(listed.field, real, changes), changes)
+      (is_field_summary_of(listed, changes_to_field(listed.field, real, changes), changes)
+          or is_summary_of_saves(listed, positions, changes))
         and (listed.is_sensitive or not is_matched(listed.field, hidden_fields))
+    }
+}
+
+// Whether this is flagged, has no records and no values, and names a field that these changes saved
+// and never changed.
+pub spec fn is_summary_of_saves(
+  listed: FieldSummary,
+  positions: [Size],
+  changes: [Change],
+) -> Bool {
+  listed.is_sensitive
+    and listed.record_count == 0
+    and listed.values.is_empty()
+    and (any position in positions {
+      position < changes.size and changes[position].field == listed.field
+    })
+    and every position in positions {
+      if position < changes.size and changes[position].field == listed.field {
+        changes[position].old_value == changes[position].new_value
+      }
     }
 }
 

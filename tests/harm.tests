@@ -158,6 +158,15 @@ test "a batch never hides that a sensitive field was changed and put straight ba
   }
 }
 
+test "a batch's summary flags each field that its fields do" (job: Job, lists: Lists) {
+  history = condense(log_from(steps_of_job(job)), listing(lists, options_of_job(job)))
+  for entry in history.actions {
+    :batch(summary) = entry.kind else continue
+    expect Set.of(summary.filter(listed => listed.is_sensitive).map(listed => listed.field))
+      == Set.of(entry.fields.filter(shown => shown.is_sensitive).map(shown => shown.field))
+  }
+}
+
 test "a batch never hides a reversal, or changes how an edit outside it is told" (job: Job) {
   log = log_from(steps_of_job(job))
   history = condense(log, options_of_job(job))

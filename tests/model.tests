@@ -245,6 +245,13 @@ fn Model.summary(self, group: Group) -> List<FieldSummary> {
     })
   }
 
+  for position in group.changes {
+    field = @log[position].field
+    if @is_sensitive(field) and not summary.any(listed => listed.field == field) {
+      summary.push(FieldSummary { field, is_sensitive: true, record_count: 0, values: [] })
+    }
+  }
+
   summary
 }
 
