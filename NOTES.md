@@ -81,5 +81,5 @@ None.
   whole, however long that went on.
 - Two runs are never one batch, however alike they are.
 - A change whose old and new values are the same counts toward a batch's run, and is in its
-  `records`. The summary ignores it, even for the order of its fields and values, and even if it's
-  sensitive or follows a missing change. So a summary can be empty.
+  `records`. It has no say in the summary's counts, or in the order of the fields and values that
+  were changed, even if it's sensitive or follows a missing change.

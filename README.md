@@ -91,7 +91,7 @@ A *run* is one author's edits, for as long as each begins at most `batch_gap` af
 - **A job that pauses for longer than `batch_gap` is judged a run at a time.** Each run that's big enough is a batch of its own, and the rest are told as sessions and bulk actions. If your jobs pause between pages, raise `batch_gap`.
 - Someone else's edit or a missing change can split a batch, as it can a bulk action. The pieces are still batches, however small.
 
-Each batch or piece has a summary of its own changes, so you can word it without going through them: "Bob changed 400 records: status to closed, and closed_at to 400 different values." demo/main.stet does that. The summary is a list with a `FieldSummary` for each field name that isn't hidden, in the order that they were first changed.
+Each batch or piece has a summary of its own changes, so you can word it without going through them: "Bob changed 400 records: status to closed, and closed_at to 400 different values." demo/main.stet does that. The summary is a list with a `FieldSummary` for each field name that isn't hidden, in the order that they were first changed. Any sensitive fields that were only saved come last, in the order that they first were.
 
 | A `FieldSummary`'s | Holds |
 |-|-|
@@ -99,7 +99,9 @@ Each batch or piece has a summary of its own changes, so you can word it without
 | `record_count` | The number of records in which it was changed |
 | `values` | A `ValueCount` for every value that it was changed to, with the `value` and the `record_count` of different records that were changed to it. The one with the most records is first, and ties are in the order that they first appeared |
 
-Unset is a value, and differs from empty text. A value that was later replaced counts too, so one admin among 400 new users is in plain sight even if they were demoted a moment later. That also means that the values' counts can add up to more than the field's, and that the summary doesn't say where a record ended up. The entry's `fields` do. A change whose old and new values are the same is ignored, so a summary can be empty.
+Unset is a value, and differs from empty text. A value that was later replaced counts too, so one admin among 400 new users is in plain sight even if they were demoted a moment later. That also means that the values' counts can add up to more than the field's, and that the summary doesn't say where a record ended up. The entry's `fields` do. A change whose old and new values are the same isn't counted, so a summary can be empty.
+
+**The log can't show whether a masked value changed.** If it gives a password as "\*\*\*" to "\*\*\*", a reset looks just like a save that changed nothing. It adds no value to a field's `values`, and isn't counted in a summary. A sensitive field that a batch only saved is still in its summary, flagged, with a `record_count` of 0 and no `values`. So don't word that as "unchanged", and take a masked field's counts as the least that they could be. The entry's `fields` have every record in which it was saved.
 
 ## Hidden fields
 Most systems stamp every save with fields that nobody wants to read. List those in `hidden_fields`, and they're left out of every entry's `fields`, at every level, and out of every batch's summary.

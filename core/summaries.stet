@@ -9,7 +9,8 @@ import ./timeline { Timeline }
 pub data FieldSummary {
   field: Text,
   is_sensitive: Bool,
-  // The number of different records in which it was changed.
+  // The number of different records in which it was changed. It's 0 for a sensitive field that was
+  // only saved.
   record_count: Size,
   // Every value that it was changed to, even one that was later replaced. The one with the most
   // records is first, and ties are in the order that they first appeared.
@@ -20,7 +21,8 @@ pub data FieldSummary {
 pub data ValueCount { value: Text?, record_count: Size }
 
 // Lists the fields that aren't hidden, in the order that they were first changed. A change whose
-// old and new values are the same is ignored.
+// old and new values are the same isn't counted. Then come the sensitive fields that only had
+// those.
 pub fn summarize(timeline: Timeline, positions: [Size]) -> List<FieldSummary> {
   proved require timeline.has_positions(positions)
   claim is_summary_of(result, positions, timeline.changes, timeline.hidden_fields)
@@ -30,9 +32,25 @@ pub fn summarize(timeline: Timeline, positions: [Size]) -> List<FieldSummary> {
 
   claim names_sensitive(result, positions, timeline.changes, timeline.sensitive_fields)
 
-  split_by_field(timeline, timeline.without_saves(positions))
+  changed = split_by_field(timeline, timeline.without_saves(positions))
     .filter(in_field => not timeline.is_hidden(in_field[0]))
     .map(in_field => summarize_field(timeline, in_field))
+  changed + summarize_saves(timeline, positions)
+}
+
+// Lists the sensitive fields that were only saved, in the order that they first were. A log may
+// mask a secret as "***" to "***", so one of these could really have changed.
+fn summarize_saves(timeline: Timeline, positions: [Size]) -> List<FieldSummary> {
+  proved require timeline.has_positions(positions)
+
+  split_by_field(timeline, positions.filter(position => timeline.is_sensitive(position)))
+    .filter(in_field => timeline.without_saves(in_field).is_empty())
+    .map(in_field => FieldSummary {
+      field: timeline.first_of(in_field).field,
+      is_sensitive: true,
+      record_count: 0,
+      values: [],
+    })
 }
 
 fn split_by_field(timeline: Timeline, positions: [Size]) -> List<List<Size>> {

@@ -229,12 +229,14 @@ test "a summary counts records and not changes, and tells unset from empty text"
     == ["x in 4: unset in 2, b in 1, a in 1,  in 1"]
 }
 
-test "a save that changes nothing has no say in a summary, or in its order" {
+test "a save that changes nothing has no say in a summary's counts, or in its order" {
   saves: List<Text> = ["0 bob t1.x b>b", "0 bob t2.role c>c", "0 bob t3.y d>d"]
-  expect summary_of(history_of(saves).actions[0]).is_empty()
+  expect summary_of(history_of(saves, Options { batch_min_records: 3 }).actions[0]).is_empty()
+  expect summary_of(history_of(saves).actions[0]) == ["role! in 0: "]
 
   history = history_of(saves + ["1 bob t4.y >e", "1 bob t5.x >a", "1 bob t6.x >b"])
-  expect summary_of(history.actions[0]) == ["y in 1: e in 1", "x in 2: a in 1, b in 1"]
+  expect summary_of(history.actions[0])
+    == ["y in 1: e in 1", "x in 2: a in 1, b in 1", "role! in 0: "]
 }
 
 // Ann resets ten passwords, which the log masks. The last was this before.
