@@ -27,6 +27,11 @@ fn audit_log() -> List<Change> {
 
   log.push(change(90m, "Cat", "user Dan", "role", "agent", "admin"))
   log.push(change(91m, "Cat", "user Dan", "role", "admin", "agent"))
+  for n in 0..10 {
+    log.push(change(95m + n * 1s, "Cat", "user {n}", "password", "***", "***"))
+    log.push(change(95m + n * 1s, "Cat", "user {n}", "reset_at", "", "{n}"))
+  }
+
   log
 }
 
@@ -38,7 +43,8 @@ fn headline(entry: Entry) -> Text {
     :batch([]) => "saved {place} with nothing changed"
     :batch(summary) => {
       outcomes = summary.map(listed => outcome(listed, entry.records.size))
-      "changed {place}: {outcomes.join(", and ")}"
+      verb = if summary.all(listed => listed.record_count == 0) { "saved" } else { "changed" }
+      "{verb} {place}: {outcomes.join(", and ")}"
     }
     :reversal(author) => "reverted {author}'s work in {place}"
     :stretch => "worked on {place}"
@@ -49,6 +55,9 @@ fn headline(entry: Entry) -> Text {
 
 // Words what a batch of this many records did to one field.
 fn outcome(listed: FieldSummary, batch_size: Size) -> Text {
+  // The log may mask this field's values, and then it can't show whether they changed.
+  if listed.record_count == 0 { return "{listed.field} saved (it may have changed)" }
+
   // An odd one out is just what a reader of a sensitive field is looking for, so name every value.
   if listed.is_sensitive and listed.values.size > 1 {
     counts = listed.values.map(counted => "{quoted(counted.value)} in {counted.record_count}")
@@ -86,7 +95,7 @@ fn quoted(value: Text?) -> Text {
 }
 
 fn main() {
-  history = activity.condense(audit_log(), Options { sensitive_fields: ["role"] })
+  history = activity.condense(audit_log(), Options { sensitive_fields: ["role", "password"] })
   for stretch in history.overview {
     Console.print(headline(stretch))
     for action in history.parts_of(stretch) {

@@ -1,6 +1,6 @@
 import system { FakeLog, FakeStdout }
 
-test "1,239 changes read as five actions" {
+test "1,259 changes read as six actions" {
   var stdout = FakeStdout.new()
   with Console = edit stdout, Log = FakeLog.new() { main() }
   expect stdout.out.utf8_lossy() == """
@@ -13,9 +13,10 @@ test "1,239 changes read as five actions" {
       Bob reverted Ann's work in ticket 7 (1 change)
         priority: "urgent" to "low"
       Bob changed 400 records: status to "closed", and closed_at to 400 different values (800 changes)
-    Cat worked on user Dan (2 changes)
+    Cat worked on 11 records (22 changes)
       Cat edited user Dan (2 changes)
         role: changed to "admin", and put back to "agent"
+      Cat changed 10 records: reset_at to 10 different values, and password saved (it may have changed) (20 changes)
 
     """
 }
@@ -70,6 +71,12 @@ test "a batch names each value of a sensitive field, and says if a field missed 
 test "a batch that changed nothing isn't said to have" {
   saves = List.filled_by(10, n => change(0s, "Cat", "user {n}", "name", "{n}", "{n}"))
   expect headlines_of(saves) == ["Cat saved 10 records with nothing changed (10 changes)"]
+}
+
+test "a batch that only saved a sensitive field names it, and isn't said to have changed it" {
+  saves = List.filled_by(10, n => change(0s, "Cat", "user {n}", "role", "{n}", "{n}"))
+  expect headlines_of(saves)
+    == ["Cat saved 10 records: role saved (it may have changed) (10 changes)"]
 }
 
 type Role = agent | admin
