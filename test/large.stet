@@ -9,6 +9,11 @@ const bookkeeping: List<Text> = [
   "*_cache", "*_version", "etag", "synced", "revision", "checksum",
 ]
 
+const secrets: List<Text> = [
+  "*_key", "*_secret", "*_password", "*_pin", "*_role", "*_salary",
+  "*_iban", "*_ssn", "*_scope", "*_grant", "*_otp", "*_seed",
+]
+
 fn change(after: Duration, author: Str, record: Str, field: Str, from: Int, to: Int) -> Change {
   Change {
     author,
@@ -20,10 +25,16 @@ fn change(after: Duration, author: Str, record: Str, field: Str, from: Int, to: 
   }
 }
 
-fn check(name: Str, expected: (Int, Int, Int), nth: fn(Int) -> Change, hidden_fields: [Text] = []) {
+fn check(
+  name: Str,
+  expected: (Int, Int, Int),
+  nth: fn(Int) -> Change,
+  hidden_fields: [Text] = [],
+  sensitive_fields: [Text] = ["role"],
+) {
   log = List.filled_by(size, n => nth(n))
   start = Clock.monotonic()
-  history = activity.condense(log, Options { sensitive_fields: ["role"], hidden_fields })
+  history = activity.condense(log, Options { sensitive_fields, hidden_fields })
   Console.print("{name}: {Clock.monotonic() - start}")
 
   counts = (Int(history.edits.size), Int(history.actions.size), Int(history.overview.size))
@@ -52,6 +63,33 @@ fn main() {
     (size, 2, 2),
     n => change(0s, "ann", "t{n / 2}", if n % 2 == 0 { "title" } else { "updated_at" }, 0, n + 1),
     bookkeeping,
+  )
+  check(
+    "a batch of many fields, which a dozen items in each list don't match",
+    (size, 1, 1),
+    n => change(0s, "ann", "t{n}", "field {n}", 0, n + 1),
+    bookkeeping,
+    secrets,
+  )
+  check(
+    "a batch of many fields, with thousands of sensitive names",
+    (size, 1, 1),
+    n => change(0s, "ann", "t{n}", "field {n}", 0, n + 1),
+    sensitive_fields: List.filled_by(5000, n => "field {n * 60}"),
+  )
+  check(
+    "a batch that only saves many sensitive fields",
+    (size, 1, 1),
+    n => change(0s, "ann", "t{n}", "{n}_key", 0, 0),
+    bookkeeping,
+    secrets,
+  )
+  check(
+    "typing in a sensitive field",
+    (1, 1, 1),
+    n => change(n * 1s, "ann", "t1", "api_key", n, n + 1),
+    bookkeeping,
+    secrets,
   )
   check(
     "many batches",
@@ -93,5 +131,10 @@ fn main() {
     "roles that are put straight back",
     (half, half, 1),
     n => change(0s, "ann", "u{n / 2}", "role", n % 2, 1 - n % 2),
+  )
+  check(
+    "roles that pass through another value",
+    (half, 1, 1),
+    n => change(0s, "ann", "u{n / 2}", "role", n % 2, n % 2 + 1),
   )
 }
