@@ -6,9 +6,10 @@ pub module
 must not panic
 
 import ./core/accusations {
-  edits_put_back, edits_revert_standing_work, edits_stay_whole, kinds_fit_entries, reverted_nests,
+  edits_put_back, edits_revert_standing_work, edits_stay_whole, hidden_is_never_undone,
+  kinds_fit_entries, reversals_revert_something, reverted_nests,
 }
-import ./core/actions { action_kinds }
+import ./core/actions { action_kinds, bulk_values_are_named, keeps_kinds }
 import ./core/batches { action_topics, kinds_of_actions }
 import ./core/edits { group_edits }
 import ./core/entries { describe_all, entries_nest }
@@ -161,15 +162,12 @@ pub fn condense(take changes: List<Change>, options: Options = Options {}) -> Hi
   action_entries = describe_all(timeline, actions, undone, kind_of_action)
   stretch_entries = describe_all(timeline, overview, undone, kind_of_stretch)
 
-  proof story_is_true(
-    edit_entries, edits, timeline, options.sensitive_fields, options.hidden_fields,
-  )
-  proof story_is_true(
-    action_entries, actions, timeline, options.sensitive_fields, options.hidden_fields,
-  )
-  proof story_is_true(
-    stretch_entries, overview, timeline, options.sensitive_fields, options.hidden_fields,
-  )
+  prove keeps_kinds(action_entries, kinds)
+  proof bulk_values_are_named(action_entries, actions, edits, kinds, timeline)
+
+  proof story_is_true(edit_entries, edits, timeline)
+  proof story_is_true(action_entries, actions, timeline)
+  proof story_is_true(stretch_entries, overview, timeline)
 
   proof edits_put_back(edit_entries, edits, undone, timeline)
   proof edits_revert_standing_work(edit_entries, edits, undone, timeline)
@@ -184,6 +182,11 @@ pub fn condense(take changes: List<Change>, options: Options = Options {}) -> Hi
   proof entries_nest(action_entries, actions, edit_entries, edits)
   proof reverted_nests(stretch_entries, action_entries, undone)
   proof reverted_nests(action_entries, edit_entries, undone)
+
+  proof reversals_revert_something(action_entries, edit_entries, timeline.changes)
+  proof hidden_is_never_undone(edit_entries, edits, edits, undone, timeline)
+  proof hidden_is_never_undone(action_entries, actions, edits, undone, timeline)
+  proof hidden_is_never_undone(stretch_entries, overview, edits, undone, timeline)
   History {
     changes: timeline.changes,
     edits: edit_entries,

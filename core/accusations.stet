@@ -4,9 +4,10 @@ import ./entries { Entry, Kind, describes, lists_undone }
 import ./grouping { Grouping }
 import ./reversals { is_fair, undoes_standing_work, was_standing }
 import ./rules {
-  expands_to, fits_kind, puts_back, reverts_as_parts_do, reverts_standing_work, reverts_whole_edits,
+  expands_to, fits_kind, have_true_kinds, hidden_accuses_nobody, puts_back, reverts_as_parts_do,
+  reverts_standing_work, reverts_whole_edits,
 }
-import ./timeline { Timeline }
+import ./timeline { Change, Timeline }
 
 pub proof fn edits_put_back(
   level: [Entry],
@@ -59,6 +60,58 @@ pub proof fn edits_stay_whole(
   require describes(edit_entries, edits), every entry in level { lists_undone(entry, undone) }
   require every reverted in undone { edits.are_whole_groups(reverted) }
   claim reverts_whole_edits(level, edit_entries)
+}
+
+pub proof fn hidden_is_never_undone(
+  level: [Entry],
+  grouping: Grouping,
+  edits: Grouping,
+  undone: [List<Size>],
+  timeline: Timeline,
+) {
+  require describes(level, grouping), grouping.is_faithful_to(timeline)
+  require edits.are_edits_of(timeline), is_fair(undone, timeline, edits)
+  require every entry in level { lists_undone(entry, undone) }
+  require every entry in level {
+    if entry.kind is :reversal(_) { not entry.reverted.is_empty() }
+  }
+
+  claim hidden_accuses_nobody(
+    level, timeline.changes, timeline.sensitive_fields, timeline.hidden_fields,
+  )
+
+  prove every position, reverted in undone {
+    every theirs in reverted {
+      theirs < undone.size and timeline.cells[theirs] == timeline.cells[position]
+    }
+  }
+
+  prove every group, entry in level {
+    every position in entry.changes { grouping.group_of[position] == group }
+  }
+
+  prove every entry in level {
+    every theirs in entry.reverted { theirs < undone.size and not timeline.is_hidden(theirs) }
+  }
+
+  prove every entry in level {
+    if not entry.reverted.is_empty() {
+      any position in entry.changes { not timeline.is_hidden(position) }
+    }
+  } by {
+    prove entry.reverted.has(entry.reverted[0])
+  }
+}
+
+pub proof fn reversals_revert_something(actions: [Entry], edits: [Entry], changes: [Change]) {
+  require have_true_kinds(actions, edits, changes), reverts_as_parts_do(actions, edits)
+  claim every entry in actions {
+    if entry.kind is :reversal(_) { not entry.reverted.is_empty() }
+  }
+
+  prove every entry in actions {
+    if entry.kind is :reversal(_) { entry.reverted.has(edits[entry.parts[0]].reverted[0]) }
+  }
 }
 
 pub proof fn reverted_nests(level: [Entry], below: [Entry], undone: [List<Size>]) {

@@ -1,11 +1,12 @@
 // Merges edits into actions, which are the level of the history that most readers want.
-import ./bulk { find_bulk_runs, is_run, sets }
-import ./entries { Kind }
+import ./bulk { find_bulk_runs, has_detour, is_run, round_trip_has_detour, sets }
+import ./entries { Entry, Kind, describes }
 import ./grouping { Grouping }
 import ./options { Options }
 import ./reversals { is_fair }
 import ./rules {
-  fits_kind, has_effect, has_only_sensitive_value, is_sensitive_round_trip, puts_back,
+  bulk_actions_name_sensitive_values, fits_kind, has_effect, has_only_sensitive_value,
+  is_sensitive_round_trip, puts_back,
 }
 import ./timeline { Timeline }
 
@@ -35,6 +36,46 @@ pub spec fn puts_round_trips_in_sessions(
   }
 }
 
+// Whether each edit in a bulk action gives a sensitive field no value but the one that it names.
+pub spec fn keeps_detours_out_of_bulk(kinds: [Kind], edits: Grouping, timeline: Timeline) -> Bool {
+  opaque
+
+  kinds.size == edits.groups.size and every index, positions in edits.groups {
+    if kinds[index] is :bulk(_, value) {
+      has_only_sensitive_value(value, positions, timeline.changes, timeline.sensitive_fields)
+    }
+  }
+}
+
+// Whether each action but a batch has the kind that each of its edits was given.
+pub spec fn keeps_kinds(actions: [Entry], kinds: [Kind]) -> Bool {
+  every action in actions {
+    every part in action.parts {
+      part < kinds.size and (action.kind is :batch(_) or action.kind == kinds[part])
+    }
+  }
+}
+
+pub proof fn bulk_values_are_named(
+  level: [Entry],
+  actions: Grouping,
+  edits: Grouping,
+  kinds: [Kind],
+  timeline: Timeline,
+) {
+  require describes(level, actions), actions.is_merged_from(edits), keeps_kinds(level, kinds)
+  require keeps_detours_out_of_bulk(kinds, edits, timeline)
+  claim bulk_actions_name_sensitive_values(level, timeline.changes, timeline.sensitive_fields)
+
+  prove every group, action in level {
+    every position in action.changes {
+      actions.group_of[position] == group
+        and action.parts.has(edits.group_of[position])
+        and edits.groups[edits.group_of[position]].has(position)
+    }
+  }
+}
+
 // Returns the kind of action that each edit is part of, unless a batch takes it.
 pub fn action_kinds(
   timeline: Timeline,
@@ -46,16 +87,25 @@ pub fn action_kinds(
   claim are_kinds_of(result, edits, undone, timeline)
   claim every kind in result { kind is not :batch(_) }
   claim puts_round_trips_in_sessions(result, edits, timeline)
-  claim every index, positions in edits.groups {
-    if result[index] is :bulk(_, value) {
-      has_only_sensitive_value(value, positions, timeline.changes, timeline.sensitive_fields)
-    }
-  }
+  claim keeps_detours_out_of_bulk(result, edits, timeline)
 
   var kinds = lone_kinds(timeline, edits, undone)
   gap = min(options.bulk_gap, options.session_gap)
   runs = find_bulk_runs(timeline, edits, gap, options.bulk_min_records)
+  prove every index, positions in edits.groups {
+    if is_sensitive_round_trip(positions, timeline.changes, timeline.sensitive_fields) {
+      has_detour(timeline, positions)
+    }
+  } by {
+    round_trip_has_detour(timeline, edits, index)
+  }
+
   for run in runs {
+    invariant puts_round_trips_in_sessions(kinds, edits, timeline)
+    invariant kinds.size == edits.groups.size and every index, kind in kinds {
+      if kind is :bulk(field, value) { sets(timeline, edits, index, field, value) }
+    }
+
     // A run that does nothing but undo one person's work is better told as that. One that happens
     // to undo some work along the way stays whole.
     if kinds[run[0]] is :reversal(_) and run.all(index => kinds[index] == kinds[run[0]]) {
@@ -87,7 +137,7 @@ fn mark_as_bulk(timeline: Timeline, edits: Grouping, run: [Size], edit kinds: Li
 fn lone_kinds(timeline: Timeline, edits: Grouping, undone: [List<Size>]) -> List<Kind> {
   proved require edits.are_edits_of(timeline) and is_fair(undone, timeline, edits)
   claim are_kinds_of(result, edits, undone, timeline)
-  claim every kind in result { kind is not :batch(_) }
+  claim every kind in result { kind is :session(_) | :reversal(_) }
   claim every index, positions in edits.groups {
     has_effect(positions, timeline.changes) or result[index] is :session(_)
   }
@@ -100,7 +150,8 @@ fn lone_kinds(timeline: Timeline, edits: Grouping, undone: [List<Size>]) -> List
 // The kind of action that an edit is part of, unless it's in a bulk run.
 fn lone_kind(timeline: Timeline, positions: [Size], reverted: [Size]) -> Kind {
   proved require is_judged_fairly(timeline, positions, reverted)
-  claim fits_kind(result, positions, reverted, timeline.changes) and result is not :batch(_)
+  claim fits_kind(result, positions, reverted, timeline.changes)
+    and result is :session(_) | :reversal(_)
   claim has_effect(positions, timeline.changes) or result is :session(_)
 
   if reverted.first() is some(position) { return :reversal(timeline.changes[position].author) }

@@ -1,6 +1,7 @@
 // Finds the edits that make one change across many records.
 import ./grouping { Grouping }
-import ./rules { has_only_sensitive_value }
+import ./reversals { edit_is_a_turn }
+import ./rules { has_only_sensitive_value, is_sensitive_round_trip }
 import ./timeline { Timeline }
 
 // One author's edits that give a field the same value, without a pause.
@@ -79,6 +80,24 @@ pub fn has_detour(timeline: Timeline, positions: [Size]) -> Bool {
       and change.new_value != change.old_value
       and change.new_value != end_value
   })
+}
+
+// An edit's changes follow on from each other, so the first to leave its starting value is real.
+pub proof fn round_trip_has_detour(timeline: Timeline, edits: Grouping, index: Int) {
+  require edits.are_edits_of(timeline), 0 <= index < edits.groups.size
+
+  spec positions = edits.groups[index]
+  spec changes = timeline.changes
+
+  require is_sensitive_round_trip(positions, changes, timeline.sensitive_fields)
+
+  claim has_detour(timeline, positions)
+
+  before = changes[positions[0]].old_value
+  at = positions.find_where(position => changes[position].new_value != before) else return
+  edit_is_a_turn(timeline, edits, index)
+  prove changes[positions[at]].old_value == before
+  prove timeline.is_sensitive(positions[at])
 }
 
 // A run's edits are all to one field, so each of its cells is in a different record.

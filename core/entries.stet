@@ -3,9 +3,9 @@ import ./grouping { Grouping }
 import ./rules {
   are_different_fields, are_first_and_last, credits_authors, expands_to, has_each_change_once,
   has_real_changes, has_true_times_and_records, is_about, is_ascending, is_in_starting_order,
-  is_matched, never_combines_across_missing, never_combines_across_others, shows_as_sensitive,
-  shows_none_hidden, shows_only_news, shows_real_changes, shows_sensitive, shows_true_values,
-  sums_up, tells_something,
+  is_matched, keeps_hidden_apart, never_combines_across_missing, never_combines_across_others,
+  shows_as_sensitive, shows_none_hidden, shows_only_news, shows_real_changes, shows_sensitive,
+  shows_true_values, sums_up, tells_something,
 }
 import ./summaries { FieldSummary }
 import ./timeline { Timeline }
@@ -111,6 +111,9 @@ pub fn describe_all(
   claim shows_true_values(result, timeline.changes)
   claim shows_real_changes(result, timeline.changes, timeline.hidden_fields)
   claim shows_none_hidden(result, timeline.hidden_fields)
+  claim keeps_hidden_apart(
+    result, timeline.changes, timeline.sensitive_fields, timeline.hidden_fields,
+  )
   claim shows_only_news(result, timeline.changes, timeline.sensitive_fields)
 
   var level = List<Entry>()

@@ -180,7 +180,7 @@ spec fn is_one_edit(timeline: Timeline, edits: Grouping, positions: [Size]) -> B
 
 // Nothing comes between an edit's changes, not even a missing one, so they follow on from each
 // other.
-proof fn edit_is_a_turn(timeline: Timeline, edits: Grouping, index: Int) {
+pub proof fn edit_is_a_turn(timeline: Timeline, edits: Grouping, index: Int) {
   require edits.are_edits_of(timeline), 0 <= index < edits.groups.size
 
   spec positions = edits.groups[index]

@@ -106,6 +106,8 @@ pub spec fn shows_sensitive_values(
   changes: [Change],
   sensitive_fields: [Text],
 ) -> Bool {
+  opaque
+
   every entry in level {
     every position in entry.changes {
       if changes.get(position) is some(change) and is_sensitive_change(change, sensitive_fields) {
@@ -138,6 +140,8 @@ pub spec fn keeps_hidden_apart(
   sensitive_fields: [Text],
   hidden_fields: [Text],
 ) -> Bool {
+  opaque
+
   every entry in level {
     every a in entry.changes {
       every b in entry.changes {
@@ -200,11 +204,7 @@ pub spec fn shows_true_values(level: [Entry], changes: [Change]) -> Bool {
 }
 
 pub spec fn are_different_fields(fields: [FieldChange]) -> Bool {
-  every b in 0..fields.size {
-    every a in 0..b {
-      fields[a].record != fields[b].record or fields[a].field != fields[b].field
-    }
-  }
+  fields.all_distinct(shown => (shown.record, shown.field))
 }
 
 // Whether this lists just those of the positions that changed its field, oldest first, with the
@@ -457,6 +457,8 @@ pub spec fn hidden_accuses_nobody(
   sensitive_fields: [Text],
   hidden_fields: [Text],
 ) -> Bool {
+  opaque
+
   every entry in level {
     if entry.kind is :reversal(_) or not entry.reverted.is_empty() {
       are_visible(entry.changes, changes, sensitive_fields, hidden_fields)
@@ -551,6 +553,8 @@ pub spec fn bulk_actions_name_sensitive_values(
   changes: [Change],
   sensitive_fields: [Text],
 ) -> Bool {
+  opaque
+
   every action in actions {
     if action.kind is :bulk(_, value) {
       has_only_sensitive_value(value, action.changes, changes, sensitive_fields)

@@ -1,13 +1,14 @@
 // Proves that reading a level in order leaves each field that isn't hidden at the value that it
-// ended with. There's no code here.
+// ended with, and shows each value that a sensitive one was given. There's no code here.
 import ./entries { Entry, describes }
 import ./grouping { Grouping }
 import ./rules {
-  are_first_and_last, ends_at_final_values, follows_missing, is_about, is_first_in_field,
-  is_last_in_field, is_previous, is_same_field, is_visible, keeps_fields_in_order,
-  shows_real_changes, shows_sensitive, shows_true_values, value_read,
+  are_first_and_last, bulk_actions_name_sensitive_values, ends_at_final_values, expands_to,
+  follows_missing, has_only_sensitive_value, is_about, is_first_in_field, is_last_in_field,
+  is_previous, is_same_field, is_visible, keeps_fields_in_order, real_changes, shows_real_changes,
+  shows_sensitive, shows_sensitive_values, shows_true_values, value_read,
 }
-import ./timeline { Timeline }
+import ./timeline { Change, Timeline }
 
 pub spec fn is_truthful(level: [Entry], grouping: Grouping, timeline: Timeline) -> Bool {
   describes(level, grouping)
@@ -15,20 +16,20 @@ pub spec fn is_truthful(level: [Entry], grouping: Grouping, timeline: Timeline) 
     and shows_true_values(level, timeline.changes)
 }
 
-pub proof fn story_is_true(
-  level: [Entry],
-  grouping: Grouping,
-  timeline: Timeline,
-  sensitive: [Text],
-  hidden: [Text],
-) {
+pub proof fn story_is_true(level: [Entry], grouping: Grouping, timeline: Timeline) {
+  spec sensitive = timeline.sensitive_fields
+  spec hidden = timeline.hidden_fields
+
   require is_truthful(level, grouping, timeline)
   require shows_sensitive(level, timeline.changes, sensitive)
   require shows_real_changes(level, timeline.changes, hidden)
+
   claim keeps_fields_in_order(level, timeline.changes)
   claim ends_at_final_values(level, timeline.changes, sensitive, hidden)
+  claim shows_sensitive_values(level, timeline.changes, sensitive)
 
   changes = timeline.changes
+  sensitive_values_are_shown(level, changes, sensitive)
   prove every first in 0..changes.size {
     every last in 0..changes.size {
       if is_first_in_field(changes, first)
@@ -40,6 +41,19 @@ pub proof fn story_is_true(
     }
   } by {
     reads_latest(level, grouping, timeline, sensitive, hidden, level.size, first, last)
+  }
+}
+
+proof fn sensitive_values_are_shown(level: [Entry], changes: [Change], sensitive: [Text]) {
+  require shows_sensitive(level, changes, sensitive), shows_true_values(level, changes)
+  claim shows_sensitive_values(level, changes, sensitive)
+
+  prove every entry in level {
+    every shown in entry.fields {
+      every position in real_changes(shown.changes, changes) {
+        if shown.is_sensitive { shown.values.has(changes[position].new_value) }
+      }
+    }
   }
 }
 

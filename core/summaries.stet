@@ -1,7 +1,7 @@
 // Sums up a batch, so that a caller can word it without going through its changes.
 import ./rules {
   are_records_of, changes_to_field, changes_to_value, is_field_summary_of, is_matched,
-  is_record_count, is_summary_of, names_sensitive,
+  is_record_count, is_summary_of, is_summary_of_saves, is_visible, names_sensitive, real_changes,
 }
 import ./timeline { Timeline }
 
@@ -20,11 +20,14 @@ pub data FieldSummary {
 // A value, and the number of different records that were changed to it.
 pub data ValueCount { value: Text?, record_count: Size }
 
-// Lists the fields that aren't hidden, in the order that they were first changed. A change whose
-// old and new values are the same isn't counted. Then come the sensitive fields that only had
-// those.
+// Lists the fields in the order that they were first changed, and then the sensitive ones that were
+// only saved. A batch of hidden changes has nothing to list.
 pub fn summarize(timeline: Timeline, positions: [Size]) -> List<FieldSummary> {
   proved require timeline.has_positions(positions)
+  proved require every position in positions {
+    timeline.is_hidden(position) == timeline.is_hidden(positions[0])
+  }
+
   claim is_summary_of(result, positions, timeline.changes, timeline.hidden_fields)
   claim every listed in result {
     listed.is_sensitive == is_matched(listed.field, timeline.sensitive_fields)
@@ -32,25 +35,72 @@ pub fn summarize(timeline: Timeline, positions: [Size]) -> List<FieldSummary> {
 
   claim names_sensitive(result, positions, timeline.changes, timeline.sensitive_fields)
 
-  changed = split_by_field(timeline, timeline.without_saves(positions))
-    .filter(in_field => not timeline.is_hidden(in_field[0]))
-    .map(in_field => summarize_field(timeline, in_field))
-  changed + summarize_saves(timeline, positions)
+  if timeline.is_hidden(positions[0]) { return [] }
+  changed = summarize_changes(timeline, timeline.without_saves(positions))
+
+  // A log may mask a secret as "***" to "***", so a save could really have changed it.
+  saved = sensitive_fields_in(timeline, positions, Set.of(changed.map(listed => listed.field)))
+  changed
+    + saved.map(field => FieldSummary { field, is_sensitive: true, record_count: 0, values: [] })
 }
 
-// Lists the sensitive fields that were only saved, in the order that they first were. A log may
-// mask a secret as "***" to "***", so one of these could really have changed.
-fn summarize_saves(timeline: Timeline, positions: [Size]) -> List<FieldSummary> {
-  proved require timeline.has_positions(positions)
+fn summarize_changes(timeline: Timeline, real: [Size]) -> List<FieldSummary> {
+  proved require every position in real { position < timeline.changes.size }
 
-  split_by_field(timeline, positions.filter(position => timeline.is_sensitive(position)))
-    .filter(in_field => timeline.without_saves(in_field).is_empty())
-    .map(in_field => FieldSummary {
-      field: timeline.first_of(in_field).field,
-      is_sensitive: true,
-      record_count: 0,
-      values: [],
-    })
+  spec changes = timeline.changes
+  claim result.all_distinct(listed => listed.field)
+  claim every position in real {
+    any listed in result { listed.field == changes[position].field }
+  }
+
+  claim every listed in result {
+    is_field_summary_of(listed, changes_to_field(listed.field, real, changes), changes)
+      and listed.is_sensitive == is_matched(listed.field, timeline.sensitive_fields)
+  }
+
+  claim every listed in result {
+    any position in real { changes[position].field == listed.field }
+  }
+
+  split_by_field(timeline, real).map(in_field => summarize_field(timeline, in_field))
+}
+
+// Names the sensitive fields that these changes touch, but for some, in the order that they first
+// do.
+fn sensitive_fields_in(timeline: Timeline, positions: [Size], but_for: Set<Text>) -> List<Text> {
+  proved require timeline.has_positions(positions)
+  claim result.all_distinct(field => field)
+  claim every field in result {
+    is_matched(field, timeline.sensitive_fields)
+      and not but_for.has(field)
+      and any position in positions { timeline.changes[position].field == field }
+  }
+
+  claim every position in positions {
+    field = timeline.changes[position].field
+    if timeline.is_sensitive(position) { but_for.has(field) or result.has(field) }
+  }
+
+  var fields = Set<Text>()
+  for at, position in positions {
+    invariant every name in fields {
+      is_matched(name, timeline.sensitive_fields) and not but_for.has(name)
+    }
+
+    invariant every name in fields {
+      any done in positions { timeline.changes[done].field == name }
+    }
+
+    invariant every done in positions[..at] {
+      name = timeline.changes[done].field
+      if timeline.is_sensitive(done) { but_for.has(name) or fields.has(name) }
+    }
+
+    field = timeline.changes[position].field
+    if timeline.is_sensitive(position) and not but_for.has(field) { fields.add(field) }
+  }
+
+  fields.keys()
 }
 
 fn split_by_field(timeline: Timeline, positions: [Size]) -> List<List<Size>> {
