@@ -91,12 +91,12 @@ pub proof fn hidden_is_never_undone(
   }
 
   prove every entry in level {
-    every theirs in entry.reverted { theirs < undone.size and not timeline.is_hidden(theirs) }
+    every theirs in entry.reverted { theirs < undone.size and not timeline.hides(theirs) }
   }
 
   prove every entry in level {
     if not entry.reverted.is_empty() {
-      any position in entry.changes { not timeline.is_hidden(position) }
+      any position in entry.changes { not timeline.hides(position) }
     }
   } by {
     prove entry.reverted.has(entry.reverted[0])

@@ -1,9 +1,9 @@
 // Merges edits into actions, which are the level of the history that most readers want.
-import ./bulk { find_bulk_runs, has_detour, is_run, round_trip_has_detour, sets }
+import ./bulk { find_bulk_runs, has_detour, is_run, makes_detour, round_trip_is_detour, sets }
 import ./entries { Entry, Kind, describes }
 import ./grouping { Grouping }
 import ./options { Options }
-import ./reversals { is_fair }
+import ./reversals { edit_is_a_turn, is_fair }
 import ./rules {
   bulk_actions_name_sensitive_values, fits_kind, has_effect, has_only_sensitive_value,
   is_sensitive_round_trip, puts_back,
@@ -94,10 +94,13 @@ pub fn action_kinds(
   runs = find_bulk_runs(timeline, edits, gap, options.bulk_min_records)
   prove every index, positions in edits.groups {
     if is_sensitive_round_trip(positions, timeline.changes, timeline.sensitive_fields) {
-      has_detour(timeline, positions)
+      makes_detour(timeline, positions)
     }
   } by {
-    round_trip_has_detour(timeline, edits, index)
+    edit_is_a_turn(timeline, edits, index)
+    if is_sensitive_round_trip(positions, timeline.changes, timeline.sensitive_fields) {
+      round_trip_is_detour(timeline, positions)
+    }
   }
 
   for run in runs {

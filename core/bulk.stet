@@ -1,7 +1,7 @@
 // Finds the edits that make one change across many records.
 import ./grouping { Grouping }
-import ./reversals { edit_is_a_turn }
-import ./rules { has_only_sensitive_value, is_sensitive_round_trip }
+import ./reversals { is_turn }
+import ./rules { has_only_sensitive_value, is_matched, is_sensitive_round_trip }
 import ./timeline { Timeline }
 
 // One author's edits that give a field the same value, without a pause.
@@ -72,6 +72,7 @@ pub fn find_bulk_runs(
 // Whether an edit changed a sensitive field to any value but the one that it ends at.
 pub fn has_detour(timeline: Timeline, positions: [Size]) -> Bool {
   proved require timeline.has_positions(positions)
+  claim result == makes_detour(timeline, positions)
 
   end_value = timeline.last_of(positions).new_value
   positions.any(position => {
@@ -82,22 +83,28 @@ pub fn has_detour(timeline: Timeline, positions: [Size]) -> Bool {
   })
 }
 
-// An edit's changes follow on from each other, so the first to leave its starting value is real.
-pub proof fn round_trip_has_detour(timeline: Timeline, edits: Grouping, index: Int) {
-  require edits.are_edits_of(timeline), 0 <= index < edits.groups.size
+// What `has_detour` means, for claims.
+pub spec fn makes_detour(timeline: Timeline, positions: [Size]) -> Bool {
+  if positions.is_empty() { return false }
+  last = timeline.changes.get(positions[positions.size - 1]) else return false
+  not has_only_sensitive_value(
+    last.new_value, positions, timeline.changes, timeline.sensitive_fields,
+  )
+}
 
-  spec positions = edits.groups[index]
+// An edit's changes follow on from each other, so the first to leave its starting value is real.
+pub proof fn round_trip_is_detour(timeline: Timeline, positions: [Size]) {
   spec changes = timeline.changes
 
+  require positions.size > 0, is_turn(timeline, positions, positions[positions.size - 1])
   require is_sensitive_round_trip(positions, changes, timeline.sensitive_fields)
 
-  claim has_detour(timeline, positions)
+  claim makes_detour(timeline, positions)
 
   before = changes[positions[0]].old_value
   at = positions.find_where(position => changes[position].new_value != before) else return
-  edit_is_a_turn(timeline, edits, index)
   prove changes[positions[at]].old_value == before
-  prove timeline.is_sensitive(positions[at])
+  prove is_matched(changes[positions[at]].field, timeline.sensitive_fields)
 }
 
 // A run's edits are all to one field, so each of its cells is in a different record.

@@ -3,9 +3,9 @@ import ./grouping { Grouping }
 import ./rules {
   are_different_fields, are_first_and_last, credits_authors, expands_to, has_each_change_once,
   has_real_changes, has_true_times_and_records, is_about, is_ascending, is_in_starting_order,
-  is_matched, keeps_hidden_apart, never_combines_across_missing, never_combines_across_others,
-  shows_as_sensitive, shows_none_hidden, shows_only_news, shows_real_changes, shows_sensitive,
-  shows_true_values, sums_up, tells_something,
+  is_matched, is_visible, keeps_hidden_apart, never_combines_across_missing,
+  never_combines_across_others, shows_as_sensitive, shows_none_hidden, shows_only_news,
+  shows_real_changes, shows_sensitive, shows_true_values, sums_up, tells_something,
 }
 import ./summaries { FieldSummary }
 import ./timeline { Timeline }
@@ -210,17 +210,21 @@ fn records_of(fields: [FieldChange]) -> List<Text> {
 // one that ended as it began has a value that they haven't been told of, and they'd go on believing
 // the one before.
 fn news_in(timeline: Timeline, fields: [FieldChange]) -> List<FieldChange> {
-  proved require every field in fields { timeline.has_positions(field.changes) }
+  proved require every field in fields {
+    timeline.has_positions(field.changes) and is_about(field, timeline.changes[field.changes[0]])
+  }
+
   proved require are_different_fields(fields)
   claim are_different_fields(result)
   claim every field in result {
     fields.has(field)
       and tells_something(field, timeline.changes)
-      and not timeline.is_hidden(field.changes[0])
+      and is_visible(field.field, timeline.sensitive_fields, timeline.hidden_fields)
   }
 
   claim every field in fields {
-    if tells_something(field, timeline.changes) and not timeline.is_hidden(field.changes[0]) {
+    if tells_something(field, timeline.changes)
+        and is_visible(field.field, timeline.sensitive_fields, timeline.hidden_fields) {
       result.has(field)
     }
   }

@@ -44,7 +44,7 @@ pub spec fn Grouping.is_faithful_to(self, timeline: Timeline) -> Bool {
     every a in 0..b {
       (if @group_of[a] == @group_of[b] {
         timeline.changes[a].author == timeline.changes[b].author
-          and timeline.is_hidden(a) == timeline.is_hidden(b)
+          and timeline.hides(a) == timeline.hides(b)
       })
         and (if timeline.cells[a] == timeline.cells[b] {
           may_follow(timeline, @group_of[a], @group_of[b], b)
@@ -168,7 +168,7 @@ pub fn Grouping.merge<Topic: Key + Copy + Owned>(
       if done < part {
         labels[done] < drafts.size
           and drafts[labels[done]].author == timeline.changes[position].author
-          and drafts[labels[done]].is_hidden == timeline.is_hidden(position)
+          and drafts[labels[done]].is_hidden == timeline.hides(position)
           and labels[done] <= latest_in_cell[timeline.cells[position]]
       }
     }

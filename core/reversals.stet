@@ -27,7 +27,7 @@ spec fn Turns.are_as_of(self, timeline: Timeline, latest: Int) -> Bool {
 
 // Whether these are one author's changes to the same cell as `latest`, which follow on from each
 // other to the value that `latest` gave it.
-spec fn is_turn(timeline: Timeline, turn: [Size], latest: Int) -> Bool {
+pub spec fn is_turn(timeline: Timeline, turn: [Size], latest: Int) -> Bool {
   changes = timeline.changes
   0 <= latest < changes.size
     and turn.size > 0
@@ -116,7 +116,7 @@ pub spec fn is_fair(undone: [List<Size>], timeline: Timeline, edits: Grouping) -
       positions = edits.groups[edits.group_of[position]]
       reverted.is_empty()
         or (position == positions[positions.size - 1]
-          and not timeline.is_hidden(position)
+          and not timeline.hides(position)
           and puts_back(positions, reverted, timeline.changes))
     }
 }
@@ -147,7 +147,7 @@ pub fn find_undone(timeline: Timeline, edits: Grouping) -> List<List<Size>> {
     }
 
     invariant every position, group in edits.group_of {
-      if group < index and not timeline.is_hidden(position) {
+      if group < index and not timeline.hides(position) {
         position <= latest_in_cell[timeline.cells[position]]
       }
     }

@@ -25,7 +25,7 @@ pub data ValueCount { value: Text?, record_count: Size }
 pub fn summarize(timeline: Timeline, positions: [Size]) -> List<FieldSummary> {
   proved require timeline.has_positions(positions)
   proved require every position in positions {
-    timeline.is_hidden(position) == timeline.is_hidden(positions[0])
+    timeline.hides(position) == timeline.hides(positions[0])
   }
 
   claim is_summary_of(result, positions, timeline.changes, timeline.hidden_fields)
@@ -78,7 +78,7 @@ fn sensitive_fields_in(timeline: Timeline, positions: [Size], but_for: Set<Text>
 
   claim every position in positions {
     field = timeline.changes[position].field
-    if timeline.is_sensitive(position) { but_for.has(field) or result.has(field) }
+    if is_matched(field, timeline.sensitive_fields) { but_for.has(field) or result.has(field) }
   }
 
   var fields = Set<Text>()
@@ -93,7 +93,7 @@ fn sensitive_fields_in(timeline: Timeline, positions: [Size], but_for: Set<Text>
 
     invariant every done in positions[..at] {
       name = timeline.changes[done].field
-      if timeline.is_sensitive(done) { but_for.has(name) or fields.has(name) }
+      if is_matched(name, timeline.sensitive_fields) { but_for.has(name) or fields.has(name) }
     }
 
     field = timeline.changes[position].field

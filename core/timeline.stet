@@ -127,10 +127,17 @@ pub fn Timeline.is_sensitive(self, position: Size) -> Bool {
   @matches_sensitive[@cells[position]]
 }
 
+// Claims use this and not `is_hidden`. If they called code that has a guard, an importer's
+// `must not panic` couldn't rely on them.
+pub spec fn Timeline.hides(self, position: Int) -> Bool {
+  @changes.get(position) is some(change)
+    and not is_visible(change.field, @sensitive_fields, @hidden_fields)
+}
+
 // A sensitive field always appears, so no item can hide one.
 pub fn Timeline.is_hidden(self, position: Size) -> Bool {
   proved require position < @changes.size
-  claim result != is_visible(@changes[position].field, @sensitive_fields, @hidden_fields)
+  claim result == @hides(position)
 
   @matches_hidden[@cells[position]] and not @is_sensitive(position)
 }
