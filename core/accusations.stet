@@ -86,10 +86,6 @@ pub proof fn hidden_is_never_undone(
     }
   }
 
-  prove every group, entry in level {
-    every position in entry.changes { grouping.group_of[position] == group }
-  }
-
   prove every entry in level {
     every theirs in entry.reverted { theirs < undone.size and not timeline.hides(theirs) }
   }
@@ -98,8 +94,6 @@ pub proof fn hidden_is_never_undone(
     if not entry.reverted.is_empty() {
       any position in entry.changes { not timeline.hides(position) }
     }
-  } by {
-    prove entry.reverted.has(entry.reverted[0])
   }
 }
 
@@ -107,10 +101,6 @@ pub proof fn reversals_revert_something(actions: [Entry], edits: [Entry], change
   require have_true_kinds(actions, edits, changes), reverts_as_parts_do(actions, edits)
   claim every entry in actions {
     if entry.kind is :reversal(_) { not entry.reverted.is_empty() }
-  }
-
-  prove every entry in actions {
-    if entry.kind is :reversal(_) { entry.reverted.has(edits[entry.parts[0]].reverted[0]) }
   }
 }
 

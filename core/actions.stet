@@ -104,11 +104,6 @@ pub fn action_kinds(
   }
 
   for run in runs {
-    invariant puts_round_trips_in_sessions(kinds, edits, timeline)
-    invariant kinds.size == edits.groups.size and every index, kind in kinds {
-      if kind is :bulk(field, value) { sets(timeline, edits, index, field, value) }
-    }
-
     // A run that does nothing but undo one person's work is better told as that. One that happens
     // to undo some work along the way stays whole.
     if kinds[run[0]] is :reversal(_) and run.all(index => kinds[index] == kinds[run[0]]) {

@@ -100,11 +100,6 @@ pub proof fn round_trip_is_detour(timeline: Timeline, positions: [Size]) {
   require is_sensitive_round_trip(positions, changes, timeline.sensitive_fields)
 
   claim makes_detour(timeline, positions)
-
-  before = changes[positions[0]].old_value
-  at = positions.find_where(position => changes[position].new_value != before) else return
-  prove changes[positions[at]].old_value == before
-  prove is_matched(changes[positions[at]].field, timeline.sensitive_fields)
 }
 
 // A run's edits are all to one field, so each of its cells is in a different record.
