@@ -19,8 +19,8 @@ None.
    bulk action or a batch.
 10. A batch's summary names every value that the batch changed a field to, and no other, with true
     counts. It leaves out hidden fields, and names every sensitive field that the batch touched.
-11. At every level, an entry has only hidden fields' changes, or none of them. One that has them has
-    no `fields` and no summary to show, and still expands.
+11. At every level, an entry has only hidden fields' changes, or none of them. One that has them
+    shows nothing, in `fields` or in a summary, and still expands.
 12. Changes to hidden fields never alter what else I'm shown. The other entries are just what the
     log would give without those changes, apart from positions and indexes.
 13. Every entry shows each value that it changed a sensitive field to, and no bulk action changes
@@ -47,8 +47,7 @@ None.
   bridge a pause in one. A save that never changed the value does, and so does any edit to a field
   that isn't sensitive.
 - Any other edit that changed a sensitive field to a value that it doesn't end at is kept out of
-  bulk actions in the same way, but not out of reversals or batches. It's in a session unless one of
-  those takes it, even if it's in the middle of a bulk action.
+  bulk actions in the same way, but not out of reversals or batches.
 - Otherwise, bulk actions and reversals are judged by where an edit ends up, and not by what it
   passes through. So a status that goes from open to held to closed in one edit is set to closed.
 - A bulk action doesn't keep a last record that its author changes again at once, since that's one

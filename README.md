@@ -140,25 +140,28 @@ For any log and options, `condense` ends and doesn't panic, unless memory runs o
 - **Order.** `history.changes` has exactly your changes, in order of time, with ties in the order that you gave them. Entries are in the order of their first changes.
 - **Nothing is lost.** Every change belongs to exactly one entry, and that entry names its author.
 - **Nothing is combined across someone else.** If an entry has two changes to a field, no other author's change to it lies between them, and the values show no change missing between them.
-- **Sensitive fields always appear.** If an entry has a change to one, the field is in its `fields` and flagged, whatever the values were and whatever `hidden_fields` has. No other field is flagged. But `fields` only has the values before and after, so use `changes_of` to see any in between.
-- **A sensitive edit that ends as it began is kept out of bulk actions and batches,** if the field held another value on the way. So an edit that takes a role from user to admin and back is part of a `:session` on its record. But one that goes from guest to user, to admin and back to user may be told as a bulk "set role to user". A change that's put back in a separate edit may be in a bulk action or a batch too.
-- **Hidden fields never appear in an entry's `fields` or a batch's summary.** A field is hidden just when it isn't sensitive, and an item is its name, or is `*` and then the end of its name.
+- **Sensitive fields always appear.** A field is sensitive just when an item of `sensitive_fields` is its name, or is `*` and then the end of its name. If an entry has a change to one, the field is in its `fields` and flagged, whatever the values were and whatever `hidden_fields` has. No other field is flagged.
+- **Every value that a sensitive field was changed to is shown.** Its `values` are exactly the new values of the entry's changes to it, in order, leaving out those whose old and new values are the same. No other field lists any.
+- **A bulk action changes a sensitive field to no value but the one that it names.**
+- **A sensitive edit that ends as it began is kept out of bulk actions and batches,** if the field held another value on the way. So an edit that takes a role from user to admin and back is part of a `:session` on its record. A change that's put back in a separate edit may be in a bulk action or a batch.
+- **Hidden fields never appear in an entry's `fields` or a batch's summary.** A field is hidden just when it isn't sensitive, and an item of `hidden_fields` matches it in the same way.
+- **Hidden changes keep to themselves, and accuse nobody.** An entry has only hidden changes, or none. One that has them isn't a reversal and has nothing in `reverted`, and no entry's `reverted` has one.
 - **An entry tells the truth.** Each of its `fields` is listed once, with all of the entry's changes to it, the value before the first and the value after the last. A field is left out just when it's hidden, or when it ended as it began, isn't sensitive and doesn't follow a missing change. Its `start`, `end` and `records` are those of its changes.
 - **A level tells the truth.** No change to a field is listed ahead of an earlier one, and reading the entries' `fields` in order leaves each field that isn't hidden at the last value that the log gives it.
 - **A reversal puts back what another person replaced.** An edit's `reverted` has only one other person's earlier changes to that field. The edit began at the value that they left, and ended at the different one that they'd found. An action or a stretch lists just what its edits do.
 - **A reversal undoes whole edits.** If an entry's `reverted` has one of an edit's changes, it has them all. So deleting the last letter that someone typed isn't a reversal, unless that letter was an edit of its own, as it is after a long pause.
 - **A reversal only undoes the last other person's work.** If Bob's edit reverted Ann's work, no third person has edited the field since that work began. Nor is Bob taking back his own: none of his edits since then began at the value that he goes back to. Edits that ended as they began don't count.
 - **An entry's kind is true.** An edit stays in one field. Each edit in a `:reversal` undid the named author's work, each in a `:bulk` left the named field at the named value, and each in a `:session` is in the named record.
-- **A batch's summary is true.** It names each field that the batch changed, unless it's hidden, and each value that it changed that field to, once, and no others. Each count is the number of different records that were so changed, and the values are in order of their counts, largest first. Just the sensitive fields are flagged. Changes whose old and new values are the same don't count.
+- **A batch's summary is true.** It names each field that the batch changed, unless it's hidden, and each value that it changed that field to, once, and no others. Each count is the number of different records that were so changed, and the values are in order of their counts, largest first. Changes whose old and new values are the same don't count. It also names each sensitive field that the batch only saved, with no records and no values, and no other field. Just the sensitive fields are flagged.
 - **Entries expand.** `parts_of` an action or a stretch returns entries of the next level down, which have each of its changes once and no others. `changes_of` returns exactly an entry's changes, oldest first. Neither panics on one of that history's own entries.
 
 The proofs stop at the log. They can't tell that your times are right, that you passed ties in the order that they happened, or that a change is missing if the values don't show it.
 
 **Only tested.** All of the above would hold if nothing were condensed and no reversal were ever noticed. The rest is tested by examples, and by comparing generated logs, in any order, with a slow version:
 - which changes are grouped, and how the gaps are applied
-- that a bulk action is noticed, and that it has enough records. A sensitive field that's put straight back doesn't count toward those, or bridge a pause
+- that a bulk action is noticed, and that it has enough records. An edit that changed a sensitive field to a value that it doesn't end at doesn't count toward those, or bridge a pause
 - which runs are batches, that a batch takes its whole run and nothing from a reversal, and that other edits keep their kinds
-- that hiding a field changes nothing else, so the entries and their other fields are just as they are with nothing hidden
+- that hidden changes never alter what else is shown, so the other entries are just what the log would give without them
 - that a real reversal is noticed, that it goes back to the latest edit that began at its value, and that it lists each edit that it undid, once, and none that ended as it began
 - that no work counts as reverted across a missing change, or after the edit's author has put a value of their own in the field
 - the order of an entry's `records`, `fields` and `reverted`, and of what `parts_of` returns
@@ -166,4 +169,4 @@ The proofs stop at the log. They can't tell that your times are right, that you 
 
 **Checked at run time.** `Options` panics if a gap is negative, or if `bulk_min_records` or `batch_min_records` is under 2. `parts_of` and `changes_of` look the entry up on every call, and panic if the history doesn't have it. That lookup is proved to be exact.
 
-A log of 300,000 changes with short values takes about a second, even if it's one batch and every value is different, or `hidden_fields` has a dozen items, and up to about 2 KB of memory for each change. Each level keeps its own copy of the values that it shows, so long ones can take up to about six times their size in the log.
+A log of 300,000 changes with short values takes about a second, even if it's one batch and every value is different, and up to about 2.5 KB of memory for each change. A dozen starred items in each list, or thousands of exact names, make little difference. Each level keeps its own copy of the values that it shows, so long ones can take up to about six times their size in the log, or eight if they're sensitive.

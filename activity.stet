@@ -133,8 +133,7 @@ pub fn condense(take changes: List<Change>, options: Options = Options {}) -> Hi
     result.actions, result.changes, options.sensitive_fields, options.hidden_fields,
   )
 
-  // Rule 13: each value that a sensitive field is changed to is shown, even by a bulk action's
-  // kind.
+  // Rule 13: each value that a sensitive field is changed to is shown, and a bulk action names it.
   claim every level in result.levels() {
     shows_sensitive_values(level, result.changes, options.sensitive_fields)
   }

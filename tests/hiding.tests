@@ -1,4 +1,4 @@
-// Examples of what `hidden_fields` leaves out, and of what it leaves alone.
+// Examples of what `hidden_fields` leaves out, and of how hidden changes are grouped.
 import activity { Entry, History, Options, condense }
 import ../core/samples { changes_from }
 
