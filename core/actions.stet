@@ -1,5 +1,5 @@
 // Merges edits into actions, which are the level of the history that most readers want.
-import ./bulk { find_bulk_runs, has_detour, is_run, makes_detour, round_trip_is_detour, sets }
+import ./bulk { find_bulk_runs, is_run, makes_detour, round_trip_is_detour, sets }
 import ./entries { Entry, Kind, describes }
 import ./grouping { Grouping }
 import ./options { Options }

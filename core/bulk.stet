@@ -1,7 +1,7 @@
 // Finds the edits that make one change across many records.
 import ./grouping { Grouping }
 import ./reversals { is_turn }
-import ./rules { has_only_sensitive_value, is_matched, is_sensitive_round_trip }
+import ./rules { has_only_sensitive_value, is_sensitive_round_trip }
 import ./timeline { Timeline }
 
 // One author's edits that give a field the same value, without a pause.

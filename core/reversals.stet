@@ -1,8 +1,6 @@
 // Finds the edits that put a field back to how it was before another person's work.
 import ./grouping { Grouping }
-import ./rules {
-  follows_missing, has_effect, is_ascending, is_previous, leaves_standing, puts_back,
-}
+import ./rules { has_effect, is_ascending, is_previous, leaves_standing, puts_back }
 import ./timeline { Change, Timeline }
 
 // One cell's latest changes. A turn is a run of one author's changes, however long it took.

@@ -3,10 +3,9 @@
 import ./entries { Entry, describes }
 import ./grouping { Grouping }
 import ./rules {
-  are_first_and_last, bulk_actions_name_sensitive_values, ends_at_final_values, expands_to,
-  follows_missing, has_only_sensitive_value, is_about, is_first_in_field, is_last_in_field,
-  is_previous, is_same_field, is_visible, keeps_fields_in_order, real_changes, shows_real_changes,
-  shows_sensitive, shows_sensitive_values, shows_true_values, value_read,
+  are_first_and_last, ends_at_final_values, follows_missing, is_about, is_first_in_field,
+  is_last_in_field, is_previous, is_same_field, is_visible, keeps_fields_in_order, real_changes,
+  shows_real_changes, shows_sensitive, shows_sensitive_values, shows_true_values, value_read,
 }
 import ./timeline { Change, Timeline }
 

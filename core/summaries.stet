@@ -1,7 +1,7 @@
 // Sums up a batch, so that a caller can word it without going through its changes.
 import ./rules {
   are_records_of, changes_to_field, changes_to_value, is_field_summary_of, is_matched,
-  is_record_count, is_summary_of, is_summary_of_saves, is_visible, names_sensitive, real_changes,
+  is_record_count, is_summary_of, names_sensitive,
 }
 import ./timeline { Timeline }
 

@@ -1,5 +1,5 @@
 // Examples of which edits make a batch, and of its summary.
-import activity { Change, Entry, History, Options, condense }
+import activity { Entry, History, Options, condense }
 import ../core/samples { changes_from }
 
 fn small_batches() -> Options { Options { sensitive_fields: ["role"], batch_min_records: 3 } }

@@ -1,8 +1,8 @@
 // Checks what must never happen to a reader, without regard to how the changes were grouped.
 import activity { Change, Entry, History, Options, condense }
 import ./logs {
-  Items, Job, Lists, Order, Settings, Step, Steps, Tour, Tussle, hiding, in_order, listing,
-  log_from, matched_by, options_from, options_of_job, steps_of, steps_of_job, steps_of_tour,
+  Items, Job, Lists, Order, Settings, Steps, Tour, Tussle, hiding, in_order, listing, log_from,
+  matched_by, options_from, options_of_job, steps_of, steps_of_job, steps_of_tour,
 }
 
 fn levels_of(history: History) -> List<List<Entry>> {
