@@ -83,8 +83,8 @@ pub fn condense(take changes: List<Change>, options: Options = Options {}) -> Hi
       and shows_only_news(level, result.changes, options.sensitive_fields)
   }
 
-  // Rule 11: hidden changes have entries of their own, which show nothing. The claims below excuse
-  // no other field. Rule 12, that the other entries don't depend on those changes, is only tested.
+  // Rule 9: hidden changes have entries of their own, which show nothing. The claims below excuse
+  // no other field. That the other entries don't depend on those changes is only tested.
   claim every level in result.levels() { shows_none_hidden(level, options.hidden_fields) }
   claim every level in result.levels() {
     keeps_hidden_apart(level, result.changes, options.sensitive_fields, options.hidden_fields)
@@ -119,28 +119,28 @@ pub fn condense(take changes: List<Change>, options: Options = Options {}) -> Hi
   claim reverts_as_parts_do(result.overview, result.actions)
     and reverts_as_parts_do(result.actions, result.edits)
 
-  // Rule 8: nobody is said to have reverted just part of an edit.
+  // Rule 6: nobody is said to have reverted just part of an edit.
   claim every level in result.levels() { reverts_whole_edits(level, result.edits) }
 
-  // Rule 9: a sensitive field that's put straight back is never lost in a bulk action or a batch.
+  // Rule 3: a sensitive field that's put straight back is never lost in a bulk action or a batch.
   claim tells_round_trips_as_sessions(
     result.actions, result.edits, result.changes, options.sensitive_fields,
   )
 
-  // Rule 10: a batch's summary names just the values that it changed a field to, with true counts.
+  // Rule 8: a batch's summary names just the values that it changed a field to, with true counts.
   // It also names every sensitive field that the batch touched.
   claim have_true_summaries(
     result.actions, result.changes, options.sensitive_fields, options.hidden_fields,
   )
 
-  // Rule 13: each value that a sensitive field is changed to is shown, and a bulk action names it.
+  // Rule 3: each value that a sensitive field is changed to is shown, and a bulk action names it.
   claim every level in result.levels() {
     shows_sensitive_values(level, result.changes, options.sensitive_fields)
   }
 
   claim bulk_actions_name_sensitive_values(result.actions, result.changes, options.sensitive_fields)
 
-  // Rule 14: a hidden field is never in a reversal, or in any `reverted`.
+  // Rule 9: a hidden field is never in a reversal, or in any `reverted`.
   claim every level in result.levels() {
     hidden_accuses_nobody(level, result.changes, options.sensitive_fields, options.hidden_fields)
   }
