@@ -1,18 +1,5 @@
 import ./core/samples { changes_from }
-
-fn history_of(rows: [Text], options: Options = Options {}) -> History {
-  condense(changes_from(rows), options)
-}
-
-fn positions_in(level: [Entry]) -> List<List<Size>> { level.map(entry => entry.changes) }
-
-// Writes an entry's fields as the rows do, with a "!" after each that's sensitive.
-fn fields_of(entry: Entry) -> List<Text> {
-  entry.fields.map(shown => {
-    flag = if shown.is_sensitive { "!" } else { "" }
-    "{shown.record}.{shown.field} {shown.old_value else ""}>{shown.new_value else ""}{flag}"
-  })
-}
+import ./tests/examples { fields_of, history_of, kinds_in, positions_in, reverted_in }
 
 test "no changes make an empty history" {
   history = history_of([])
@@ -52,7 +39,7 @@ test "a field that's put straight back is left out, unless it's sensitive" {
   ]
   history = history_of(rows, Options { sensitive_fields: ["role"] })
   expect positions_in(history.edits) == [[0, 1], [2, 3]]
-  expect history.edits.map(entry => fields_of(entry)) == [[], ["t1.role user>user!"]]
+  expect history.edits.map(entry => fields_of(entry)) == [[], ["t1.role user>user!admin,user"]]
 }
 
 test "a field that ends as it began is shown if a missing change gave it that value" {
@@ -135,7 +122,7 @@ test "a sensitive field that's put back later in the session still appears" {
     ],
     Options { sensitive_fields: ["role"] },
   )
-  expect history.actions.map(entry => fields_of(entry)) == [["u1.role user>user!"]]
+  expect history.actions.map(entry => fields_of(entry)) == [["u1.role user>user!admin,user"]]
   expect history.actions[0].fields[0].changes == [0, 2]
 }
 
@@ -164,8 +151,6 @@ const typo: List<Text> = [
 ]
 
 fn sensitive_role() -> Options { Options { sensitive_fields: ["role"] } }
-
-fn reverted_in(level: [Entry]) -> List<List<Size>> { level.map(entry => entry.reverted) }
 
 test "fixing someone's typo isn't reverting their work" {
   history = history_of(typo + ["600 bob t1.title Plann>Plan"], sensitive_role())
@@ -218,8 +203,6 @@ test "an edit is reverted from its start, even if it passed through that value a
 fn sweep(start: Int, author: Str, count: Size, values: Str) -> List<Text> {
   List.filled_by(count, n => "{start + n} {author} t{n}.status {values}")
 }
-
-fn kinds_in(level: [Entry]) -> List<Kind> { level.map(entry => entry.kind) }
 
 test "one change across many records is a bulk action, whatever their old values" {
   history = history_of(
@@ -322,8 +305,11 @@ test "making three users admins and putting each straight back is three sessions
   history = history_of(brief_promotions("role"), sensitive_role())
   expect kinds_in(history.actions) == [Kind.session("u1"), :session("u2"), :session("u3")]
   expect positions_in(history.actions) == [[0, 1], [2, 3], [4, 5]]
-  expect history.actions.map(entry => fields_of(entry))
-    == [["u1.role user>user!"], ["u2.role user>user!"], ["u3.role user>user!"]]
+  expect history.actions.map(entry => fields_of(entry)) == [
+    ["u1.role user>user!admin,user"],
+    ["u2.role user>user!admin,user"],
+    ["u3.role user>user!admin,user"],
+  ]
 }
 
 test "a field that isn't sensitive counts toward a bulk action, even if it's put straight back" {
@@ -378,7 +364,7 @@ test "a sensitive field that's put back hours later still appears in the overvie
 
   history = history_of(rows, Options { sensitive_fields: ["role"] })
   expect history.actions.size == 2
-  expect history.overview.map(entry => fields_of(entry)) == [["u1.role user>user!"]]
+  expect history.overview.map(entry => fields_of(entry)) == [["u1.role user>user!admin,user"]]
 }
 
 test "by default, a bulk action may pause for ten seconds and a stretch for four hours" {

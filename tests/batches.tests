@@ -1,12 +1,9 @@
 // Examples of which edits make a batch, and of its summary.
 import activity { Entry, History, Options, condense }
 import ../core/samples { changes_from }
+import ./examples { history_of, reverted_in }
 
 fn small_batches() -> Options { Options { sensitive_fields: ["role"], batch_min_records: 3 } }
-
-fn history_of(rows: [Text], options: Options = small_batches()) -> History {
-  condense(changes_from(rows), options)
-}
 
 // Writes each action as its author, its kind and its records.
 fn actions_of(history: History) -> List<Text> {
@@ -41,7 +38,7 @@ fn closing(count: Size) -> List<Text> {
 }
 
 test "closing 400 tickets with a closing time is one batch, which expands to its edits" {
-  history = history_of(closing(400), Options {})
+  history = history_of(closing(400))
   [entry] = history.actions else panic("expected one action")
   times = List.filled_by(400, n => "{n + 1} in 1").join(", ")
   expect summary_of(entry) == ["status in 400: closed in 400", "closed_at in 400: {times}"]
@@ -79,10 +76,9 @@ test "a sensitive field stays in a summary even if an item matches it" {
 }
 
 test "by default, a batch takes ten records" {
-  expect actions_of(history_of(closing(9), Options {}))
+  expect actions_of(history_of(closing(9)))
     == ["bob bulk t1 t2 t3 t4 t5 t6 t7 t8 t9"] + List.filled_by(9, n => "bob session t{n + 1}")
-  expect actions_of(history_of(closing(10), Options {}))
-    == ["bob batch t1 t2 t3 t4 t5 t6 t7 t8 t9 t10"]
+  expect actions_of(history_of(closing(10))) == ["bob batch t1 t2 t3 t4 t5 t6 t7 t8 t9 t10"]
 }
 
 // Bob raises the prices of p1, p2 and so on at these times, each to a different value.
@@ -91,9 +87,9 @@ fn raises(times: [Int]) -> List<Text> {
 }
 
 test "a pause of over two seconds ends a run, and each run is judged by itself" {
-  expect actions_of(history_of(raises([0, 2, 4, 7, 8, 9])))
+  expect actions_of(history_of(raises([0, 2, 4, 7, 8, 9]), small_batches()))
     == ["bob batch p1 p2 p3", "bob batch p4 p5 p6"]
-  expect actions_of(history_of(raises([0, 2, 5, 7, 8, 9])))
+  expect actions_of(history_of(raises([0, 2, 5, 7, 8, 9]), small_batches()))
     == ["bob session p1", "bob session p2", "bob batch p3 p4 p5 p6"]
 }
 
@@ -107,15 +103,17 @@ test "a batch's gap can be set, up to a session's" {
 
 test "a pause is measured from when an edit began, and a batch takes the edit whole" {
   typing: List<Text> = ["0 bob p1.name a>b", "3 bob p1.name b>c"]
-  expect actions_of(history_of(typing + ["3 bob p2.price 1>2", "4 bob p3.price 1>3"]))
-    == ["bob session p1", "bob session p2", "bob session p3"]
-  expect actions_of(history_of(typing + ["1 bob p2.price 1>2", "2 bob p3.price 1>3"]))
-    == ["bob batch p1 p2 p3"]
+  expect actions_of(
+    history_of(typing + ["3 bob p2.price 1>2", "4 bob p3.price 1>3"], small_batches())
+  ) == ["bob session p1", "bob session p2", "bob session p3"]
+  expect actions_of(
+    history_of(typing + ["1 bob p2.price 1>2", "2 bob p3.price 1>3"], small_batches())
+  ) == ["bob batch p1 p2 p3"]
 }
 
 test "a batch counts records, and not fields" {
   rows: List<Text> = ["0 bob p1.x >a", "0 bob p1.y >b", "0 bob p2.x >c", "0 bob p2.y >d"]
-  expect actions_of(history_of(rows)) == ["bob session p1", "bob session p2"]
+  expect actions_of(history_of(rows, small_batches())) == ["bob session p1", "bob session p2"]
 }
 
 test "a sensitive field that's put straight back isn't in a batch, and doesn't bridge a pause" {
@@ -125,9 +123,9 @@ test "a sensitive field that's put straight back isn't in a batch, and doesn't b
     "2 bob u3.role user>admin",
     "3 bob u3.role admin>user",
   ]
-  expect actions_of(history_of(rows + ["4 bob u4.name a>d"]))
+  expect actions_of(history_of(rows + ["4 bob u4.name a>d"], small_batches()))
     == ["bob session u1", "bob session u2", "bob session u3", "bob session u4"]
-  expect actions_of(history_of(rows + ["3 bob u4.name a>d"]))
+  expect actions_of(history_of(rows + ["3 bob u4.name a>d"], small_batches()))
     == ["bob batch u1 u2 u4", "bob session u3"]
 }
 
@@ -140,11 +138,12 @@ test "a reversal isn't in a batch, though what's changed along with it may be" {
       "601 ann p2.updated_at >601",
       "602 ann p3.price 13>10",
       "602 ann p3.updated_at >602",
-    ]
+    ],
+    small_batches(),
   )
   expect actions_of(history)
     == ["bob batch p1 p2 p3", "ann reversal p1 p2 p3", "ann batch p1 p2 p3"]
-  expect history.actions.map(entry => entry.reverted) == [[], [0, 1, 2], []]
+  expect reverted_in(history.actions) == [[], [0, 1, 2], []]
   expect history.actions[2].fields.all(shown => shown.field == "updated_at")
   expect summary_of(history.actions[2]) == ["updated_at in 3: 600 in 1, 601 in 1, 602 in 1"]
 }
@@ -157,43 +156,51 @@ test "a batch takes a bulk action's edits if its run does anything else, and say
     "602 bob t3.status new>open",
     "610 bob t4.status new>open",
   ]
-  expect actions_of(history_of(rows)) == ["ann session t1", "bob bulk t1 t2 t3 t4"]
+  expect actions_of(history_of(rows, small_batches())) == ["ann session t1", "bob bulk t1 t2 t3 t4"]
 
-  history = history_of(rows + ["602 bob t3.note >a"])
+  history = history_of(rows + ["602 bob t3.note >a"], small_batches())
   expect actions_of(history) == ["ann session t1", "bob batch t1 t2 t3", "bob bulk t4"]
-  expect history.actions.map(entry => entry.reverted) == [[], [0], []]
+  expect reverted_in(history.actions) == [[], [0], []]
 }
 
 test "someone else's edit or a missing change splits a batch, and the pieces are batches" {
   start: List<Text> = ["0 bob p1.price 10>11", "1 bob p2.price 20>22"]
-  interrupted = history_of(start + ["1 ann p3.price 30>35", "2 bob p3.price 35>33"])
+  interrupted =
+    history_of(start + ["1 ann p3.price 30>35", "2 bob p3.price 35>33"], small_batches())
   expect actions_of(interrupted) == ["bob batch p1 p2", "ann session p3", "bob batch p3"]
   expect summary_of(interrupted.actions[0]) == ["price in 2: 11 in 1, 22 in 1"]
   expect summary_of(interrupted.actions[2]) == ["price in 1: 33 in 1"]
-  expect actions_of(history_of(start + ["2 bob p3.price 30>33", "3 bob p1.price 12>13"]))
-    == ["bob batch p1 p2 p3", "bob batch p1"]
+  expect actions_of(
+    history_of(start + ["2 bob p3.price 30>33", "3 bob p1.price 12>13"], small_batches())
+  ) == ["bob batch p1 p2 p3", "bob batch p1"]
 }
 
 test "an edit that a batch leaves out splits it, if the batch then comes to that field" {
-  history = history_of([
-    "0 bob u1.role guest>user",
-    "1 bob u2.role user>admin",
-    "1 bob u2.role admin>user",
-    "2 bob u3.role guest>user",
-    "3 bob u2.role user>guest",
-  ])
+  history = history_of(
+    [
+      "0 bob u1.role guest>user",
+      "1 bob u2.role user>admin",
+      "1 bob u2.role admin>user",
+      "2 bob u3.role guest>user",
+      "3 bob u2.role user>guest",
+    ],
+    small_batches(),
+  )
   expect actions_of(history) == ["bob batch u1 u3", "bob session u2", "bob batch u2"]
 }
 
 test "a summary has each value that a field was changed to, even one that was replaced" {
-  history = history_of([
-    "0 bob u1.role guest>admin",
-    "1 bob u2.role guest>user",
-    "2 bob u3.role guest>owner",
-    "2 bob u3.role owner>user",
-    "3 bob u4.role user>user",
-    "4 bob u5.role guest>",
-  ])
+  history = history_of(
+    [
+      "0 bob u1.role guest>admin",
+      "1 bob u2.role guest>user",
+      "2 bob u3.role guest>owner",
+      "2 bob u3.role owner>user",
+      "3 bob u4.role user>user",
+      "4 bob u5.role guest>",
+    ],
+    small_batches(),
+  )
   expect actions_of(history) == ["bob batch u1 u2 u3 u4 u5"]
   expect history.actions[0].fields.map(shown => shown.is_sensitive) == List.filled(5, true)
   expect summary_of(history.actions[0])
@@ -205,7 +212,8 @@ test "making three users admins and then putting them all back is a batch that s
     List.filled_by(
       6,
       n => "{n} bob u{n % 3 + 1}.role {if n < 3 { "user>admin" } else { "admin>user" }}",
-    )
+    ),
+    small_batches(),
   )
   expect actions_of(history) == ["bob batch u1 u2 u3"]
   expect history.actions[0].fields.size == 3
@@ -232,9 +240,9 @@ test "a summary counts records and not changes, and tells unset from empty text"
 test "a save that changes nothing has no say in a summary's counts, or in its order" {
   saves: List<Text> = ["0 bob t1.x b>b", "0 bob t2.role c>c", "0 bob t3.y d>d"]
   expect summary_of(history_of(saves, Options { batch_min_records: 3 }).actions[0]).is_empty()
-  expect summary_of(history_of(saves).actions[0]) == ["role! in 0: "]
+  expect summary_of(history_of(saves, small_batches()).actions[0]) == ["role! in 0: "]
 
-  history = history_of(saves + ["1 bob t4.y >e", "1 bob t5.x >a", "1 bob t6.x >b"])
+  history = history_of(saves + ["1 bob t4.y >e", "1 bob t5.x >a", "1 bob t6.x >b"], small_batches())
   expect summary_of(history.actions[0])
     == ["y in 1: e in 1", "x in 2: a in 1, b in 1", "role! in 0: "]
 }

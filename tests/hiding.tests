@@ -1,10 +1,7 @@
 // Examples of what `hidden_fields` leaves out, and of how hidden changes are grouped.
-import activity { Entry, History, Options, condense }
+import activity { Entry, History, Options }
 import ../core/samples { changes_from }
-
-fn history_of(rows: [Text], hidden_fields: [Text], sensitive_fields: [Text] = []) -> History {
-  condense(changes_from(rows), Options { hidden_fields, sensitive_fields })
-}
+import ./examples { history_of, kinds_in, positions_in }
 
 // Writes each entry as the names of its fields, with a "!" after each that's sensitive.
 fn shown_in(level: [Entry]) -> List<Text> {
@@ -13,19 +10,9 @@ fn shown_in(level: [Entry]) -> List<Text> {
   })
 }
 
-// Returns the ones that are shown, of some fields that were set in one sitting.
-fn shown_of(fields: [Text], hidden_fields: [Text]) -> List<Text> {
-  history = history_of(fields.map(field => "0 ann t1.{field} >x"), hidden_fields)
-  shown = history.actions.flat_map(session => session.fields).map(listed => listed.field)
-  expect history.actions.all(session => session.kind == :session("t1"))
-  expect history.actions.map(session => Int(session.changes.size)).sorted()
-    == [Int(shown.size), fields.size - shown.size].filter(count => count > 0).sorted()
-  shown
-}
-
 test "a hidden field is left out at every level, and has entries of its own" {
   rows: List<Text> = ["0 ann t1.title A>B", "0 ann t1.updated_at >0"]
-  history = history_of(rows, ["updated_at"])
+  history = history_of(rows, Options { hidden_fields: ["updated_at"] })
   expect shown_in(each(history.edits, history.actions, history.overview)) == ["title", ""]
   for index, session in history.actions {
     expect session.kind == :session("t1")
@@ -33,7 +20,7 @@ test "a hidden field is left out at every level, and has entries of its own" {
       and session.parts == [index]
   }
 
-  plain = condense(changes_from(rows))
+  plain = history_of(rows)
   expect shown_in(plain.edits) == ["title", "updated_at"]
   expect shown_in(plain.actions + plain.overview) == ["title updated_at", "title updated_at"]
 }
@@ -46,9 +33,9 @@ test "an entry that has only hidden fields is still there, and expands" {
     "600 bob t1.updated_at 0>600",
   ]
 
-  history = history_of(rows, ["updated_at"])
+  history = history_of(rows, Options { hidden_fields: ["updated_at"] })
   expect history.actions.map(entry => entry.author) == ["ann", "ann", "bob", "bob"]
-  expect history.actions.map(entry => entry.kind)
+  expect kinds_in(history.actions)
     == [:session("t1"), :session("t1"), :reversal("ann"), :session("t1")]
   expect shown_in(history.actions) == ["status", "", "status", ""]
   expect history.actions[2].reverted == [0]
@@ -59,23 +46,46 @@ test "an entry that has only hidden fields is still there, and expands" {
   expect history.parts_of(history.overview[3]) == [history.actions[3]]
 }
 
-test "an item matches a whole name, or its ending if the item begins with a star" {
-  fields: List<Text> = [
-    "seen_at", "_at", "format", "etag", "etag2", "my_etag", "Seen_AT", "a*b", "axb", "seen_at_home",
-  ]
+// Ann sets each of these fields in one sitting.
+fn sitting(fields: [Text], hidden_fields: [Text]) -> History {
+  history_of(fields.map(field => "0 ann t1.{field} >x"), Options { hidden_fields })
+}
 
-  expect shown_of(fields, ["*_at", "etag", "a*b", "etag", "nothing"])
+// Returns the fields that such a sitting shows.
+fn shown_of(fields: [Text], hidden_fields: [Text]) -> List<Text> {
+  sitting(fields, hidden_fields).actions.flat_map(entry => entry.fields).map(shown => shown.field)
+}
+
+const everyday_names: List<Text> = [
+  "seen_at", "_at", "format", "etag", "etag2", "my_etag", "Seen_AT", "a*b", "axb", "seen_at_home",
+]
+
+const everyday_items: List<Text> = ["*_at", "etag", "a*b", "etag", "nothing"]
+const odd_names: List<Text> = ["", "a", "a*", "*a", "ab", "café"]
+
+test "an item matches a whole name, or its ending if the item begins with a star" {
+  expect shown_of(everyday_names, everyday_items)
     == ["format", "etag2", "my_etag", "Seen_AT", "axb", "seen_at_home"]
 }
 
 test "only an item's first star is special, and an empty item only matches an empty name" {
-  fields: List<Text> = ["", "a", "a*", "*a", "ab", "café"]
-  expect shown_of(fields, ["*"]).is_empty()
-  expect shown_of(fields, ["**"]) == ["", "a", "*a", "ab", "café"]
-  expect shown_of(fields, ["**a"]) == ["", "a", "a*", "ab", "café"]
-  expect shown_of(fields, ["a*"]) == ["", "a", "*a", "ab", "café"]
-  expect shown_of(fields, [""]) == ["a", "a*", "*a", "ab", "café"]
-  expect shown_of(fields, ["*é"]) == ["", "a", "a*", "*a", "ab"]
+  expect shown_of(odd_names, ["*"]).is_empty()
+  expect shown_of(odd_names, ["**"]) == ["", "a", "*a", "ab", "café"]
+  expect shown_of(odd_names, ["**a"]) == ["", "a", "a*", "ab", "café"]
+  expect shown_of(odd_names, ["a*"]) == ["", "a", "*a", "ab", "café"]
+  expect shown_of(odd_names, [""]) == ["a", "a*", "*a", "ab", "café"]
+  expect shown_of(odd_names, ["*é"]) == ["", "a", "a*", "*a", "ab"]
+}
+
+test "a sitting's hidden fields make one session, and its other fields make another" {
+  sittings = [sitting(everyday_names, everyday_items)]
+    + ["*", "**", "**a", "a*", "", "*é"].map(item => sitting(odd_names, [item]))
+  for history in sittings {
+    shown = history.actions.sum(session => session.fields.size)
+    expect history.actions.all(session => session.kind == :session("t1"))
+    expect history.actions.map(session => Int(session.changes.size)).sorted()
+      == [shown, history.changes.size - shown].filter(count => count > 0).sorted()
+  }
 }
 
 test "a hidden field still makes a bulk action, but not a reversal" {
@@ -86,7 +96,7 @@ test "a hidden field still makes a bulk action, but not a reversal" {
     "600 ann t1.synced yes>no",
   ]
 
-  history = history_of(rows, ["synced"])
+  history = history_of(rows, Options { hidden_fields: ["synced"] })
   [bulk, session] = history.actions else panic("expected two actions")
   expect bulk.kind == :bulk("synced", "yes") and bulk.records == ["t1", "t2", "t3"]
   expect session.author == "ann" and session.kind == :session("t1") and session.reverted.is_empty()
@@ -94,14 +104,16 @@ test "a hidden field still makes a bulk action, but not a reversal" {
 }
 
 test "a hidden field is left out even after a missing change" {
-  history = history_of(["0 ann t1.etag a>b", "1 ann t1.etag c>c"], ["etag"])
-  expect history.actions.map(entry => entry.kind) == [:session("t1"), :session("t1")]
+  history =
+    history_of(["0 ann t1.etag a>b", "1 ann t1.etag c>c"], Options { hidden_fields: ["etag"] })
+  expect kinds_in(history.actions) == [:session("t1"), :session("t1")]
   expect shown_in(each(history.edits, history.actions, history.overview)) == ["", ""]
 }
 
 test "a sensitive field appears even if an item matches it" {
   rows: List<Text> = ["0 ann t1.deleted_at >0", "1 ann t1.deleted_at 0>", "1 ann t1.updated_at >1"]
-  history = history_of(rows, ["updated_at", each("deleted_at", "*_at", "*")], ["deleted_at"])
+  hidden_fields: List<Text> = ["updated_at", each("deleted_at", "*_at", "*")]
+  history = history_of(rows, Options { hidden_fields, sensitive_fields: ["deleted_at"] })
   expect shown_in(each(history.edits, history.actions, history.overview)) == ["deleted_at!", ""]
 }
 
@@ -109,7 +121,7 @@ test "a hidden stamp doesn't join a ticket's closing to its reopening a week lat
   stamps = List.filled_by(503, n => "{1200 * (n + 1)} ann t1.seen_at {n}>{n + 1}")
   history = history_of(
     stamps + ["0 ann t1.status open>closed", "604800 ann t1.status closed>open"],
-    ["seen_at"],
+    Options { hidden_fields: ["seen_at"] },
   )
 
   expect shown_in(history.actions) == ["status", "", "status"]
@@ -131,15 +143,15 @@ test "a hidden stamp that goes back to an old value accuses nobody" {
     "600 bob t1.updated_by ann>bob",
   ]
 
-  history = history_of(rows, ["updated_by"])
+  history = history_of(rows, Options { hidden_fields: ["updated_by"] })
   expect history.actions.all(entry => entry.kind == :session("t1"))
   for level in [history.edits, history.actions, history.overview] {
-    expect level.map(entry => entry.changes) == [[0], [1], [2], [3]]
+    expect positions_in(level) == [[0], [1], [2], [3]]
     expect shown_in(level) == ["title", "", "status", ""]
     expect level.all(entry => entry.reverted.is_empty())
   }
 
-  expect history_of(rows, []).actions.last() is some(last)
+  expect history_of(rows).actions.last() is some(last)
     and last.kind == :reversal("ann")
     and last.changes == [3]
     and last.reverted == [1]
@@ -148,7 +160,7 @@ test "a hidden stamp that goes back to an old value accuses nobody" {
 test "putting back a hidden field in many records is a bulk action that undid nothing" {
   rows = List.filled_by(3, n => "0 ann t{n}.synced no>yes")
     + List.filled_by(3, n => "600 bob t{n}.synced yes>no")
-  history = history_of(rows, ["synced"])
-  expect history.actions.map(entry => entry.kind) == [:bulk("synced", "yes"), :bulk("synced", "no")]
+  history = history_of(rows, Options { hidden_fields: ["synced"] })
+  expect kinds_in(history.actions) == [:bulk("synced", "yes"), :bulk("synced", "no")]
   expect history.actions.all(entry => entry.reverted.is_empty())
 }

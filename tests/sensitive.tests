@@ -1,21 +1,8 @@
 // Examples of which fields are sensitive, and of how they're shown.
-import activity { Entry, FieldSummary, History, Options, ValueCount, condense }
-import ../core/samples { changes_from }
+import activity { FieldSummary, Options, ValueCount }
+import ./examples { fields_of, history_of, kinds_in, positions_in }
 
-fn history_of(rows: [Text], sensitive_fields: [Text], hidden_fields: [Text] = []) -> History {
-  condense(changes_from(rows), Options { sensitive_fields, hidden_fields })
-}
-
-// Writes an entry's fields as the rows do, with a "!" after each that's sensitive, and then the
-// values that it lists.
-fn fields_of(entry: Entry) -> List<Text> {
-  entry.fields.map(shown => {
-    flag = if shown.is_sensitive { "!" } else { "" }
-    ends = "{shown.old_value else ""}>{shown.new_value else ""}"
-    values = shown.values.map(value => value else "unset").join(",")
-    "{shown.record}.{shown.field} {ends}{flag}{values}"
-  })
-}
+fn sensitive_role() -> Options { Options { sensitive_fields: ["role"] } }
 
 const token_rows: List<Text> = [
   "0 bob u1.api_token a>b",
@@ -26,17 +13,19 @@ const token_rows: List<Text> = [
 ]
 
 test "an item that begins with a star makes every field with that ending sensitive" {
-  [session] = history_of(token_rows, ["*_token", "a*b"]).actions else panic("expected one action")
+  options = Options { sensitive_fields: ["*_token", "a*b"] }
+  [session] = history_of(token_rows, options).actions else panic("expected one action")
   expect session.kind == :session("u1")
   expect fields_of(session)
     == ["u1.api_token a>a!b,a", "u1.api_Token >x", "u1.axb >x", "u1.a*b >x!x"]
 }
 
 test "a field that both lists match is sensitive, and isn't hidden" {
-  history = history_of(token_rows, ["*_token", "a*b"], ["*"])
+  options = Options { sensitive_fields: ["*_token", "a*b"], hidden_fields: ["*"] }
+  history = history_of(token_rows, options)
   for level in [history.actions, history.overview] {
     expect level.map(entry => fields_of(entry)) == [["u1.api_token a>a!b,a", "u1.a*b >x!x"], []]
-    expect level.map(entry => entry.changes) == [[0, 1, 4], [2, 3]]
+    expect positions_in(level) == [[0, 1, 4], [2, 3]]
   }
 
   expect history.actions.all(entry => entry.kind == :session("u1"))
@@ -49,13 +38,13 @@ fn brief_admin(count: Size) -> List<Text> {
 }
 
 test "a brief admin is left out of a bulk action, and told as a session" {
-  history = history_of(brief_admin(4), ["role"])
-  expect history.actions.map(entry => entry.kind) == [:bulk("role", "user"), :session("u4")]
+  history = history_of(brief_admin(4), sensitive_role())
+  expect kinds_in(history.actions) == [:bulk("role", "user"), :session("u4")]
   expect history.actions[0].records == ["u1", "u2", "u3"]
 }
 
 test "a brief admin among ten makes a batch, though every edit ends alike" {
-  [batch] = history_of(brief_admin(10), ["role"]).actions else panic("expected one action")
+  [batch] = history_of(brief_admin(10), sensitive_role()).actions else panic("expected one action")
   values: List<ValueCount> = [
     ValueCount { value: "user", record_count: 10 },
     ValueCount { value: "admin", record_count: 1 },
@@ -66,7 +55,7 @@ test "a brief admin among ten makes a batch, though every edit ends alike" {
 }
 
 test "every level's fields mention a brief admin" {
-  history = history_of(brief_admin(4), ["role"])
+  history = history_of(brief_admin(4), sensitive_role())
   for level in [history.edits, history.actions, history.overview] {
     expect level.flat_map(entry => fields_of(entry)) == [
       "u1.role guest>user!user",
@@ -80,7 +69,7 @@ test "every level's fields mention a brief admin" {
 }
 
 test "a field that isn't sensitive is judged by where it ends, and lists no values" {
-  history = history_of(brief_admin(4), [])
+  history = history_of(brief_admin(4))
   expect history.actions is [bulk] and bulk.kind == :bulk("role", "user") and bulk.records.size == 4
   for entry in history.edits + history.actions + history.overview {
     expect entry.fields.all(shown => shown.values.is_empty())
@@ -88,7 +77,7 @@ test "a field that isn't sensitive is judged by where it ends, and lists no valu
 }
 
 test "a brief admin doesn't count toward a bulk action, or bridge a pause in one" {
-  expect history_of(brief_admin(3), ["role"]).actions.map(entry => entry.kind)
+  expect kinds_in(history_of(brief_admin(3), sensitive_role()).actions)
     == [:session("u1"), :session("u2"), :session("u3")]
 
   rows: List<Text> = [
@@ -98,7 +87,7 @@ test "a brief admin doesn't count toward a bulk action, or bridge a pause in one
     "9 bob u3.role admin>user",
     "16 bob u4.role guest>user",
   ]
-  expect history_of(rows, ["role"]).actions.map(entry => entry.kind)
+  expect kinds_in(history_of(rows, sensitive_role()).actions)
     == [:session("u1"), :session("u2"), :session("u3"), :session("u4")]
 }
 
@@ -109,7 +98,8 @@ test "a reversal lists the values that it passed through" {
     "610 bob u1.role admin>admin",
     "630 bob u1.role admin>user",
   ]
-  [session, reversal] = history_of(rows, ["role"]).actions else panic("expected two actions")
+  [session, reversal] =
+    history_of(rows, sensitive_role()).actions else panic("expected two actions")
   expect session.author == "ann" and session.kind == :session("u1")
   expect reversal.author == "bob" and reversal.kind == :reversal("ann") and reversal.reverted == [0]
   expect fields_of(reversal) == ["u1.role guest>user!admin,user"]
@@ -122,13 +112,13 @@ test "a save adds no value, and doesn't keep an edit out of a bulk action" {
     "2 bob u2.role guest>user",
     "3 bob u3.role user>user",
   ]
-  [bulk] = history_of(rows, ["role"]).actions else panic("expected one action")
+  [bulk] = history_of(rows, sensitive_role()).actions else panic("expected one action")
   expect bulk.kind == :bulk("role", "user")
   expect fields_of(bulk)
     == ["u1.role guest>user!user", "u2.role guest>user!user", "u3.role user>user!"]
 }
 
 test "unsetting a sensitive field gives it a value too" {
-  history = history_of(["0 bob u1.role user>", "1 bob u1.role >user"], ["role"])
+  history = history_of(["0 bob u1.role user>", "1 bob u1.role >user"], sensitive_role())
   expect history.actions[0].fields[0].values == [none, "user"]
 }
