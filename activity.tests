@@ -1,5 +1,9 @@
+// Examples of edits, sessions, bulk actions, reversals and stretches, and of expanding them.
+// Sensitive fields, hidden fields and batches each have a file in tests/.
 import ./core/samples { changes_from }
-import ./tests/examples { fields_of, history_of, kinds_in, positions_in, reverted_in }
+import ./tests/examples {
+  fields_of, history_of, kinds_in, positions_in, reverted_in, sensitive_role,
+}
 
 test "no changes make an empty history" {
   history = history_of([])
@@ -28,18 +32,6 @@ test "an edit outlasts a change to another field, but not one to the same field 
     == [[0, 2], [1]]
   expect positions_in(history_of(["1 ann t1.x >a", "2 ann t2.x >b", "3 ann t1.x a>c"]).edits)
     == [[0], [1], [2]]
-}
-
-test "a field that's put straight back is left out, unless it's sensitive" {
-  rows: List<Text> = [
-    "1 ann t1.x a>b",
-    "2 ann t1.x b>a",
-    "3 ann t1.role user>admin",
-    "4 ann t1.role admin>user",
-  ]
-  history = history_of(rows, Options { sensitive_fields: ["role"] })
-  expect positions_in(history.edits) == [[0, 1], [2, 3]]
-  expect history.edits.map(entry => fields_of(entry)) == [[], ["t1.role user>user!admin,user"]]
 }
 
 test "a field that ends as it began is shown if a missing change gave it that value" {
@@ -112,20 +104,6 @@ test "another author's edit splits a session only if the first author goes back 
   expect positions_in(history_of(before + ["30 ann t1.title b>d"]).actions) == [[0, 2], [1], [3]]
 }
 
-test "a sensitive field that's put back later in the session still appears" {
-  history = history_of(
-    [
-      "0 ann u1.role user>admin",
-      "1 ann u1.name a>b",
-      "900 ann u1.role admin>user",
-      "901 ann u1.name b>a",
-    ],
-    Options { sensitive_fields: ["role"] },
-  )
-  expect history.actions.map(entry => fields_of(entry)) == [["u1.role user>user!admin,user"]]
-  expect history.actions[0].fields[0].changes == [0, 2]
-}
-
 test "reverting one person's work in several records is one entry, apart from other work" {
   history = history_of([
     "0 ann t2.title a>b",
@@ -149,8 +127,6 @@ const typo: List<Text> = [
   "1 ann t1.title Pl>Plan",
   "2 ann t1.title Plan>Plann",
 ]
-
-fn sensitive_role() -> Options { Options { sensitive_fields: ["role"] } }
 
 test "fixing someone's typo isn't reverting their work" {
   history = history_of(typo + ["600 bob t1.title Plann>Plan"], sensitive_role())
@@ -293,57 +269,6 @@ test "a bulk action is split by an edit to a record that it has yet to reach" {
   expect history.actions[2].kind == :bulk("status", "closed")
 }
 
-// Ann makes three users admins in this field, and puts each straight back.
-fn brief_promotions(field: Str) -> List<Text> {
-  List.filled_by(
-    6,
-    n => "{n} ann u{n / 2 + 1}.{field} {if n % 2 == 0 { "user>admin" } else { "admin>user" }}",
-  )
-}
-
-test "making three users admins and putting each straight back is three sessions" {
-  history = history_of(brief_promotions("role"), sensitive_role())
-  expect kinds_in(history.actions) == [Kind.session("u1"), :session("u2"), :session("u3")]
-  expect positions_in(history.actions) == [[0, 1], [2, 3], [4, 5]]
-  expect history.actions.map(entry => fields_of(entry)) == [
-    ["u1.role user>user!admin,user"],
-    ["u2.role user>user!admin,user"],
-    ["u3.role user>user!admin,user"],
-  ]
-}
-
-test "a field that isn't sensitive counts toward a bulk action, even if it's put straight back" {
-  history = history_of(brief_promotions("mode"), sensitive_role())
-  [entry] = history.actions else panic("expected one action")
-  expect entry.kind == :bulk("mode", "user")
-  expect entry.records.size == 3 and entry.changes.size == 6 and entry.fields.is_empty()
-}
-
-test "a bulk action leaves out a sensitive field that's put back, but not one that's only saved" {
-  rows: List<Text> = [
-    "0 ann u1.role guest>user",
-    "1 ann u2.role user>admin",
-    "2 ann u2.role admin>user",
-    "3 ann u3.role user>user",
-    "4 ann u4.role guest>user",
-  ]
-  history = history_of(rows, sensitive_role())
-  expect kinds_in(history.actions) == [Kind.bulk("role", "user"), :session("u2")]
-  expect history.actions[0].records == ["u1", "u3", "u4"]
-}
-
-test "a sensitive field that's put straight back doesn't bridge a pause in a bulk action" {
-  rows: List<Text> = [
-    "0 ann u1.role guest>user",
-    "1 ann u2.role guest>user",
-    "8 ann u3.role user>admin",
-    "9 ann u3.role admin>user",
-    "16 ann u4.role guest>user",
-  ]
-  expect kinds_in(history_of(rows, sensitive_role()).actions)
-    == [Kind.session("u1"), :session("u2"), :session("u3"), :session("u4")]
-}
-
 test "the overview has a stretch for each author's day, which expands to its actions" {
   history = history_of(
     ["0 ann u1.title >a", "60 bob u2.title >b", "7200 ann u2.title b>"]
@@ -356,15 +281,6 @@ test "the overview has a stretch for each author's day, which expands to its act
   expect stretch.kind == :stretch and stretch.reverted == [1]
   expect stretch.records == ["u2", "t0", "t1", "t2"]
   expect kinds_in(history.parts_of(stretch)) == [Kind.reversal("bob"), :bulk("status", "closed")]
-}
-
-test "a sensitive field that's put back hours later still appears in the overview" {
-  rows: List<Text> = ["0 ann u1.role user>admin", "7200 ann u1.role admin>user"]
-  expect history_of(rows).overview.map(entry => fields_of(entry)) == [[]]
-
-  history = history_of(rows, Options { sensitive_fields: ["role"] })
-  expect history.actions.size == 2
-  expect history.overview.map(entry => fields_of(entry)) == [["u1.role user>user!admin,user"]]
 }
 
 test "by default, a bulk action may pause for ten seconds and a stretch for four hours" {

@@ -6,6 +6,8 @@ pub fn history_of(rows: [Text], options: Options = Options {}) -> History {
   condense(changes_from(rows), options)
 }
 
+pub fn sensitive_role() -> Options { Options { sensitive_fields: ["role"] } }
+
 pub fn kinds_in(level: [Entry]) -> List<Kind> { level.map(entry => entry.kind) }
 
 pub fn positions_in(level: [Entry]) -> List<List<Size>> { level.map(entry => entry.changes) }

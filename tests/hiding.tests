@@ -110,13 +110,6 @@ test "a hidden field is left out even after a missing change" {
   expect shown_in(each(history.edits, history.actions, history.overview)) == ["", ""]
 }
 
-test "a sensitive field appears even if an item matches it" {
-  rows: List<Text> = ["0 ann t1.deleted_at >0", "1 ann t1.deleted_at 0>", "1 ann t1.updated_at >1"]
-  hidden_fields: List<Text> = ["updated_at", each("deleted_at", "*_at", "*")]
-  history = history_of(rows, Options { hidden_fields, sensitive_fields: ["deleted_at"] })
-  expect shown_in(each(history.edits, history.actions, history.overview)) == ["deleted_at!", ""]
-}
-
 test "a hidden stamp doesn't join a ticket's closing to its reopening a week later" {
   stamps = List.filled_by(503, n => "{1200 * (n + 1)} ann t1.seen_at {n}>{n + 1}")
   history = history_of(

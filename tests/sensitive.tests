@@ -1,8 +1,7 @@
-// Examples of which fields are sensitive, and of how they're shown.
-import activity { FieldSummary, Options, ValueCount }
-import ./examples { fields_of, history_of, kinds_in, positions_in }
-
-fn sensitive_role() -> Options { Options { sensitive_fields: ["role"] } }
+// Examples of which fields are sensitive, of how they're shown, and of how they're kept out of bulk
+// actions. What a batch's run and its summary do with one is in batches.tests.
+import activity { FieldSummary, Kind, Options, ValueCount }
+import ./examples { fields_of, history_of, kinds_in, positions_in, sensitive_role }
 
 const token_rows: List<Text> = [
   "0 bob u1.api_token a>b",
@@ -29,6 +28,100 @@ test "a field that both lists match is sensitive, and isn't hidden" {
   }
 
   expect history.actions.all(entry => entry.kind == :session("u1"))
+}
+
+test "a sensitive field appears even if an item matches it" {
+  rows: List<Text> = ["0 ann t1.deleted_at >0", "1 ann t1.deleted_at 0>", "1 ann t1.updated_at >1"]
+  hidden_fields: List<Text> = ["updated_at", each("deleted_at", "*_at", "*")]
+  history = history_of(rows, Options { hidden_fields, sensitive_fields: ["deleted_at"] })
+  level = each(history.edits, history.actions, history.overview)
+  expect level.map(entry => fields_of(entry)) == [["t1.deleted_at >!0,unset"], []]
+}
+
+test "a field that's put straight back is left out, unless it's sensitive" {
+  rows: List<Text> = [
+    "1 ann t1.x a>b",
+    "2 ann t1.x b>a",
+    "3 ann t1.role user>admin",
+    "4 ann t1.role admin>user",
+  ]
+  history = history_of(rows, Options { sensitive_fields: ["role"] })
+  expect positions_in(history.edits) == [[0, 1], [2, 3]]
+  expect history.edits.map(entry => fields_of(entry)) == [[], ["t1.role user>user!admin,user"]]
+}
+
+test "a sensitive field that's put back later in the session still appears" {
+  history = history_of(
+    [
+      "0 ann u1.role user>admin",
+      "1 ann u1.name a>b",
+      "900 ann u1.role admin>user",
+      "901 ann u1.name b>a",
+    ],
+    Options { sensitive_fields: ["role"] },
+  )
+  expect history.actions.map(entry => fields_of(entry)) == [["u1.role user>user!admin,user"]]
+  expect history.actions[0].fields[0].changes == [0, 2]
+}
+
+test "a sensitive field that's put back hours later still appears in the overview" {
+  rows: List<Text> = ["0 ann u1.role user>admin", "7200 ann u1.role admin>user"]
+  expect history_of(rows).overview.map(entry => fields_of(entry)) == [[]]
+
+  history = history_of(rows, Options { sensitive_fields: ["role"] })
+  expect history.actions.size == 2
+  expect history.overview.map(entry => fields_of(entry)) == [["u1.role user>user!admin,user"]]
+}
+
+// Ann makes three users admins in this field, and puts each straight back.
+fn brief_promotions(field: Str) -> List<Text> {
+  List.filled_by(
+    6,
+    n => "{n} ann u{n / 2 + 1}.{field} {if n % 2 == 0 { "user>admin" } else { "admin>user" }}",
+  )
+}
+
+test "making three users admins and putting each straight back is three sessions" {
+  history = history_of(brief_promotions("role"), sensitive_role())
+  expect kinds_in(history.actions) == [Kind.session("u1"), :session("u2"), :session("u3")]
+  expect positions_in(history.actions) == [[0, 1], [2, 3], [4, 5]]
+  expect history.actions.map(entry => fields_of(entry)) == [
+    ["u1.role user>user!admin,user"],
+    ["u2.role user>user!admin,user"],
+    ["u3.role user>user!admin,user"],
+  ]
+}
+
+test "a field that isn't sensitive counts toward a bulk action, even if it's put straight back" {
+  history = history_of(brief_promotions("mode"), sensitive_role())
+  [entry] = history.actions else panic("expected one action")
+  expect entry.kind == :bulk("mode", "user")
+  expect entry.records.size == 3 and entry.changes.size == 6 and entry.fields.is_empty()
+}
+
+test "a bulk action leaves out a sensitive field that's put back, but not one that's only saved" {
+  rows: List<Text> = [
+    "0 ann u1.role guest>user",
+    "1 ann u2.role user>admin",
+    "2 ann u2.role admin>user",
+    "3 ann u3.role user>user",
+    "4 ann u4.role guest>user",
+  ]
+  history = history_of(rows, sensitive_role())
+  expect kinds_in(history.actions) == [Kind.bulk("role", "user"), :session("u2")]
+  expect history.actions[0].records == ["u1", "u3", "u4"]
+}
+
+test "a sensitive field that's put straight back doesn't bridge a pause in a bulk action" {
+  rows: List<Text> = [
+    "0 ann u1.role guest>user",
+    "1 ann u2.role guest>user",
+    "8 ann u3.role user>admin",
+    "9 ann u3.role admin>user",
+    "16 ann u4.role guest>user",
+  ]
+  expect kinds_in(history_of(rows, sensitive_role()).actions)
+    == [Kind.session("u1"), :session("u2"), :session("u3"), :session("u4")]
 }
 
 // Bob makes some guests users, and the last one is an admin for half a minute.
