@@ -1,8 +1,8 @@
 // Checks what must never happen to a reader, without regard to how the changes were grouped.
 import activity { Change, Entry, History, Options, condense }
 import ./logs {
-  Items, Job, Lists, Order, Settings, Steps, Tour, Tussle, hiding, in_order, listing, log_from,
-  matched_by, options_from, options_of_job, steps_of, steps_of_job, steps_of_tour,
+  Items, Job, Lists, Order, Settings, Steps, Tour, Tussle, in_order, log_from, matched_by,
+  options_from, options_of_job, steps_of_job, steps_of_tour, steps_of_tussle,
 }
 
 fn levels_of(history: History) -> List<List<Entry>> {
@@ -85,7 +85,7 @@ test "nobody is accused of a reversal that they didn't make" (steps: Steps, sett
 test "whoever is said to have reverted work has left the field other than they found it" (
   tussle: Tussle,
 ) {
-  history = condense(log_from(steps_of(tussle)))
+  history = condense(log_from(steps_of_tussle(tussle)))
   for entry in history.actions.filter(entry => entry.kind is :reversal(_)) {
     expect entry.fields is [shown] and shown.old_value != shown.new_value
   }
@@ -98,7 +98,7 @@ test "whoever is said to have reverted work did something that the reader can se
   job: Job,
   lists: Lists,
 ) {
-  history = condense(log_from(steps_of_job(job)), listing(lists, options_of_job(job)))
+  history = condense(log_from(steps_of_job(job)), options_of_job(job, lists))
   for entry in history.edits.filter(entry => not entry.reverted.is_empty()) {
     expect not entry.fields.is_empty()
   }
@@ -111,7 +111,7 @@ test "whoever is said to have reverted work did something that the reader can se
 }
 
 test "nobody is said to have reverted just part of an edit" (tussle: Tussle) {
-  history = condense(log_from(steps_of(tussle)))
+  history = condense(log_from(steps_of_tussle(tussle)))
   for level in levels_of(history) {
     for entry in level {
       for theirs in history.edits {
@@ -159,7 +159,7 @@ test "a batch never hides that a sensitive field was changed and put straight ba
 }
 
 test "a batch's summary flags each field that its fields do" (job: Job, lists: Lists) {
-  history = condense(log_from(steps_of_job(job)), listing(lists, options_of_job(job)))
+  history = condense(log_from(steps_of_job(job)), options_of_job(job, lists))
   for entry in history.actions {
     :batch(summary) = entry.kind else continue
     expect Set.of(summary.filter(listed => listed.is_sensitive).map(listed => listed.field))
@@ -189,23 +189,18 @@ test "a batch never hides a reversal, or changes how an edit outside it is told"
 
 test "an item protects a field just as its exact name would" (job: Job, lists: Lists) {
   log = log_from(steps_of_job(job))
-  options = listing(lists, options_of_job(job))
+  options = options_of_job(job, lists)
   by_name = Options { ..options, sensitive_fields: matched_by(lists.sensitive) }
   expect levels_of(condense(log, options)) == levels_of(condense(log, by_name))
 }
 
 test "hidden changes alter nothing else" (steps: Steps, settings: Settings?, items: Items) {
-  expect_told_apart(log_from(steps), hiding(items, options_from(settings)), matched_by(items))
+  expect_told_apart(log_from(steps), options_from(settings, hidden: items), matched_by(items))
 }
 
 test "hidden changes alter nothing else about a job" (job: Job, items: Items, is_sensitive: Bool) {
-  options = options_of_job(job)
-  sensitive_fields = options.sensitive_fields.filter(_ => is_sensitive)
-  expect_told_apart(
-    log_from(steps_of_job(job)),
-    hiding(items, Options { ..options, sensitive_fields }),
-    matched_by(items),
-  )
+  lists = Lists { sensitive: if is_sensitive { [:role] } else { [] }, hidden: items }
+  expect_told_apart(log_from(steps_of_job(job)), options_of_job(job, lists), matched_by(items))
 }
 
 test "no stamps that are added to a job alter how it's told" (job: Job, stamping: Job) {

@@ -43,7 +43,7 @@ pub data Turn { author: Author, values: List<(Value, Bool)> } where values.size 
 // Authors take turns at a single field. Plain steps are spread too thinly to get far into one.
 pub type Tussle = List<Turn> where it.size <= 6
 
-pub fn steps_of(tussle: Tussle) -> List<Step> {
+pub fn steps_of_tussle(tussle: Tussle) -> List<Step> {
   var steps = List<Step>()
   for turn in tussle {
     for (value, pauses) in turn.values {
@@ -109,9 +109,17 @@ pub fn steps_of_job(job: Job) -> List<Step> {
   steps
 }
 
-pub fn options_of_job(job: Job) -> Options {
+// With no lists, the role is sensitive and nothing is hidden.
+pub fn options_of_job(
+  job: Job,
+  lists: Lists = Lists { sensitive: [:role], hidden: [] },
+) -> Options {
   batch_min_records: RecordCount = if job.needs_three_records { 3 } else { 2 }
-  Options { sensitive_fields: ["role"], batch_min_records }
+  Options {
+    sensitive_fields: texts_of(lists.sensitive),
+    hidden_fields: texts_of(lists.hidden),
+    batch_min_records,
+  }
 }
 
 pub data Settings {
@@ -126,10 +134,12 @@ pub data Settings {
 }
 
 // With no settings, the gaps are the defaults and the role is sensitive.
-pub fn options_from(settings: Settings?) -> Options {
-  chosen = settings else return Options { sensitive_fields: ["role"] }
+pub fn options_from(settings: Settings?, hidden: Items = []) -> Options {
+  hidden_fields = texts_of(hidden)
+  chosen = settings else return Options { sensitive_fields: ["role"], hidden_fields }
   Options {
     sensitive_fields: chosen.sensitive_fields.map(field => field.name),
+    hidden_fields,
     edit_gap: chosen.edit_gap.length,
     session_gap: chosen.session_gap.length,
     bulk_gap: chosen.bulk_gap.length,
@@ -156,16 +166,10 @@ pub table Item | text: Str | matched: List<Field> {
 
 pub type Items = List<Item> where it.size <= 3
 
-pub fn hiding(items: Items, options: Options) -> Options {
-  Options { ..options, hidden_fields: items.map(item => item.text) }
-}
-
 pub data Lists { sensitive: Items, hidden: Items }
 
-pub fn listing(lists: Lists, options: Options) -> Options {
-  sensitive_fields: List<Text> = lists.sensitive.map(item => item.text)
-  hiding(lists.hidden, Options { ..options, sensitive_fields })
-}
+// Returns the items as a caller would list them.
+fn texts_of(items: Items) -> List<Text> { items.map(item => item.text) }
 
 pub fn matched_by(items: Items) -> List<Text> {
   items.flat_map(item => item.matched).map(field => field.name)

@@ -2,8 +2,8 @@
 // for each decision. It calls nothing of the package's.
 import activity { Change, Entry, FieldChange, FieldSummary, Kind, Options, ValueCount, condense }
 import ./logs {
-  Items, Job, Lists, Order, Settings, Steps, Tour, Tussle, hiding, in_order, listing, log_from,
-  options_from, options_of_job, steps_of, steps_of_job, steps_of_tour,
+  Items, Job, Lists, Order, Settings, Steps, Tour, Tussle, in_order, log_from, options_from,
+  options_of_job, steps_of_job, steps_of_tour, steps_of_tussle,
 }
 
 // The positions of some changes, and the indexes of the groups that they came from.
@@ -314,7 +314,7 @@ test "every level matches the slow version" (steps: Steps, settings: Settings?, 
 }
 
 test "a tussle over one field matches the slow version" (tussle: Tussle) {
-  expect_as_modeled(log_from(steps_of(tussle)), Options {})
+  expect_as_modeled(log_from(steps_of_tussle(tussle)), Options {})
 }
 
 test "a tour of the records matches the slow version" (tour: Tour, is_sensitive: Bool) {
@@ -332,15 +332,16 @@ test "a job matches the slow version" (job: Job) {
 }
 
 test "hidden fields match the slow version" (steps: Steps, settings: Settings?, items: Items) {
-  expect_as_modeled(log_from(steps), hiding(items, options_from(settings)))
+  expect_as_modeled(log_from(steps), options_from(settings, hidden: items))
 }
 
 test "a job with hidden fields matches the slow version" (job: Job, items: Items) {
-  expect_as_modeled(log_from(steps_of_job(job)), hiding(items, options_of_job(job)))
+  lists = Lists { sensitive: [:role], hidden: items }
+  expect_as_modeled(log_from(steps_of_job(job)), options_of_job(job, lists))
 }
 
 test "any items in either list match the slow version" (job: Job, lists: Lists) {
-  expect_as_modeled(log_from(steps_of_job(job)), listing(lists, options_of_job(job)))
+  expect_as_modeled(log_from(steps_of_job(job)), options_of_job(job, lists))
 }
 
 fn expect_as_modeled(given: [Change], options: Options) {
