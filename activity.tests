@@ -201,6 +201,16 @@ test "a bulk action takes enough different records, with no long pause" {
   expect kinds_in(two_records.actions) == [Kind.session("t0"), :session("t1")]
 }
 
+test "a session's gap caps a bulk action's, and a stretch's gap doesn't" {
+  rows = List.filled_by(3, n => "{n * 5} ann t{n + 1}.status open>closed")
+  within = history_of(rows, Options { session_gap: 5s, stretch_gap: 0s })
+  expect kinds_in(within.actions) == [:bulk("status", "closed")] and within.overview.size == 1
+
+  beyond = history_of(rows, Options { session_gap: 4s, stretch_gap: 0s })
+  expect kinds_in(beyond.actions) == [:session("t1"), :session("t2"), :session("t3")]
+  expect beyond.overview.size == 3
+}
+
 test "typing the same first letter in several records isn't a bulk action" {
   history = history_of([
     "0 ann t1.title >B",

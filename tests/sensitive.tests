@@ -215,3 +215,29 @@ test "unsetting a sensitive field gives it a value too" {
   history = history_of(["0 bob u1.role user>", "1 bob u1.role >user"], sensitive_role())
   expect history.actions[0].fields[0].values == [none, "user"]
 }
+
+test "a value on the way only keeps an edit out of a bulk action if the field is sensitive" {
+  rows: List<Text> = [
+    "0 ann t1.status open>held",
+    "100 ann t1.status held>closed",
+    "110 ann t2.status open>closed",
+    "120 ann t3.status open>closed",
+  ]
+  [bulk] = history_of(rows).actions else panic("expected one action")
+  expect bulk.kind == :bulk("status", "closed") and bulk.records.size == 3
+  expect bulk.changes.size == 4
+
+  history = history_of(rows, Options { sensitive_fields: ["status"] })
+  expect kinds_in(history.actions) == [:session("t1"), :session("t2"), :session("t3")]
+  expect fields_of(history.actions[0]) == ["t1.status open>closed!held,closed"]
+}
+
+test "a stretch shows a sensitive field that both lists match, apart from its hidden stamp" {
+  history = history_of(
+    ["0 cat u1.role user>admin", "7200 cat u1.role admin>user", "7200 cat u1.role_at >7200"],
+    Options { sensitive_fields: ["*le"], hidden_fields: ["*_at", "role"] },
+  )
+  expect kinds_in(history.actions) == List.filled(3, Kind.session("u1"))
+  expect positions_in(history.overview) == [[0, 1], [2]]
+  expect history.overview.map(entry => fields_of(entry)) == [["u1.role user>user!admin,user"], []]
+}
