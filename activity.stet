@@ -79,28 +79,23 @@ pub fn condense(take changes: List<Change>, options: Options = Options {}) -> Hi
 
   // Rule 3: a sensitive field always appears. Any other only does if there's something to tell.
   claim every level in result.levels() {
-    shows_sensitive(level, result.changes, options.sensitive_fields)
-      and shows_only_news(level, result.changes, options.sensitive_fields)
+    shows_sensitive(level, result.changes, options)
+      and shows_only_news(level, result.changes, options)
   }
 
   // Rule 9: hidden changes have entries of their own, which show nothing. The claims below excuse
   // no other field. That the other entries don't depend on those changes is only tested.
-  claim every level in result.levels() { shows_none_hidden(level, options.hidden_fields) }
-  claim every level in result.levels() {
-    keeps_hidden_apart(level, result.changes, options.sensitive_fields, options.hidden_fields)
-  }
+  claim every level in result.levels() { shows_none_hidden(level, options) }
+  claim every level in result.levels() { keeps_hidden_apart(level, result.changes, options) }
 
   // Rule 5: each entry tells the truth, and so does each level when it's read in order.
   claim every level in result.levels() {
-    shows_true_values(level, result.changes)
-      and shows_real_changes(level, result.changes, options.hidden_fields)
+    shows_true_values(level, result.changes) and shows_real_changes(level, result.changes, options)
   }
 
   claim every level in result.levels() {
     keeps_fields_in_order(level, result.changes)
-      and ends_at_final_values(
-        level, result.changes, options.sensitive_fields, options.hidden_fields,
-      )
+      and ends_at_final_values(level, result.changes, options)
   }
 
   claim every level in result.levels() {
@@ -123,27 +118,19 @@ pub fn condense(take changes: List<Change>, options: Options = Options {}) -> Hi
   claim every level in result.levels() { reverts_whole_edits(level, result.edits) }
 
   // Rule 3: a sensitive field that's put straight back is never lost in a bulk action or a batch.
-  claim tells_round_trips_as_sessions(
-    result.actions, result.edits, result.changes, options.sensitive_fields,
-  )
+  claim tells_round_trips_as_sessions(result.actions, result.edits, result.changes, options)
 
   // Rule 8: a batch's summary names just the values that it changed a field to, with true counts.
   // It also names every sensitive field that the batch touched.
-  claim have_true_summaries(
-    result.actions, result.changes, options.sensitive_fields, options.hidden_fields,
-  )
+  claim have_true_summaries(result.actions, result.changes, options)
 
   // Rule 3: each value that a sensitive field is changed to is shown, and a bulk action names it.
-  claim every level in result.levels() {
-    shows_sensitive_values(level, result.changes, options.sensitive_fields)
-  }
+  claim every level in result.levels() { shows_sensitive_values(level, result.changes, options) }
 
-  claim bulk_actions_name_sensitive_values(result.actions, result.changes, options.sensitive_fields)
+  claim bulk_actions_name_sensitive_values(result.actions, result.changes, options)
 
   // Rule 9: a hidden field is never in a reversal, or in any `reverted`.
-  claim every level in result.levels() {
-    hidden_accuses_nobody(level, result.changes, options.sensitive_fields, options.hidden_fields)
-  }
+  claim every level in result.levels() { hidden_accuses_nobody(level, result.changes, options) }
 
   timeline = Timeline(changes, options)
   edits = group_edits(timeline, min(options.edit_gap, options.session_gap))

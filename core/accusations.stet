@@ -4,8 +4,8 @@ import ./entries { Entry, Kind, describes, lists_undone }
 import ./grouping { Grouping }
 import ./reversals { is_fair, undoes_standing_work, was_standing }
 import ./rules {
-  expands_to, fits_kind, have_true_kinds, hidden_accuses_nobody, puts_back, reverts_as_parts_do,
-  reverts_standing_work, reverts_whole_edits,
+  expands_to, fits_kind, have_true_kinds, hidden_accuses_nobody, is_hidden, puts_back,
+  reverts_as_parts_do, reverts_standing_work, reverts_whole_edits,
 }
 import ./timeline { Change, Timeline }
 
@@ -76,9 +76,7 @@ pub proof fn hidden_is_never_undone(
     if entry.kind is :reversal(_) { not entry.reverted.is_empty() }
   }
 
-  claim hidden_accuses_nobody(
-    level, timeline.changes, timeline.sensitive_fields, timeline.hidden_fields,
-  )
+  claim hidden_accuses_nobody(level, timeline.changes, timeline.options)
 
   prove every position, reverted in undone {
     every theirs in reverted {
@@ -87,12 +85,16 @@ pub proof fn hidden_is_never_undone(
   }
 
   prove every entry in level {
-    every theirs in entry.reverted { theirs < undone.size and not timeline.hides(theirs) }
+    every theirs in entry.reverted {
+      theirs < undone.size and not is_hidden(timeline.changes[theirs].field, timeline.options)
+    }
   }
 
   prove every entry in level {
     if not entry.reverted.is_empty() {
-      any position in entry.changes { not timeline.hides(position) }
+      any position in entry.changes {
+        not is_hidden(timeline.changes[position].field, timeline.options)
+      }
     }
   }
 }

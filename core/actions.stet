@@ -30,7 +30,7 @@ pub spec fn puts_round_trips_in_sessions(
   timeline: Timeline,
 ) -> Bool {
   kinds.size == edits.groups.size and every index, positions in edits.groups {
-    if is_sensitive_round_trip(positions, timeline.changes, timeline.sensitive_fields) {
+    if is_sensitive_round_trip(positions, timeline.changes, timeline.options) {
       kinds[index] is :session(_)
     }
   }
@@ -42,7 +42,7 @@ pub spec fn keeps_detours_out_of_bulk(kinds: [Kind], edits: Grouping, timeline: 
 
   kinds.size == edits.groups.size and every index, positions in edits.groups {
     if kinds[index] is :bulk(_, value) {
-      has_only_sensitive_value(value, positions, timeline.changes, timeline.sensitive_fields)
+      has_only_sensitive_value(value, positions, timeline.changes, timeline.options)
     }
   }
 }
@@ -65,7 +65,7 @@ pub proof fn bulk_values_are_named(
 ) {
   require describes(level, actions), actions.is_merged_from(edits), keeps_kinds(level, kinds)
   require keeps_detours_out_of_bulk(kinds, edits, timeline)
-  claim bulk_actions_name_sensitive_values(level, timeline.changes, timeline.sensitive_fields)
+  claim bulk_actions_name_sensitive_values(level, timeline.changes, timeline.options)
 
   prove every group, action in level {
     every position in action.changes {
@@ -93,12 +93,12 @@ pub fn action_kinds(
   gap = min(options.bulk_gap, options.session_gap)
   runs = find_bulk_runs(timeline, edits, gap, options.bulk_min_records)
   prove every index, positions in edits.groups {
-    if is_sensitive_round_trip(positions, timeline.changes, timeline.sensitive_fields) {
+    if is_sensitive_round_trip(positions, timeline.changes, timeline.options) {
       makes_detour(timeline, positions)
     }
   } by {
     edit_is_a_turn(timeline, edits, index)
-    if is_sensitive_round_trip(positions, timeline.changes, timeline.sensitive_fields) {
+    if is_sensitive_round_trip(positions, timeline.changes, timeline.options) {
       round_trip_is_detour(timeline, positions)
     }
   }

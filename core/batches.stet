@@ -3,7 +3,7 @@ import ./bulk { has_detour }
 import ./entries { Kind }
 import ./grouping { Grouping }
 import ./options { Options }
-import ./rules { is_matched, is_sensitive_round_trip, is_summary_of, names_sensitive }
+import ./rules { is_sensitive, is_sensitive_round_trip, is_summary_of, names_sensitive }
 import ./summaries { summarize }
 import ./timeline { Timeline }
 
@@ -25,11 +25,8 @@ pub fn action_topics(
   claim result.size == kinds.size
   claim every index, topic in result {
     match topic {
-      :batch(_) => not is_sensitive_round_trip(
-        edits.groups[index],
-        timeline.changes,
-        timeline.sensitive_fields,
-      )
+      :batch(_) =>
+        not is_sensitive_round_trip(edits.groups[index], timeline.changes, timeline.options)
       :unbatched(kind) => kind == kinds[index]
     }
   }
@@ -49,11 +46,7 @@ pub fn action_topics(
 spec fn has_no_round_trip(timeline: Timeline, edits: Grouping, run: [Size]) -> Bool {
   every index in run {
     index < edits.groups.size
-      and not is_sensitive_round_trip(
-        edits.groups[index],
-        timeline.changes,
-        timeline.sensitive_fields,
-      )
+      and not is_sensitive_round_trip(edits.groups[index], timeline.changes, timeline.options)
   }
 }
 
@@ -120,15 +113,10 @@ pub fn kinds_of_actions(timeline: Timeline, actions: Grouping, topics: [Topic]) 
   claim every group, kind in result {
     match topics[actions.parts[group][0]] {
       :batch(_) => kind is :batch(summary)
-        and is_summary_of(summary, actions.groups[group], timeline.changes, timeline.hidden_fields)
-        and names_sensitive(
-          summary,
-          actions.groups[group],
-          timeline.changes,
-          timeline.sensitive_fields,
-        )
+        and is_summary_of(summary, actions.groups[group], timeline.changes, timeline.options)
+        and names_sensitive(summary, actions.groups[group], timeline.changes, timeline.options)
         and every listed in summary {
-          listed.is_sensitive == is_matched(listed.field, timeline.sensitive_fields)
+          listed.is_sensitive == is_sensitive(listed.field, timeline.options)
         }
       :unbatched(other) => kind == other
     }

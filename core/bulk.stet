@@ -27,7 +27,7 @@ pub spec fn sets(
   last = timeline.changes.get(positions[positions.size - 1]) else return false
   last.field == field
     and last.new_value == value
-    and has_only_sensitive_value(value, positions, timeline.changes, timeline.sensitive_fields)
+    and has_only_sensitive_value(value, positions, timeline.changes, timeline.options)
 }
 
 // Returns the edits of each run that reaches at least `min_records` different records. Runs may
@@ -87,9 +87,7 @@ pub fn has_detour(timeline: Timeline, positions: [Size]) -> Bool {
 pub spec fn makes_detour(timeline: Timeline, positions: [Size]) -> Bool {
   if positions.is_empty() { return false }
   last = timeline.changes.get(positions[positions.size - 1]) else return false
-  not has_only_sensitive_value(
-    last.new_value, positions, timeline.changes, timeline.sensitive_fields,
-  )
+  not has_only_sensitive_value(last.new_value, positions, timeline.changes, timeline.options)
 }
 
 // An edit's changes follow on from each other, so the first to leave its starting value is real.
@@ -97,7 +95,7 @@ pub proof fn round_trip_is_detour(timeline: Timeline, positions: [Size]) {
   spec changes = timeline.changes
 
   require positions.size > 0, is_turn(timeline, positions, positions[positions.size - 1])
-  require is_sensitive_round_trip(positions, changes, timeline.sensitive_fields)
+  require is_sensitive_round_trip(positions, changes, timeline.options)
 
   claim makes_detour(timeline, positions)
 }

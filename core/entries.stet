@@ -2,8 +2,8 @@
 import ./grouping { Grouping }
 import ./rules {
   are_different_fields, are_first_and_last, credits_authors, expands_to, has_each_change_once,
-  has_real_changes, has_true_times_and_records, is_about, is_ascending, is_in_starting_order,
-  is_matched, is_visible, keeps_hidden_apart, never_combines_across_missing,
+  has_real_changes, has_true_times_and_records, is_about, is_ascending, is_hidden,
+  is_in_starting_order, is_sensitive, keeps_hidden_apart, never_combines_across_missing,
   never_combines_across_others, shows_as_sensitive, shows_none_hidden, shows_only_news,
   shows_real_changes, shows_sensitive, shows_true_values, sums_up, tells_something,
 }
@@ -107,14 +107,12 @@ pub fn describe_all(
   claim credits_authors(result, timeline.changes)
   claim never_combines_across_others(result, timeline.changes)
   claim never_combines_across_missing(result, timeline.changes)
-  claim shows_sensitive(result, timeline.changes, timeline.sensitive_fields)
+  claim shows_sensitive(result, timeline.changes, timeline.options)
   claim shows_true_values(result, timeline.changes)
-  claim shows_real_changes(result, timeline.changes, timeline.hidden_fields)
-  claim shows_none_hidden(result, timeline.hidden_fields)
-  claim keeps_hidden_apart(
-    result, timeline.changes, timeline.sensitive_fields, timeline.hidden_fields,
-  )
-  claim shows_only_news(result, timeline.changes, timeline.sensitive_fields)
+  claim shows_real_changes(result, timeline.changes, timeline.options)
+  claim shows_none_hidden(result, timeline.options)
+  claim keeps_hidden_apart(result, timeline.changes, timeline.options)
+  claim shows_only_news(result, timeline.changes, timeline.options)
 
   var level = List<Entry>()
   for group, positions in grouping.groups {
@@ -140,18 +138,18 @@ fn describe(
   claim lists_undone(result, undone) and has_true_times_and_records(result, timeline.changes)
   claim result.author == timeline.first_of(positions).author
   claim every position in positions {
-    if is_matched(timeline.changes[position].field, timeline.sensitive_fields) {
+    if is_sensitive(timeline.changes[position].field, timeline.options) {
       shows_as_sensitive(result.fields, position, timeline.changes[position])
     }
   }
 
   claim are_different_fields(result.fields)
-    and has_real_changes(result.fields, positions, timeline.changes, timeline.hidden_fields)
+    and has_real_changes(result.fields, positions, timeline.changes, timeline.options)
   claim every shown in result.fields {
     sums_up(shown, positions, timeline.changes)
-      and shown.is_sensitive == is_matched(shown.field, timeline.sensitive_fields)
+      and shown.is_sensitive == is_sensitive(shown.field, timeline.options)
       and tells_something(shown, timeline.changes)
-      and (shown.is_sensitive or not is_matched(shown.field, timeline.hidden_fields))
+      and not is_hidden(shown.field, timeline.options)
   }
 
   touched = touched_fields(timeline, positions)
@@ -167,7 +165,7 @@ fn describe(
   }
 
   prove every position in positions {
-    if is_matched(timeline.changes[position].field, timeline.sensitive_fields) {
+    if is_sensitive(timeline.changes[position].field, timeline.options) {
       shows_as_sensitive(touched, position, timeline.changes[position])
     }
   }
@@ -219,12 +217,11 @@ fn news_in(timeline: Timeline, fields: [FieldChange]) -> List<FieldChange> {
   claim every field in result {
     fields.has(field)
       and tells_something(field, timeline.changes)
-      and is_visible(field.field, timeline.sensitive_fields, timeline.hidden_fields)
+      and not is_hidden(field.field, timeline.options)
   }
 
   claim every field in fields {
-    if tells_something(field, timeline.changes)
-        and is_visible(field.field, timeline.sensitive_fields, timeline.hidden_fields) {
+    if tells_something(field, timeline.changes) and not is_hidden(field.field, timeline.options) {
       result.has(field)
     }
   }
@@ -243,7 +240,7 @@ fn touched_fields(timeline: Timeline, positions: [Size]) -> List<FieldChange> {
   claim are_different_fields(result)
   claim every shown in result {
     sums_up(shown, positions, timeline.changes)
-      and shown.is_sensitive == is_matched(shown.field, timeline.sensitive_fields)
+      and shown.is_sensitive == is_sensitive(shown.field, timeline.options)
   }
 
   claim every position in positions {

@@ -1,6 +1,7 @@
 // Every level of the history is made by merging the groups of the level below it. The levels only
 // choose which groups they'd like to merge. This module decides which they may, so that a new kind
 // of entry can't break the rules.
+import ./rules { is_hidden }
 import ./timeline { Timeline }
 
 // Splits a timeline's changes into groups, which are in the order of their first changes.
@@ -44,7 +45,8 @@ pub spec fn Grouping.is_faithful_to(self, timeline: Timeline) -> Bool {
     every a in 0..b {
       (if @group_of[a] == @group_of[b] {
         timeline.changes[a].author == timeline.changes[b].author
-          and timeline.hides(a) == timeline.hides(b)
+          and is_hidden(timeline.changes[a].field, timeline.options)
+            == is_hidden(timeline.changes[b].field, timeline.options)
       })
         and (if timeline.cells[a] == timeline.cells[b] {
           may_follow(timeline, @group_of[a], @group_of[b], b)
@@ -168,7 +170,8 @@ pub fn Grouping.merge<Topic: Key + Copy + Owned>(
       if done < part {
         labels[done] < drafts.size
           and drafts[labels[done]].author == timeline.changes[position].author
-          and drafts[labels[done]].is_hidden == timeline.hides(position)
+          and drafts[labels[done]].is_hidden
+            == is_hidden(timeline.changes[position].field, timeline.options)
           and labels[done] <= latest_in_cell[timeline.cells[position]]
       }
     }

@@ -1,6 +1,6 @@
 // Finds the edits that put a field back to how it was before another person's work.
 import ./grouping { Grouping }
-import ./rules { has_effect, is_ascending, is_previous, leaves_standing, puts_back }
+import ./rules { has_effect, is_ascending, is_hidden, is_previous, leaves_standing, puts_back }
 import ./timeline { Change, Timeline }
 
 // One cell's latest changes. A turn is a run of one author's changes, however long it took.
@@ -114,7 +114,7 @@ pub spec fn is_fair(undone: [List<Size>], timeline: Timeline, edits: Grouping) -
       positions = edits.groups[edits.group_of[position]]
       reverted.is_empty()
         or (position == positions[positions.size - 1]
-          and not timeline.hides(position)
+          and not is_hidden(timeline.changes[position].field, timeline.options)
           and puts_back(positions, reverted, timeline.changes))
     }
 }
@@ -145,7 +145,7 @@ pub fn find_undone(timeline: Timeline, edits: Grouping) -> List<List<Size>> {
     }
 
     invariant every position, group in edits.group_of {
-      if group < index and not timeline.hides(position) {
+      if group < index and not is_hidden(timeline.changes[position].field, timeline.options) {
         position <= latest_in_cell[timeline.cells[position]]
       }
     }

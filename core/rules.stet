@@ -1,6 +1,7 @@
 // The rules that hold at every level, in terms of just what a caller can see. These are only for
 // claims, and share nothing with the code that makes the entries.
 import ./entries { Entry, FieldChange, Kind }
+import ./options { Options }
 import ./summaries { FieldSummary }
 import ./timeline { Change }
 
@@ -80,10 +81,10 @@ pub spec fn never_combines_across_missing(level: [Entry], changes: [Change]) -> 
 }
 
 // Each change to a sensitive field appears in its entry's fields, whatever the values were.
-pub spec fn shows_sensitive(level: [Entry], changes: [Change], sensitive_fields: [Text]) -> Bool {
+pub spec fn shows_sensitive(level: [Entry], changes: [Change], options: Options) -> Bool {
   every entry in level {
     every position in entry.changes {
-      if position < changes.size and is_matched(changes[position].field, sensitive_fields) {
+      if position < changes.size and is_sensitive(changes[position].field, options) {
         shows_as_sensitive(entry.fields, position, changes[position])
       }
     }
@@ -101,16 +102,12 @@ pub spec fn shows_as_sensitive(fields: [FieldChange], position: Int, change: Cha
 }
 
 // Each value that an entry changed a sensitive field to is listed under that field.
-pub spec fn shows_sensitive_values(
-  level: [Entry],
-  changes: [Change],
-  sensitive_fields: [Text],
-) -> Bool {
+pub spec fn shows_sensitive_values(level: [Entry], changes: [Change], options: Options) -> Bool {
   opaque
 
   every entry in level {
     every position in entry.changes {
-      if changes.get(position) is some(change) and is_sensitive_change(change, sensitive_fields) {
+      if changes.get(position) is some(change) and is_sensitive_change(change, options) {
         any shown in entry.fields {
           is_about(shown, change) and shown.values.has(change.new_value)
         }
@@ -120,34 +117,26 @@ pub spec fn shows_sensitive_values(
 }
 
 // Whether this gives a sensitive field a value other than the one that it had.
-pub spec fn is_sensitive_change(change: Change, sensitive_fields: [Text]) -> Bool {
-  is_matched(change.field, sensitive_fields) and change.old_value != change.new_value
+pub spec fn is_sensitive_change(change: Change, options: Options) -> Bool {
+  is_sensitive(change.field, options) and change.old_value != change.new_value
 }
 
-// No entry shows a field that an item matches, unless it's sensitive.
-pub spec fn shows_none_hidden(level: [Entry], hidden_fields: [Text]) -> Bool {
+// No entry shows a hidden field.
+pub spec fn shows_none_hidden(level: [Entry], options: Options) -> Bool {
   every entry in level {
-    every shown in entry.fields {
-      shown.is_sensitive or not is_matched(shown.field, hidden_fields)
-    }
+    every shown in entry.fields { not is_hidden(shown.field, options) }
   }
 }
 
 // An entry has only hidden fields' changes, or none of them.
-pub spec fn keeps_hidden_apart(
-  level: [Entry],
-  changes: [Change],
-  sensitive_fields: [Text],
-  hidden_fields: [Text],
-) -> Bool {
+pub spec fn keeps_hidden_apart(level: [Entry], changes: [Change], options: Options) -> Bool {
   opaque
 
   every entry in level {
     every a in entry.changes {
       every b in entry.changes {
         if a < changes.size and b < changes.size {
-          is_visible(changes[a].field, sensitive_fields, hidden_fields)
-            == is_visible(changes[b].field, sensitive_fields, hidden_fields)
+          is_hidden(changes[a].field, options) == is_hidden(changes[b].field, options)
         }
       }
     }
@@ -161,8 +150,13 @@ pub spec fn is_matched(field: Str, items: [Text]) -> Bool {
   any item in items { item_matches(item, field) }
 }
 
-pub spec fn is_visible(field: Text, sensitive_fields: [Text], hidden_fields: [Text]) -> Bool {
-  is_matched(field, sensitive_fields) or not is_matched(field, hidden_fields)
+pub spec fn is_sensitive(field: Str, options: Options) -> Bool {
+  is_matched(field, options.sensitive_fields)
+}
+
+// A sensitive field always appears, so no item can hide one.
+pub spec fn is_hidden(field: Str, options: Options) -> Bool {
+  is_matched(field, options.hidden_fields) and not is_sensitive(field, options)
 }
 
 // Whether the item is the field's name, or is a `*` and then the end of that name.
@@ -245,25 +239,25 @@ pub spec fn is_ascending(indexes: [Size]) -> Bool {
   }
 }
 
-// No entry leaves out a field that it really changed, unless an item matches it.
-pub spec fn shows_real_changes(level: [Entry], changes: [Change], hidden_fields: [Text]) -> Bool {
+// No entry leaves out a field that it really changed, unless it's hidden.
+pub spec fn shows_real_changes(level: [Entry], changes: [Change], options: Options) -> Bool {
   every entry in level {
-    has_real_changes(entry.fields, entry.changes, changes, hidden_fields)
+    has_real_changes(entry.fields, entry.changes, changes, options)
   }
 }
 
-// Whether each field that no item matches is listed if these changes leave it with a different
+// Whether each field that isn't hidden is listed if these changes leave it with a different
 // value from the one that it had before them, or from the one that the log last gave it.
 pub spec fn has_real_changes(
   fields: [FieldChange],
   positions: [Size],
   changes: [Change],
-  hidden_fields: [Text],
+  options: Options,
 ) -> Bool {
   every first in positions {
     every last in positions {
       if are_first_and_last(first, last, positions, changes)
-          and not is_matched(changes[first].field, hidden_fields)
+          and not is_hidden(changes[first].field, options)
           and (changes[first].old_value != changes[last].new_value
             or follows_missing(changes, first)) {
         any shown in fields { is_about(shown, changes[first]) }
@@ -290,11 +284,10 @@ pub spec fn are_first_and_last(
 
 // Only sensitive fields are flagged. No other is listed if it ended as it began, unless it follows
 // a missing change.
-pub spec fn shows_only_news(level: [Entry], changes: [Change], sensitive_fields: [Text]) -> Bool {
+pub spec fn shows_only_news(level: [Entry], changes: [Change], options: Options) -> Bool {
   every entry in level {
     every shown in entry.fields {
-      shown.is_sensitive == is_matched(shown.field, sensitive_fields)
-        and tells_something(shown, changes)
+      shown.is_sensitive == is_sensitive(shown.field, options) and tells_something(shown, changes)
     }
   }
 }
@@ -324,18 +317,13 @@ pub spec fn keeps_fields_in_order(level: [Entry], changes: [Change]) -> Bool {
 
 // Someone who reads all the entries' fields is left believing each field's last value in the log,
 // unless it's hidden.
-pub spec fn ends_at_final_values(
-  level: [Entry],
-  changes: [Change],
-  sensitive_fields: [Text],
-  hidden_fields: [Text],
-) -> Bool {
+pub spec fn ends_at_final_values(level: [Entry], changes: [Change], options: Options) -> Bool {
   every first in 0..changes.size {
     every last in 0..changes.size {
       if is_first_in_field(changes, first)
           and is_last_in_field(changes, last)
           and is_same_field(changes[first], changes[last])
-          and is_visible(changes[first].field, sensitive_fields, hidden_fields) {
+          and not is_hidden(changes[first].field, options) {
         value_read(level, level.size, changes[first]) == changes[last].new_value
       }
     }
@@ -451,30 +439,20 @@ pub spec fn reverts_as_parts_do(level: [Entry], below: [Entry]) -> Bool {
 }
 
 // No hidden change is said to have been reverted, and no entry that has one accuses anyone.
-pub spec fn hidden_accuses_nobody(
-  level: [Entry],
-  changes: [Change],
-  sensitive_fields: [Text],
-  hidden_fields: [Text],
-) -> Bool {
+pub spec fn hidden_accuses_nobody(level: [Entry], changes: [Change], options: Options) -> Bool {
   opaque
 
   every entry in level {
     if entry.kind is :reversal(_) or not entry.reverted.is_empty() {
-      are_visible(entry.changes, changes, sensitive_fields, hidden_fields)
-        and are_visible(entry.reverted, changes, sensitive_fields, hidden_fields)
+      are_not_hidden(entry.changes, changes, options)
+        and are_not_hidden(entry.reverted, changes, options)
     }
   }
 }
 
-pub spec fn are_visible(
-  positions: [Size],
-  changes: [Change],
-  sensitive_fields: [Text],
-  hidden_fields: [Text],
-) -> Bool {
+pub spec fn are_not_hidden(positions: [Size], changes: [Change], options: Options) -> Bool {
   every position in positions {
-    position < changes.size and is_visible(changes[position].field, sensitive_fields, hidden_fields)
+    position < changes.size and not is_hidden(changes[position].field, options)
   }
 }
 
@@ -519,12 +497,11 @@ pub spec fn tells_round_trips_as_sessions(
   actions: [Entry],
   edits: [Entry],
   changes: [Change],
-  sensitive_fields: [Text],
+  options: Options,
 ) -> Bool {
   every action in actions {
     every part in action.parts {
-      if part < edits.size
-          and is_sensitive_round_trip(edits[part].changes, changes, sensitive_fields) {
+      if part < edits.size and is_sensitive_round_trip(edits[part].changes, changes, options) {
         action.kind is :session(_)
       }
     }
@@ -536,11 +513,11 @@ pub spec fn tells_round_trips_as_sessions(
 pub spec fn is_sensitive_round_trip(
   positions: [Size],
   changes: [Change],
-  sensitive_fields: [Text],
+  options: Options,
 ) -> Bool {
   if positions.is_empty() { return false }
   first = changes.get(positions[0]) else return false
-  is_matched(first.field, sensitive_fields)
+  is_sensitive(first.field, options)
     and not has_effect(positions, changes)
     and any position in positions {
       position < changes.size and changes[position].new_value != first.old_value
@@ -551,13 +528,13 @@ pub spec fn is_sensitive_round_trip(
 pub spec fn bulk_actions_name_sensitive_values(
   actions: [Entry],
   changes: [Change],
-  sensitive_fields: [Text],
+  options: Options,
 ) -> Bool {
   opaque
 
   every action in actions {
     if action.kind is :bulk(_, value) {
-      has_only_sensitive_value(value, action.changes, changes, sensitive_fields)
+      has_only_sensitive_value(value, action.changes, changes, options)
     }
   }
 }
@@ -567,29 +544,22 @@ pub spec fn has_only_sensitive_value(
   value: Text?,
   positions: [Size],
   changes: [Change],
-  sensitive_fields: [Text],
+  options: Options,
 ) -> Bool {
   every position in positions {
-    if changes.get(position) is some(change) and is_sensitive_change(change, sensitive_fields) {
+    if changes.get(position) is some(change) and is_sensitive_change(change, options) {
       change.new_value == value
     }
   }
 }
 
 // Each batch's summary is true of its own changes, and has every sensitive field that they touched.
-pub spec fn have_true_summaries(
-  actions: [Entry],
-  changes: [Change],
-  sensitive_fields: [Text],
-  hidden_fields: [Text],
-) -> Bool {
+pub spec fn have_true_summaries(actions: [Entry], changes: [Change], options: Options) -> Bool {
   every action in actions {
     if action.kind is :batch(summary) {
-      is_summary_of(summary, action.changes, changes, hidden_fields)
-        and names_sensitive(summary, action.changes, changes, sensitive_fields)
-        and every listed in summary {
-          listed.is_sensitive == is_matched(listed.field, sensitive_fields)
-        }
+      is_summary_of(summary, action.changes, changes, options)
+        and names_sensitive(summary, action.changes, changes, options)
+        and every listed in summary { listed.is_sensitive == is_sensitive(listed.field, options) }
     }
   }
 }
@@ -598,36 +568,35 @@ pub spec fn names_sensitive(
   summary: [FieldSummary],
   positions: [Size],
   changes: [Change],
-  sensitive_fields: [Text],
+  options: Options,
 ) -> Bool {
   every position in positions {
-    if position < changes.size and is_matched(changes[position].field, sensitive_fields) {
+    if position < changes.size and is_sensitive(changes[position].field, options) {
       any listed in summary { listed.field == changes[position].field }
     }
   }
 }
 
 // Whether this sums up each field that these changes really changed, once, and no other but a
-// sensitive one that they only saved. It may leave out one that an item matches, and has to unless
-// it's sensitive.
+// sensitive one that they only saved. It leaves out those that are hidden.
 pub spec fn is_summary_of(
   summary: [FieldSummary],
   positions: [Size],
   changes: [Change],
-  hidden_fields: [Text],
+  options: Options,
 ) -> Bool {
   opaque
 
   real = real_changes(positions, changes)
   summary.all_distinct(listed => listed.field)
     and (every position in real {
-      is_matched(changes[position].field, hidden_fields)
+      is_hidden(changes[position].field, options)
         or any listed in summary { listed.field == changes[position].field }
     })
     and every listed in summary {
       (is_field_summary_of(listed, changes_to_field(listed.field, real, changes), changes)
           or is_summary_of_saves(listed, positions, changes))
-        and (listed.is_sensitive or not is_matched(listed.field, hidden_fields))
+        and not is_hidden(listed.field, options)
     }
 }
 

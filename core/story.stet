@@ -2,9 +2,10 @@
 // ended with, and shows each value that a sensitive one was given. There's no code here.
 import ./entries { Entry, describes }
 import ./grouping { Grouping }
+import ./options { Options }
 import ./rules {
-  are_first_and_last, ends_at_final_values, follows_missing, is_about, is_first_in_field,
-  is_last_in_field, is_previous, is_same_field, is_visible, keeps_fields_in_order, real_changes,
+  are_first_and_last, ends_at_final_values, follows_missing, is_about, is_first_in_field, is_hidden,
+  is_last_in_field, is_previous, is_same_field, keeps_fields_in_order, real_changes,
   shows_real_changes, shows_sensitive, shows_sensitive_values, shows_true_values, value_read,
 }
 import ./timeline { Change, Timeline }
@@ -16,36 +17,35 @@ pub spec fn is_truthful(level: [Entry], grouping: Grouping, timeline: Timeline) 
 }
 
 pub proof fn story_is_true(level: [Entry], grouping: Grouping, timeline: Timeline) {
-  spec sensitive = timeline.sensitive_fields
-  spec hidden = timeline.hidden_fields
+  spec options = timeline.options
 
   require is_truthful(level, grouping, timeline)
-  require shows_sensitive(level, timeline.changes, sensitive)
-  require shows_real_changes(level, timeline.changes, hidden)
+  require shows_sensitive(level, timeline.changes, options)
+  require shows_real_changes(level, timeline.changes, options)
 
   claim keeps_fields_in_order(level, timeline.changes)
-  claim ends_at_final_values(level, timeline.changes, sensitive, hidden)
-  claim shows_sensitive_values(level, timeline.changes, sensitive)
+  claim ends_at_final_values(level, timeline.changes, options)
+  claim shows_sensitive_values(level, timeline.changes, options)
 
   changes = timeline.changes
-  sensitive_values_are_shown(level, changes, sensitive)
+  sensitive_values_are_shown(level, changes, options)
   prove every first in 0..changes.size {
     every last in 0..changes.size {
       if is_first_in_field(changes, first)
           and is_last_in_field(changes, last)
           and is_same_field(changes[first], changes[last])
-          and is_visible(changes[first].field, sensitive, hidden) {
+          and not is_hidden(changes[first].field, options) {
         value_read(level, level.size, changes[first]) == changes[last].new_value
       }
     }
   } by {
-    reads_latest(level, grouping, timeline, sensitive, hidden, level.size, first, last)
+    reads_latest(level, grouping, timeline, level.size, first, last)
   }
 }
 
-proof fn sensitive_values_are_shown(level: [Entry], changes: [Change], sensitive: [Text]) {
-  require shows_sensitive(level, changes, sensitive), shows_true_values(level, changes)
-  claim shows_sensitive_values(level, changes, sensitive)
+proof fn sensitive_values_are_shown(level: [Entry], changes: [Change], options: Options) {
+  require shows_sensitive(level, changes, options), shows_true_values(level, changes)
+  claim shows_sensitive_values(level, changes, options)
 
   prove every entry in level {
     every shown in entry.fields {
@@ -61,16 +61,15 @@ proof fn reads_latest(
   level: [Entry],
   grouping: Grouping,
   timeline: Timeline,
-  sensitive: [Text],
-  hidden: [Text],
   count: Int,
   first: Int,
   latest: Int,
 ) {
+  spec options = timeline.options
+
   require is_truthful(level, grouping, timeline), is_first_in_field(timeline.changes, first)
-  require shows_sensitive(level, timeline.changes, sensitive)
-  require shows_real_changes(level, timeline.changes, hidden)
-  require is_visible(timeline.changes[first].field, sensitive, hidden)
+  require shows_real_changes(level, timeline.changes, options)
+  require not is_hidden(timeline.changes[first].field, options)
   require 0 <= latest < timeline.changes.size, timeline.cells[latest] == timeline.cells[first]
   require grouping.group_of[latest] < count <= level.size
   require every later in latest + 1..timeline.changes.size {
@@ -78,6 +77,7 @@ proof fn reads_latest(
   }
 
   claim value_read(level, count, timeline.changes[first]) == timeline.changes[latest].new_value
+
   decreases count
 
   changes = timeline.changes
@@ -91,7 +91,7 @@ proof fn reads_latest(
   }
 
   if grouping.group_of[latest] < count - 1 {
-    reads_latest(level, grouping, timeline, sensitive, hidden, count - 1, first, latest)
+    reads_latest(level, grouping, timeline, count - 1, first, latest)
     return
   }
 
@@ -104,7 +104,7 @@ proof fn reads_latest(
   if timeline.cells[..start].find_last_where(other => other == cell) is some(previous) {
     // No change is missing, so the field began at the value that an earlier entry left.
     prove is_previous(changes, previous, start)
-    reads_latest(level, grouping, timeline, sensitive, hidden, count - 1, first, previous)
+    reads_latest(level, grouping, timeline, count - 1, first, previous)
   } else {
     reads_nothing_yet(level, grouping, timeline, count - 1, first)
   }

@@ -1,7 +1,7 @@
 // Sums up a batch, so that a caller can word it without going through its changes.
 import ./rules {
-  are_records_of, changes_to_field, changes_to_value, is_field_summary_of, is_matched,
-  is_record_count, is_summary_of, names_sensitive,
+  are_records_of, changes_to_field, changes_to_value, is_field_summary_of, is_hidden,
+  is_record_count, is_sensitive, is_summary_of, names_sensitive,
 }
 import ./timeline { Timeline }
 
@@ -25,15 +25,16 @@ pub data ValueCount { value: Text?, record_count: Size }
 pub fn summarize(timeline: Timeline, positions: [Size]) -> List<FieldSummary> {
   proved require timeline.has_positions(positions)
   proved require every position in positions {
-    timeline.hides(position) == timeline.hides(positions[0])
+    is_hidden(timeline.changes[position].field, timeline.options)
+      == is_hidden(timeline.changes[positions[0]].field, timeline.options)
   }
 
-  claim is_summary_of(result, positions, timeline.changes, timeline.hidden_fields)
+  claim is_summary_of(result, positions, timeline.changes, timeline.options)
   claim every listed in result {
-    listed.is_sensitive == is_matched(listed.field, timeline.sensitive_fields)
+    listed.is_sensitive == is_sensitive(listed.field, timeline.options)
   }
 
-  claim names_sensitive(result, positions, timeline.changes, timeline.sensitive_fields)
+  claim names_sensitive(result, positions, timeline.changes, timeline.options)
 
   if timeline.is_hidden(positions[0]) { return [] }
   changed = summarize_changes(timeline, timeline.without_saves(positions))
@@ -55,7 +56,7 @@ fn summarize_changes(timeline: Timeline, real: [Size]) -> List<FieldSummary> {
 
   claim every listed in result {
     is_field_summary_of(listed, changes_to_field(listed.field, real, changes), changes)
-      and listed.is_sensitive == is_matched(listed.field, timeline.sensitive_fields)
+      and listed.is_sensitive == is_sensitive(listed.field, timeline.options)
   }
 
   claim every listed in result {
@@ -71,20 +72,20 @@ fn sensitive_fields_in(timeline: Timeline, positions: [Size], but_for: Set<Text>
   proved require timeline.has_positions(positions)
   claim result.all_distinct(field => field)
   claim every field in result {
-    is_matched(field, timeline.sensitive_fields)
+    is_sensitive(field, timeline.options)
       and not but_for.has(field)
       and any position in positions { timeline.changes[position].field == field }
   }
 
   claim every position in positions {
     field = timeline.changes[position].field
-    if is_matched(field, timeline.sensitive_fields) { but_for.has(field) or result.has(field) }
+    if is_sensitive(field, timeline.options) { but_for.has(field) or result.has(field) }
   }
 
   var fields = Set<Text>()
   for at, position in positions {
     invariant every name in fields {
-      is_matched(name, timeline.sensitive_fields) and not but_for.has(name)
+      is_sensitive(name, timeline.options) and not but_for.has(name)
     }
 
     invariant every name in fields {
@@ -93,7 +94,7 @@ fn sensitive_fields_in(timeline: Timeline, positions: [Size], but_for: Set<Text>
 
     invariant every done in positions[..at] {
       name = timeline.changes[done].field
-      if is_matched(name, timeline.sensitive_fields) { but_for.has(name) or fields.has(name) }
+      if is_sensitive(name, timeline.options) { but_for.has(name) or fields.has(name) }
     }
 
     field = timeline.changes[position].field
@@ -124,7 +125,7 @@ fn summarize_field(timeline: Timeline, in_field: [Size]) -> FieldSummary {
   proved require timeline.has_positions(in_field)
   claim is_field_summary_of(result, in_field, timeline.changes)
   claim result.field == timeline.first_of(in_field).field
-  claim result.is_sensitive == is_matched(result.field, timeline.sensitive_fields)
+  claim result.is_sensitive == is_sensitive(result.field, timeline.options)
 
   var values = split_by_value(timeline, in_field).map(to_value => ValueCount {
     value: timeline.first_of(to_value).new_value,

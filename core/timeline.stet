@@ -4,7 +4,7 @@
 
 import ./matching { match_all }
 import ./options { Options }
-import ./rules { follows_missing, is_matched, is_previous, is_visible, real_changes }
+import ./rules { follows_missing, is_hidden, is_matched, is_previous, is_sensitive, real_changes }
 
 // One row of an audit log. A value is none if the field was unset, or its record didn't exist.
 pub data Change {
@@ -26,9 +26,9 @@ pub type Timeline {
   // Whether each change starts from a value other than the one that its cell was last given. If it
   // does, the log is missing a change, which could be anyone's.
   pub readonly follows_missing_change: List<Bool>,
-  // The caller's two lists, and whether an item of each matches each cell's field.
-  pub readonly sensitive_fields: ProofOnly<List<Text>>,
-  pub readonly hidden_fields: ProofOnly<List<Text>>,
+  // What the claims go by, when they say that a field is sensitive or hidden.
+  pub readonly options: ProofOnly<Options>,
+  // Whether an item of each of its lists matches each cell's field.
   matches_sensitive: List<Bool>,
   matches_hidden: List<Bool>,
 }
@@ -44,8 +44,8 @@ pub type Timeline {
   }
   claim @matches_sensitive.size == @cell_count and @matches_hidden.size == @cell_count
   claim every position, change in @changes {
-    @matches_sensitive[@cells[position]] == is_matched(change.field, @sensitive_fields)
-      and @matches_hidden[@cells[position]] == is_matched(change.field, @hidden_fields)
+    @matches_sensitive[@cells[position]] == is_matched(change.field, @options.sensitive_fields)
+      and @matches_hidden[@cells[position]] == is_matched(change.field, @options.hidden_fields)
   }
 
 pub spec fn is_same_cell(a: Change, b: Change) -> Bool {
@@ -68,8 +68,7 @@ pub spec fn is_timeline_of(changes: [Change], given: [Change]) -> Bool {
 
 pub fn Timeline.new(take unsorted: List<Change>, options: Options = Options {}) -> Timeline {
   claim is_timeline_of(result.changes, old unsorted)
-  claim result.sensitive_fields == options.sensitive_fields
-    and result.hidden_fields == options.hidden_fields
+  claim result.options == options
 
   changes = unsorted.sorted_by(change => change.time)
   var latest_in_cell = Map<(Text, Text), Size>()
@@ -113,31 +112,24 @@ pub fn Timeline.new(take unsorted: List<Change>, options: Options = Options {}) 
     cells,
     cell_count: latest_in_cell.size,
     follows_missing_change,
-    sensitive_fields: proof_only(options.sensitive_fields),
-    hidden_fields: proof_only(options.hidden_fields),
+    options: proof_only(options),
     matches_sensitive: match_all(fields, options.sensitive_fields),
     matches_hidden: match_all(fields, options.hidden_fields),
   }
 }
 
+// This and `Timeline.is_hidden` are for code. Claims use the spec functions of the same names,
+// since an importer's `must not panic` can't rely on a claim that calls code with a guard.
 pub fn Timeline.is_sensitive(self, position: Size) -> Bool {
   proved require position < @changes.size
-  claim result == is_matched(@changes[position].field, @sensitive_fields)
+  claim result == is_sensitive(@changes[position].field, @options)
 
   @matches_sensitive[@cells[position]]
 }
 
-// Claims use this and not `is_hidden`. If they called code that has a guard, an importer's
-// `must not panic` couldn't rely on them.
-pub spec fn Timeline.hides(self, position: Int) -> Bool {
-  @changes.get(position) is some(change)
-    and not is_visible(change.field, @sensitive_fields, @hidden_fields)
-}
-
-// A sensitive field always appears, so no item can hide one.
 pub fn Timeline.is_hidden(self, position: Size) -> Bool {
   proved require position < @changes.size
-  claim result == @hides(position)
+  claim result == is_hidden(@changes[position].field, @options)
 
   @matches_hidden[@cells[position]] and not @is_sensitive(position)
 }
