@@ -21,7 +21,7 @@ import ./core/rules {
   have_true_summaries, hidden_accuses_nobody, is_action, is_in_one_field, is_in_starting_order,
   keeps_fields_in_order, keeps_hidden_apart, never_combines_across_missing,
   never_combines_across_others, puts_back, reverts_as_parts_do, reverts_standing_work,
-  reverts_whole_edits, shows_none_hidden, shows_only_news, shows_real_changes, shows_sensitive,
+  reverts_whole_edits, shows_all_news, shows_none_hidden, shows_only_news, shows_sensitive,
   shows_sensitive_values, shows_true_values, tells_round_trips_as_sessions,
 }
 import ./core/story { story_is_true }
@@ -90,7 +90,7 @@ pub fn condense(take changes: List<Change>, options: Options = Options {}) -> Hi
 
   // Rule 5: each entry tells the truth, and so does each level when it's read in order.
   claim every level in result.levels() {
-    shows_true_values(level, result.changes) and shows_real_changes(level, result.changes, options)
+    shows_true_values(level, result.changes) and shows_all_news(level, result.changes, options)
   }
 
   claim every level in result.levels() {

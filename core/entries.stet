@@ -1,11 +1,11 @@
 // Describes a group of changes as an entry that's ready to be worded.
 import ./grouping { Grouping }
 import ./rules {
-  are_different_fields, are_first_and_last, credits_authors, expands_to, has_each_change_once,
-  has_real_changes, has_true_times_and_records, is_about, is_ascending, is_hidden,
-  is_in_starting_order, is_sensitive, keeps_hidden_apart, never_combines_across_missing,
-  never_combines_across_others, shows_as_sensitive, shows_none_hidden, shows_only_news,
-  shows_real_changes, shows_sensitive, shows_true_values, sums_up, tells_something,
+  are_different_fields, are_first_and_last, credits_authors, expands_to, has_all_news,
+  has_each_change_once, has_true_times_and_records, is_about, is_ascending, is_hidden,
+  is_in_starting_order, is_news, is_sensitive, keeps_hidden_apart, never_combines_across_missing,
+  never_combines_across_others, shows_all_news, shows_as_sensitive, shows_none_hidden,
+  shows_only_news, shows_sensitive, shows_true_values, sums_up,
 }
 import ./summaries { FieldSummary }
 import ./timeline { Timeline }
@@ -109,7 +109,7 @@ pub fn describe_all(
   claim never_combines_across_missing(result, timeline.changes)
   claim shows_sensitive(result, timeline.changes, timeline.options)
   claim shows_true_values(result, timeline.changes)
-  claim shows_real_changes(result, timeline.changes, timeline.options)
+  claim shows_all_news(result, timeline.changes, timeline.options)
   claim shows_none_hidden(result, timeline.options)
   claim keeps_hidden_apart(result, timeline.changes, timeline.options)
   claim shows_only_news(result, timeline.changes, timeline.options)
@@ -144,11 +144,11 @@ fn describe(
   }
 
   claim are_different_fields(result.fields)
-    and has_real_changes(result.fields, positions, timeline.changes, timeline.options)
+    and has_all_news(result.fields, positions, timeline.changes, timeline.options)
   claim every shown in result.fields {
     sums_up(shown, positions, timeline.changes)
       and shown.is_sensitive == is_sensitive(shown.field, timeline.options)
-      and tells_something(shown, timeline.changes)
+      and is_news(shown, timeline.changes)
       and not is_hidden(shown.field, timeline.options)
   }
 
@@ -216,21 +216,21 @@ fn news_in(timeline: Timeline, fields: [FieldChange]) -> List<FieldChange> {
   claim are_different_fields(result)
   claim every field in result {
     fields.has(field)
-      and tells_something(field, timeline.changes)
+      and is_news(field, timeline.changes)
       and not is_hidden(field.field, timeline.options)
   }
 
   claim every field in fields {
-    if tells_something(field, timeline.changes) and not is_hidden(field.field, timeline.options) {
+    if is_news(field, timeline.changes) and not is_hidden(field.field, timeline.options) {
       result.has(field)
     }
   }
 
   fields.filter(field => {
-    is_news = field.is_sensitive
+    tells_something = field.is_sensitive
       or field.old_value != field.new_value
       or timeline.follows_missing_change[field.changes[0]]
-    is_news and not timeline.is_hidden(field.changes[0])
+    tells_something and not timeline.is_hidden(field.changes[0])
   })
 }
 

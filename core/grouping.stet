@@ -1,7 +1,7 @@
 // Every level of the history is made by merging the groups of the level below it. The levels only
 // choose which groups they'd like to merge. This module decides which they may, so that a new kind
 // of entry can't break the rules.
-import ./rules { is_hidden }
+import ./rules { is_ascending, is_hidden }
 import ./timeline { Timeline }
 
 // Splits a timeline's changes into groups, which are in the order of their first changes.
@@ -30,11 +30,7 @@ pub spec fn is_inverse(lists: [List<Size>], labels: [Size]) -> Bool {
     and (every label, list in lists {
       every index in list { labels.get(index) == label }
     })
-    and every list in lists {
-      every b in 0..list.size {
-        every a in 0..b { list[a] < list[b] }
-      }
-    }
+    and every list in lists { is_ascending(list) }
 }
 
 // Each group has one author, and only hidden changes or none. A cell's changes never go back to an
@@ -70,11 +66,7 @@ pub spec fn Grouping.is_merged_from(self, finer: Grouping) -> Bool {
           and every position in finer.groups[part] { @group_of[position] == group }
       }
     })
-    and every parts in @parts {
-      every b in 0..parts.size {
-        every a in 0..b { parts[a] < parts[b] }
-      }
-    }
+    and every parts in @parts { is_ascending(parts) }
 }
 
 // Whether each group's changes are all to one cell.

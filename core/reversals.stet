@@ -50,7 +50,7 @@ spec fn Turns.cover_edits(self, timeline: Timeline, edits: Grouping, latest: Int
   every start in 0..timeline.changes.size {
     if start <= latest
         and timeline.cells.get(latest) == timeline.cells[start]
-        and begins_real_edit(timeline, edits, start) {
+        and begins_edit_with_effect(timeline, edits, start) {
       @cover(timeline.changes, start)
     }
   }
@@ -69,7 +69,7 @@ spec fn Turns.cover(self, changes: [Change], start: Int) -> Bool {
 }
 
 // Whether this is the first change of an edit that didn't end as it began.
-spec fn begins_real_edit(timeline: Timeline, edits: Grouping, position: Int) -> Bool {
+spec fn begins_edit_with_effect(timeline: Timeline, edits: Grouping, position: Int) -> Bool {
   // Without this, `take_undone` takes a long search, which an importer would have to repeat.
   opaque
 
@@ -86,7 +86,7 @@ pub spec fn was_standing(
   edits: Grouping,
 ) -> Bool {
   reverted.is_empty() or every other in 0..timeline.changes.size {
-    if begins_real_edit(timeline, edits, other) {
+    if begins_edit_with_effect(timeline, edits, other) {
       leaves_standing(other, reverted[0], positions, timeline.changes)
     }
   }
@@ -170,7 +170,7 @@ spec fn is_one_edit(timeline: Timeline, edits: Grouping, positions: [Size]) -> B
   timeline.has_positions(positions)
     and every start in positions[0]..=positions[positions.size - 1] {
       if timeline.cells[start] == timeline.cells[positions[0]]
-          and begins_real_edit(timeline, edits, start) {
+          and begins_edit_with_effect(timeline, edits, start) {
         start == positions[0] and has_effect(positions, timeline.changes)
       }
     }
@@ -283,7 +283,7 @@ spec fn Turns.end_with(
     and every start in 0..=last {
       if start != first
           and timeline.cells[start] == timeline.cells[first]
-          and begins_real_edit(timeline, edits, start) {
+          and begins_edit_with_effect(timeline, edits, start) {
         @cover(changes, start)
       }
     }

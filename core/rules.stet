@@ -20,7 +20,7 @@ pub spec fn has_each_change_once(level: [Entry], changes: [Change]) -> Bool {
     and every entry in level { is_ascending(entry.changes) }
 }
 
-// An entry has only real changes, and its author made them all.
+// An entry has only changes that are in the log, and its author made them all.
 pub spec fn credits_authors(level: [Entry], changes: [Change]) -> Bool {
   every entry in level {
     every position in entry.changes {
@@ -118,7 +118,7 @@ pub spec fn shows_sensitive_values(level: [Entry], changes: [Change], options: O
 
 // Whether this gives a sensitive field a value other than the one that it had.
 pub spec fn is_sensitive_change(change: Change, options: Options) -> Bool {
-  is_sensitive(change.field, options) and change.old_value != change.new_value
+  is_sensitive(change.field, options) and not is_save(change)
 }
 
 // No entry shows a hidden field.
@@ -224,9 +224,9 @@ pub spec fn has_true_values(shown: FieldChange, changes: [Change]) -> Bool {
   opaque
 
   if not shown.is_sensitive { return shown.values.is_empty() }
-  real = real_changes(shown.changes, changes)
-  shown.values.size == real.size
-    and every index, position in real { shown.values[index] == changes[position].new_value }
+  changed = without_saves(shown.changes, changes)
+  shown.values.size == changed.size
+    and every index, position in changed { shown.values[index] == changes[position].new_value }
 }
 
 pub spec fn is_about(shown: FieldChange, change: Change) -> Bool {
@@ -239,16 +239,14 @@ pub spec fn is_ascending(indexes: [Size]) -> Bool {
   }
 }
 
-// No entry leaves out a field that it really changed, unless it's hidden.
-pub spec fn shows_real_changes(level: [Entry], changes: [Change], options: Options) -> Bool {
-  every entry in level {
-    has_real_changes(entry.fields, entry.changes, changes, options)
-  }
+// No entry leaves out a field that ends with news, unless it's hidden.
+pub spec fn shows_all_news(level: [Entry], changes: [Change], options: Options) -> Bool {
+  every entry in level { has_all_news(entry.fields, entry.changes, changes, options) }
 }
 
 // Whether each field that isn't hidden is listed if these changes leave it with a different
 // value from the one that it had before them, or from the one that the log last gave it.
-pub spec fn has_real_changes(
+pub spec fn has_all_news(
   fields: [FieldChange],
   positions: [Size],
   changes: [Change],
@@ -282,17 +280,17 @@ pub spec fn are_first_and_last(
     }
 }
 
-// Only sensitive fields are flagged. No other is listed if it ended as it began, unless it follows
-// a missing change.
+// Only sensitive fields are flagged, and no field is listed unless it's news.
 pub spec fn shows_only_news(level: [Entry], changes: [Change], options: Options) -> Bool {
   every entry in level {
     every shown in entry.fields {
-      shown.is_sensitive == is_sensitive(shown.field, options) and tells_something(shown, changes)
+      shown.is_sensitive == is_sensitive(shown.field, options) and is_news(shown, changes)
     }
   }
 }
 
-pub spec fn tells_something(shown: FieldChange, changes: [Change]) -> Bool {
+// A field is news if it's sensitive, ends at a new value or follows a missing change.
+pub spec fn is_news(shown: FieldChange, changes: [Change]) -> Bool {
   shown.is_sensitive
     or shown.old_value != shown.new_value
     or (shown.changes.first() is some(first) and follows_missing(changes, first))
@@ -577,7 +575,7 @@ pub spec fn names_sensitive(
   }
 }
 
-// Whether this sums up each field that these changes really changed, once, and no other but a
+// Whether this sums up each field that these changes changed, once, and no other but a
 // sensitive one that they only saved. It leaves out those that are hidden.
 pub spec fn is_summary_of(
   summary: [FieldSummary],
@@ -587,14 +585,14 @@ pub spec fn is_summary_of(
 ) -> Bool {
   opaque
 
-  real = real_changes(positions, changes)
+  changed = without_saves(positions, changes)
   summary.all_distinct(listed => listed.field)
-    and (every position in real {
+    and (every position in changed {
       is_hidden(changes[position].field, options)
         or any listed in summary { listed.field == changes[position].field }
     })
     and every listed in summary {
-      (is_field_summary_of(listed, changes_to_field(listed.field, real, changes), changes)
+      (is_field_summary_of(listed, changes_to_field(listed.field, changed, changes), changes)
           or is_summary_of_saves(listed, positions, changes))
         and not is_hidden(listed.field, options)
     }
@@ -615,7 +613,7 @@ pub spec fn is_summary_of_saves(
     })
     and every position in positions {
       if position < changes.size and changes[position].field == listed.field {
-        changes[position].old_value == changes[position].new_value
+        is_save(changes[position])
       }
     }
 }
@@ -644,11 +642,11 @@ pub spec fn is_field_summary_of(listed: FieldSummary, in_field: [Size], changes:
     }
 }
 
-// Leaves out the changes whose old and new values are the same.
-pub spec fn real_changes(positions: [Size], changes: [Change]) -> [Size] {
-  positions.filter(position => {
-    position < changes.size and changes[position].old_value != changes[position].new_value
-  })
+// A *save* is a change whose old and new values are the same.
+pub spec fn is_save(change: Change) -> Bool { change.old_value == change.new_value }
+
+pub spec fn without_saves(positions: [Size], changes: [Change]) -> [Size] {
+  positions.filter(position => position < changes.size and not is_save(changes[position]))
 }
 
 pub spec fn changes_to_field(field: Text, positions: [Size], changes: [Change]) -> [Size] {

@@ -5,8 +5,8 @@ import ./grouping { Grouping }
 import ./options { Options }
 import ./rules {
   are_first_and_last, ends_at_final_values, follows_missing, is_about, is_first_in_field, is_hidden,
-  is_last_in_field, is_previous, is_same_field, keeps_fields_in_order, real_changes,
-  shows_real_changes, shows_sensitive, shows_sensitive_values, shows_true_values, value_read,
+  is_last_in_field, is_previous, is_same_field, keeps_fields_in_order, shows_all_news,
+  shows_sensitive, shows_sensitive_values, shows_true_values, value_read, without_saves,
 }
 import ./timeline { Change, Timeline }
 
@@ -21,7 +21,7 @@ pub proof fn story_is_true(level: [Entry], grouping: Grouping, timeline: Timelin
 
   require is_truthful(level, grouping, timeline)
   require shows_sensitive(level, timeline.changes, options)
-  require shows_real_changes(level, timeline.changes, options)
+  require shows_all_news(level, timeline.changes, options)
 
   claim keeps_fields_in_order(level, timeline.changes)
   claim ends_at_final_values(level, timeline.changes, options)
@@ -49,7 +49,7 @@ proof fn sensitive_values_are_shown(level: [Entry], changes: [Change], options: 
 
   prove every entry in level {
     every shown in entry.fields {
-      every position in real_changes(shown.changes, changes) {
+      every position in without_saves(shown.changes, changes) {
         if shown.is_sensitive { shown.values.has(changes[position].new_value) }
       }
     }
@@ -68,7 +68,7 @@ proof fn reads_latest(
   spec options = timeline.options
 
   require is_truthful(level, grouping, timeline), is_first_in_field(timeline.changes, first)
-  require shows_real_changes(level, timeline.changes, options)
+  require shows_all_news(level, timeline.changes, options)
   require not is_hidden(timeline.changes[first].field, options)
   require 0 <= latest < timeline.changes.size, timeline.cells[latest] == timeline.cells[first]
   require grouping.group_of[latest] < count <= level.size

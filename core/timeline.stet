@@ -4,7 +4,9 @@
 
 import ./matching { match_all }
 import ./options { Options }
-import ./rules { follows_missing, is_hidden, is_matched, is_previous, is_sensitive, real_changes }
+import ./rules {
+  follows_missing, is_hidden, is_matched, is_previous, is_same_field, is_sensitive, without_saves,
+}
 
 // One row of an audit log. A value is none if the field was unset, or its record didn't exist.
 pub data Change {
@@ -39,7 +41,7 @@ pub type Timeline {
   claim every cell in @cells { cell < @cell_count }
   claim every a in 0..@changes.size {
     every b in 0..@changes.size {
-      (@cells[a] == @cells[b]) == is_same_cell(@changes[a], @changes[b])
+      (@cells[a] == @cells[b]) == is_same_field(@changes[a], @changes[b])
     }
   }
   claim @matches_sensitive.size == @cell_count and @matches_hidden.size == @cell_count
@@ -47,10 +49,6 @@ pub type Timeline {
     @matches_sensitive[@cells[position]] == is_matched(change.field, @options.sensitive_fields)
       and @matches_hidden[@cells[position]] == is_matched(change.field, @options.hidden_fields)
   }
-
-pub spec fn is_same_cell(a: Change, b: Change) -> Bool {
-  a.record == b.record and a.field == b.field
-}
 
 spec fn is_in_time_order(changes: [Change]) -> Bool {
   every b in 0..changes.size {
@@ -154,7 +152,7 @@ pub fn Timeline.last_of(self, positions: [Size]) -> read Change {
 // Leaves out the saves, which are the changes whose old and new values are the same.
 pub fn Timeline.without_saves(self, positions: [Size]) -> List<Size> {
   proved require @has_positions(positions)
-  claim result == real_changes(positions, @changes)
+  claim result == without_saves(positions, @changes)
 
   positions.filter(position => @changes[position].old_value != @changes[position].new_value)
 }
