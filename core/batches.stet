@@ -3,7 +3,7 @@ import ./bulk { has_detour }
 import ./entries { Kind }
 import ./grouping { Grouping }
 import ./options { Options }
-import ./rules { is_sensitive, is_sensitive_round_trip, is_summary_of, names_sensitive }
+import ./rules { is_sensitive_round_trip, is_true_summary }
 import ./summaries { summarize }
 import ./timeline { Timeline }
 
@@ -113,11 +113,7 @@ pub fn kinds_of_actions(timeline: Timeline, actions: Grouping, topics: [Topic]) 
   claim every group, kind in result {
     match topics[actions.parts[group][0]] {
       :batch(_) => kind is :batch(summary)
-        and is_summary_of(summary, actions.groups[group], timeline.changes, timeline.options)
-        and names_sensitive(summary, actions.groups[group], timeline.changes, timeline.options)
-        and every listed in summary {
-          listed.is_sensitive == is_sensitive(listed.field, timeline.options)
-        }
+        and is_true_summary(summary, actions.groups[group], timeline.changes, timeline.options)
       :unbatched(other) => kind == other
     }
   }

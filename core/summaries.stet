@@ -1,9 +1,11 @@
 // Sums up a batch, so that a caller can word it without going through its changes.
+//
+// A *save* is a change whose old and new values are the same.
 import ./rules {
-  are_records_of, changes_to_field, changes_to_value, is_field_summary_of, is_hidden,
-  is_record_count, is_sensitive, is_summary_of, names_sensitive,
+  are_hidden_alike, are_records_of, is_field_summary_of, is_record_count, is_sensitive,
+  is_true_summary, without_saves,
 }
-import ./timeline { Timeline }
+import ./timeline { Change, Timeline }
 
 // What a batch did to the field of this name, in whichever records.
 pub data FieldSummary {
@@ -24,110 +26,42 @@ pub data ValueCount { value: Text?, record_count: Size }
 // only saved. A batch of hidden changes has nothing to list.
 pub fn summarize(timeline: Timeline, positions: [Size]) -> List<FieldSummary> {
   proved require timeline.has_positions(positions)
-  proved require every position in positions {
-    is_hidden(timeline.changes[position].field, timeline.options)
-      == is_hidden(timeline.changes[positions[0]].field, timeline.options)
-  }
-
-  claim is_summary_of(result, positions, timeline.changes, timeline.options)
-  claim every listed in result {
-    listed.is_sensitive == is_sensitive(listed.field, timeline.options)
-  }
-
-  claim names_sensitive(result, positions, timeline.changes, timeline.options)
+  proved require are_hidden_alike(positions, timeline.changes, timeline.options)
+  claim is_true_summary(result, positions, timeline.changes, timeline.options)
 
   if timeline.is_hidden(positions[0]) { return [] }
-  changed = summarize_changes(timeline, timeline.without_saves(positions))
-
-  // A log may mask a secret as "***" to "***", so a save could really have changed it.
-  saved = sensitive_fields_in(timeline, positions, Set.of(changed.map(listed => listed.field)))
-  changed
-    + saved.map(field => FieldSummary { field, is_sensitive: true, record_count: 0, values: [] })
+  listable = worth_listing(timeline, positions)
+  by_field = split_by(timeline, listable, change => change.field)
+  by_field.map(in_field => summarize_field(timeline, in_field))
 }
 
-fn summarize_changes(timeline: Timeline, real: [Size]) -> List<FieldSummary> {
-  proved require every position in real { position < timeline.changes.size }
-
-  spec changes = timeline.changes
-  claim result.all_distinct(listed => listed.field)
-  claim every position in real {
-    any listed in result { listed.field == changes[position].field }
-  }
-
-  claim every listed in result {
-    is_field_summary_of(listed, changes_to_field(listed.field, real, changes), changes)
-      and listed.is_sensitive == is_sensitive(listed.field, timeline.options)
-  }
-
-  claim every listed in result {
-    any position in real { changes[position].field == listed.field }
-  }
-
-  split_by_field(timeline, real).map(in_field => summarize_field(timeline, in_field))
-}
-
-// Names the sensitive fields that these changes touch, but for some, in the order that they first
-// do.
-fn sensitive_fields_in(timeline: Timeline, positions: [Size], but_for: Set<Text>) -> List<Text> {
+// Returns the changes that earn their field a place in the summary, in the summary's order. A log
+// may mask a secret as "***" to "***", so a sensitive field's save could really have changed it.
+fn worth_listing(timeline: Timeline, positions: [Size]) -> List<Size> {
   proved require timeline.has_positions(positions)
-  claim result.all_distinct(field => field)
-  claim every field in result {
-    is_sensitive(field, timeline.options)
-      and not but_for.has(field)
-      and any position in positions { timeline.changes[position].field == field }
-  }
+  claim every position in result { position < timeline.changes.size }
 
-  claim every position in positions {
-    field = timeline.changes[position].field
-    if is_sensitive(field, timeline.options) { but_for.has(field) or result.has(field) }
-  }
-
-  var fields = Set<Text>()
-  for at, position in positions {
-    invariant every name in fields {
-      is_sensitive(name, timeline.options) and not but_for.has(name)
-    }
-
-    invariant every name in fields {
-      any done in positions { timeline.changes[done].field == name }
-    }
-
-    invariant every done in positions[..at] {
-      name = timeline.changes[done].field
-      if is_sensitive(name, timeline.options) { but_for.has(name) or fields.has(name) }
-    }
-
-    field = timeline.changes[position].field
-    if timeline.is_sensitive(position) and not but_for.has(field) { fields.add(field) }
-  }
-
-  fields.keys()
+  timeline.without_saves(positions)
+    + positions.filter(position => timeline.is_sensitive(position) and timeline.is_save(position))
 }
 
-fn split_by_field(timeline: Timeline, positions: [Size]) -> List<List<Size>> {
-  proved require every position in positions { position < timeline.changes.size }
-  claim every in_field in result {
-    timeline.has_positions(in_field)
-      and in_field
-        == changes_to_field(timeline.changes[in_field[0]].field, positions, timeline.changes)
-  }
-
-  claim every position in positions {
-    any in_field in result { in_field.has(position) }
-  }
-
-  claim result.all_distinct(in_field => timeline.changes[in_field[0]].field)
-
-  positions.group_by(position => timeline.changes[position].field).values()
-}
-
+// Saves aren't counted, so a field that has nothing else gets no records and no values.
 fn summarize_field(timeline: Timeline, in_field: [Size]) -> FieldSummary {
   proved require timeline.has_positions(in_field)
-  claim is_field_summary_of(result, in_field, timeline.changes)
-  claim result.field == timeline.first_of(in_field).field
+
+  spec counted_changes = without_saves(in_field, timeline.changes)
+  claim if counted_changes.is_empty() {
+    result.record_count == 0 and result.values.is_empty()
+  } else {
+    is_field_summary_of(result, counted_changes, timeline.changes)
+  }
+
+  claim result.field == timeline.changes[in_field[0]].field
   claim result.is_sensitive == is_sensitive(result.field, timeline.options)
 
-  var values = split_by_value(timeline, in_field).map(to_value => ValueCount {
+  changed = timeline.without_saves(in_field)
+  by_value = split_by(timeline, changed, change => change.new_value)
+  var values = by_value.map(to_value => ValueCount {
     value: timeline.first_of(to_value).new_value,
     record_count: count_records(timeline, to_value),
   })
@@ -136,31 +70,43 @@ fn summarize_field(timeline: Timeline, in_field: [Size]) -> FieldSummary {
   FieldSummary {
     field: timeline.first_of(in_field).field,
     is_sensitive: timeline.is_sensitive(in_field[0]),
-    record_count: count_records(timeline, in_field),
+    record_count: count_records(timeline, changed),
     values,
   }
 }
 
-fn split_by_value(timeline: Timeline, positions: [Size]) -> List<List<Size>> {
-  proved require timeline.has_positions(positions)
-  claim every to_value in result {
-    timeline.has_positions(to_value)
-      and to_value
-        == changes_to_value(timeline.changes[to_value[0]].new_value, positions, timeline.changes)
+// Puts the changes that have the same key together, in the order that the keys first appear.
+fn split_by<K: Key + Copy + Owned>(
+  timeline: Timeline,
+  positions: [Size],
+  key: pure fn(Change) -> K,
+) -> List<List<Size>> {
+  spec changes = timeline.changes
+
+  proved require every position in positions { position < changes.size }
+  claim every alike in result {
+    timeline.has_positions(alike)
+      and alike == positions.filter(position => {
+        position < changes.size and key(changes[position]) == key(changes[alike[0]])
+      })
   }
 
   claim every position in positions {
-    any to_value in result { to_value.has(position) }
+    any alike in result { alike.has(position) }
   }
 
-  claim result.all_distinct(to_value => timeline.changes[to_value[0]].new_value)
+  claim result.all_distinct(alike => key(changes[alike[0]]))
 
-  positions.group_by(position => timeline.changes[position].new_value).values()
+  positions.group_by(position => key(timeline.changes[position])).values()
 }
 
 fn count_records(timeline: Timeline, positions: [Size]) -> Size {
-  proved require timeline.has_positions(positions)
-  claim is_record_count(result, positions, timeline.changes)
+  proved require every position in positions { position < timeline.changes.size }
+  claim if positions.is_empty() {
+    result == 0
+  } else {
+    is_record_count(result, positions, timeline.changes)
+  }
 
   records = Set.of(positions.map(position => timeline.changes[position].record))
   prove are_records_of(records.keys(), positions, timeline.changes)

@@ -5,7 +5,8 @@
 import ./matching { match_all }
 import ./options { Options }
 import ./rules {
-  follows_missing, is_hidden, is_matched, is_previous, is_same_field, is_sensitive, without_saves,
+  follows_missing, is_hidden, is_matched, is_previous, is_same_field, is_save, is_sensitive,
+  without_saves,
 }
 
 // One row of an audit log. A value is none if the field was unset, or its record didn't exist.
@@ -149,10 +150,17 @@ pub fn Timeline.last_of(self, positions: [Size]) -> read Change {
   @changes[positions[positions.size - 1]]
 }
 
-// Leaves out the saves, which are the changes whose old and new values are the same.
+// Whether this change's old and new values are the same.
+pub fn Timeline.is_save(self, position: Size) -> Bool {
+  proved require position < @changes.size
+  claim result == is_save(@changes[position])
+
+  @changes[position].old_value == @changes[position].new_value
+}
+
 pub fn Timeline.without_saves(self, positions: [Size]) -> List<Size> {
   proved require @has_positions(positions)
   claim result == without_saves(positions, @changes)
 
-  positions.filter(position => @changes[position].old_value != @changes[position].new_value)
+  positions.filter(position => not @is_save(position))
 }

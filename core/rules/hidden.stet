@@ -12,12 +12,14 @@ pub spec fn shows_none_hidden(level: [Entry], options: Options) -> Bool {
 pub spec fn keeps_hidden_apart(level: [Entry], changes: [Change], options: Options) -> Bool {
   opaque
 
-  every entry in level {
-    every a in entry.changes {
-      every b in entry.changes {
-        if a < changes.size and b < changes.size {
-          is_hidden(changes[a].field, options) == is_hidden(changes[b].field, options)
-        }
+  every entry in level { are_hidden_alike(entry.changes, changes, options) }
+}
+
+pub spec fn are_hidden_alike(positions: [Size], changes: [Change], options: Options) -> Bool {
+  every a in positions {
+    every b in positions {
+      if a < changes.size and b < changes.size {
+        is_hidden(changes[a].field, options) == is_hidden(changes[b].field, options)
       }
     }
   }

@@ -4,12 +4,19 @@ part of rules
 // Each batch's summary is true of its own changes, and has every sensitive field that they touched.
 pub spec fn have_true_summaries(actions: [Entry], changes: [Change], options: Options) -> Bool {
   every action in actions {
-    if action.kind is :batch(summary) {
-      is_summary_of(summary, action.changes, changes, options)
-        and names_sensitive(summary, action.changes, changes, options)
-        and every listed in summary { listed.is_sensitive == is_sensitive(listed.field, options) }
-    }
+    if action.kind is :batch(summary) { is_true_summary(summary, action.changes, changes, options) }
   }
+}
+
+pub spec fn is_true_summary(
+  summary: [FieldSummary],
+  positions: [Size],
+  changes: [Change],
+  options: Options,
+) -> Bool {
+  is_summary_of(summary, positions, changes, options)
+    and names_sensitive(summary, positions, changes, options)
+    and every listed in summary { listed.is_sensitive == is_sensitive(listed.field, options) }
 }
 
 pub spec fn names_sensitive(
