@@ -11,6 +11,7 @@ import ./core/accusations {
 }
 import ./core/actions { action_kinds, bulk_values_are_named, keeps_kinds }
 import ./core/batches { action_topics, kinds_of_actions }
+import ./core/detours { routes_of_edits }
 import ./core/edits { group_edits }
 import ./core/entries { describe_all, entries_nest }
 import ./core/options
@@ -135,8 +136,9 @@ pub fn condense(take changes: List<Change>, options: Options = Options {}) -> Hi
   timeline = Timeline(changes, options)
   edits = group_edits(timeline, min(options.edit_gap, options.session_gap))
   undone = find_undone(timeline, edits)
-  kinds = action_kinds(timeline, edits, undone, options)
-  topics = action_topics(timeline, edits, kinds, options)
+  routes = routes_of_edits(timeline, edits)
+  kinds = action_kinds(timeline, edits, routes, undone, options)
+  topics = action_topics(timeline, edits, routes, kinds, options)
   actions = edits.merge(timeline, topics, options.session_gap)
   one_topic = List.filled(actions.groups.size, Kind.stretch)
   overview = actions.merge(timeline, one_topic, options.stretch_gap)

@@ -1,9 +1,10 @@
 // Merges edits into actions, which are the level of the history that most readers want.
-import ./bulk { find_bulk_runs, is_run, makes_detour, round_trip_is_detour, sets }
+import ./bulk { find_bulk_runs, is_run, sets }
+import ./detours { Route, are_routes_of }
 import ./entries { Entry, Kind, describes }
 import ./grouping { Grouping }
 import ./options { Options }
-import ./reversals { edit_is_a_turn, is_fair }
+import ./reversals { is_fair }
 import ./rules {
   bulk_actions_name_sensitive_values, fits_kind, has_effect, has_only_sensitive_value,
   is_sensitive_round_trip, puts_back,
@@ -80,10 +81,12 @@ pub proof fn bulk_values_are_named(
 pub fn action_kinds(
   timeline: Timeline,
   edits: Grouping,
+  routes: [Route],
   undone: [List<Size>],
   options: Options,
 ) -> List<Kind> {
   proved require edits.are_edits_of(timeline) and is_fair(undone, timeline, edits)
+  proved require are_routes_of(routes, edits, timeline)
   claim are_kinds_of(result, edits, undone, timeline)
   claim every kind in result { kind is not :batch(_) }
   claim puts_round_trips_in_sessions(result, edits, timeline)
@@ -91,18 +94,7 @@ pub fn action_kinds(
 
   var kinds = lone_kinds(timeline, edits, undone)
   gap = min(options.bulk_gap, options.session_gap)
-  runs = find_bulk_runs(timeline, edits, gap, options.bulk_min_records)
-  prove every index, positions in edits.groups {
-    if is_sensitive_round_trip(positions, timeline.changes, timeline.options) {
-      makes_detour(timeline, positions)
-    }
-  } by {
-    edit_is_a_turn(timeline, edits, index)
-    if is_sensitive_round_trip(positions, timeline.changes, timeline.options) {
-      round_trip_is_detour(timeline, positions)
-    }
-  }
-
+  runs = find_bulk_runs(timeline, edits, routes, gap, options.bulk_min_records)
   for run in runs {
     // A run that does nothing but undo one person's work is better told as that. One that happens
     // to undo some work along the way stays whole.

@@ -1,5 +1,5 @@
 // Finds the edits that make one job across many records, whatever their fields and values.
-import ./bulk { has_detour }
+import ./detours { Route, are_routes_of }
 import ./entries { Kind }
 import ./grouping { Grouping }
 import ./options { Options }
@@ -18,10 +18,12 @@ type Run { edits: List<Size>, latest_start: Moment }
 pub fn action_topics(
   timeline: Timeline,
   edits: Grouping,
+  routes: [Route],
   kinds: [Kind],
   options: Options,
 ) -> List<Topic> {
   proved require edits.are_edits_of(timeline) and kinds.size == edits.groups.size
+  proved require are_routes_of(routes, edits, timeline)
   claim result.size == kinds.size
   claim every index, topic in result {
     match topic {
@@ -33,8 +35,8 @@ pub fn action_topics(
 
   var topics = kinds.map(kind => Topic.unbatched(kind))
   gap = min(options.batch_gap, options.session_gap)
-  for number, run in find_runs(timeline, edits, kinds, gap) {
-    if is_batch(timeline, edits, run.edits, options.batch_min_records) {
+  for number, run in find_runs(timeline, edits, routes, kinds, gap) {
+    if is_batch(timeline, edits, routes, run.edits, options.batch_min_records) {
       for index in run.edits { topics[index] = :batch(number) }
     }
   }
@@ -42,18 +44,18 @@ pub fn action_topics(
   topics
 }
 
-// Whether none of these edits changes a sensitive field and puts it straight back.
-spec fn has_no_round_trip(timeline: Timeline, edits: Grouping, run: [Size]) -> Bool {
-  every index in run {
-    index < edits.groups.size
-      and not is_sensitive_round_trip(edits.groups[index], timeline.changes, timeline.options)
-  }
-}
-
-fn find_runs(timeline: Timeline, edits: Grouping, kinds: [Kind], gap: Duration) -> List<Run> {
+fn find_runs(
+  timeline: Timeline,
+  edits: Grouping,
+  routes: [Route],
+  kinds: [Kind],
+  gap: Duration,
+) -> List<Run> {
   proved require edits.are_edits_of(timeline) and kinds.size == edits.groups.size
+  proved require routes.size == edits.groups.size
   claim every run in result {
-    run.edits.size > 0 and has_no_round_trip(timeline, edits, run.edits)
+    run.edits.size > 0
+      and every index in run.edits { index < routes.size and routes[index] is not :round_trip }
   }
 
   var runs = List<Run>()
@@ -62,8 +64,7 @@ fn find_runs(timeline: Timeline, edits: Grouping, kinds: [Kind], gap: Duration) 
     first = timeline.first_of(positions)
 
     // These are worth an entry of their own, even in the middle of a job.
-    if kinds[index] is :reversal(_) { continue }
-    if is_round_trip(timeline, positions) and timeline.is_sensitive(positions[0]) { continue }
+    if kinds[index] is :reversal(_) or routes[index] is :round_trip { continue }
 
     edit run = latest_run.get_or_insert((first.author, timeline.is_hidden(positions[0])), runs.size)
     if run < runs.size and first.time - runs[run].latest_start <= gap {
@@ -78,26 +79,21 @@ fn find_runs(timeline: Timeline, edits: Grouping, kinds: [Kind], gap: Duration) 
   runs
 }
 
-// Whether an edit ends as it began, having held another value on the way.
-fn is_round_trip(timeline: Timeline, positions: [Size]) -> Bool {
-  proved require timeline.has_positions(positions)
-
-  before = timeline.first_of(positions).old_value
-  timeline.last_of(positions).new_value == before
-    and positions.any(position => timeline.changes[position].new_value != before)
-}
-
 // Whether a run has enough records, and does more than a bulk action could tell.
-fn is_batch(timeline: Timeline, edits: Grouping, run: [Size], min_records: Int) -> Bool {
-  proved require edits.is_faithful_to(timeline)
+fn is_batch(
+  timeline: Timeline,
+  edits: Grouping,
+  routes: [Route],
+  run: [Size],
+  min_records: Int,
+) -> Bool {
+  proved require edits.is_faithful_to(timeline) and routes.size == edits.groups.size
   proved require run.size > 0 and every index in run { index < edits.groups.size }
 
   sample = timeline.last_of(edits.groups[run[0]])
   is_varied = run.any(index => {
     last = timeline.last_of(edits.groups[index])
-    last.field != sample.field
-      or last.new_value != sample.new_value
-      or has_detour(timeline, edits.groups[index])
+    last.field != sample.field or last.new_value != sample.new_value or routes[index] is not :direct
   })
 
   is_varied

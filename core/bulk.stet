@@ -1,7 +1,7 @@
 // Finds the edits that make one change across many records.
+import ./detours { Route, are_routes_of }
 import ./grouping { Grouping }
-import ./reversals { is_turn }
-import ./rules { has_only_sensitive_value, is_sensitive_round_trip }
+import ./rules { has_only_sensitive_value }
 import ./timeline { Timeline }
 
 // One author's edits that give a field the same value, without a pause.
@@ -35,10 +35,11 @@ pub spec fn sets(
 pub fn find_bulk_runs(
   timeline: Timeline,
   edits: Grouping,
+  routes: [Route],
   gap: Duration,
   min_records: Int,
 ) -> List<List<Size>> {
-  proved require edits.are_edits_of(timeline)
+  proved require edits.are_edits_of(timeline) and are_routes_of(routes, edits, timeline)
   claim every run in result { is_run(timeline, edits, run) }
 
   var runs = List<Run>()
@@ -53,8 +54,7 @@ pub fn find_bulk_runs(
     start = timeline.first_of(positions).time
     last = timeline.last_of(positions)
 
-    // A bulk action only names the value that its edits end at, so this one would read as routine.
-    if has_detour(timeline, positions) { continue }
+    if routes[index] is not :direct { continue }
 
     edit run = latest_run.get_or_insert((last.author, last.field, last.new_value), runs.size)
     if run < runs.size and start - runs[run].end <= gap {
@@ -67,37 +67,6 @@ pub fn find_bulk_runs(
   }
 
   runs.map(run => run.edits).filter(run => record_count(timeline, edits, run) >= min_records)
-}
-
-// Whether an edit changed a sensitive field to any value but the one that it ends at.
-pub fn has_detour(timeline: Timeline, positions: [Size]) -> Bool {
-  proved require timeline.has_positions(positions)
-  claim result == makes_detour(timeline, positions)
-
-  end_value = timeline.last_of(positions).new_value
-  positions.any(position => {
-    change = timeline.changes[position]
-    timeline.is_sensitive(position)
-      and change.new_value != change.old_value
-      and change.new_value != end_value
-  })
-}
-
-// What `has_detour` means, for claims.
-pub spec fn makes_detour(timeline: Timeline, positions: [Size]) -> Bool {
-  if positions.is_empty() { return false }
-  last = timeline.changes.get(positions[positions.size - 1]) else return false
-  not has_only_sensitive_value(last.new_value, positions, timeline.changes, timeline.options)
-}
-
-// An edit's changes follow on from each other, so the first to leave its starting value is real.
-pub proof fn round_trip_is_detour(timeline: Timeline, positions: [Size]) {
-  spec changes = timeline.changes
-
-  require positions.size > 0, is_turn(timeline, positions, positions[positions.size - 1])
-  require is_sensitive_round_trip(positions, changes, timeline.options)
-
-  claim makes_detour(timeline, positions)
 }
 
 // A run's edits are all to one field, so each of its cells is in a different record.
