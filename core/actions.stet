@@ -1,5 +1,5 @@
 // Merges edits into actions, which are the level of the history that most readers want.
-import ./bulk { find_bulk_runs, is_run, sets }
+import ./bulk { find_bulk_runs, is_one_change, sets }
 import ./detours { Route, are_routes_of }
 import ./entries { Entry, Kind, describes }
 import ./grouping { Grouping }
@@ -93,9 +93,7 @@ pub fn action_kinds(
   claim keeps_detours_out_of_bulk(result, edits, timeline)
 
   var kinds = lone_kinds(timeline, edits, undone)
-  gap = min(options.bulk_gap, options.session_gap)
-  runs = find_bulk_runs(timeline, edits, routes, gap, options.bulk_min_records)
-  for run in runs {
+  for run in find_bulk_runs(timeline, edits, routes, options) {
     // A run that does nothing but undo one person's work is better told as that. One that happens
     // to undo some work along the way stays whole.
     if kinds[run[0]] is :reversal(_) and run.all(index => kinds[index] == kinds[run[0]]) {
@@ -110,7 +108,7 @@ pub fn action_kinds(
 
 fn mark_as_bulk(timeline: Timeline, edits: Grouping, run: [Size], edit kinds: List<Kind>) {
   proved require edits.is_faithful_to(timeline)
-    and is_run(timeline, edits, run)
+    and is_one_change(timeline, edits, run)
     and kinds.size == edits.groups.size
   claim kinds.size == edits.groups.size
   claim every index, kind in kinds {

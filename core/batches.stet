@@ -4,15 +4,12 @@ import ./entries { Kind }
 import ./grouping { Grouping }
 import ./options { Options }
 import ./rules { is_sensitive_round_trip, is_true_summary }
+import ./runs { RunLimits, find_runs }
 import ./summaries { summarize }
 import ./timeline { Timeline }
 
 // What an edit is merged by. Batches are numbered, so that two runs are never one entry.
 pub type Topic = batch(Size) | unbatched(Kind)
-
-// Some of one author's edits, each of which began soon after the one before. Edits to hidden fields
-// have runs of their own.
-type Run { edits: List<Size>, latest_start: Moment }
 
 // Returns each edit's topic, given the kind of action that it would be part of without batches.
 pub fn action_topics(
@@ -34,70 +31,54 @@ pub fn action_topics(
   }
 
   var topics = kinds.map(kind => Topic.unbatched(kind))
-  gap = min(options.batch_gap, options.session_gap)
-  for number, run in find_runs(timeline, edits, routes, kinds, gap) {
-    if is_batch(timeline, edits, routes, run.edits, options.batch_min_records) {
-      for index in run.edits { topics[index] = :batch(number) }
-    }
+  for number, run in find_batch_runs(timeline, edits, routes, kinds, options) {
+    for index in run { topics[index] = :batch(number) }
   }
 
   topics
 }
 
-fn find_runs(
+// Returns each run of one author's edits that does more than a bulk action could tell. Edits to
+// hidden fields have runs of their own.
+fn find_batch_runs(
   timeline: Timeline,
   edits: Grouping,
   routes: [Route],
   kinds: [Kind],
-  gap: Duration,
-) -> List<Run> {
-  proved require edits.are_edits_of(timeline) and kinds.size == edits.groups.size
-  proved require routes.size == edits.groups.size
+  options: Options,
+) -> List<List<Size>> {
+  proved require edits.is_faithful_to(timeline)
+  proved require routes.size == edits.groups.size and kinds.size == edits.groups.size
   claim every run in result {
-    run.edits.size > 0
-      and every index in run.edits { index < routes.size and routes[index] is not :round_trip }
+    every index in run { index < routes.size and routes[index] is not :round_trip }
   }
 
-  var runs = List<Run>()
-  var latest_run = Map<(Text, Bool), Size>()
-  for index, positions in edits.groups {
-    first = timeline.first_of(positions)
-
+  keys = List.filled_by(edits.groups.size, index => {
     // These are worth an entry of their own, even in the middle of a job.
-    if kinds[index] is :reversal(_) or routes[index] is :round_trip { continue }
+    if kinds[index] is :reversal(_) or routes[index] is :round_trip { return none }
+    first = edits.groups[index][0]
+    some((timeline.changes[first].author[..], timeline.is_hidden(first)))
+  })
 
-    edit run = latest_run.get_or_insert((first.author, timeline.is_hidden(positions[0])), runs.size)
-    if run < runs.size and first.time - runs[run].latest_start <= gap {
-      runs[run].edits.push(index)
-      runs[run].latest_start = first.time
-    } else {
-      run = runs.size
-      runs.push(Run { edits: [index], latest_start: first.time })
-    }
+  limits = RunLimits {
+    gap: min(options.batch_gap, options.session_gap),
+    measured_from: :start,
+    min_records: options.batch_min_records,
   }
 
-  runs
+  find_runs(timeline, edits, keys, limits).filter(run => is_varied(timeline, edits, routes, run))
 }
 
-// Whether a run has enough records, and does more than a bulk action could tell.
-fn is_batch(
-  timeline: Timeline,
-  edits: Grouping,
-  routes: [Route],
-  run: [Size],
-  min_records: Int,
-) -> Bool {
+// Whether these edits make a detour, or don't all leave the same field at the same value.
+fn is_varied(timeline: Timeline, edits: Grouping, routes: [Route], run: [Size]) -> Bool {
   proved require edits.is_faithful_to(timeline) and routes.size == edits.groups.size
   proved require run.size > 0 and every index in run { index < edits.groups.size }
 
   sample = timeline.last_of(edits.groups[run[0]])
-  is_varied = run.any(index => {
+  run.any(index => {
     last = timeline.last_of(edits.groups[index])
     last.field != sample.field or last.new_value != sample.new_value or routes[index] is not :direct
   })
-
-  is_varied
-    and Set.of(run.map(index => timeline.first_of(edits.groups[index]).record)).size >= min_records
 }
 
 // Returns the kind of each action, given the topics that its edits were merged by. Each piece of a

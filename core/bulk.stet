@@ -1,14 +1,13 @@
 // Finds the edits that make one change across many records.
 import ./detours { Route, are_routes_of }
 import ./grouping { Grouping }
+import ./options { Options }
 import ./rules { has_only_sensitive_value }
+import ./runs { RunLimits, find_runs }
 import ./timeline { Timeline }
 
-// One author's edits that give a field the same value, without a pause.
-type Run { edits: List<Size>, end: Moment }
-
 // Whether there are some edits, which all give the same field the same value.
-pub spec fn is_run(timeline: Timeline, edits: Grouping, run: [Size]) -> Bool {
+pub spec fn is_one_change(timeline: Timeline, edits: Grouping, run: [Size]) -> Bool {
   if run.is_empty() { return false }
   positions = edits.groups.get(run[0]) else return false
   last = timeline.changes.get(positions[positions.size - 1]) else return false
@@ -30,49 +29,31 @@ pub spec fn sets(
     and has_only_sensitive_value(value, positions, timeline.changes, timeline.options)
 }
 
-// Returns the edits of each run that reaches at least `min_records` different records. Runs may
-// overlap in time, as when one job sets a priority to high on some records and low on others.
+// Returns each run in which one author gives a field the same value, with no detours. One job may
+// have several, as when it sets a priority to high on some records and low on others.
 pub fn find_bulk_runs(
   timeline: Timeline,
   edits: Grouping,
   routes: [Route],
-  gap: Duration,
-  min_records: Int,
+  options: Options,
 ) -> List<List<Size>> {
-  proved require edits.are_edits_of(timeline) and are_routes_of(routes, edits, timeline)
-  claim every run in result { is_run(timeline, edits, run) }
+  proved require edits.is_faithful_to(timeline) and are_routes_of(routes, edits, timeline)
+  claim every run in result { is_one_change(timeline, edits, run) }
 
-  var runs = List<Run>()
-  var latest_run = Map<(Text, Text, Text?), Size>()
-  for index, positions in edits.groups {
-    invariant every run in runs { is_run(timeline, edits, run.edits) }
-
-    invariant every key, run in latest_run {
-      run < runs.size and sets(timeline, edits, runs[run].edits[0], key.1, key.2)
-    }
-
-    start = timeline.first_of(positions).time
-    last = timeline.last_of(positions)
-
-    if routes[index] is not :direct { continue }
-
-    edit run = latest_run.get_or_insert((last.author, last.field, last.new_value), runs.size)
-    if run < runs.size and start - runs[run].end <= gap {
-      runs[run].edits.push(index)
-      runs[run].end = last.time
+  keys = List.filled_by(edits.groups.size, index => {
+    last = timeline.last_of(edits.groups[index])
+    if routes[index] is :direct {
+      some((last.author[..], last.field[..], last.new_value.map(value => value[..])))
     } else {
-      run = runs.size
-      runs.push(Run { edits: [index], end: last.time })
+      none
     }
+  })
+
+  limits = RunLimits {
+    gap: min(options.bulk_gap, options.session_gap),
+    measured_from: :end,
+    min_records: options.bulk_min_records,
   }
 
-  runs.map(run => run.edits).filter(run => record_count(timeline, edits, run) >= min_records)
-}
-
-// A run's edits are all to one field, so each of its cells is in a different record.
-fn record_count(timeline: Timeline, edits: Grouping, run: [Size]) -> Size {
-  proved require edits.is_faithful_to(timeline)
-  proved require every index in run { index < edits.groups.size }
-
-  Set.of(run.map(index => timeline.cells[edits.groups[index][0]])).size
+  find_runs(timeline, edits, keys, limits)
 }
