@@ -7,11 +7,9 @@ must not panic
 
 import ./core/accusations {
   edits_put_back, edits_revert_standing_work, edits_stay_whole, hidden_is_never_undone,
-  kinds_fit_entries, reversals_revert_something, reverted_nests,
+  reversals_revert_something, reverted_nests,
 }
-import ./core/actions { action_kinds, bulk_values_are_named, keeps_kinds }
-import ./core/batches { action_topics, kinds_of_actions }
-import ./core/detours { routes_of_edits }
+import ./core/actions { group_actions, kinds_fit_entries }
 import ./core/edits { group_edits }
 import ./core/entries { describe_all, entries_nest }
 import ./core/options
@@ -136,22 +134,15 @@ pub fn condense(take changes: List<Change>, options: Options = Options {}) -> Hi
   timeline = Timeline(changes, options)
   edits = group_edits(timeline, min(options.edit_gap, options.session_gap))
   undone = find_undone(timeline, edits)
-  routes = routes_of_edits(timeline, edits)
-  kinds = action_kinds(timeline, edits, routes, undone, options)
-  topics = action_topics(timeline, edits, routes, kinds, options)
-  actions = edits.merge(timeline, topics, options.session_gap)
+  (actions, kind_of_action) = group_actions(timeline, edits, undone, options)
   one_topic = List.filled(actions.groups.size, Kind.stretch)
   overview = actions.merge(timeline, one_topic, options.stretch_gap)
 
   kind_of_edit = List.filled(edits.groups.size, Kind.field_edit)
-  kind_of_action = kinds_of_actions(timeline, actions, topics)
   kind_of_stretch = List.filled(overview.groups.size, Kind.stretch)
   edit_entries = describe_all(timeline, edits, undone, kind_of_edit)
   action_entries = describe_all(timeline, actions, undone, kind_of_action)
   stretch_entries = describe_all(timeline, overview, undone, kind_of_stretch)
-
-  prove keeps_kinds(action_entries, kinds)
-  proof bulk_values_are_named(action_entries, actions, edits, kinds, timeline)
 
   proof story_is_true(edit_entries, edits, timeline)
   proof story_is_true(action_entries, actions, timeline)
@@ -159,7 +150,9 @@ pub fn condense(take changes: List<Change>, options: Options = Options {}) -> Hi
 
   proof edits_put_back(edit_entries, edits, undone, timeline)
   proof edits_revert_standing_work(edit_entries, edits, undone, timeline)
-  proof kinds_fit_entries(edit_entries, edits, kinds, undone, timeline)
+  proof kinds_fit_entries(
+    action_entries, actions, kind_of_action, edit_entries, edits, undone, timeline,
+  )
 
   proof edits_stay_whole(edit_entries, edit_entries, edits, undone)
   proof edits_stay_whole(action_entries, edit_entries, edits, undone)

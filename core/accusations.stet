@@ -1,11 +1,10 @@
 // Proves that the entries accuse just those whom `find_undone` does. There's no code here.
-import ./actions { are_kinds_of }
-import ./entries { Entry, Kind, describes, lists_undone }
+import ./entries { Entry, describes, lists_undone }
 import ./grouping { Grouping }
 import ./reversals { is_fair, undoes_standing_work, was_standing }
 import ./rules {
-  expands_to, fits_kind, have_true_kinds, hidden_accuses_nobody, is_hidden, puts_back,
-  reverts_as_parts_do, reverts_standing_work, reverts_whole_edits,
+  expands_to, have_true_kinds, hidden_accuses_nobody, is_hidden, puts_back, reverts_as_parts_do,
+  reverts_standing_work, reverts_whole_edits,
 }
 import ./timeline { Change, Timeline }
 
@@ -111,20 +110,4 @@ pub proof fn reverted_nests(level: [Entry], below: [Entry], undone: [List<Size>]
   require (every entry in level { lists_undone(entry, undone) }),
     every entry in below { lists_undone(entry, undone) }
   claim reverts_as_parts_do(level, below)
-}
-
-pub proof fn kinds_fit_entries(
-  level: [Entry],
-  edits: Grouping,
-  kinds: [Kind],
-  undone: [List<Size>],
-  timeline: Timeline,
-) {
-  require describes(level, edits),
-    is_fair(undone, timeline, edits),
-    are_kinds_of(kinds, edits, undone, timeline)
-  require every entry in level { lists_undone(entry, undone) }
-  claim every index, entry in level {
-    fits_kind(kinds[index], entry.changes, entry.reverted, timeline.changes)
-  }
 }
