@@ -4,7 +4,7 @@ import ./grouping { Grouping }
 import ./reversals { is_fair, undoes_standing_work, was_standing }
 import ./rules {
   expands_to, have_true_kinds, hidden_accuses_nobody, is_hidden, puts_back, reverts_as_parts_do,
-  reverts_standing_work, reverts_whole_edits,
+  reverts_by_putting_back, reverts_standing_work, reverts_whole_edits,
 }
 import ./timeline { Change, Timeline }
 
@@ -16,9 +16,7 @@ pub proof fn edits_put_back(
 ) {
   require describes(level, edits), is_fair(undone, timeline, edits)
   require every entry in level { lists_undone(entry, undone) }
-  claim every entry in level {
-    entry.reverted.is_empty() or puts_back(entry.changes, entry.reverted, timeline.changes)
-  }
+  claim reverts_by_putting_back(level, timeline.changes)
 
   prove every index, entry in level {
     if not entry.reverted.is_empty() { puts_back(entry.changes, entry.reverted, timeline.changes) }

@@ -1,13 +1,11 @@
 // Merges edits into actions, which are the level of the history that most readers want.
-import ./entries { Entry, Kind, describes, lists_undone }
+import ./entries { Kind }
 import ./grouping { Grouping }
 import ./options { Options }
 import ./reversals { is_fair }
 import ./summaries { summarize }
 import ./rules {
-  are_hidden_alike, bulk_actions_name_sensitive_values, fits_kind, has_only_sensitive_value,
-  have_true_kinds, have_true_summaries, is_sensitive_round_trip, is_true_summary,
-  tells_round_trips_as_sessions,
+  are_hidden_alike, fits_kind, has_only_sensitive_value, is_sensitive_round_trip, is_true_summary,
 }
 import ./timeline { Timeline }
 import ./topics { Topic, topics_of_edits }
@@ -67,7 +65,7 @@ pub spec fn are_kinds_of(
 }
 
 // Whether an edit with these changes, which undid the `reverted` ones, may be in such an action.
-pub spec fn may_be_told_as(
+spec fn may_be_told_as(
   kind: Kind,
   positions: [Size],
   reverted: [Size],
@@ -79,35 +77,4 @@ pub spec fn may_be_told_as(
     and if kind is :bulk(_, value) {
       has_only_sensitive_value(value, positions, changes, timeline.options)
     }
-}
-
-// What's true of the groups' kinds is true of the entries that describe them.
-pub proof fn kinds_fit_entries(
-  level: [Entry],
-  actions: Grouping,
-  kinds: [Kind],
-  edit_entries: [Entry],
-  edits: Grouping,
-  undone: [List<Size>],
-  timeline: Timeline,
-) {
-  spec changes = timeline.changes
-
-  require describes(level, actions), describes(edit_entries, edits), actions.is_merged_from(edits)
-  require is_fair(undone, timeline, edits), are_kinds_of(kinds, actions, edits, undone, timeline)
-  require every entry in edit_entries { lists_undone(entry, undone) }
-  require every group, entry in level { entry.kind == kinds[group] }
-
-  claim have_true_kinds(level, edit_entries, changes)
-  claim tells_round_trips_as_sessions(level, edit_entries, changes, timeline.options)
-  claim bulk_actions_name_sensitive_values(level, changes, timeline.options)
-  claim have_true_summaries(level, changes, timeline.options)
-
-  prove every group, action in level {
-    every position in action.changes {
-      actions.group_of[position] == group
-        and action.parts.has(edits.group_of[position])
-        and edits.groups[edits.group_of[position]].has(position)
-    }
-  }
 }

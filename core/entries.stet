@@ -1,14 +1,16 @@
 // Describes a group of changes as an entry that's ready to be worded.
 import ./grouping { Grouping }
+import ./options { Options }
 import ./rules {
   are_different_fields, are_first_and_last, credits_authors, expands_to, has_all_news,
   has_each_change_once, has_true_times_and_records, is_about, is_ascending, is_hidden,
-  is_in_starting_order, is_news, is_sensitive, keeps_hidden_apart, never_combines_across_missing,
-  never_combines_across_others, shows_all_news, shows_as_sensitive, shows_none_hidden,
-  shows_only_news, shows_sensitive, shows_true_values, sums_up,
+  is_in_starting_order, is_news, is_sensitive, keeps_authors_apart, keeps_hidden_apart,
+  shows_as_sensitive, shows_none_hidden, shows_sensitive, shows_sensitive_values, shows_true_values,
+  sums_up, tells_sensitive_changes, tells_the_truth, without_saves,
 }
+import ./story { story_is_true }
 import ./summaries { FieldSummary }
-import ./timeline { Timeline }
+import ./timeline { Change, Timeline }
 
 pub type Kind =
   // A burst of changes to one field of one record, such as typing a title.
@@ -89,6 +91,11 @@ pub proof fn entries_nest(level: [Entry], grouping: Grouping, below: [Entry], fi
   claim expands_to(level, below)
 }
 
+// The kinds of a level whose entries all have the same one.
+pub fn all_of_kind(grouping: Grouping, kind: Kind) -> List<Kind> {
+  List.filled(grouping.groups.size, kind)
+}
+
 // Describes each group, as an entry of the kind that `kinds` has for it.
 pub fn describe_all(
   timeline: Timeline,
@@ -101,18 +108,13 @@ pub fn describe_all(
   claim describes(result, grouping)
   claim every group, entry in result { entry.kind == kinds[group] }
   claim every entry in result { lists_undone(entry, undone) }
-  claim has_each_change_once(result, timeline.changes)
-  claim is_in_starting_order(result)
-  claim every entry in result { has_true_times_and_records(entry, timeline.changes) }
+  claim has_each_change_once(result, timeline.changes) and is_in_starting_order(result)
+  claim keeps_authors_apart(result, timeline.changes)
+  claim tells_sensitive_changes(result, timeline.changes, timeline.options)
   claim credits_authors(result, timeline.changes)
-  claim never_combines_across_others(result, timeline.changes)
-  claim never_combines_across_missing(result, timeline.changes)
-  claim shows_sensitive(result, timeline.changes, timeline.options)
-  claim shows_true_values(result, timeline.changes)
-  claim shows_all_news(result, timeline.changes, timeline.options)
+  claim tells_the_truth(result, timeline.changes, timeline.options)
   claim shows_none_hidden(result, timeline.options)
   claim keeps_hidden_apart(result, timeline.changes, timeline.options)
-  claim shows_only_news(result, timeline.changes, timeline.options)
 
   var level = List<Entry>()
   for group, positions in grouping.groups {
@@ -122,7 +124,22 @@ pub fn describe_all(
     level.push(describe(timeline, positions, parts, kinds[group], undone))
   }
 
+  proof sensitive_values_are_shown(level, timeline.changes, timeline.options)
+  proof story_is_true(level, grouping, timeline)
   level
+}
+
+proof fn sensitive_values_are_shown(level: [Entry], changes: [Change], options: Options) {
+  require shows_sensitive(level, changes, options), shows_true_values(level, changes)
+  claim shows_sensitive_values(level, changes, options)
+
+  prove every entry in level {
+    every shown in entry.fields {
+      every position in without_saves(shown.changes, changes) {
+        if shown.is_sensitive { shown.values.has(changes[position].new_value) }
+      }
+    }
+  }
 }
 
 fn describe(

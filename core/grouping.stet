@@ -215,6 +215,14 @@ pub fn Grouping.merge<Topic: Key + Copy + Owned>(
   Grouping { groups, group_of, parts: invert(labels, drafts.size) }
 }
 
+// Merges as `merge` does, for groups that have no topics to keep them apart.
+pub fn Grouping.merge_by_author(self, timeline: Timeline, gap: Duration) -> Grouping {
+  proved require @is_faithful_to(timeline)
+  claim result.is_faithful_to(timeline) and result.is_merged_from(self)
+
+  @merge(timeline, List.filled(@groups.size, 0), gap)
+}
+
 // Whether these changes can join a group without jumping ahead of an earlier change to one of their
 // cells. A change that's missing from the log counts too, since it may be another author's.
 fn keeps_order(timeline: Timeline, positions: [Size], group: Size, latest_in_cell: [Size]) -> Bool {

@@ -3,7 +3,7 @@ import ./samples { changes_from }
 // Merges as much as the rules allow, with a gap of a minute.
 fn merged(rows: [Text]) -> List<List<Size>> {
   timeline = Timeline(changes_from(rows))
-  Grouping.singles(timeline).merge(timeline, List.filled(rows.size, 0), 1m).groups
+  Grouping.singles(timeline).merge_by_author(timeline, 1m).groups
 }
 
 test "authors who work side by side each get their own group" {

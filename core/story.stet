@@ -1,14 +1,13 @@
 // Proves that reading a level in order leaves each field that isn't hidden at the value that it
-// ended with, and shows each value that a sensitive one was given. There's no code here.
+// ended with. There's no code here.
 import ./entries { Entry, describes }
 import ./grouping { Grouping }
-import ./options { Options }
 import ./rules {
   are_first_and_last, ends_at_final_values, follows_missing, is_about, is_first_in_field, is_hidden,
   is_last_in_field, is_previous, is_same_field, keeps_fields_in_order, shows_all_news,
-  shows_sensitive, shows_sensitive_values, shows_true_values, value_read, without_saves,
+  shows_true_values, value_read,
 }
-import ./timeline { Change, Timeline }
+import ./timeline { Timeline }
 
 pub spec fn is_truthful(level: [Entry], grouping: Grouping, timeline: Timeline) -> Bool {
   describes(level, grouping)
@@ -20,15 +19,12 @@ pub proof fn story_is_true(level: [Entry], grouping: Grouping, timeline: Timelin
   spec options = timeline.options
 
   require is_truthful(level, grouping, timeline)
-  require shows_sensitive(level, timeline.changes, options)
   require shows_all_news(level, timeline.changes, options)
 
   claim keeps_fields_in_order(level, timeline.changes)
   claim ends_at_final_values(level, timeline.changes, options)
-  claim shows_sensitive_values(level, timeline.changes, options)
 
   changes = timeline.changes
-  sensitive_values_are_shown(level, changes, options)
   prove every first in 0..changes.size {
     every last in 0..changes.size {
       if is_first_in_field(changes, first)
@@ -40,19 +36,6 @@ pub proof fn story_is_true(level: [Entry], grouping: Grouping, timeline: Timelin
     }
   } by {
     reads_latest(level, grouping, timeline, level.size, first, last)
-  }
-}
-
-proof fn sensitive_values_are_shown(level: [Entry], changes: [Change], options: Options) {
-  require shows_sensitive(level, changes, options), shows_true_values(level, changes)
-  claim shows_sensitive_values(level, changes, options)
-
-  prove every entry in level {
-    every shown in entry.fields {
-      every position in without_saves(shown.changes, changes) {
-        if shown.is_sensitive { shown.values.has(changes[position].new_value) }
-      }
-    }
   }
 }
 

@@ -1,6 +1,12 @@
 // Rule 9: what every level does with hidden changes.
 part of rules
 
+pub spec fn sets_hidden_aside(level: [Entry], changes: [Change], options: Options) -> Bool {
+  shows_none_hidden(level, options)
+    and keeps_hidden_apart(level, changes, options)
+    and hidden_accuses_nobody(level, changes, options)
+}
+
 // No entry shows a hidden field.
 pub spec fn shows_none_hidden(level: [Entry], options: Options) -> Bool {
   every entry in level {

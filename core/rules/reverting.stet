@@ -1,6 +1,13 @@
 // Rule 6: what an edit may be said to have reverted, and what the entries above it then list.
 part of rules
 
+// Each edit that's said to have reverted some work really put it back.
+pub spec fn reverts_by_putting_back(edits: [Entry], changes: [Change]) -> Bool {
+  every entry in edits {
+    entry.reverted.is_empty() or puts_back(entry.changes, entry.reverted, changes)
+  }
+}
+
 // Whether an edit with these changes really put back what the `reverted` ones had replaced. Those
 // are one other person's earlier changes to the same field. The edit began at the value that they
 // left, and ended at a different one, which is what they'd found there.

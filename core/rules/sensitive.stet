@@ -1,6 +1,10 @@
 // Rule 3: what every level shows of a sensitive field, and which actions may take an edit to one.
 part of rules
 
+pub spec fn tells_sensitive_changes(level: [Entry], changes: [Change], options: Options) -> Bool {
+  shows_sensitive(level, changes, options) and shows_sensitive_values(level, changes, options)
+}
+
 // Each change to a sensitive field appears in its entry's fields, whatever the values were.
 pub spec fn shows_sensitive(level: [Entry], changes: [Change], options: Options) -> Bool {
   every entry in level {
@@ -40,6 +44,17 @@ pub spec fn shows_sensitive_values(level: [Entry], changes: [Change], options: O
 // Whether this gives a sensitive field a value other than the one that it had.
 pub spec fn is_sensitive_change(change: Change, options: Options) -> Bool {
   is_sensitive(change.field, options) and not is_save(change)
+}
+
+// No action that's told in bulk makes a change to a sensitive field look routine.
+pub spec fn bury_no_sensitive_change(
+  actions: [Entry],
+  edits: [Entry],
+  changes: [Change],
+  options: Options,
+) -> Bool {
+  bulk_actions_name_sensitive_values(actions, changes, options)
+    and tells_round_trips_as_sessions(actions, edits, changes, options)
 }
 
 // A bulk action only changes a sensitive field to the value that it names.

@@ -23,6 +23,11 @@ pub spec fn is_in_starting_order(level: [Entry]) -> Bool {
   }
 }
 
+// Nothing is combined across another author's edit, or a missing one that could have been theirs.
+pub spec fn keeps_authors_apart(level: [Entry], changes: [Change]) -> Bool {
+  never_combines_across_others(level, changes) and never_combines_across_missing(level, changes)
+}
+
 // If an entry has two changes to a field of a record, nobody else changed it in between.
 pub spec fn never_combines_across_others(level: [Entry], changes: [Change]) -> Bool {
   every entry in level {

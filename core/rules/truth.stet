@@ -1,6 +1,15 @@
 // Rule 5: each entry tells the truth, and so does each level when it's read in order.
 part of rules
 
+pub spec fn tells_the_truth(level: [Entry], changes: [Change], options: Options) -> Bool {
+  (every entry in level { has_true_times_and_records(entry, changes) })
+    and shows_true_values(level, changes)
+    and shows_all_news(level, changes, options)
+    and shows_only_news(level, changes, options)
+    and keeps_fields_in_order(level, changes)
+    and ends_at_final_values(level, changes, options)
+}
+
 // An entry has the times of its first and last changes, and each record that it touched, once.
 pub spec fn has_true_times_and_records(entry: Entry, changes: [Change]) -> Bool {
   entry.changes.size > 0
