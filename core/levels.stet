@@ -9,9 +9,10 @@ import ./entries { Entry, Kind, describes, entries_nest, lists_undone }
 import ./grouping { Grouping }
 import ./reversals { is_fair, undoes_standing_work }
 import ./rules {
-  bury_no_sensitive_change, expands_to, have_true_kinds, have_true_summaries, hidden_accuses_nobody,
-  is_in_one_field, reverts_as_parts_do, reverts_by_putting_back, reverts_standing_work,
-  reverts_whole_edits,
+  bulk_actions_name_sensitive_values, bury_no_sensitive_change, expands_to, have_true_kinds,
+  have_true_summaries, hidden_accuses_nobody, is_in_one_field, reverts_as_parts_do,
+  reverts_by_putting_back, reverts_standing_work, reverts_whole_edits,
+  tells_round_trips_as_sessions,
 }
 import ./timeline { Timeline }
 
@@ -75,6 +76,7 @@ pub proof fn actions_keep_rules(
   entries_nest(actions.entries, actions.grouping, edits.entries, edits.grouping)
   reverted_nests(actions.entries, edits.entries, undone)
   kinds_fit_entries(actions, kinds, edits, undone, timeline)
+  bulk_values_are_named(actions, kinds, edits, undone, timeline)
   edits_stay_whole(actions.entries, edits.entries, edits.grouping, undone)
   reversals_revert_something(actions.entries, edits.entries, changes)
   hidden_is_never_undone(actions.entries, actions.grouping, edits.grouping, undone, timeline)
@@ -119,8 +121,32 @@ proof fn kinds_fit_entries(
   require every group, entry in actions.entries { entry.kind == kinds[group] }
 
   claim have_true_kinds(actions.entries, edits.entries, changes)
-  claim bury_no_sensitive_change(actions.entries, edits.entries, changes, timeline.options)
+  claim tells_round_trips_as_sessions(actions.entries, edits.entries, changes, timeline.options)
   claim have_true_summaries(actions.entries, changes, timeline.options)
+
+  prove every index, entry in edits.entries {
+    entry.changes == edits.grouping.groups[index]
+      and undone.get(entry.changes[entry.changes.size - 1]) is some(found)
+      and (every theirs in found { entry.reverted.has(theirs) })
+      and every theirs in entry.reverted { found.has(theirs) }
+  } by {
+    prove every position in entry.changes { edits.grouping.group_of[position] == index }
+  }
+}
+
+proof fn bulk_values_are_named(
+  actions: Level,
+  kinds: [Kind],
+  edits: Level,
+  undone: [List<Size>],
+  timeline: Timeline,
+) {
+  require describes(actions.entries, actions.grouping)
+  require actions.grouping.is_merged_from(edits.grouping)
+  require are_kinds_of(kinds, actions.grouping, edits.grouping, undone, timeline)
+  require every group, entry in actions.entries { entry.kind == kinds[group] }
+
+  claim bulk_actions_name_sensitive_values(actions.entries, timeline.changes, timeline.options)
 
   prove every group, action in actions.entries {
     every position in action.changes {

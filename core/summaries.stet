@@ -1,9 +1,12 @@
 // Sums up a batch, so that a caller can word it without going through its changes.
 //
 // A *save* is a change whose old and new values are the same.
+part summary_lemmas
+
 import ./rules {
-  are_hidden_alike, are_records_of, is_field_summary_of, is_record_count, is_sensitive,
-  is_true_summary, without_saves,
+  are_hidden_alike, are_records_of, changes_to_field, changes_to_value, is_field_summary_of,
+  is_hidden, is_listed_truly, is_record_count, is_save, is_sensitive, is_true_summary,
+  without_saves,
 }
 import ./timeline { Change, Timeline }
 
@@ -32,32 +35,39 @@ pub fn summarize(timeline: Timeline, positions: [Size]) -> List<FieldSummary> {
   if timeline.is_hidden(positions[0]) { return [] }
   listable = worth_listing(timeline, positions)
   by_field = split_by(timeline, listable, change => change.field)
-  by_field.map(in_field => summarize_field(timeline, in_field))
+  summary = by_field.map(in_field => summarize_field(timeline, in_field))
+  proof summary_is_true(summary, by_field, listable, positions, timeline)
+  summary
 }
 
 // Returns the changes that earn their field a place in the summary, in the summary's order. A log
-// may mask a secret as "***" to "***", so a sensitive field's save could really have changed it.
+// may mask a secret as "***" to "***", so a sensitive field's save could really be a change.
 fn worth_listing(timeline: Timeline, positions: [Size]) -> List<Size> {
   proved require timeline.has_positions(positions)
-  claim every position in result { position < timeline.changes.size }
+  claim are_worth_listing(result, positions, timeline)
 
-  timeline.without_saves(positions)
-    + positions.filter(position => timeline.is_sensitive(position) and timeline.is_save(position))
+  changed = timeline.without_saves(positions)
+  saved =
+    positions.filter(position => timeline.is_sensitive(position) and timeline.is_save(position))
+  prove every position in changed {
+    positions.has(position) and is_worth_listing(position, timeline)
+  }
+
+  prove every position in saved {
+    positions.has(position) and is_worth_listing(position, timeline)
+  }
+
+  prove every position in positions {
+    if is_worth_listing(position, timeline) { changed.has(position) or saved.has(position) }
+  }
+
+  changed + saved
 }
 
 // Saves aren't counted, so a field that has nothing else gets no records and no values.
 fn summarize_field(timeline: Timeline, in_field: [Size]) -> FieldSummary {
   proved require timeline.has_positions(in_field)
-
-  spec counted_changes = without_saves(in_field, timeline.changes)
-  claim if counted_changes.is_empty() {
-    result.record_count == 0 and result.values.is_empty()
-  } else {
-    is_field_summary_of(result, counted_changes, timeline.changes)
-  }
-
-  claim result.field == timeline.changes[in_field[0]].field
-  claim result.is_sensitive == is_sensitive(result.field, timeline.options)
+  claim sums_up_field(result, in_field, timeline)
 
   changed = timeline.without_saves(in_field)
   by_value = split_by(timeline, changed, change => change.new_value)
@@ -66,6 +76,7 @@ fn summarize_field(timeline: Timeline, in_field: [Size]) -> FieldSummary {
     record_count: count_records(timeline, to_value),
   })
 
+  prove if changed.is_empty() { by_value.is_empty() }
   values.sort_by(counted => -counted.record_count)
   FieldSummary {
     field: timeline.first_of(in_field).field,
@@ -95,6 +106,7 @@ fn split_by<K: Key + Copy + Owned>(
     any alike in result { alike.has(position) }
   }
 
+  claim if positions.is_empty() { result.is_empty() }
   claim result.all_distinct(alike => key(changes[alike[0]]))
 
   positions.group_by(position => key(timeline.changes[position])).values()

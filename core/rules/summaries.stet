@@ -49,10 +49,16 @@ pub spec fn is_summary_of(
         or any listed in summary { listed.field == changes[position].field }
     })
     and every listed in summary {
-      (is_field_summary_of(listed, changes_to_field(listed.field, changed, changes), changes)
-          or is_summary_of_saves(listed, positions, changes))
-        and not is_hidden(listed.field, options)
+      is_listed_truly(listed, positions, changes) and not is_hidden(listed.field, options)
     }
+}
+
+// Whether this is true of what these changes did to its field.
+pub spec fn is_listed_truly(listed: FieldSummary, positions: [Size], changes: [Change]) -> Bool {
+  opaque
+
+  changed = changes_to_field(listed.field, without_saves(positions, changes), changes)
+  is_field_summary_of(listed, changed, changes) or is_summary_of_saves(listed, positions, changes)
 }
 
 // Whether this is flagged, has no records and no values, and names a field that these changes saved
