@@ -100,7 +100,6 @@ pub proof fn stretches_keep_rules(
   claim hidden_accuses_nobody(stretches.entries, timeline.changes, timeline.options)
 
   entries_nest(stretches.entries, stretches.grouping, actions.entries, actions.grouping)
-  reverted_nests(stretches.entries, actions.entries, undone)
   edits_stay_whole(stretches.entries, edits.entries, edits.grouping, undone)
   hidden_is_never_undone(stretches.entries, stretches.grouping, edits.grouping, undone, timeline)
 }
@@ -129,8 +128,6 @@ proof fn kinds_fit_entries(
       and undone.get(entry.changes[entry.changes.size - 1]) is some(found)
       and (every theirs in found { entry.reverted.has(theirs) })
       and every theirs in entry.reverted { found.has(theirs) }
-  } by {
-    prove every position in entry.changes { edits.grouping.group_of[position] == index }
   }
 }
 

@@ -188,6 +188,7 @@ pub proof fn edit_is_a_turn(timeline: Timeline, edits: Grouping, index: Int) {
   prove every at in 1..positions.size {
     timeline.changes[positions[at]].old_value == timeline.changes[positions[at - 1]].new_value
   } by {
+    // No other change to the cell lies between the two.
     prove is_previous(timeline.changes, positions[at - 1], positions[at])
   }
 }

@@ -49,13 +49,6 @@ fn worth_listing(timeline: Timeline, positions: [Size]) -> List<Size> {
   changed = timeline.without_saves(positions)
   saved =
     positions.filter(position => timeline.is_sensitive(position) and timeline.is_save(position))
-  prove every position in changed {
-    positions.has(position) and is_worth_listing(position, timeline)
-  }
-
-  prove every position in saved {
-    positions.has(position) and is_worth_listing(position, timeline)
-  }
 
   prove every position in positions {
     if is_worth_listing(position, timeline) { changed.has(position) or saved.has(position) }
@@ -76,7 +69,6 @@ fn summarize_field(timeline: Timeline, in_field: [Size]) -> FieldSummary {
     record_count: count_records(timeline, to_value),
   })
 
-  prove if changed.is_empty() { by_value.is_empty() }
   values.sort_by(counted => -counted.record_count)
   FieldSummary {
     field: timeline.first_of(in_field).field,

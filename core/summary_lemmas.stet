@@ -72,36 +72,13 @@ proof fn summary_is_true(
 
   claim is_true_summary(summary, positions, changes, timeline.options)
 
-  prove every in_field in by_field { has_one_field_of(in_field, positions, timeline) } by {
-    split_has_one_field(in_field, listable, positions, timeline)
-  }
+  prove every in_field in by_field { has_one_field_of(in_field, positions, timeline) }
 
   prove every index, listed in summary {
     is_listed_truly(listed, positions, changes) and not is_hidden(listed.field, timeline.options)
   } by {
-    prove positions.has(by_field[index][0])
     field_is_listed_truly(listed, by_field[index], positions, timeline)
   }
-
-  prove every index, in_field in by_field {
-    every position in in_field {
-      position < changes.size and summary[index].field == changes[position].field
-    }
-  }
-}
-
-proof fn split_has_one_field(
-  in_field: [Size],
-  listable: [Size],
-  positions: [Size],
-  timeline: Timeline,
-) {
-  spec changes = timeline.changes
-
-  require are_worth_listing(listable, positions, timeline), timeline.has_positions(in_field)
-  require in_field == changes_to_field(changes[in_field[0]].field, listable, changes)
-
-  claim has_one_field_of(in_field, positions, timeline)
 }
 
 // What's true of a field's changes that are worth listing is true of all that the batch did to it.
@@ -120,11 +97,7 @@ proof fn field_is_listed_truly(
 
   ours = without_saves(in_field, changes)
   theirs = changes_to_field(listed.field, without_saves(positions, changes), changes)
-  if ours.is_empty() {
-    prove every position in in_field { is_save(changes[position]) }
-    prove positions.has(in_field[0])
-    return
-  }
+  if ours.is_empty() { return }
 
   has_same_changes(in_field, positions, timeline)
   field_summary_ignores_order(listed, ours, theirs, changes)
@@ -145,11 +118,6 @@ proof fn has_same_changes(in_field: [Size], positions: [Size], timeline: Timelin
   prove every position in ours {
     positions.has(position) and not is_save(changes[position]) and changes[position].field == field
   }
-
-  prove every position in ours { changed.has(position) }
-  prove every position in theirs { changed.has(position) and changes[position].field == field }
-  prove every position in theirs { positions.has(position) and not is_save(changes[position]) }
-  prove every position in theirs { in_field.has(position) }
 }
 
 proof fn field_summary_ignores_order(
@@ -161,7 +129,6 @@ proof fn field_summary_ignores_order(
   require have_same_items(a, b), is_field_summary_of(listed, a, changes)
   claim is_field_summary_of(listed, b, changes)
 
-  count_ignores_order(listed.record_count, a, b, changes)
   prove every counted in listed.values {
     is_record_count(counted.record_count, changes_to_value(counted.value, b, changes), changes)
   } by {
@@ -184,20 +151,8 @@ proof fn value_count_ignores_order(counted: ValueCount, a: [Size], b: [Size], ch
   prove every position in of_b {
     a.has(position) and changes[position].new_value == counted.value
   }
-
-  count_ignores_order(counted.record_count, of_a, of_b, changes)
 }
 
 spec fn have_same_items(a: [Size], b: [Size]) -> Bool {
   (every position in a { b.has(position) }) and every position in b { a.has(position) }
-}
-
-proof fn count_ignores_order(count: Int, a: [Size], b: [Size], changes: [Change]) {
-  require have_same_items(a, b), is_record_count(count, a, changes)
-  claim is_record_count(count, b, changes)
-
-  prove b.has(a[0])
-  prove every records: [Text] {
-    if are_records_of(records, a, changes) { are_records_of(records, b, changes) }
-  }
 }
