@@ -5,8 +5,7 @@
 import ./matching { match_all }
 import ./options { Options }
 import ./rules {
-  follows_missing, is_hidden, is_matched, is_previous, is_same_field, is_save, is_sensitive,
-  without_saves,
+  follows_missing, is_hidden, is_previous, is_same_field, is_save, is_sensitive, without_saves,
 }
 
 // One row of an audit log. A value is none if the field was unset, or its record didn't exist.
@@ -31,9 +30,9 @@ pub type Timeline {
   pub readonly follows_missing_change: List<Bool>,
   // What the claims go by, when they say that a field is sensitive or hidden.
   pub readonly options: ProofOnly<Options>,
-  // Whether an item of each of its lists matches each cell's field.
-  matches_sensitive: List<Bool>,
-  matches_hidden: List<Bool>,
+  // Whether each cell's field is sensitive, and whether it's hidden.
+  sensitive_cells: List<Bool>,
+  hidden_cells: List<Bool>,
 }
   claim @cells.size == @changes.size and @follows_missing_change.size == @changes.size
   claim every position, follows in @follows_missing_change {
@@ -45,10 +44,10 @@ pub type Timeline {
       (@cells[a] == @cells[b]) == is_same_field(@changes[a], @changes[b])
     }
   }
-  claim @matches_sensitive.size == @cell_count and @matches_hidden.size == @cell_count
+  claim @sensitive_cells.size == @cell_count and @hidden_cells.size == @cell_count
   claim every position, change in @changes {
-    @matches_sensitive[@cells[position]] == is_matched(change.field, @options.sensitive_fields)
-      and @matches_hidden[@cells[position]] == is_matched(change.field, @options.hidden_fields)
+    @sensitive_cells[@cells[position]] == is_sensitive(change.field, @options)
+      and @hidden_cells[@cells[position]] == is_hidden(change.field, @options)
   }
 
 spec fn is_in_time_order(changes: [Change]) -> Bool {
@@ -106,14 +105,19 @@ pub fn Timeline.new(take unsorted: List<Change>, options: Options = Options {}) 
   }
 
   fields = List.filled_by(latest_in_cell.size, cell => latest_in_cell.key_at(cell).1[..])
+  sensitive_cells = match_all(fields, options.sensitive_fields)
+  in_hidden_list = match_all(fields, options.hidden_fields)
   Timeline {
     changes,
     cells,
     cell_count: latest_in_cell.size,
     follows_missing_change,
     options: proof_only(options),
-    matches_sensitive: match_all(fields, options.sensitive_fields),
-    matches_hidden: match_all(fields, options.hidden_fields),
+    hidden_cells: List.filled_by(
+      fields.size,
+      cell => in_hidden_list[cell] and not sensitive_cells[cell],
+    ),
+    sensitive_cells,
   }
 }
 
@@ -123,14 +127,14 @@ pub fn Timeline.is_sensitive(self, position: Size) -> Bool {
   proved require position < @changes.size
   claim result == is_sensitive(@changes[position].field, @options)
 
-  @matches_sensitive[@cells[position]]
+  @sensitive_cells[@cells[position]]
 }
 
 pub fn Timeline.is_hidden(self, position: Size) -> Bool {
   proved require position < @changes.size
   claim result == is_hidden(@changes[position].field, @options)
 
-  @matches_hidden[@cells[position]] and not @is_sensitive(position)
+  @hidden_cells[@cells[position]]
 }
 
 // Whether there are some positions, and each is that of a change.

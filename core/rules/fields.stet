@@ -2,18 +2,20 @@
 part of rules
 
 pub spec fn is_sensitive(field: Str, options: Options) -> Bool {
+  opaque
+
   is_matched(field, options.sensitive_fields)
 }
 
 // A sensitive field always appears, so no item can hide one.
 pub spec fn is_hidden(field: Str, options: Options) -> Bool {
+  opaque
+
   is_matched(field, options.hidden_fields) and not is_sensitive(field, options)
 }
 
 // The items of `sensitive_fields` and of `hidden_fields` match in the same way.
 pub spec fn is_matched(field: Str, items: [Text]) -> Bool {
-  opaque
-
   any item in items { item_matches(item, field) }
 }
 
