@@ -119,6 +119,12 @@ pub fn describe_all(
   var level = List<Entry>()
   for group, positions in grouping.groups {
     invariant level.size == group
+    invariant every done, entry in level {
+      entry.changes == grouping.groups[done]
+        and entry.parts == grouping.parts[done]
+        and entry.kind == kinds[done]
+        and describes_own_changes(entry, undone, timeline)
+    }
 
     parts = grouping.parts[group]
     level.push(describe(timeline, positions, parts, kinds[group], undone))
@@ -142,6 +148,28 @@ proof fn sensitive_values_are_shown(level: [Entry], changes: [Change], options: 
   }
 }
 
+// What's true of an entry by itself, whatever else its level has.
+spec fn describes_own_changes(entry: Entry, undone: [List<Size>], timeline: Timeline) -> Bool {
+  changes = timeline.changes
+  options = timeline.options
+  lists_undone(entry, undone)
+    and has_true_times_and_records(entry, changes)
+    and entry.author == changes[entry.changes[0]].author
+    and (every position in entry.changes {
+      if is_sensitive(changes[position].field, options) {
+        shows_as_sensitive(entry.fields, position, changes[position])
+      }
+    })
+    and are_different_fields(entry.fields)
+    and has_all_news(entry.fields, entry.changes, changes, options)
+    and every shown in entry.fields {
+      sums_up(shown, entry.changes, changes)
+        and shown.is_sensitive == is_sensitive(shown.field, options)
+        and is_news(shown, changes)
+        and not is_hidden(shown.field, options)
+    }
+}
+
 fn describe(
   timeline: Timeline,
   positions: [Size],
@@ -152,22 +180,7 @@ fn describe(
   proved require timeline.has_positions(positions) and is_ascending(positions)
   proved require undone.size == timeline.changes.size
   claim result.changes == positions and result.parts == parts and result.kind == kind
-  claim lists_undone(result, undone) and has_true_times_and_records(result, timeline.changes)
-  claim result.author == timeline.first_of(positions).author
-  claim every position in positions {
-    if is_sensitive(timeline.changes[position].field, timeline.options) {
-      shows_as_sensitive(result.fields, position, timeline.changes[position])
-    }
-  }
-
-  claim are_different_fields(result.fields)
-    and has_all_news(result.fields, positions, timeline.changes, timeline.options)
-  claim every shown in result.fields {
-    sums_up(shown, positions, timeline.changes)
-      and shown.is_sensitive == is_sensitive(shown.field, timeline.options)
-      and is_news(shown, timeline.changes)
-      and not is_hidden(shown.field, timeline.options)
-  }
+  claim describes_own_changes(result, undone, timeline)
 
   touched = touched_fields(timeline, positions)
   prove every first in positions {
@@ -191,13 +204,23 @@ fn describe(
     positions.has(shown.changes[0]) and timeline.changes[shown.changes[0]].record == shown.record
   }
 
+  fields = news_in(timeline, touched)
+
+  // Without these, the claim takes a long search, which an importer would have to repeat.
+  prove has_all_news(fields, positions, timeline.changes, timeline.options)
+  prove every position in positions {
+    if is_sensitive(timeline.changes[position].field, timeline.options) {
+      shows_as_sensitive(fields, position, timeline.changes[position])
+    }
+  }
+
   Entry {
     kind,
     author: timeline.first_of(positions).author,
     start: timeline.first_of(positions).time,
     end: timeline.last_of(positions).time,
     records: records_of(touched),
-    fields: news_in(timeline, touched),
+    fields,
     changes: positions,
     reverted: reverted_by(positions, undone),
     parts,

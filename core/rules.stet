@@ -13,5 +13,5 @@ part rules/reverting, rules/summaries, rules/hidden
 
 import ./entries { Entry, FieldChange, Kind }
 import ./options { Options }
-import ./summaries { FieldSummary }
+import ./summaries { FieldSummary, ValueCount }
 import ./timeline { Change }

@@ -4,9 +4,9 @@
 part summary_lemmas
 
 import ./rules {
-  are_hidden_alike, are_records_of, changes_to_field, changes_to_value, is_field_summary_of,
-  is_hidden, is_listed_truly, is_record_count, is_save, is_sensitive, is_true_summary,
-  without_saves,
+  are_hidden_alike, are_records_of, are_value_counts_of, changes_to_field, changes_to_value,
+  is_field_summary_of, is_hidden, is_listed_truly, is_record_count, is_save, is_sensitive,
+  is_true_summary, without_saves,
 }
 import ./timeline { Change, Timeline }
 
@@ -63,19 +63,28 @@ fn summarize_field(timeline: Timeline, in_field: [Size]) -> FieldSummary {
   claim sums_up_field(result, in_field, timeline)
 
   changed = timeline.without_saves(in_field)
-  by_value = split_by(timeline, changed, change => change.new_value)
+  FieldSummary {
+    field: timeline.first_of(in_field).field,
+    is_sensitive: timeline.is_sensitive(in_field[0]),
+    record_count: count_records(timeline, changed),
+    values: count_values(timeline, changed),
+  }
+}
+
+// Lists each value that these changes gave, with the one that has the most records first.
+fn count_values(timeline: Timeline, positions: [Size]) -> List<ValueCount> {
+  proved require every position in positions { position < timeline.changes.size }
+  claim are_value_counts_of(result, positions, timeline.changes)
+  claim if positions.is_empty() { result.is_empty() }
+
+  by_value = split_by(timeline, positions, change => change.new_value)
   var values = by_value.map(to_value => ValueCount {
     value: timeline.first_of(to_value).new_value,
     record_count: count_records(timeline, to_value),
   })
 
   values.sort_by(counted => -counted.record_count)
-  FieldSummary {
-    field: timeline.first_of(in_field).field,
-    is_sensitive: timeline.is_sensitive(in_field[0]),
-    record_count: count_records(timeline, changed),
-    values,
-  }
+  values
 }
 
 // Puts the changes that have the same key together, in the order that the keys first appear.

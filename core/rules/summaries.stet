@@ -32,8 +32,8 @@ pub spec fn names_sensitive(
   }
 }
 
-// Whether this sums up each field that these changes changed, once, and no other but a
-// sensitive one that they only saved. It leaves out those that are hidden.
+// Whether this sums up each field that was changed, once, and no other but a sensitive one that was
+// only saved. It leaves out those that are hidden.
 pub spec fn is_summary_of(
   summary: [FieldSummary],
   positions: [Size],
@@ -81,14 +81,18 @@ pub spec fn is_summary_of_saves(
     }
 }
 
+// Whether this has the true counts of these changes' records and values.
+pub spec fn is_field_summary_of(listed: FieldSummary, in_field: [Size], changes: [Change]) -> Bool {
+  is_record_count(listed.record_count, in_field, changes)
+    and are_value_counts_of(listed.values, in_field, changes)
+}
+
 // Whether this names each value that these changes gave, once, and no other. Its counts are true,
 // and the largest is first.
-pub spec fn is_field_summary_of(listed: FieldSummary, in_field: [Size], changes: [Change]) -> Bool {
+pub spec fn are_value_counts_of(values: [ValueCount], in_field: [Size], changes: [Change]) -> Bool {
   opaque
 
-  values = listed.values
-  is_record_count(listed.record_count, in_field, changes)
-    and values.all_distinct(counted => counted.value)
+  values.all_distinct(counted => counted.value)
     and (every position in in_field {
       position < changes.size
         and any counted in values { counted.value == changes[position].new_value }
