@@ -18,9 +18,9 @@ None.
 8. A batch's summary names every value that the batch changed a field to, and no other, with true
    counts. It leaves out hidden fields, and names every sensitive field that the batch touched.
 9. Hidden changes keep to entries of their own, which show nothing and still expand. They're never
-   in a reversal or in any `reverted`, and the other entries are just what the log would give without
-   them, apart from positions and indexes. A sensitive field never counts as hidden, even if an item
-   of `hidden_fields` matches it. The items of both lists match in the same way.
+   in a reversal or in any `reverted`, and the other entries are just what the log would give
+   without them, apart from positions and indexes. A sensitive field never counts as hidden, even if
+   an item of `hidden_fields` matches it. The items of both lists match in the same way.
 
 ## Other rules
 These are the ones that neither SPEC.md nor README.md gives.
@@ -34,11 +34,12 @@ These are the ones that neither SPEC.md nor README.md gives.
 
 ### Where an entry ends
 - An edit ends when its author goes on to the same field of another record, as well as at a pause.
-- A session, a stretch, a bulk action or a batch is split when it comes to a field that a later entry
-  has changed, and until then it may go on with other fields. That entry may be another author's. It
-  may also be the author's own bulk action or batch, or an edit that their batch leaves out.
-- The pieces of a bulk action or a batch keep its kind, however small or alike their edits are. Later
-  work only joins the latest piece, and its pause is measured from that piece's end.
+- A session, a stretch, a bulk action or a batch is split when it comes to a field that a later
+  entry has changed, and until then it may go on with other fields. That entry may be another
+  author's. It may also be the author's own bulk action or batch, or an edit that their batch leaves
+  out.
+- The pieces of a bulk action or a batch keep its kind, however small or alike their edits are.
+  Later work only joins the latest piece, and its pause is measured from that piece's end.
 - Bulk actions that set the same field to the same value within a session's gap are one entry, and
   so are one author's reversals of the same person's work. Two runs are never one batch.
 
